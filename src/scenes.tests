@@ -1,0 +1,23 @@
+// Steps that the scenario tests share. They run the real server on a simulated network, disk and
+// clock, which starts on Monday 2027-03-01 at 09:00 UTC.
+import server/scenarios { TestClient, anonymous, as_user }
+import ./main
+
+pub fn with_server(scene: fn()) {
+  scenarios.run(main.main, settings: ["ADMIN_NAME=chief", "ADMIN_PASSWORD=chief password"], scene)
+}
+
+fn credentials(name: Str) -> Text { "name={name}&password={name}+password" }
+
+pub fn sign_up(name: Str) -> TestClient {
+  as_user(name).with_login(anonymous().post("/join", credentials(name), :form))
+}
+
+pub fn log_in(name: Str) -> TestClient {
+  as_user(name).with_login(anonymous().post("/login", credentials(name), :form))
+}
+
+pub const varsity_limits = """
+  \{"daily_limit":110,"rest":[\{"from_pitches":31,"days":1},\{"from_pitches":51,"days":2},
+  \{"from_pitches":76,"days":3}]}
+  """

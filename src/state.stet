@@ -1,0 +1,32 @@
+// The stored data, and the rules that every change to it has to follow.
+import time { Date }
+import server/saved_state { Tx }
+import server/store
+import ./limits { Limits }
+
+// An account with this role, or a higher one, is an official's.
+pub const official_role = 1
+
+pub type State {
+  // By level, and the date on which they take effect.
+  pub limits: store.Table<(Text, Date), Limits> = store.Table(),
+}
+
+pub State is store.Tables
+
+pub const database = saved_state.Database<State>.new()
+
+pub State is saved_state.Stored {
+  keeps_members = true
+
+  fn rules(before: State, after: State, edit tx: Tx) {
+    // A new table won't compile until it's listed here.
+    State { limits } = after
+    is_official = tx.role >= official_role
+
+    tx.guard_rule(
+      "only an official sets limits, and they're never removed",
+      limits.all_changes(before.limits, (_, _, row) => is_official and row is not none),
+    )
+  }
+}

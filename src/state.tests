@@ -1,0 +1,27 @@
+// These tests break each rule in `State.rules` on purpose. The routes never do, so nothing else
+// would notice if a rule were weakened or removed.
+
+const opening_day: Date = Date { year: 2027, month: 3, day: 1 }
+const lenient: Limits = Limits { daily_limit: 200, rest: [] }
+
+fn sample() -> State {
+  var state = State {}
+  state.limits.put(("varsity", opening_day), Limits { daily_limit: 110, rest: [] })
+  state
+}
+
+// Returns whether the rules let this user edit the sample. "official" is the only official.
+fn is_allowed(user_id: Str, make_edit: fn(edit State)) -> Bool {
+  before = sample()
+  role = if user_id == "official" { official_role } else { 0 }
+  var after = copy before, tx = saved_state.fake_tx(user_id, Moment.epoch(), role)
+  make_edit(edit after)
+  saved_state.run_rules(before, after, edit tx)
+  tx.broken_rule is none
+}
+
+test "only an official sets limits, and they're never removed" {
+  expect is_allowed("official", state => state.limits.put(("varsity", opening_day), lenient))
+  expect not is_allowed("ann", state => state.limits.put(("varsity", opening_day), lenient))
+  expect not is_allowed("official", state => state.limits.remove(("varsity", opening_day)))
+}
