@@ -1,0 +1,100 @@
+import ./limits { RestStep }
+
+const varsity: Limits = Limits {
+  daily_limit: 110,
+  rest: [
+    RestStep { from_pitches: 31, days: 1 },
+    RestStep { from_pitches: 51, days: 2 },
+    RestStep { from_pitches: 76, days: 3 },
+  ],
+}
+
+const junior: Limits = Limits {
+  daily_limit: 85,
+  rest: [RestStep { from_pitches: 21, days: 1 }, RestStep { from_pitches: 66, days: 4 }],
+}
+
+fn march(day: Int) -> Date { Date.of(2027, 3, day) else panic("not a day in March") }
+
+fn threw(day: Int, pitches: OutingPitches, limits: Limits = varsity) -> Outing {
+  Outing { date: march(day), pitches, limits }
+}
+
+fn on(day: Int, outings: [Outing], limits: Limits = varsity) -> Clearance {
+  decide(outings, march(day), limits, none)
+}
+
+test "a fresh pitcher has the whole limit" {
+  expect on(1, []) == Clearance {
+    status: :cleared,
+    pitches: 0,
+    daily_limit: 110,
+    pitches_left: 110,
+    pitches_before_more_rest: 30,
+    rest_days_left: 0,
+  }
+}
+
+test "each step of the table adds rest, from the next day on" {
+  (pitches, days) = each((30, 0), (31, 1), (50, 1), (51, 2), (75, 2), (76, 3), (115, 3))
+  outings = [threw(10, pitches)]
+  expect on(9, outings).status == :cleared and on(9, outings).rest_days_left == 0
+  expect on(10, outings).rest_days_left == days
+  for day in 11..=10 + days { expect on(day, outings).status == :resting }
+
+  expect on(11 + days, outings).status == :cleared
+}
+
+test "throws before more rest count down to the next step, and then to the limit" {
+  (pitches, throws) = each((29, 1), (30, 0), (31, 19), (75, 0), (76, 34), (109, 1), (110, 0))
+  expect on(1, [threw(1, pitches)]).pitches_before_more_rest == throws
+}
+
+test "a doubleheader's games add up" {
+  outings = [threw(1, 30), threw(1, 25)]
+  expect on(1, outings).status == :cleared and on(1, outings).pitches_left == 55
+  expect on(3, outings).status == :resting and on(4, outings).status == :cleared
+}
+
+test "a pitcher at the limit may only finish a batter whom he began under it" {
+  (pitches, thrown, status) = each<(Int, Int?, Status)>(
+    (109, 3, :cleared),
+    (110, 1, :finish_batter),
+    (114, 5, :finish_batter),
+    (114, 4, :at_limit),
+    (110, 0, :at_limit),
+    (110, none, :at_limit),
+  )
+
+  expect decide([threw(1, pitches)], march(1), varsity, thrown).status == status
+}
+
+test "a resting pitcher may not finish a batter" {
+  expect decide([threw(1, 40), threw(2, 110)], march(2), varsity, 5).status == :resting
+}
+
+test "the strictest level of the date applies to all of its pitches" {
+  expect on(1, [threw(1, 85, junior)], varsity).status == :at_limit
+  expect on(1, [threw(1, 90)], junior).status == :at_limit
+  expect on(1, [threw(1, 1, junior), threw(1, 65)]).rest_days_left == 4
+
+  // 25 needs no rest at varsity, but one more pitch for the juniors would.
+  expect on(1, [threw(1, 25)], junior).pitches_before_more_rest == 0
+}
+
+test "rest that's owed to one level holds at another" {
+  expect on(5, [threw(1, 66, junior)], varsity).status == :resting
+  expect on(2, [threw(1, 25)], junior).status == :cleared
+}
+
+test "a short outing during rest doesn't end it, in whatever order they're listed" {
+  outings = each([threw(1, 80), threw(2, 5)], [threw(2, 5), threw(1, 80)])
+  expect on(2, outings).rest_days_left == 2
+  expect on(4, outings).status == :resting and on(5, outings).status == :cleared
+}
+
+test "rest runs over the end of a year, and doesn't reach the far future" {
+  outings = [Outing { date: Date { year: 2026, month: 12, day: 30 }, pitches: 80, limits: varsity }]
+  expect decide(outings, Date { year: 2027, month: 1, day: 2 }, varsity, none).status == :resting
+  expect decide(outings, Date { year: 9999, month: 12, day: 31 }, varsity, none).status == :cleared
+}
