@@ -23,6 +23,31 @@ pub data Clearance {
 // `limits` are those of the squad that wants him. If he's in the middle of a batter for that squad,
 // `to_current_batter` is how many of the date's pitches went to that batter.
 pub fn decide(outings: [Outing], date: Date, limits: Limits, to_current_batter: Int?) -> Clearance {
+  spec total = total_on(outings, date)
+  spec is_rested = not is_rest_day(outings, date)
+  claim result.pitches == total
+  claim every count: Int {
+    (count < result.daily_limit) == is_under(outings, date, limits, count)
+  }
+
+  claim (result.status is :resting) == not is_rested
+  claim (result.status is :cleared) == (is_rested and is_under(outings, date, limits, total))
+  claim (result.status is :finish_batter)
+    == (is_rested
+      and not is_under(outings, date, limits, total)
+      and to_current_batter is some(thrown)
+      and is_under(outings, date, limits, total - thrown))
+
+  claim result.pitches_left
+    == if result.status is :cleared { result.daily_limit - total } else { 0 }
+  claim 0 <= result.pitches_before_more_rest <= result.pitches_left
+  claim if result.status is :cleared {
+    every extra in 1..=result.pitches_left {
+      (extra <= result.pitches_before_more_rest)
+        == not costs_more_rest(outings, date, limits, total + extra)
+    }
+  }
+
   pitches = pitches_on(outings, date)
   daily_limit = lowest_limit(outings, date, limits)
   status: Status = if is_resting(outings, date) {
@@ -49,12 +74,19 @@ pub fn decide(outings: [Outing], date: Date, limits: Limits, to_current_batter: 
 }
 
 pub fn pitches_on(outings: [Outing], date: Date) -> Int {
+  claim result == total_on(outings, date)
+
   outings.sum(outing => if outing.date == date { Int(outing.pitches) } else { 0 })
 }
 
 // Returns the days of rest that one date's pitches require, by the strictest of the levels that
 // they were thrown at.
 pub fn rest_earned_on(outings: [Outing], date: Date) -> Int {
+  claim 0 <= result <= max_rest_days
+  claim every day: Int {
+    if day >= 1 { (day <= result) == must_rest(outings, date, day) }
+  }
+
   pitches = pitches_on(outings, date)
   var days = 0
   for outing in outings {
@@ -67,6 +99,8 @@ pub fn rest_earned_on(outings: [Outing], date: Date) -> Int {
 // Rest begins on the day after the pitches, so the second game of a doubleheader isn't on a rest
 // day.
 fn is_resting(outings: [Outing], date: Date) -> Bool {
+  claim result == is_rest_day(outings, date)
+
   outings.any(outing => {
     1 <= time.days_between(outing.date, date) <= rest_earned_on(outings, outing.date)
   })
@@ -85,6 +119,8 @@ fn rest_days_left(outings: [Outing], date: Date) -> Int {
 }
 
 fn lowest_limit(outings: [Outing], date: Date, limits: Limits) -> Int {
+  claim every count: Int { (count < result) == is_under(outings, date, limits, count) }
+
   var lowest: Int = limits.daily_limit
   for outing in outings {
     if outing.date == date { lowest = min(lowest, outing.limits.daily_limit) }
@@ -95,6 +131,12 @@ fn lowest_limit(outings: [Outing], date: Date, limits: Limits) -> Int {
 
 // Returns the highest count for the date that needs no more rest than he has already earned on it.
 fn most_without_more_rest(outings: [Outing], date: Date, limits: Limits) -> Int {
+  claim every count: Int {
+    (count <= result)
+      == (is_under(outings, date, limits, count - 1)
+        and not costs_more_rest(outings, date, limits, count))
+  }
+
   earned = rest_earned_on(outings, date)
   var most = limits.most_pitches_for(earned)
   for outing in outings {
@@ -102,4 +144,77 @@ fn most_without_more_rest(outings: [Outing], date: Date, limits: Limits) -> Int 
   }
 
   most
+}
+
+// ## The rules as the claims state them
+// These are written apart from the code above, so that a slip in either makes a proof fail.
+
+spec fn total_on(outings: [Outing], date: Date) -> Int {
+  outings.sum(outing => if outing.date == date { Int(outing.pitches) } else { 0 })
+}
+
+// Whether `count` is under the asking squad's limit, and that of each level he pitched at that
+// date.
+spec fn is_under(outings: [Outing], date: Date, limits: Limits, count: Int) -> Bool {
+  count < limits.daily_limit and every outing in outings {
+    if outing.date == date { count < outing.limits.daily_limit }
+  }
+}
+
+// Whether the pitches of `date` require at least that many days of rest.
+spec fn must_rest(outings: [Outing], date: Date, days: Int) -> Bool {
+  any outing in outings {
+    outing.date == date and any step in outing.limits.rest {
+      step.from_pitches <= total_on(outings, date) and days <= step.days
+    }
+  }
+}
+
+// Whether bringing the date's count up to `count` reaches a step with more rest than is owed
+// already.
+spec fn costs_more_rest(outings: [Outing], date: Date, limits: Limits, count: Int) -> Bool {
+  reaches_new_step(outings, date, limits, count) or any outing in outings {
+    outing.date == date and reaches_new_step(outings, date, outing.limits, count)
+  }
+}
+
+spec fn reaches_new_step(outings: [Outing], date: Date, limits: Limits, count: Int) -> Bool {
+  any step in limits.rest {
+    step.from_pitches <= count and not must_rest(outings, date, step.days)
+  }
+}
+
+spec fn is_rest_day(outings: [Outing], date: Date) -> Bool {
+  any outing in outings {
+    time.days_between(outing.date, date) >= 1
+      and must_rest(outings, outing.date, time.days_between(outing.date, date))
+  }
+}
+
+// ## The harm that must never happen
+
+// Throwing no more than are shown before more rest never adds a day of it.
+pub proof fn the_throws_shown_cost_no_rest(outings: [Outing], next: Outing, days: Int) {
+  require days >= 1
+
+  spec shown = decide(outings, next.date, next.limits, none)
+  claim if next.pitches <= shown.pitches_before_more_rest
+      and must_rest(outings + [next], next.date, days) {
+    must_rest(outings, next.date, days)
+  }
+
+  prove total_on(outings + [next], next.date) == total_on(outings, next.date) + next.pitches
+}
+
+// Higher counts, or more outings, never turn a rest day into a free one, or undo a reached limit.
+pub proof fn more_pitches_never_clear(fewer: [Outing], more: [Outing], date: Date, limits: Limits) {
+  require every outing in fewer {
+    total_on(fewer, outing.date) <= total_on(more, outing.date)
+      and any other in more { other.date == outing.date and other.limits == outing.limits }
+  }
+
+  require total_on(fewer, date) <= total_on(more, date)
+  claim if decide(more, date, limits, none).status is :cleared {
+    decide(fewer, date, limits, none).status is :cleared
+  }
 }
