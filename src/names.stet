@@ -7,3 +7,5 @@ const id_characters = ascii_set("abcdefghijklmnopqrstuvwxyz0123456789-")
 pub type Id = Text
   where 1 <= it.size <= 64 and it.bytes.all(byte => id_characters.has(byte)),
     "must be 1 to 64 lower-case letters, digits and hyphens"
+
+pub type Note = Text where it.char_count() <= 500, "must be at most 500 characters"

@@ -1,0 +1,171 @@
+// Reconciles the two teams' accounts of one batter.
+import json { Json }
+import time { Date }
+import ./names { Id, Note }
+
+pub type Side = home | away
+pub Side is Json
+
+pub type Pitches = Int where 0 <= it <= 99
+
+// Pitches that one pitcher threw to the batter on one date.
+pub data Throws is Json { pitcher: Id, date: Date, pitches: Pitches }
+
+// Usually there's one. A change of pitcher or a suspension in the middle of the batter adds
+// another.
+pub type ThrowsInOrder = List<Throws> where it.size <= 8, "must have at most 8 entries"
+
+// What a scorer or an official says happened.
+pub data Account is Json { throws: ThrowsInOrder, finished: Bool }
+
+pub fn Account.pitches(self, pitcher: Str, date: Date) -> Int {
+  claim result == pitches_in(self, pitcher, date)
+  claim result >= 0
+
+  @throws.sum(throws => if throws.pitcher == pitcher and throws.date == date {
+    Int(throws.pitches)
+  } else {
+    0
+  })
+}
+
+fn Account.has_same_counts(self, other: Account) -> Bool {
+  (@throws + other.throws).all(throws => {
+    @pitches(throws.pitcher, throws.date) == other.pitches(throws.pitcher, throws.date)
+  })
+}
+
+// A ruling overrules only the reports that the official saw. A later one counts again, or pitches
+// that were thrown after the ruling, as when a suspended game resumes, would be lost.
+pub data Report is Json { account: Account, overruled: Bool = false }
+
+pub data Ruling is Json { account: Account, note: Note }
+
+pub data Batter { home: Report? = none, away: Report? = none, ruling: Ruling? = none }
+
+pub type Agreement = agreed | one_sided | disputed | settled
+pub Agreement is Json
+
+pub fn Batter.report_of(self, side: Side) -> Report? {
+  match side {
+    :home => @home
+    :away => @away
+  }
+}
+
+// The accounts that decide the count.
+pub fn Batter.standing(self) -> List<Account> {
+  var accounts = List<Account>()
+  if @home is some(report) and not report.overruled { accounts.push(report.account) }
+  if @away is some(report) and not report.overruled { accounts.push(report.account) }
+  if @ruling is some(ruling) { accounts.push(ruling.account) }
+  accounts
+}
+
+// Returns what the pitcher is charged for this batter on that date. If the accounts disagree on who
+// threw, or when, each one that's named is charged.
+pub fn Batter.charged(self, pitcher: Str, date: Date) -> Int {
+  claim result == highest_count(self, pitcher, date)
+
+  @standing().map(account => account.pitches(pitcher, date)).max() else 0
+}
+
+pub fn Batter.agreement(self) -> Agreement {
+  accounts = @standing()
+  if accounts.any(account => not account.has_same_counts(accounts[0])) { return :disputed }
+  if @ruling is not none { return :settled }
+  if accounts.size == 2 { :agreed } else { :one_sided }
+}
+
+pub fn Batter.needs_ruling(self) -> Bool { @agreement() is :one_sided | :disputed }
+
+// Whether every account that stands has this pitcher in the middle of the batter on that date.
+pub fn Batter.is_facing(self, pitcher: Str, date: Date) -> Bool {
+  accounts = @standing()
+  not accounts.is_empty() and accounts.all(account => {
+    not account.finished
+      and account.throws.last() is some(last)
+      and last.pitcher == pitcher
+      and last.date == date
+  })
+}
+
+// Replaces one side's report, or withdraws it if `account` is none.
+pub fn Batter.set_report(edit self, side: Side, account: Account?) {
+  claim @report_of(side)?.account == account
+  claim @ruling == old @ruling
+  claim if side is :home { @away == old @away } else { @home == old @home }
+
+  // Sending the same report again doesn't reopen a dispute.
+  if @report_of(side)?.account == account { return }
+  report = account.map(said => Report { account: said })
+  match side {
+    :home => @home = report
+    :away => @away = report
+  }
+}
+
+pub fn Batter.settle(edit self, take ruling: Ruling) {
+  claim every pitcher: Text, date: Date {
+    highest_count(self, pitcher, date) == pitches_in((old ruling).account, pitcher, date)
+  }
+
+  if edit @home is some(report) { report.overruled = true }
+  if edit @away is some(report) { report.overruled = true }
+  @ruling = ruling
+}
+
+// ## The rules as the claims state them
+
+spec fn pitches_in(account: Account, pitcher: Str, date: Date) -> Int {
+  account.throws.sum(throws => if throws.pitcher == pitcher and throws.date == date {
+    Int(throws.pitches)
+  } else {
+    0
+  })
+}
+
+spec fn reported(report: Report?, pitcher: Str, date: Date) -> Int {
+  if report is some(it) and not it.overruled { pitches_in(it.account, pitcher, date) } else { 0 }
+}
+
+spec fn highest_count(batter: Batter, pitcher: Str, date: Date) -> Int {
+  ruled = if batter.ruling is some(ruling) { pitches_in(ruling.account, pitcher, date) } else { 0 }
+  max(max(reported(batter.home, pitcher, date), reported(batter.away, pitcher, date)), ruled)
+}
+
+// ## The harm that must never happen
+
+// Nothing that one side's scorer sends takes a pitcher below the other book's count, or a ruling's.
+pub proof fn no_scorer_hides_pitches(
+  batter: Batter,
+  side: Side,
+  account: Account?,
+  pitcher: Str,
+  date: Date,
+) {
+  claim after_report(batter, side, account).charged(pitcher, date)
+    >= reported(if side is :home { batter.away } else { batter.home }, pitcher, date)
+  claim if batter.ruling is some(ruling) {
+    after_report(batter, side, account).charged(pitcher, date)
+      >= pitches_in(ruling.account, pitcher, date)
+  }
+}
+
+// A new report always counts, even if there has been a ruling.
+pub proof fn no_new_report_is_ignored(
+  batter: Batter,
+  side: Side,
+  account: Account,
+  pitcher: Str,
+  date: Date,
+) {
+  claim if batter.report_of(side)?.account != account {
+    after_report(batter, side, account).charged(pitcher, date) >= pitches_in(account, pitcher, date)
+  }
+}
+
+fn after_report(take batter: Batter, side: Side, account: Account?) -> Batter {
+  batter.set_report(side, account)
+  batter
+}

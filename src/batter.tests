@@ -1,0 +1,81 @@
+const monday: Date = Date { year: 2027, month: 3, day: 1 }
+const tuesday: Date = Date { year: 2027, month: 3, day: 2 }
+
+fn threw(pitcher: Id, pitches: Pitches, date: Date = monday) -> Throws {
+  Throws { pitcher, date, pitches }
+}
+
+fn done(throws: ThrowsInOrder) -> Account { Account { throws, finished: true } }
+fn under_way(throws: ThrowsInOrder) -> Account { Account { throws, finished: false } }
+
+fn reported_as(home: Account?, away: Account?) -> Batter {
+  var batter = Batter {}
+  batter.set_report(:home, home)
+  batter.set_report(:away, away)
+  batter
+}
+
+// The books say 5 and 7, and an official has ruled that it was 6.
+fn settled() -> Batter {
+  var batter = reported_as(done([threw("al", 5)]), done([threw("al", 7)]))
+  batter.settle(Ruling { account: done([threw("al", 6)]), note: "" })
+  batter
+}
+
+test "the higher count is charged, whichever book has it" {
+  (home, away, agreement) =
+    each<(Pitches, Pitches, Agreement)>((7, 7, :agreed), (5, 7, :disputed), (7, 0, :disputed))
+  batter = reported_as(done([threw("al", home)]), done([threw("al", away)]))
+  expect batter.charged("al", monday) == 7 and batter.agreement() == agreement
+  expect batter.charged("al", tuesday) == 0 and batter.charged("bo", monday) == 0
+}
+
+test "a batter in only one book counts in full" {
+  batter =
+    each(reported_as(done([threw("al", 4)]), none), reported_as(none, done([threw("al", 4)])))
+  expect batter.charged("al", monday) == 4 and batter.agreement() == :one_sided
+}
+
+test "if the books name different pitchers or dates, each is charged" {
+  batter = reported_as(done([threw("al", 6)]), done([threw("al", 2), threw("bo", 4, tuesday)]))
+  expect batter.agreement() == :disputed
+  expect batter.charged("al", monday) == 6 and batter.charged("bo", tuesday) == 4
+}
+
+test "books agree if their counts do, however they're split" {
+  batter =
+    reported_as(done([threw("al", 6)]), under_way([threw("al", 2), threw("al", 4), threw("bo", 0)]))
+  expect batter.agreement() == :agreed and not batter.needs_ruling()
+}
+
+test "a ruling decides the count, and repeating an overruled report changes nothing" {
+  var batter = settled()
+  batter.set_report(:away, done([threw("al", 7)]))
+  expect batter == settled()
+  expect batter.charged("al", monday) == 6 and batter.agreement() == :settled
+}
+
+test "a different report after a ruling reopens the dispute, unless it has the ruling's count" {
+  (pitches, charged, agreement) =
+    each<(Pitches, Int, Agreement)>((2, 6, :disputed), (6, 6, :settled), (9, 9, :disputed))
+  var batter = settled()
+  batter.set_report(:home, done([threw("al", pitches)]))
+  expect batter.charged("al", monday) == charged and batter.agreement() == agreement
+}
+
+test "a ruling outlasts the reports" {
+  var batter = settled()
+  for side in Side.all { batter.set_report(side, none) }
+
+  expect batter.charged("al", monday) == 6 and batter.agreement() == :settled
+}
+
+test "a pitcher is facing a batter only if no book says otherwise" {
+  open = under_way([threw("al", 2)])
+  expect reported_as(open, none).is_facing("al", monday)
+  expect reported_as(open, under_way([threw("al", 3)])).is_facing("al", monday)
+  expect not reported_as(open, none).is_facing("al", tuesday)
+  expect not reported_as(open, done([threw("al", 2)])).is_facing("al", monday)
+  expect not reported_as(open, under_way([threw("al", 2), threw("bo", 1)])).is_facing("al", monday)
+  expect not reported_as(none, none).is_facing("al", monday)
+}
