@@ -28,3 +28,18 @@ test "limits that make no sense are refused" with scenarios {
     expect chief.put("/levels/varsity/limits/2027-02-30", varsity_limits).status() == 404
   })
 }
+
+test "anyone who is signed in can read a level's limits, in the order of their dates"
+    with scenarios {
+  with_server(() => {
+    (chief, ann) = (log_in("chief"), sign_up("ann"))
+    expect ann.get("/levels/varsity/limits").status() == 404
+    expect chief.put("/levels/varsity/limits/2027-04-01", `{"daily_limit":120,"rest":[]}`).status()
+      == 200
+    expect chief.put(path, varsity_limits).status() == 200
+
+    reply = ann.get("/levels/varsity/limits")
+    expect reply.int_at("history.0.limits.daily_limit") == 110
+    expect reply.text_at("history.1.from") == "2027-04-01"
+  })
+}

@@ -9,9 +9,13 @@ pub fn with_server(scene: fn()) {
 
 fn credentials(name: Str) -> Text { "name={name}&password={name}+password" }
 
-pub fn sign_up(name: Str) -> TestClient {
-  as_user(name).with_login(anonymous().post("/join", credentials(name), :form))
+// Returns the new member's client and id.
+pub fn join(name: Str) -> (TestClient, Text) {
+  reply = anonymous().post("/join", credentials(name), :form)
+  (as_user(name).with_login(reply), reply.text_at("id"))
 }
+
+pub fn sign_up(name: Str) -> TestClient { join(name).0 }
 
 pub fn log_in(name: Str) -> TestClient {
   as_user(name).with_login(anonymous().post("/login", credentials(name), :form))

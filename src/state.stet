@@ -7,6 +7,9 @@ import ./limits { Limits }
 // An account with this role, or a higher one, is an official's.
 pub const official_role = 1
 
+// The official whom the operator names, who appoints and dismisses the others.
+pub const chief_role = 2
+
 pub type State {
   // By level, and the date on which they take effect.
   pub limits: store.Table<(Text, Date), Limits> = store.Table(),
@@ -15,6 +18,11 @@ pub type State {
 pub State is store.Tables
 
 pub const database = saved_state.Database<State>.new()
+
+// Returns the limits that are in force for a level on a date.
+pub fn State.limits_on(self, level: Str, date: Date) -> Limits? {
+  @limits.all().under(level).through((level, date)).reversed().limit(1).values().first()
+}
 
 pub State is saved_state.Stored {
   keeps_members = true

@@ -25,3 +25,13 @@ test "only an official sets limits, and they're never removed" {
   expect not is_allowed("ann", state => state.limits.put(("varsity", opening_day), lenient))
   expect not is_allowed("official", state => state.limits.remove(("varsity", opening_day)))
 }
+
+test "limits apply from their own date until the next ones, at their own level" {
+  var state = sample()
+  state.limits.put(("varsity", Date { year: 2027, month: 4, day: 1 }), lenient)
+  expect state.limits_on("varsity", Date { year: 2027, month: 2, day: 28 }) is none
+  expect state.limits_on("varsity", opening_day)?.daily_limit == 110
+  expect state.limits_on("varsity", Date { year: 2027, month: 3, day: 31 })?.daily_limit == 110
+  expect state.limits_on("varsity", Date { year: 2027, month: 4, day: 1 }) == lenient
+  expect state.limits_on("varsity-b", opening_day) is none
+}
