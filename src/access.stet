@@ -1,8 +1,34 @@
 // Who may do what. Handlers don't test the caller themselves.
+import error
 import server/http
 import server/verbs
-import ./state { chief_role }
+import ./state { chief_role, official_role, Role, Squad, State }
 
 // A route that takes one of these two refuses everyone else with 403.
 pub type Official = http.Staff<Text>
 pub type Chief = verbs.HasRole<Text, chief_role>
+
+// What someone may want to do with a squad.
+pub type Action = see_squad
+
+table role_may(role: Role, action: Action) -> Bool { _ | :see_squad => true }
+
+table official_may(action: Action) -> Bool { :see_squad => true }
+
+// Who is asking. The fields are private, so that handlers can't test them.
+pub check Viewer { member: Text, is_official: Bool }
+
+pub fn viewer_for(caller: http.SignedIn<Text>) -> Viewer {
+  Viewer { member: caller.id, is_official: caller.role >= official_role }
+}
+
+pub fn Viewer.may(self, state: State, squad: Str, action: Action) -> Bool {
+  (@is_official and official_may(action))
+    or Role.all.any(role => role_may(role, action) and state.has_role(@member, squad, role))
+}
+
+// Someone else's squad gets 404, as if it didn't exist.
+pub fn Viewer.squad(self, state: State, id: Str, action: Action) -> Squad {
+  if not @may(state, id, action) { fail error.not_found() }
+  error.found(state.squads.get(id))
+}

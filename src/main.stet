@@ -11,11 +11,13 @@ import server/members
 import server/saved_state
 import ./accounts
 import ./levels
+import ./squads
 import ./state { chief_role, database, official_role }
 
 fn add_routes(edit router: http.Router<Text>) {
   accounts.add_routes(edit router)
   levels.add_routes(edit router)
+  squads.add_routes(edit router)
   router.health("/healthz", () => true)
 }
 

@@ -9,3 +9,6 @@ pub type Id = Text
     "must be 1 to 64 lower-case letters, digits and hyphens"
 
 pub type Note = Text where it.char_count() <= 500, "must be at most 500 characters"
+
+pub type Name = Text
+  where not it.is_blank() and it.char_count() <= 100, "must be 1 to 100 characters"

@@ -1,5 +1,6 @@
 // Steps that the scenario tests share. They run the real server on a simulated network, disk and
 // clock, which starts on Monday 2027-03-01 at 09:00 UTC.
+import json
 import server/scenarios { TestClient, anonymous, as_user }
 import ./main
 
@@ -25,3 +26,27 @@ pub const varsity_limits = """
   \{"daily_limit":110,"rest":[\{"from_pitches":31,"days":1},\{"from_pitches":51,"days":2},
   \{"from_pitches":76,"days":3}]}
   """
+
+const jv_limits =
+  `{"daily_limit":85,"rest":[{"from_pitches":21,"days":1},{"from_pitches":66,"days":4}]}`
+
+// Sets limits for "varsity" and "jv", and returns the official who did.
+pub fn chief_with_levels() -> TestClient {
+  chief = log_in("chief")
+  expect chief.put("/levels/varsity/limits/2027-01-01", varsity_limits).status() == 200
+  expect chief.put("/levels/jv/limits/2027-01-01", jv_limits).status() == 200
+  chief
+}
+
+pub fn add_squad(chief: TestClient, squad: Str, level: Str) {
+  body = json.object().put("name", squad).put("level", level).finish()
+  expect chief.put("/squads/{squad}", body).status() == 200
+}
+
+// Signs up someone with a name such as "oak-coach", and gives them that job.
+pub fn appoint_new(chief: TestClient, squad: Str, role: Str) -> TestClient {
+  (client, id) = join("{squad}-{role}")
+  body = json.object().put("roles", [role]).finish()
+  expect chief.put("/squads/{squad}/staff/{id}", body).status() == 200
+  client
+}

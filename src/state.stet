@@ -1,8 +1,10 @@
 // The stored data, and the rules that every change to it has to follow.
+import json { Json }
 import time { Date }
 import server/saved_state { Tx }
 import server/store
 import ./limits { Limits }
+import ./names { Id, Name }
 
 // An account with this role, or a higher one, is an official's.
 pub const official_role = 1
@@ -10,9 +12,21 @@ pub const official_role = 1
 // The official whom the operator names, who appoints and dismisses the others.
 pub const chief_role = 2
 
+// One of a school's teams, such as its junior varsity.
+pub data Squad { name: Name, level: Id }
+
+pub type Role = coach | scorer
+pub Role is Json
+
+pub type Roles = List<Role> where 1 <= it.size <= 2, "must have one or two roles"
+pub data Appointment { roles: Roles }
+
 pub type State {
   // By level, and the date on which they take effect.
   pub limits: store.Table<(Text, Date), Limits> = store.Table(),
+  pub squads: store.Table<Text, Squad> = store.Table(),
+  // By squad and member.
+  pub appointments: store.Table<(Text, Text), Appointment> = store.Table(),
 }
 
 pub State is store.Tables
@@ -24,17 +38,31 @@ pub fn State.limits_on(self, level: Str, date: Date) -> Limits? {
   @limits.all().under(level).through((level, date)).reversed().limit(1).values().first()
 }
 
+pub fn State.has_role(self, member: Str, squad: Str, role: Role) -> Bool {
+  @appointments.get((squad, member)) is some(appointment) and appointment.roles.has(role)
+}
+
 pub State is saved_state.Stored {
   keeps_members = true
 
   fn rules(before: State, after: State, edit tx: Tx) {
     // A new table won't compile until it's listed here.
-    State { limits } = after
+    State { limits, squads, appointments } = after
     is_official = tx.role >= official_role
 
     tx.guard_rule(
       "only an official sets limits, and they're never removed",
       limits.all_changes(before.limits, (_, _, row) => is_official and row is not none),
+    )
+
+    tx.guard_rule(
+      "only an official sets up squads, and they're never removed",
+      squads.all_changes(before.squads, (_, _, row) => is_official and row is not none),
+    )
+
+    tx.guard_rule(
+      "only an official appoints and dismisses staff",
+      appointments.all_changes(before.appointments, (_, _, _) => is_official),
     )
   }
 }

@@ -7,6 +7,12 @@ const lenient: Limits = Limits { daily_limit: 200, rest: [] }
 fn sample() -> State {
   var state = State {}
   state.limits.put(("varsity", opening_day), Limits { daily_limit: 110, rest: [] })
+  for squad in ["oak", "elm"] {
+    state.squads.put(squad, Squad { name: "A squad", level: "varsity" })
+    state.appointments.put((squad, "{squad}-coach"), Appointment { roles: [:coach] })
+    state.appointments.put((squad, "{squad}-scorer"), Appointment { roles: [:scorer] })
+  }
+
   state
 }
 
@@ -24,6 +30,20 @@ test "only an official sets limits, and they're never removed" {
   expect is_allowed("official", state => state.limits.put(("varsity", opening_day), lenient))
   expect not is_allowed("ann", state => state.limits.put(("varsity", opening_day), lenient))
   expect not is_allowed("official", state => state.limits.remove(("varsity", opening_day)))
+}
+
+test "only an official sets up squads, and they're never removed" {
+  squad = Squad { name: "Ash", level: "varsity" }
+  expect is_allowed("official", state => state.squads.put("ash", squad))
+  expect not is_allowed("oak-coach", state => state.squads.put("oak", squad))
+  expect not is_allowed("official", state => state.squads.remove("oak"))
+}
+
+test "only an official appoints and dismisses staff" {
+  scorer = Appointment { roles: [:scorer] }
+  expect is_allowed("official", state => state.appointments.put(("elm", "oak-coach"), scorer))
+  expect not is_allowed("oak-coach", state => state.appointments.put(("elm", "oak-coach"), scorer))
+  expect not is_allowed("oak-coach", state => state.appointments.remove(("oak", "oak-scorer")))
 }
 
 test "limits apply from their own date until the next ones, at their own level" {

@@ -1,0 +1,6 @@
+import server/http
+
+pub type PageSize = Int where 1 <= it <= 200
+
+// The query of a list that comes in pages. `cursor` is the `next` of the page before.
+pub data Paging is http.Query { cursor: Text = "", limit: PageSize = 50 }
