@@ -11,6 +11,7 @@ import server/members
 import server/saved_state
 import ./accounts
 import ./levels
+import ./players
 import ./squads
 import ./state { chief_role, database, official_role }
 
@@ -18,6 +19,7 @@ fn add_routes(edit router: http.Router<Text>) {
   accounts.add_routes(edit router)
   levels.add_routes(edit router)
   squads.add_routes(edit router)
+  players.add_routes(edit router)
   router.health("/healthz", () => true)
 }
 

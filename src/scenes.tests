@@ -50,3 +50,10 @@ pub fn appoint_new(chief: TestClient, squad: Str, role: Str) -> TestClient {
   expect chief.put("/squads/{squad}/staff/{id}", body).status() == 200
   client
 }
+
+pub fn add_player(chief: TestClient, player: Str, squads: [Str]) {
+  expect chief.put("/players/{player}", json.object().put("name", player).finish()).status() == 200
+  for squad in squads {
+    expect chief.put("/squads/{squad}/roster/{player}", "").status() == 204
+  }
+}

@@ -21,12 +21,20 @@ pub Role is Json
 pub type Roles = List<Role> where 1 <= it.size <= 2, "must have one or two roles"
 pub data Appointment { roles: Roles }
 
+pub data Player { name: Name }
+
+// A player who has left is remembered, so that a late report can still name him.
+pub type Membership = active | left
+
 pub type State {
   // By level, and the date on which they take effect.
   pub limits: store.Table<(Text, Date), Limits> = store.Table(),
   pub squads: store.Table<Text, Squad> = store.Table(),
   // By squad and member.
   pub appointments: store.Table<(Text, Text), Appointment> = store.Table(),
+  pub players: store.Table<Text, Player> = store.Table(),
+  // By squad and player.
+  pub rosters: store.Table<(Text, Text), Membership> = store.Table(),
 }
 
 pub State is store.Tables
@@ -47,7 +55,7 @@ pub State is saved_state.Stored {
 
   fn rules(before: State, after: State, edit tx: Tx) {
     // A new table won't compile until it's listed here.
-    State { limits, squads, appointments } = after
+    State { limits, squads, appointments, players, rosters } = after
     is_official = tx.role >= official_role
 
     tx.guard_rule(
@@ -63,6 +71,12 @@ pub State is saved_state.Stored {
     tx.guard_rule(
       "only an official appoints and dismisses staff",
       appointments.all_changes(before.appointments, (_, _, _) => is_official),
+    )
+
+    tx.guard_rule(
+      "only an official edits players and rosters, and neither is forgotten",
+      players.all_changes(before.players, (_, _, row) => is_official and row is not none)
+        and rosters.all_changes(before.rosters, (_, _, row) => is_official and row is not none),
     )
   }
 }

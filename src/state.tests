@@ -11,6 +11,8 @@ fn sample() -> State {
     state.squads.put(squad, Squad { name: "A squad", level: "varsity" })
     state.appointments.put((squad, "{squad}-coach"), Appointment { roles: [:coach] })
     state.appointments.put((squad, "{squad}-scorer"), Appointment { roles: [:scorer] })
+    state.players.put("{squad}-ace", Player { name: "An ace" })
+    state.rosters.put((squad, "{squad}-ace"), :active)
   }
 
   state
@@ -44,6 +46,15 @@ test "only an official appoints and dismisses staff" {
   expect is_allowed("official", state => state.appointments.put(("elm", "oak-coach"), scorer))
   expect not is_allowed("oak-coach", state => state.appointments.put(("elm", "oak-coach"), scorer))
   expect not is_allowed("oak-coach", state => state.appointments.remove(("oak", "oak-scorer")))
+}
+
+test "only an official edits players and rosters, and neither is forgotten" {
+  expect is_allowed("official", state => state.players.put("al", Player { name: "Al" }))
+  expect not is_allowed("oak-coach", state => state.players.put("al", Player { name: "Al" }))
+  expect not is_allowed("official", state => state.players.remove("oak-ace"))
+  expect is_allowed("official", state => state.rosters.put(("oak", "oak-ace"), :left))
+  expect not is_allowed("oak-coach", state => state.rosters.put(("oak", "elm-ace"), :active))
+  expect not is_allowed("official", state => state.rosters.remove(("oak", "oak-ace")))
 }
 
 test "limits apply from their own date until the next ones, at their own level" {
