@@ -2,6 +2,8 @@
 import error
 import server/http
 import server/verbs
+import ./batter { Side }
+import ./game { Game }
 import ./state { chief_role, official_role, Role, Squad, State }
 
 // A route that takes one of these two refuses everyone else with 403.
@@ -31,4 +33,11 @@ pub fn Viewer.may(self, state: State, squad: Str, action: Action) -> Bool {
 pub fn Viewer.squad(self, state: State, id: Str, action: Action) -> Squad {
   if not @may(state, id, action) { fail error.not_found() }
   error.found(state.squads.get(id))
+}
+
+// A game can be seen by whoever may see either of its squads.
+pub fn Viewer.game(self, state: State, id: Str) -> Game {
+  game = error.found(state.games.get(id))
+  if not Side.all.any(side => @may(state, game.squad(side), :see_squad)) { fail error.not_found() }
+  game
 }

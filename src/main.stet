@@ -12,6 +12,7 @@ import server/saved_state
 import ./accounts
 import ./levels
 import ./players
+import ./schedule
 import ./squads
 import ./state { chief_role, database, official_role }
 
@@ -20,6 +21,7 @@ fn add_routes(edit router: http.Router<Text>) {
   levels.add_routes(edit router)
   squads.add_routes(edit router)
   players.add_routes(edit router)
+  schedule.add_routes(edit router)
   router.health("/healthz", () => true)
 }
 

@@ -1,7 +1,7 @@
 // Steps that the scenario tests share. They run the real server on a simulated network, disk and
 // clock, which starts on Monday 2027-03-01 at 09:00 UTC.
 import json
-import server/scenarios { TestClient, anonymous, as_user }
+import server/scenarios { Reply, TestClient, anonymous, as_user }
 import ./main
 
 pub fn with_server(scene: fn()) {
@@ -55,5 +55,41 @@ pub fn add_player(chief: TestClient, player: Str, squads: [Str]) {
   expect chief.put("/players/{player}", json.object().put("name", player).finish()).status() == 200
   for squad in squads {
     expect chief.put("/squads/{squad}/roster/{player}", "").status() == 204
+  }
+}
+
+// Each of `starts` is written as "2027-03-01 16:00".
+pub fn schedule(client: TestClient, game: Str, home: Str, away: Str, starts: [Str]) -> Reply {
+  sessions =
+    starts.map(start => json.object().put("date", start[..10]).put("time", start[11..]).finish())
+  client.put(
+    "/games/{game}",
+    "\{\"home\":\"{home}\",\"away\":\"{away}\",\"sessions\":[{sessions.join(",")}]}",
+  )
+}
+
+pub data League {
+  chief: TestClient,
+  coach: TestClient,
+  oak_scorer: TestClient,
+  elm_scorer: TestClient,
+}
+
+// Oak hosts Elm today, in a varsity game whose id is "opener". Al and Bo pitch for Oak, and Cy for
+// Elm. Al is also on Oak's junior varsity. The coach is Oak's.
+pub fn league() -> League {
+  chief = chief_with_levels()
+  add_squad(chief, "oak", "varsity")
+  add_squad(chief, "oak-jv", "jv")
+  add_squad(chief, "elm", "varsity")
+  add_player(chief, "al", ["oak", "oak-jv"])
+  add_player(chief, "bo", ["oak"])
+  add_player(chief, "cy", ["elm"])
+  expect schedule(chief, "opener", "oak", "elm", ["2027-03-01 08:00"]).status() == 200
+  League {
+    chief,
+    coach: appoint_new(chief, "oak", "coach"),
+    oak_scorer: appoint_new(chief, "oak", "scorer"),
+    elm_scorer: appoint_new(chief, "elm", "scorer"),
   }
 }

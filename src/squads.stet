@@ -39,6 +39,11 @@ fn set_squad(caller: Official, request: Request, squad: Id, new: NewSquad) -> Re
       fail error.conflict("that level has no limits yet", code: "no_limits")
     }
 
+    is_moving = state.squads.get(squad) is some(current) and current.level != new.level
+    if is_moving and state.games.count_by(it => it.squad, squad) > 0 {
+      fail error.conflict("a squad's level is fixed once it has a game", code: "has_games")
+    }
+
     state.squads.put(squad, Squad { name: new.name, level: new.level })
     http.json_of(200, SquadView { id: squad, name: new.name, level: new.level })
   })

@@ -3,6 +3,7 @@ import json { Json }
 import time { Date }
 import server/saved_state { Tx }
 import server/store
+import ./game { Game }
 import ./limits { Limits }
 import ./names { Id, Name }
 
@@ -26,6 +27,21 @@ pub data Player { name: Name }
 // A player who has left is remembered, so that a late report can still name him.
 pub type Membership = active | left
 
+pub data GameIndexes {
+  squad: store.Index<Text>,
+  schedule: store.Index<(Text, Moment)>,  // by squad, and when the game begins
+}
+
+pub GameIndexes is store.Indexes<Text, Game> {
+  fn add_keys(edit self, _id: Text, game: Game) {
+    start = game.sessions[0].date.at(game.sessions[0].time)
+    @squad.add(game.home)
+    @squad.add(game.away)
+    @schedule.add((game.home, start))
+    @schedule.add((game.away, start))
+  }
+}
+
 pub type State {
   // By level, and the date on which they take effect.
   pub limits: store.Table<(Text, Date), Limits> = store.Table(),
@@ -35,6 +51,7 @@ pub type State {
   pub players: store.Table<Text, Player> = store.Table(),
   // By squad and player.
   pub rosters: store.Table<(Text, Text), Membership> = store.Table(),
+  pub games: store.Table<Text, Game, store.InMemory, GameIndexes> = store.Table(),
 }
 
 pub State is store.Tables
@@ -55,7 +72,7 @@ pub State is saved_state.Stored {
 
   fn rules(before: State, after: State, edit tx: Tx) {
     // A new table won't compile until it's listed here.
-    State { limits, squads, appointments, players, rosters } = after
+    State { limits, squads, appointments, players, rosters, games } = after
     is_official = tx.role >= official_role
 
     tx.guard_rule(
@@ -77,6 +94,19 @@ pub State is saved_state.Stored {
       "only an official edits players and rosters, and neither is forgotten",
       players.all_changes(before.players, (_, _, row) => is_official and row is not none)
         and rosters.all_changes(before.rosters, (_, _, row) => is_official and row is not none),
+    )
+
+    tx.guard_rule(
+      "only an official schedules games, and they're never removed",
+      games.all_changes(before.games, (_, _, row) => is_official and row is not none),
+    )
+
+    // Otherwise the pitches that it has thrown would be judged by another level's limits.
+    tx.guard_rule(
+      "a squad's level is fixed once it has a game",
+      squads.all_changes(before.squads, (id, was, now) => {
+        was?.level == now?.level or before.games.count_by(it => it.squad, id) == 0
+      }),
     )
   }
 }

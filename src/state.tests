@@ -1,8 +1,17 @@
 // These tests break each rule in `State.rules` on purpose. The routes never do, so nothing else
 // would notice if a rule were weakened or removed.
+import ./game { Session }
 
 const opening_day: Date = Date { year: 2027, month: 3, day: 1 }
 const lenient: Limits = Limits { daily_limit: 200, rest: [] }
+
+const opener: Game = Game {
+  home: "oak",
+  away: "elm",
+  sessions: [
+    Session { date: opening_day, time: time.TimeOfDay { hour: 16, minute: 0, second: 0, ms: 0 } },
+  ],
+}
 
 fn sample() -> State {
   var state = State {}
@@ -15,6 +24,7 @@ fn sample() -> State {
     state.rosters.put((squad, "{squad}-ace"), :active)
   }
 
+  state.games.put("opener", opener)
   state
 }
 
@@ -55,6 +65,24 @@ test "only an official edits players and rosters, and neither is forgotten" {
   expect is_allowed("official", state => state.rosters.put(("oak", "oak-ace"), :left))
   expect not is_allowed("oak-coach", state => state.rosters.put(("oak", "elm-ace"), :active))
   expect not is_allowed("official", state => state.rosters.remove(("oak", "oak-ace")))
+}
+
+test "only an official schedules games, and they're never removed" {
+  expect is_allowed("official", state => state.games.put("rematch", opener))
+  expect not is_allowed("oak-coach", state => state.games.put("rematch", opener))
+  expect not is_allowed("official", state => state.games.remove("opener"))
+}
+
+test "a squad's level is fixed once it has a game" {
+  expect is_allowed("official", state => state.squads.put("elm", Squad {
+    name: "Elm",
+    level: "varsity",
+  }))
+
+  expect not is_allowed("official", state => state.squads.put("elm", Squad {
+    name: "Elm",
+    level: "jv",
+  }))
 }
 
 test "limits apply from their own date until the next ones, at their own level" {

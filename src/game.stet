@@ -1,0 +1,22 @@
+// A game, and the dates that it's played on.
+import json { Json }
+import time { Date, TimeOfDay }
+import ./batter { Side }
+import ./names { Id }
+
+// One date's play, in the federation's local time. The time puts a doubleheader's games in order.
+pub data Session is Json { date: Date, time: TimeOfDay }
+
+// A suspended game has another session for each date that it resumes on.
+pub type Sessions = List<Session>
+  where 1 <= it.size <= 20 and every at in 1..it.size { it[at - 1].date < it[at].date },
+    "must be 1 to 20 sessions, each on a later date than the one before"
+
+pub data Game { home: Id, away: Id, sessions: Sessions }
+
+pub fn Game.squad(self, side: Side) -> Str {
+  match side {
+    :home => @home
+    :away => @away
+  }
+}
