@@ -1,6 +1,7 @@
 // Who may do what. Handlers don't test the caller themselves.
 import error
 import server/http
+import server/saved_state { Tx }
 import server/verbs
 import ./batter { Side }
 import ./game { Game }
@@ -11,17 +12,29 @@ pub type Official = http.Staff<Text>
 pub type Chief = verbs.HasRole<Text, chief_role>
 
 // What someone may want to do with a squad.
-pub type Action = see_squad
+pub type Action = see_squad | keep_book
 
-table role_may(role: Role, action: Action) -> Bool { _ | :see_squad => true }
+table role_may(role: Role, action: Action) -> Bool {
+  _       | :see_squad => true
+  :scorer | :keep_book => true
+  :coach  | :keep_book => false
+}
 
-table official_may(action: Action) -> Bool { :see_squad => true }
+table official_may(action: Action) -> Bool {
+  :see_squad => true
+  :keep_book => false  // An official corrects a count by a ruling, which everyone can see.
+}
 
 // Who is asking. The fields are private, so that handlers can't test them.
 pub check Viewer { member: Text, is_official: Bool }
 
 pub fn viewer_for(caller: http.SignedIn<Text>) -> Viewer {
   Viewer { member: caller.id, is_official: caller.role >= official_role }
+}
+
+// Who a change is for. `State.rules` goes by the same values.
+pub fn writer_for(tx: Tx) -> Viewer {
+  Viewer { member: tx.user_id, is_official: tx.role >= official_role }
 }
 
 pub fn Viewer.may(self, state: State, squad: Str, action: Action) -> Bool {
@@ -39,5 +52,14 @@ pub fn Viewer.squad(self, state: State, id: Str, action: Action) -> Squad {
 pub fn Viewer.game(self, state: State, id: Str) -> Game {
   game = error.found(state.games.get(id))
   if not Side.all.any(side => @may(state, game.squad(side), :see_squad)) { fail error.not_found() }
+  game
+}
+
+pub fn Viewer.game_to_score(self, state: State, id: Str, side: Side) -> Game {
+  game = @game(state, id)
+  if not @may(state, game.squad(side), :keep_book) {
+    fail error.forbidden("only that team's scorers write in its book", code: "not_scorer")
+  }
+
   game
 }

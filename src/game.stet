@@ -1,7 +1,7 @@
 // A game, and the dates that it's played on.
 import json { Json }
 import time { Date, TimeOfDay }
-import ./batter { Side }
+import ./batter { Account, Side }
 import ./names { Id }
 
 // One date's play, in the federation's local time. The time puts a doubleheader's games in order.
@@ -19,4 +19,8 @@ pub fn Game.squad(self, side: Side) -> Str {
     :home => @home
     :away => @away
   }
+}
+
+pub fn Game.has_dates(self, account: Account) -> Bool {
+  account.throws.all(throws => @sessions.any(session => session.date == throws.date))
 }

@@ -4,6 +4,7 @@
 import cores
 import settings
 import system
+import zone
 import server/auth
 import server/config
 import server/http
@@ -13,6 +14,7 @@ import ./accounts
 import ./levels
 import ./players
 import ./schedule
+import ./scoring
 import ./squads
 import ./state { chief_role, database, official_role }
 
@@ -22,6 +24,7 @@ fn add_routes(edit router: http.Router<Text>) {
   squads.add_routes(edit router)
   players.add_routes(edit router)
   schedule.add_routes(edit router)
+  scoring.add_routes(edit router)
   router.health("/healthz", () => true)
 }
 
@@ -33,11 +36,12 @@ fn main() {
   system.private_file_modes()  // so that this machine's other users can't read what it saves
   host = settings.host("HOST") else "127.0.0.1"
   port = settings.port("PORT") else 8080
+  local_zone = zone.local(system.time_zone())
   http_config = http.Config { max_body: 65_536, staff_role: official_role }
 
   // Check the settings first, since opening the data may upgrade it, and that can't be undone.
   http_config.validate(host)
-  with saved_state.Store = database.open() {
+  with saved_state.Store = database.open(), settings.Given = settings.give(local_zone) {
     members.add_admin_from_env("ADMIN_NAME", "ADMIN_PASSWORD", database, chief_role)
     cores.each(config.core_count(port), _ => {
       http.serve(

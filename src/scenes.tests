@@ -93,3 +93,9 @@ pub fn league() -> League {
     elm_scorer: appoint_new(chief, "elm", "scorer"),
   }
 }
+
+// The body of a report of one batter.
+pub fn threw(pitcher: Str, pitches: Int, date: Str = "2027-03-01", finished: Bool = true) -> Text {
+  throws = json.object().put("pitcher", pitcher).put("date", date).put("pitches", pitches).finish()
+  `{"throws":[` + throws + `],"finished":` + "{finished}}"
+}

@@ -30,6 +30,10 @@ fn set_game(caller: Official, request: Request, game: Id, new: NewGame) -> Respo
   scheduled = Game { home: new.home, away: new.away, sessions: new.sessions }
   database.write(request, caller, (state, _) => {
     check_squads(state, scheduled)
+    if state.games.get(game) is some(was) and not state.keeps_pitches(game, was, scheduled) {
+      fail error.conflict("a game keeps the squads and dates of its pitches", code: "has_pitches")
+    }
+
     state.games.put(game, scheduled)
     http.json_of(200, view(game, scheduled))
   })

@@ -3,6 +3,8 @@ import json { Json }
 import time { Date }
 import server/saved_state { Tx }
 import server/store
+import ./batter { Account, Batter, Report, Side }
+import ./cell { Cell }
 import ./game { Game }
 import ./limits { Limits }
 import ./names { Id, Name }
@@ -42,6 +44,23 @@ pub GameIndexes is store.Indexes<Text, Game> {
   }
 }
 
+// `version` changes whenever the batter does.
+pub data Entry { batter: Batter, version: Text }
+
+pub data EntryIndexes {
+  book: store.Index<(Text, Text)>,  // by game, and each side that has a report
+}
+
+pub EntryIndexes is store.Indexes<(Text, Cell), Entry> {
+  fn add_keys(edit self, key: (Text, Cell), entry: Entry) {
+    for side in Side.all {
+      if entry.batter.report_of(side) is not none { @book.add((key.0, side.name)) }
+    }
+  }
+}
+
+const max_batters_in_book = 500
+
 pub type State {
   // By level, and the date on which they take effect.
   pub limits: store.Table<(Text, Date), Limits> = store.Table(),
@@ -52,6 +71,8 @@ pub type State {
   // By squad and player.
   pub rosters: store.Table<(Text, Text), Membership> = store.Table(),
   pub games: store.Table<Text, Game, store.InMemory, GameIndexes> = store.Table(),
+  // By game and cell.
+  pub batters: store.Table<(Text, Cell), Entry, store.InMemory, EntryIndexes> = store.Table(),
 }
 
 pub State is store.Tables
@@ -67,12 +88,34 @@ pub fn State.has_role(self, member: Str, squad: Str, role: Role) -> Bool {
   @appointments.get((squad, member)) is some(appointment) and appointment.roles.has(role)
 }
 
+// Whether each pitcher in the account is, or has been, on the squad that's in the field.
+pub fn State.has_pitchers(self, game: Game, cell: Cell, account: Account) -> Bool {
+  account.throws.all(throws => @rosters.has((game.squad(cell.pitching_side()), throws.pitcher)))
+}
+
+// Whether the pitches that have been reported in a game would still belong to it, if it were
+// changed.
+pub fn State.keeps_pitches(self, id: Str, was: Game, changed: Game) -> Bool {
+  has_same_squads = was.home == changed.home and was.away == changed.away
+  @batters.all().under(id).values().all(entry => {
+    has_same_squads and entry.batter.standing().all(account => changed.has_dates(account))
+  })
+}
+
+pub fn State.put_batter(edit self, edit tx: Tx, game: Str, cell: Cell, batter: Batter) {
+  if batter == Batter {} {
+    @batters.remove((game, cell))
+  } else if @batters.get((game, cell))?.batter != batter {
+    @batters.put((game, cell), Entry { batter, version: tx.new_id() })
+  }
+}
+
 pub State is saved_state.Stored {
   keeps_members = true
 
   fn rules(before: State, after: State, edit tx: Tx) {
     // A new table won't compile until it's listed here.
-    State { limits, squads, appointments, players, rosters, games } = after
+    State { limits, squads, appointments, players, rosters, games, batters } = after
     is_official = tx.role >= official_role
 
     tx.guard_rule(
@@ -108,5 +151,43 @@ pub State is saved_state.Stored {
         was?.level == now?.level or before.games.count_by(it => it.squad, id) == 0
       }),
     )
+
+    tx.guard_rule(
+      "a game keeps the squads and dates of its pitches",
+      games.all_changes(before.games, (id, was, now) => match (was, now) {
+        (some(old_game), some(new_game)) => after.keeps_pitches(id, old_game, new_game)
+        else => true
+      }),
+    )
+
+    tx.guard_rule(
+      "pitches are thrown on a game's dates, by the squad in the field",
+      batters.all_changes(before.batters, ((id, cell), _, now) => {
+        entry = now else return true
+        games.get(id) is some(game) and entry.batter.standing().all(account => {
+          game.has_dates(account) and after.has_pitchers(game, cell, account)
+        })
+      }),
+    )
+
+    tx.guard_rule(
+      "only a team's own scorer writes in its book",
+      batters.all_changes(before.batters, ((id, _), was, now) => Side.all.all(side => {
+        report_in(was, side) == report_in(now, side)
+          or (games.get(id) is some(game)
+            and before.has_role(tx.user_id, game.squad(side), :scorer))
+      })),
+    )
+
+    // Each side has its own quota, so that neither can shut the other out.
+    tx.guard_rule(
+      "a book has at most 500 batters",
+      batters.all_changes(before.batters, ((id, _), _, _) => Side.all.all(side => {
+        batters.count_by(it => it.book, (id, side.name)) <= max_batters_in_book
+      })),
+      message: "A team's book can have at most 500 batters in one game.",
+    )
   }
 }
+
+fn report_in(entry: Entry?, side: Side) -> Report? { (try entry).batter.report_of(side) }

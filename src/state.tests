@@ -1,5 +1,6 @@
 // These tests break each rule in `State.rules` on purpose. The routes never do, so nothing else
 // would notice if a rule were weakened or removed.
+import ./batter { Throws }
 import ./game { Session }
 
 const opening_day: Date = Date { year: 2027, month: 3, day: 1 }
@@ -11,6 +12,18 @@ const opener: Game = Game {
   sessions: [
     Session { date: opening_day, time: time.TimeOfDay { hour: 16, minute: 0, second: 0, ms: 0 } },
   ],
+}
+
+const leadoff: Cell = Cell { inning: 1, is_bottom: false, trip: 1, slot: 1 }
+
+fn account_of(pitcher: Id, pitches: batter.Pitches, date: Date = opening_day) -> Account {
+  Account { throws: [Throws { pitcher, date, pitches }], finished: true }
+}
+
+fn put_report(edit state: State, side: Side, account: Account, cell: Cell = leadoff) {
+  var reported = state.batters.get(("opener", cell))?.batter else Batter {}
+  reported.set_report(side, account)
+  state.batters.put(("opener", cell), Entry { batter: reported, version: "" })
 }
 
 fn sample() -> State {
@@ -25,6 +38,7 @@ fn sample() -> State {
   }
 
   state.games.put("opener", opener)
+  put_report(edit state, :home, account_of("oak-ace", 5))
   state
 }
 
@@ -83,6 +97,59 @@ test "a squad's level is fixed once it has a game" {
     name: "Elm",
     level: "jv",
   }))
+}
+
+test "a game keeps the squads and dates of its pitches" {
+  moved = Session { ..opener.sessions[0], date: Date { year: 2027, month: 3, day: 2 } }
+  expect is_allowed("official", state => state.games.put("opener", Game {
+    ..opener,
+    sessions: [opener.sessions[0], moved],
+  }))
+
+  expect not is_allowed("official", state => state.games.put("opener", Game {
+    ..opener,
+    sessions: [moved],
+  }))
+
+  expect not is_allowed("official", state => state.games.put("opener", Game {
+    ..opener,
+    home: "elm",
+    away: "oak",
+  }))
+}
+
+test "pitches are thrown on a game's dates, by the squad in the field" {
+  other_day = account_of("oak-ace", 5, Date { year: 2027, month: 3, day: 2 })
+  expect not is_allowed("oak-scorer", state => put_report(edit state, :home, other_day))
+  expect not is_allowed(
+    "oak-scorer",
+    state => put_report(edit state, :home, account_of("elm-ace", 5)),
+  )
+}
+
+test "only a team's own scorer writes in its book" {
+  lower = account_of("oak-ace", 1)
+  expect is_allowed("oak-scorer", state => put_report(edit state, :home, lower))
+  expect is_allowed("elm-scorer", state => put_report(edit state, :away, lower))
+  other = each("elm-scorer", "oak-coach", "official")
+  expect not is_allowed(other, state => put_report(edit state, :home, lower))
+  expect not is_allowed(other, state => state.batters.remove(("opener", leadoff)))
+}
+
+test "a book has at most 500 batters" {
+  size = each(500, 501)
+  is_accepted = is_allowed(
+    "elm-scorer",
+    state => for at in 0..size {
+      put_report(edit state, :away, account_of("oak-ace", 1), Cell {
+        ..leadoff,
+        inning: 2 + at / 20,
+        slot: 1 + at % 20,
+      })
+    },
+  )
+
+  expect is_accepted == (size == 500)
 }
 
 test "limits apply from their own date until the next ones, at their own level" {

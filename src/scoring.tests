@@ -1,0 +1,67 @@
+import server/scenarios { move_clock, stored_rows }
+import ./scenes { league, schedule, threw, with_server }
+
+const home_book = "/games/opener/batters/top-1-1-1/reports/home"
+const away_book = "/games/opener/batters/top-1-1-1/reports/away"
+
+test "only a team's own scorer writes in its book" with scenarios {
+  with_server(() => {
+    it = league()
+    expect it.oak_scorer.put(home_book, threw("al", 4)).status() == 204
+    for other in [it.elm_scorer, it.coach, it.chief] {
+      expect other.put(home_book, threw("al", 1)).status() == 403
+      expect other.delete(home_book).status() == 403
+    }
+
+    expect scenes.sign_up("ann").put(home_book, threw("al", 1)).status() == 404
+    expect it.elm_scorer.delete(away_book).status() == 404
+    expect it.oak_scorer.delete(home_book).status() == 204
+    expect stored_rows("batters").is_empty()
+  })
+}
+
+test "the pitcher has to be on the team in the field, or to have been" with scenarios {
+  with_server(() => {
+    it = league()
+    expect it.oak_scorer.put(home_book, threw("cy", 4)).text_at("error") == "not_on_roster"
+    expect it.oak_scorer.put("/games/opener/batters/bottom-1-1-1/reports/home", threw("cy", 4))
+        .status()
+      == 204
+    expect it.chief.delete("/squads/oak/roster/al").status() == 204
+    expect it.oak_scorer.put(home_book, threw("al", 4)).status() == 204
+    expect it.oak_scorer.put(home_book, threw("al", -1)).status() == 400
+    expect it.oak_scorer.put(home_book, `{"throws":[],"finished":true}`).status() == 400
+  })
+}
+
+test "pitches are dated in one of the game's sessions, and not ahead of the local date"
+    with scenarios {
+  with_server(() => {
+    it = league()
+    tomorrow = threw("al", 4, "2027-03-02")
+    expect it.oak_scorer.put(home_book, tomorrow).text_at("error") == "no_session"
+    expect schedule(it.chief, "opener", "oak", "elm", ["2027-03-01 08:00", "2027-03-02 16:00"])
+        .status()
+      == 200
+
+    // It's 05:00 tomorrow in UTC, but 23:00 today six hours to the west.
+    scenarios.kill()
+    scenarios.start(["TZ=CST6"])
+    move_clock(20h)
+    expect it.oak_scorer.put(home_book, tomorrow).text_at("error") == "future_date"
+    move_clock(1h)
+    expect it.oak_scorer.put(home_book, tomorrow).status() == 204
+  })
+}
+
+test "a game can't be moved out from under its pitches" with scenarios {
+  with_server(() => {
+    it = league()
+    expect it.oak_scorer.put(home_book, threw("al", 4)).status() == 204
+    expect schedule(it.chief, "opener", "oak", "elm", ["2027-03-02 08:00"]).text_at("error")
+      == "has_pitches"
+    expect schedule(it.chief, "opener", "oak-jv", "elm", ["2027-03-01 08:00"]).text_at("error")
+      == "has_pitches"
+    expect schedule(it.chief, "opener", "oak", "elm", ["2027-03-01 07:00"]).status() == 200
+  })
+}
