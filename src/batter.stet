@@ -62,6 +62,16 @@ pub fn Batter.standing(self) -> List<Account> {
   accounts
 }
 
+// Each pitcher and date that any account names, including one that was overruled.
+pub fn Batter.pitchers(self) -> Set<(Text, Date)> {
+  var named = Set<(Text, Date)>()
+  for account in [@home?.account, @away?.account, @ruling?.account] {
+    for throws in (account else continue).throws { named.add((throws.pitcher, throws.date)) }
+  }
+
+  named
+}
+
 // Returns what the pitcher is charged for this batter on that date. If the accounts disagree on who
 // threw, or when, each one that's named is charged.
 pub fn Batter.charged(self, pitcher: Str, date: Date) -> Int {

@@ -14,6 +14,7 @@ import ./accounts
 import ./levels
 import ./players
 import ./schedule
+import ./scoresheet
 import ./scoring
 import ./squads
 import ./state { chief_role, database, official_role }
@@ -25,6 +26,7 @@ fn add_routes(edit router: http.Router<Text>) {
   players.add_routes(edit router)
   schedule.add_routes(edit router)
   scoring.add_routes(edit router)
+  scoresheet.add_routes(edit router)
   router.health("/healthz", () => true)
 }
 

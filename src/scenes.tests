@@ -99,3 +99,17 @@ pub fn threw(pitcher: Str, pitches: Int, date: Str = "2027-03-01", finished: Boo
   throws = json.object().put("pitcher", pitcher).put("date", date).put("pitches", pitches).finish()
   `{"throws":[` + throws + `],"finished":` + "{finished}}"
 }
+
+// Has Oak's scorer report a batter.
+pub fn League.home(self, cell: Str, account: Str, game: Str = "opener") -> Reply {
+  reply = @oak_scorer.put("/games/{game}/batters/{cell}/reports/home", account)
+  expect reply.status() == 200
+  reply
+}
+
+// Has Elm's scorer report a batter.
+pub fn League.away(self, cell: Str, account: Str, game: Str = "opener") -> Reply {
+  reply = @elm_scorer.put("/games/{game}/batters/{cell}/reports/away", account)
+  expect reply.status() == 200
+  reply
+}

@@ -10,6 +10,7 @@ import ./batter { Account, Batter, Side }
 import ./cell { Cell }
 import ./game { Game }
 import ./names { Id }
+import ./scoresheet
 import ./state { database, Entry, State }
 
 pub fn add_routes(edit router: http.Router<Text>) {
@@ -36,7 +37,7 @@ fn report(
     var reported = state.batters.get((game, batter))?.batter else Batter {}
     reported.set_report(side, account)
     state.put_batter(edit tx, game, batter, reported)
-    http.empty(204)
+    respond_with_batter(state, game, batter)
   })
 }
 
@@ -55,6 +56,11 @@ fn withdraw(
     state.put_batter(edit tx, game, batter, reported)
     http.empty(204)
   })
+}
+
+fn respond_with_batter(state: State, game: Str, cell: Cell) -> Response {
+  entry = state.batters.get((game, cell)) else panic("it has just been given an account")
+  http.json_of(200, scoresheet.view(game, cell, entry))
 }
 
 fn check_account(state: State, game: Game, cell: Cell, account: Account, today: time.Date) {

@@ -7,7 +7,7 @@ const away_book = "/games/opener/batters/top-1-1-1/reports/away"
 test "only a team's own scorer writes in its book" with scenarios {
   with_server(() => {
     it = league()
-    expect it.oak_scorer.put(home_book, threw("al", 4)).status() == 204
+    expect it.oak_scorer.put(home_book, threw("al", 4)).status() == 200
     for other in [it.elm_scorer, it.coach, it.chief] {
       expect other.put(home_book, threw("al", 1)).status() == 403
       expect other.delete(home_book).status() == 403
@@ -26,9 +26,9 @@ test "the pitcher has to be on the team in the field, or to have been" with scen
     expect it.oak_scorer.put(home_book, threw("cy", 4)).text_at("error") == "not_on_roster"
     expect it.oak_scorer.put("/games/opener/batters/bottom-1-1-1/reports/home", threw("cy", 4))
         .status()
-      == 204
+      == 200
     expect it.chief.delete("/squads/oak/roster/al").status() == 204
-    expect it.oak_scorer.put(home_book, threw("al", 4)).status() == 204
+    expect it.oak_scorer.put(home_book, threw("al", 4)).status() == 200
     expect it.oak_scorer.put(home_book, threw("al", -1)).status() == 400
     expect it.oak_scorer.put(home_book, `{"throws":[],"finished":true}`).status() == 400
   })
@@ -50,14 +50,14 @@ test "pitches are dated in one of the game's sessions, and not ahead of the loca
     move_clock(20h)
     expect it.oak_scorer.put(home_book, tomorrow).text_at("error") == "future_date"
     move_clock(1h)
-    expect it.oak_scorer.put(home_book, tomorrow).status() == 204
+    expect it.oak_scorer.put(home_book, tomorrow).status() == 200
   })
 }
 
 test "a game can't be moved out from under its pitches" with scenarios {
   with_server(() => {
     it = league()
-    expect it.oak_scorer.put(home_book, threw("al", 4)).status() == 204
+    expect it.oak_scorer.put(home_book, threw("al", 4)).status() == 200
     expect schedule(it.chief, "opener", "oak", "elm", ["2027-03-02 08:00"]).text_at("error")
       == "has_pitches"
     expect schedule(it.chief, "opener", "oak-jv", "elm", ["2027-03-01 08:00"]).text_at("error")

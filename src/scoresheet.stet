@@ -1,0 +1,88 @@
+// Shows a game's two books side by side.
+import json { Json }
+import time { Date }
+import server/http { Request, SignedIn }
+import server/verbs { Verbs }
+import ./access
+import ./batter { Agreement, Batter, Report, Ruling, Side }
+import ./cell { Cell }
+import ./names { Id }
+import ./state { database, Entry }
+
+pub fn add_routes(edit router: http.Router<Text>) {
+  router.read("GET /games/:game/batters", show_scoresheet)
+}
+
+pub data BatterView is Json {
+  game: Text,
+  batter: Cell,
+  status: Agreement,
+  version: Text,
+  home: Report?,
+  away: Report?,
+  ruling: Ruling?,
+}
+
+pub fn view(game: Str, cell: Cell, entry: Entry) -> BatterView {
+  BatterView {
+    game,
+    batter: cell,
+    status: entry.batter.agreement(),
+    version: entry.version,
+    home: entry.batter.home,
+    away: entry.batter.away,
+    ruling: entry.batter.ruling,
+  }
+}
+
+// One pitcher's total on one date, as each book has it and as it counts toward his rest.
+data PitcherTotal is Json {
+  pitcher: Text,
+  date: Date,
+  home: Int = 0,
+  away: Int = 0,
+  charged: Int = 0,
+}
+
+fn totals(batters: [Batter]) -> List<PitcherTotal> {
+  var found = Map<(Text, Date), PitcherTotal>()
+  for batter in batters {
+    for (pitcher, date) in batter.pitchers() {
+      edit total = found.get_or_insert((pitcher, date), PitcherTotal { pitcher, date })
+      total.home += in_book(batter, :home, pitcher, date)
+      total.away += in_book(batter, :away, pitcher, date)
+      total.charged += batter.charged(pitcher, date)
+    }
+  }
+
+  found.values()
+}
+
+fn in_book(batter: Batter, side: Side, pitcher: Str, date: Date) -> Int {
+  report = batter.report_of(side) else return 0
+  report.account.pitches(pitcher, date)
+}
+
+data Scoresheet is Json { pitchers: List<PitcherTotal>, batters: List<BatterView> }
+
+// `?unsettled=true` lists only the batters that the books don't agree on.
+data Filter is http.Query { unsettled: Bool = false }
+
+fn show_scoresheet(
+  caller: SignedIn<Text>,
+  request: Request,
+  game: Id,
+  filter: Filter,
+) -> Scoresheet {
+  database.read(request, state => {
+    _ = access.viewer_for(caller).game(state, game)
+    rows = state.batters.all().under(game).to_list()
+    Scoresheet {
+      pitchers: totals(rows.map(((_, entry)) => entry.batter)),
+      batters: rows.filter_map((((_, cell), entry)) => {
+        if filter.unsettled and not entry.batter.needs_ruling() { return none }
+        view(game, cell, entry)
+      }),
+    }
+  })
+}

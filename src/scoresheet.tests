@@ -1,0 +1,58 @@
+import server/scenarios
+import ./scenes { league, threw, with_server }
+
+test "a batter whom one scorer missed doesn't shift the others" with scenarios {
+  with_server(() => {
+    it = league()
+    for (cell, pitches) in [
+      ("top-1-1-1", 4),
+      ("top-1-1-2", 6),
+      ("top-1-1-3", 2),
+      ("top-2-1-4", 5),
+    ] {
+      _ = it.home(cell, threw("al", pitches))
+    }
+
+    // Elm's book comes in backward, lacks the second batter, and differs on the last.
+    expect it.away("top-2-1-4", threw("al", 7)).text_at("status") == "disputed"
+    expect it.away("top-1-1-3", threw("al", 2)).text_at("status") == "agreed"
+    _ = it.away("top-1-1-1", threw("al", 4))
+
+    sheet = it.coach.get("/games/opener/batters")
+    for at, status in ["agreed", "one_sided", "agreed", "disputed"] {
+      expect sheet.text_at("batters.{at}.status") == status
+    }
+
+    expect sheet.json_at("pitchers")
+      == `[{"pitcher":"al","date":"2027-03-01","home":17,"away":13,"charged":19}]`
+
+    unsettled = it.coach.get("/games/opener/batters?unsettled=true")
+    expect unsettled.int_at("batters.size") == 2
+    expect unsettled.text_at("batters.0.batter") == "top-1-1-2"
+    expect unsettled.int_at("batters.1.away.account.throws.0.pitches") == 7
+  })
+}
+
+test "batters are listed as they were played" with scenarios {
+  with_server(() => {
+    it = league()
+    cells = ["top-2-1-9", "top-2-2-1", "bottom-2-1-4", "top-10-5-2"]
+    for cell in cells.reversed() {
+      _ = it.home(cell, threw(if cell.starts_with("top") { "al" } else { "cy" }, 3))
+    }
+
+    sheet = it.elm_scorer.get("/games/opener/batters")
+    for at, cell in cells { expect sheet.text_at("batters.{at}.batter") == cell }
+  })
+}
+
+test "scorers end a dispute by correcting their books" with scenarios {
+  with_server(() => {
+    it = league()
+    _ = it.home("top-1-1-1", threw("al", 4))
+    expect it.away("top-1-1-1", threw("bo", 4)).text_at("status") == "disputed"
+    expect it.chief.get("/games/opener/batters").int_at("pitchers.size") == 2
+    expect it.away("top-1-1-1", threw("al", 4)).text_at("status") == "agreed"
+    expect it.chief.get("/games/opener/batters").int_at("pitchers.size") == 1
+  })
+}
