@@ -11,6 +11,7 @@ import server/http
 import server/members
 import server/saved_state
 import ./accounts
+import ./disputes
 import ./levels
 import ./players
 import ./schedule
@@ -27,6 +28,7 @@ fn add_routes(edit router: http.Router<Text>) {
   schedule.add_routes(edit router)
   scoring.add_routes(edit router)
   scoresheet.add_routes(edit router)
+  disputes.add_routes(edit router)
   router.health("/healthz", () => true)
 }
 

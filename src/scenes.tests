@@ -113,3 +113,11 @@ pub fn League.away(self, cell: Str, account: Str, game: Str = "opener") -> Reply
   expect reply.status() == 200
   reply
 }
+
+// Sends a ruling on one of the opener's batters.
+pub fn rule_on(client: TestClient, cell: Str, version: Str, account: Str) -> Reply {
+  client.put(
+    "/games/opener/batters/{cell}/ruling",
+    `{"version":` + json.quote(version) + `,"account":` + account + "}",
+  )
+}

@@ -1,12 +1,10 @@
 // The routes by which scorers report pitches.
 import error
-import settings
-import time
-import zone { Zone }
 import server/http { Request, Response, SignedIn }
 import server/verbs { Verbs }
 import ./access
 import ./batter { Account, Batter, Side }
+import ./calendar
 import ./cell { Cell }
 import ./game { Game }
 import ./names { Id }
@@ -30,10 +28,9 @@ fn report(
   account: Account,
 ) -> Response {
   if account.throws.is_empty() { fail error.bad_request("a report has to name a pitcher") }
-  local_zone = settings.Given<Zone>.get()
   database.write(request, caller, (state, tx) => {
     found = access.writer_for(tx).game_to_score(state, game, side)
-    check_account(state, found, batter, account, local_zone.to_local(tx.now).date)
+    check_account(state, found, batter, account, tx.now)
     var reported = state.batters.get((game, batter))?.batter else Batter {}
     reported.set_report(side, account)
     state.put_batter(edit tx, game, batter, reported)
@@ -58,12 +55,12 @@ fn withdraw(
   })
 }
 
-fn respond_with_batter(state: State, game: Str, cell: Cell) -> Response {
+pub fn respond_with_batter(state: State, game: Str, cell: Cell) -> Response {
   entry = state.batters.get((game, cell)) else panic("it has just been given an account")
   http.json_of(200, scoresheet.view(game, cell, entry))
 }
 
-fn check_account(state: State, game: Game, cell: Cell, account: Account, today: time.Date) {
+pub fn check_account(state: State, game: Game, cell: Cell, account: Account, now: Moment) {
   if not state.has_pitchers(game, cell, account) {
     fail error.conflict(
       "a pitcher isn't on the roster of the team in the field",
@@ -75,6 +72,7 @@ fn check_account(state: State, game: Game, cell: Cell, account: Account, today: 
     fail error.conflict("the game has no session on that date", code: "no_session")
   }
 
+  today = calendar.date_at(now)
   if account.throws.any(throws => throws.date > today) {
     fail error.conflict("that date hasn't come yet", code: "future_date")
   }

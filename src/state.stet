@@ -49,6 +49,7 @@ pub data Entry { batter: Batter, version: Text }
 
 pub data EntryIndexes {
   book: store.Index<(Text, Text)>,  // by game, and each side that has a report
+  unsettled: store.Index<Text>,     // by the name of its Agreement, if it needs a ruling
 }
 
 pub EntryIndexes is store.Indexes<(Text, Cell), Entry> {
@@ -56,6 +57,8 @@ pub EntryIndexes is store.Indexes<(Text, Cell), Entry> {
     for side in Side.all {
       if entry.batter.report_of(side) is not none { @book.add((key.0, side.name)) }
     }
+
+    if entry.batter.needs_ruling() { @unsettled.add(entry.batter.agreement().name) }
   }
 }
 
@@ -173,10 +176,21 @@ pub State is saved_state.Stored {
     tx.guard_rule(
       "only a team's own scorer writes in its book",
       batters.all_changes(before.batters, ((id, _), was, now) => Side.all.all(side => {
-        report_in(was, side) == report_in(now, side)
+        report_in(was, side)?.account == report_in(now, side)?.account
           or (games.get(id) is some(game)
             and before.has_role(tx.user_id, game.squad(side), :scorer))
       })),
+    )
+
+    tx.guard_rule(
+      "only an official settles a batter, and a ruling is never removed",
+      batters.all_changes(before.batters, (_, was, now) => {
+        (old_ruling, new_ruling) = (was?.batter.ruling, now?.batter.ruling)
+        if is_official { return old_ruling is none or new_ruling is not none }
+        old_ruling == new_ruling and Side.all.all(side => {
+          report_in(was, side) == report_in(now, side) or report_in(now, side)?.overruled != true
+        })
+      }),
     )
 
     // Each side has its own quota, so that neither can shut the other out.

@@ -1,6 +1,6 @@
 // These tests break each rule in `State.rules` on purpose. The routes never do, so nothing else
 // would notice if a rule were weakened or removed.
-import ./batter { Throws }
+import ./batter { Ruling, Throws }
 import ./game { Session }
 
 const opening_day: Date = Date { year: 2027, month: 3, day: 1 }
@@ -15,6 +15,7 @@ const opener: Game = Game {
 }
 
 const leadoff: Cell = Cell { inning: 1, is_bottom: false, trip: 1, slot: 1 }
+const settled_cell: Cell = Cell { ..leadoff, slot: 2 }
 
 fn account_of(pitcher: Id, pitches: batter.Pitches, date: Date = opening_day) -> Account {
   Account { throws: [Throws { pitcher, date, pitches }], finished: true }
@@ -24,6 +25,12 @@ fn put_report(edit state: State, side: Side, account: Account, cell: Cell = lead
   var reported = state.batters.get(("opener", cell))?.batter else Batter {}
   reported.set_report(side, account)
   state.batters.put(("opener", cell), Entry { batter: reported, version: "" })
+}
+
+fn put_ruling(edit state: State, cell: Cell) {
+  var settled = state.batters.get(("opener", cell))?.batter else Batter {}
+  settled.settle(Ruling { account: account_of("oak-ace", 4), note: "" })
+  state.batters.put(("opener", cell), Entry { batter: settled, version: "" })
 }
 
 fn sample() -> State {
@@ -39,6 +46,7 @@ fn sample() -> State {
 
   state.games.put("opener", opener)
   put_report(edit state, :home, account_of("oak-ace", 5))
+  put_ruling(edit state, settled_cell)
   state
 }
 
@@ -134,6 +142,21 @@ test "only a team's own scorer writes in its book" {
   other = each("elm-scorer", "oak-coach", "official")
   expect not is_allowed(other, state => put_report(edit state, :home, lower))
   expect not is_allowed(other, state => state.batters.remove(("opener", leadoff)))
+}
+
+test "only an official settles a batter, and a ruling is never removed" {
+  expect is_allowed("official", state => put_ruling(edit state, leadoff))
+  expect not is_allowed("oak-scorer", state => put_ruling(edit state, leadoff))
+  expect not is_allowed(
+    each("official", "oak-scorer"),
+    state => state.batters.remove(("opener", settled_cell)),
+  )
+
+  overruled = Batter { home: Report { account: account_of("oak-ace", 5), overruled: true } }
+  expect not is_allowed("elm-scorer", state => state.batters.put(("opener", leadoff), Entry {
+    batter: overruled,
+    version: "",
+  }))
 }
 
 test "a book has at most 500 batters" {

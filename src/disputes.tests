@@ -1,0 +1,71 @@
+import tasks
+import server/scenarios
+import ./scenes { league, rule_on, threw, with_server, League }
+
+fn charged(it: League) -> Int {
+  it.chief.get("/games/opener/batters").int_at("pitchers.0.charged")
+}
+
+test "an official finds a dispute and settles it" with scenarios {
+  with_server(() => {
+    it = league()
+    _ = it.home("top-1-1-1", threw("al", 1))
+    _ = it.home("top-1-1-2", threw("al", 4))
+    version = it.away("top-1-1-2", threw("al", 9)).text_at("version")
+    disputes = it.chief.get("/disputes")
+    expect disputes.text_at("batters.0.batter") == "top-1-1-2"
+    expect disputes.text_at("batters.1.status") == "one_sided"
+    expect it.coach.get("/disputes").status() == 403
+    expect rule_on(it.oak_scorer, "top-1-1-2", version, threw("al", 4)).status() == 403
+    expect charged(it) == 10
+
+    // Sending it twice does no harm.
+    for _ in 0..2 {
+      expect rule_on(it.chief, "top-1-1-2", version, threw("al", 5)).text_at("status") == "settled"
+    }
+
+    expect charged(it) == 6 and it.chief.get("/disputes").int_at("batters.size") == 1
+  })
+}
+
+test "a ruling can strike out a batter, and is checked as a report is" with scenarios {
+  with_server(() => {
+    it = league()
+    version = it.away("top-1-1-1", threw("al", 9)).text_at("version")
+    expect rule_on(it.chief, "top-1-1-2", version, threw("al", 9)).status() == 404
+    expect rule_on(it.chief, "top-1-1-1", version, threw("cy", 9)).text_at("error")
+      == "not_on_roster"
+    expect rule_on(it.chief, "top-1-1-1", version, `{"throws":[],"finished":true}`).status() == 200
+    expect charged(it) == 0
+  })
+}
+
+test "a scorer can reopen a settled batter, but can't lower it" with scenarios {
+  with_server(() => {
+    it = league()
+    version = it.home("top-1-1-1", threw("al", 3)).text_at("version")
+    expect rule_on(it.chief, "top-1-1-1", version, threw("al", 6)).status() == 200
+    expect it.home("top-1-1-1", threw("al", 3)).text_at("status") == "settled"
+    expect it.home("top-1-1-1", threw("al", 2)).text_at("status") == "disputed"
+    expect charged(it) == 6
+    expect it.oak_scorer.delete("/games/opener/batters/top-1-1-1/reports/home").status() == 204
+    expect charged(it) == 6
+  })
+}
+
+test "a ruling never overrules a report that arrives at the same time" with scenarios {
+  with_server(() => {
+    it = league()
+    version = it.home("top-1-1-1", threw("al", 3)).text_at("version")
+    (ruling, _) = simulate(
+      only: [],
+      () => tasks.all(
+        () => rule_on(it.chief, "top-1-1-1", version, threw("al", 2)),
+        () => it.away("top-1-1-1", threw("al", 8)),
+      ),
+    )
+
+    expect ruling.status() == 200 or ruling.text_at("error") == "stale_version"
+    expect charged(it) == 8
+  })
+}
