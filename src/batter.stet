@@ -89,6 +89,9 @@ pub fn Batter.agreement(self) -> Agreement {
 
 pub fn Batter.needs_ruling(self) -> Bool { @agreement() is :one_sided | :disputed }
 
+// Whether an official has ruled that there was no such batter.
+pub fn Batter.is_void(self) -> Bool { @standing().all(account => account.throws.is_empty()) }
+
 // Whether every account that stands has this pitcher in the middle of the batter on that date.
 pub fn Batter.is_facing(self, pitcher: Str, date: Date) -> Bool {
   accounts = @standing()

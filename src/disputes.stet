@@ -31,7 +31,7 @@ fn list_disputes(_: Official, request: Request, paging: Paging) -> DisputesView 
   })
 }
 
-// `version` is that of the batter as the official saw it. An account with no throws strikes it out.
+// `version` is that of the batter as the official saw it. An account with no throws voids it.
 data NewRuling is Json { version: Text, account: Account, note: Note = "" }
 
 fn settle(caller: Official, request: Request, game: Id, batter: Cell, new: NewRuling) -> Response {

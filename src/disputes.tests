@@ -28,7 +28,7 @@ test "an official finds a dispute and settles it" with scenarios {
   })
 }
 
-test "a ruling can strike out a batter, and is checked as a report is" with scenarios {
+test "a ruling can void a batter, and is checked as a report is" with scenarios {
   with_server(() => {
     it = league()
     version = it.away("top-1-1-1", threw("al", 9)).text_at("version")

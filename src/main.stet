@@ -11,6 +11,7 @@ import server/http
 import server/members
 import server/saved_state
 import ./accounts
+import ./availability
 import ./disputes
 import ./levels
 import ./players
@@ -29,6 +30,7 @@ fn add_routes(edit router: http.Router<Text>) {
   scoring.add_routes(edit router)
   scoresheet.add_routes(edit router)
   disputes.add_routes(edit router)
+  availability.add_routes(edit router)
   router.health("/healthz", () => true)
 }
 

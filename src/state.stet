@@ -48,8 +48,9 @@ pub GameIndexes is store.Indexes<Text, Game> {
 pub data Entry { batter: Batter, version: Text }
 
 pub data EntryIndexes {
-  book: store.Index<(Text, Text)>,  // by game, and each side that has a report
-  unsettled: store.Index<Text>,     // by the name of its Agreement, if it needs a ruling
+  book: store.Index<(Text, Text)>,     // by game, and each side that has a report
+  unsettled: store.Index<Text>,        // by the name of its Agreement, if it needs a ruling
+  pitcher: store.Index<(Text, Date)>,  // by each pitcher and date in an account that stands
 }
 
 pub EntryIndexes is store.Indexes<(Text, Cell), Entry> {
@@ -59,6 +60,9 @@ pub EntryIndexes is store.Indexes<(Text, Cell), Entry> {
     }
 
     if entry.batter.needs_ruling() { @unsettled.add(entry.batter.agreement().name) }
+    for account in entry.batter.standing() {
+      for throws in account.throws { @pitcher.add((throws.pitcher, throws.date)) }
+    }
   }
 }
 

@@ -1,0 +1,131 @@
+import server/scenarios { Reply, day, move_clock }
+import ./scenes { appoint_new, league, rule_on, schedule, threw, with_server, League }
+
+fn on_day(it: League, day_of_march: Int, squad: Str = "oak") -> Reply {
+  it.chief.get("/squads/{squad}/availability?date=2027-03-{day_of_march.zero_pad(2)}")
+}
+
+// Al is first on both of his rosters.
+fn al_on(it: League, day_of_march: Int, squad: Str = "oak") -> Text {
+  on_day(it, day_of_march, squad).text_at("players.0.status")
+}
+
+// A league in which Al is one pitch short of the limit.
+fn league_at_109() -> League {
+  it = league()
+  _ = it.home("top-1-1-1", threw("al", 99))
+  _ = it.home("top-1-1-2", threw("al", 10))
+  it
+}
+
+test "a coach sees who may pitch today, and how many throws remain" with scenarios {
+  with_server(() => {
+    it = league()
+    _ = it.home("top-1-1-1", threw("al", 45))
+    today = it.coach.get("/squads/oak/availability")
+    expect today.json_at("players.0")
+      == `{"id":"al","name":"al","status":"cleared","pitches":45,`
+        + `"daily_limit":110,"pitches_left":65,"pitches_before_more_rest":5,"available_on":"2027-03-01"}`
+    expect today.int_at("players.1.pitches_before_more_rest") == 30
+    expect al_on(it, 2) == "resting"
+      and on_day(it, 2).text_at("players.0.available_on") == "2027-03-03"
+
+    expect it.elm_scorer.get("/squads/oak/availability").status() == 404
+    expect it.coach.get("/squads/oak/availability?date=9999-12-31").status() == 200
+    expect it.coach.get("/squads/oak/availability?date=0000-01-01").text_at("error") == "no_limits"
+  })
+}
+
+test "the higher count decides rest until the dispute is settled" with scenarios {
+  with_server(() => {
+    it = league()
+    _ = it.home("top-1-1-1", threw("al", 30))
+    version = it.away("top-1-1-1", threw("al", 31)).text_at("version")
+    expect al_on(it, 2) == "resting"
+    expect rule_on(it.chief, "top-1-1-1", version, threw("al", 30)).status() == 200
+    expect al_on(it, 2) == "cleared"
+  })
+}
+
+test "a pitcher at the limit finishes the batter, and is never cleared for another" with scenarios {
+  with_server(() => {
+    it = league_at_109()
+    expect al_on(it, 1) == "cleared"
+    _ = it.home("top-1-1-3", threw("al", 3, finished: false))
+    expect al_on(it, 1) == "finish_batter" and al_on(it, 1, "oak-jv") == "at_limit"
+    _ = it.away("top-1-1-3", threw("al", 4))
+    expect al_on(it, 1) == "at_limit"
+
+    // If he faces another anyway, those pitches count too.
+    _ = it.home("top-1-1-4", threw("al", 2, finished: false))
+    expect al_on(it, 1) == "at_limit" and on_day(it, 1).int_at("players.0.pitches") == 115
+    expect on_day(it, 1).text_at("players.0.available_on") == "2027-03-05"
+  })
+}
+
+test "a batter who was left unfinished isn't the current one once play has moved on"
+    with scenarios {
+  with_server(() => {
+    it = league_at_109()
+    _ = it.home("top-1-1-3", threw("al", 3, finished: false))
+    version = it.away("bottom-1-1-1", threw("cy", 1)).text_at("version")
+    expect al_on(it, 1) == "at_limit"
+    expect rule_on(it.chief, "bottom-1-1-1", version, `{"throws":[],"finished":true}`).status()
+      == 200
+    expect al_on(it, 1) == "finish_batter"
+
+    // Nor is it once he has pitched in the second game of a doubleheader.
+    start = each("2027-03-01 08:00", "2027-03-01 08:30")
+    expect schedule(it.chief, "nightcap", "oak", "elm", [start]).status() == 200
+    _ = it.home("top-1-1-1", threw("al", 1), "nightcap")
+    expect al_on(it, 1) == "at_limit"
+  })
+}
+
+test "pitches for two squads on one date add up, under the stricter limits" with scenarios {
+  with_server(() => {
+    it = league()
+    expect schedule(it.chief, "jv", "oak-jv", "elm", ["2027-03-01 06:00"]).status() == 200
+    _ = it.away("top-1-1-1", threw("al", 40), "jv")
+    _ = it.home("top-1-1-1", threw("al", 30))
+    expect it.chief.delete("/squads/oak-jv/roster/al").status() == 204
+    expect on_day(it, 1).int_at("players.0.pitches_left") == 15
+    expect al_on(it, 5) == "resting" and al_on(it, 6) == "cleared"
+  })
+}
+
+test "a game that's suspended in the middle of a batter counts each pitch on its own date"
+    with scenarios {
+  with_server(() => {
+    it = league()
+    version = it.home("top-1-1-1", threw("al", 31, finished: false)).text_at("version")
+    expect rule_on(it.chief, "top-1-1-1", version, threw("al", 30, finished: false)).status() == 200
+    expect schedule(it.chief, "opener", "oak", "elm", ["2027-03-01 08:00", "2027-03-02 08:00"])
+        .status()
+      == 200
+    move_clock(day)
+    _ = it.home(
+      "top-1-1-1",
+      `{"throws":[{"pitcher":"al","date":"2027-03-01","pitches":30},`
+        + `{"pitcher":"al","date":"2027-03-02","pitches":2}],"finished":true}`,
+    )
+
+    expect on_day(it, 1).int_at("players.0.pitches") == 30
+    expect on_day(it, 2).int_at("players.0.pitches") == 2
+    expect al_on(it, 2) == "cleared" and al_on(it, 3) == "cleared"
+  })
+}
+
+test "the longest rest is served in full, even if later limits are looser" with scenarios {
+  with_server(() => {
+    it = league()
+    strict = `{"daily_limit":50,"rest":[{"from_pitches":1,"days":30}]}`
+    expect it.chief.put("/levels/varsity/limits/2027-03-01", strict).status() == 200
+    expect it.chief.put("/levels/varsity/limits/2027-03-02", `{"daily_limit":200,"rest":[]}`)
+        .status()
+      == 200
+    _ = it.home("top-1-1-1", threw("al", 1))
+    expect al_on(it, 31) == "resting"
+    expect on_day(it, 31).text_at("players.0.available_on") == "2027-04-01"
+  })
+}
