@@ -12,17 +12,18 @@ pub type Official = http.Staff<Text>
 pub type Chief = verbs.HasRole<Text, chief_role>
 
 // What someone may want to do with a squad.
-pub type Action = see_squad | keep_book
+pub type Action = see_squad | see_history | keep_book
 
 table role_may(role: Role, action: Action) -> Bool {
-  _       | :see_squad => true
-  :scorer | :keep_book => true
-  :coach  | :keep_book => false
+  _       | :see_squad   => true
+  :coach  | :see_history => true
+  :scorer | :keep_book   => true
+  _       | _            => false
 }
 
 table official_may(action: Action) -> Bool {
-  :see_squad => true
-  :keep_book => false  // An official corrects a count by a ruling, which everyone can see.
+  :see_squad or :see_history => true
+  :keep_book                 => false  // An official corrects a count by a ruling, which both teams can see.
 }
 
 // Who is asking. The fields are private, so that handlers can't test them.
@@ -44,7 +45,8 @@ pub fn Viewer.may(self, state: State, squad: Str, action: Action) -> Bool {
 
 // Someone else's squad gets 404, as if it didn't exist.
 pub fn Viewer.squad(self, state: State, id: Str, action: Action) -> Squad {
-  if not @may(state, id, action) { fail error.not_found() }
+  if not @may(state, id, :see_squad) { fail error.not_found() }
+  if not @may(state, id, action) { fail error.forbidden(code: "not_allowed") }
   error.found(state.squads.get(id))
 }
 
@@ -62,4 +64,11 @@ pub fn Viewer.game_to_score(self, state: State, id: Str, side: Side) -> Game {
   }
 
   game
+}
+
+// A history has the player's games for other squads too, so a coach loses it when he leaves.
+pub fn Viewer.permit_history(self, state: State, squad: Str, player: Str) {
+  _ = @squad(state, squad, :see_history)
+  membership = error.found(state.rosters.get((squad, player)))
+  if membership is :left and not @is_official { fail error.not_found() }
 }

@@ -13,6 +13,7 @@ import server/saved_state
 import ./accounts
 import ./availability
 import ./disputes
+import ./history
 import ./levels
 import ./players
 import ./schedule
@@ -31,6 +32,7 @@ fn add_routes(edit router: http.Router<Text>) {
   scoresheet.add_routes(edit router)
   disputes.add_routes(edit router)
   availability.add_routes(edit router)
+  history.add_routes(edit router)
   router.health("/healthz", () => true)
 }
 
