@@ -15,6 +15,8 @@ pub type Sessions = List<Session>
 pub data Game { home: Id, away: Id, sessions: Sessions }
 
 pub fn Game.squad(self, side: Side) -> Str {
+  claim result == if side is :home { @home } else { @away }
+
   match side {
     :home => @home
     :away => @away

@@ -92,6 +92,10 @@ pub fn State.limits_on(self, level: Str, date: Date) -> Limits? {
 }
 
 pub fn State.has_role(self, member: Str, squad: Str, role: Role) -> Bool {
+  // The rules and the routes both call this, so only this claim would notice a mistake in it.
+  claim result
+    == (@appointments.row((squad, member)) is some(row) and any held in row.roles { held == role })
+
   @appointments.get((squad, member)) is some(appointment) and appointment.roles.has(role)
 }
 
@@ -125,39 +129,45 @@ pub State is saved_state.Stored {
     State { limits, squads, appointments, players, rosters, games, batters } = after
     is_official = tx.role >= official_role
 
-    tx.guard_rule(
+    kept_limits = tx.keeps_rule(
       "only an official sets limits, and they're never removed",
       limits.all_changes(before.limits, (_, _, row) => is_official and row is not none),
     )
+    proved require kept_limits
 
-    tx.guard_rule(
+    kept_squads = tx.keeps_rule(
       "only an official sets up squads, and they're never removed",
       squads.all_changes(before.squads, (_, _, row) => is_official and row is not none),
     )
+    proved require kept_squads
 
-    tx.guard_rule(
+    kept_staff = tx.keeps_rule(
       "only an official appoints and dismisses staff",
       appointments.all_changes(before.appointments, (_, _, _) => is_official),
     )
+    proved require kept_staff
 
-    tx.guard_rule(
+    kept_rosters = tx.keeps_rule(
       "only an official edits players and rosters, and neither is forgotten",
       players.all_changes(before.players, (_, _, row) => is_official and row is not none)
         and rosters.all_changes(before.rosters, (_, _, row) => is_official and row is not none),
     )
+    proved require kept_rosters
 
-    tx.guard_rule(
+    kept_games = tx.keeps_rule(
       "only an official schedules games, and they're never removed",
       games.all_changes(before.games, (_, _, row) => is_official and row is not none),
     )
+    proved require kept_games
 
     // Otherwise the pitches that it has thrown would be judged by another level's limits.
-    tx.guard_rule(
+    kept_level = tx.keeps_rule(
       "a squad's level is fixed once it has a game",
       squads.all_changes(before.squads, (id, was, now) => {
-        was?.level == now?.level or before.games.count_by(it => it.squad, id) == 0
+        was is none or was?.level == now?.level or before.games.count_by(it => it.squad, id) == 0
       }),
     )
+    proved require kept_level
 
     tx.guard_rule(
       "a game keeps the squads and dates of its pitches",
@@ -177,7 +187,7 @@ pub State is saved_state.Stored {
       }),
     )
 
-    tx.guard_rule(
+    kept_own_book = tx.keeps_rule(
       "only a team's own scorer writes in its book",
       batters.all_changes(before.batters, ((id, _), was, now) => Side.all.all(side => {
         report_in(was, side)?.account == report_in(now, side)?.account
@@ -185,8 +195,9 @@ pub State is saved_state.Stored {
             and before.has_role(tx.user_id, game.squad(side), :scorer))
       })),
     )
+    proved require kept_own_book
 
-    tx.guard_rule(
+    kept_rulings = tx.keeps_rule(
       "only an official settles a batter, and a ruling is never removed",
       batters.all_changes(before.batters, (_, was, now) => {
         (old_ruling, new_ruling) = (was?.batter.ruling, now?.batter.ruling)
@@ -196,6 +207,7 @@ pub State is saved_state.Stored {
         })
       }),
     )
+    proved require kept_rulings
 
     // Each side has its own quota, so that neither can shut the other out.
     tx.guard_rule(
