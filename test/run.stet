@@ -1,13 +1,21 @@
-// Tries the built server, with real sockets and files.
+// Sends the built server the largest game that it allows, kills it, and reads everything back.
 import exec
 import json { Json }
 import settings
+import tasks
 import web
 
 data Login is Json { name: Text, password: Text }
-data Session is Json { token: Text }
+data Session is Json { id: Text, token: Text }
+data Throws is Json { pitcher: Text, date: Text, pitches: Int }
+data Account is Json { throws: List<Throws>, finished: Bool }
+data Start is Json { date: Text, time: Text }
+data Game is Json { home: Text, away: Text, sessions: List<Start> }
 
 const admin: Login = Login { name: "chief", password: "a long password" }
+const batters_in_book = 500
+const throws_in_account = 8
+const most_pitches = 99
 
 // Starts the server, and waits until it says that it's ready.
 fn start() -> exec.Child {
@@ -27,13 +35,91 @@ fn start() -> exec.Child {
   server
 }
 
+fn put(api: web.Client, path: Url, body: json.Whole) {
+  _ = api.request(path, web.Request { method: "PUT", body: :json(body) })
+}
+
+fn march(day: Int) -> Text { "2024-03-{day.zero_pad(2)}" }
+
+// The chief also scores for both squads.
+fn set_up_game(api: web.Client, chief: Str, pitcher: Str) {
+  put(
+    api,
+    "/levels/varsity/limits/2024-01-01",
+    `{"daily_limit":110,"rest":[{"from_pitches":76,"days":3}]}`,
+  )
+  for squad in ["oak", "elm"] {
+    put(api, "/squads/{squad}", `{"name":"A squad","level":"varsity"}`)
+    put(api, "/squads/{squad}/staff/{chief}", `{"roles":["scorer"]}`)
+  }
+
+  put(api, "/players/{pitcher}", `{"name":"Iron Arm"}`)
+  put(api, "/squads/oak/roster/{pitcher}", "\{}")
+  sessions = List.filled_by(20, at => Start { date: march(at + 1), time: "16:00" })
+  put(api, "/games/marathon", json.encode(Game { home: "oak", away: "elm", sessions }))
+}
+
+// The books have no batter in common, and every batter spans as many dates as it can.
+fn fill_books(api: web.Client, pitcher: Str) {
+  throws = List.filled_by(throws_in_account, at => Throws {
+    pitcher,
+    date: march(at + 1),
+    pitches: most_pitches,
+  })
+
+  account = Account { throws, finished: true }
+  _ = tasks.map_index(2 * batters_in_book, 16, at => {
+    side = if at % 2 == 0 { "home" } else { "away" }
+    put(
+      api,
+      "/games/marathon/batters/top-{1 + at / 20}-1-{1 + at % 20}/reports/{side}",
+      json.encode(account),
+    )
+  })
+
+  one_more = web.Request { method: "PUT", body: :json(json.encode(account)) }
+  status = api.send("/games/marathon/batters/top-99-1-1/reports/home", one_more).status()
+  if status != 409 { panic("a full book did not refuse another batter") }
+}
+
+fn read_back(api: web.Client, path: Url) -> json.Doc {
+  began = Clock.monotonic()
+  reply = api.get(path)
+  Console.print("{reply.body.size} bytes in {Clock.monotonic() - began}")
+  json.parse(reply.body)
+}
+
 fn main() {
   url = settings.url("URL") else panic("URL isn't set")
   var api = web.Client { site: web.site(url) }, server = start()
-  token = api.post_json<Session>("/login", json.encode(admin)).token
-  api.auth = web.bearer_from_secret(copy token, url)
-  limits = web.Request { method: "PUT", body: :json(`{"daily_limit":110,"rest":[]}`) }
-  _ = api.request("/levels/varsity/limits/2027-01-01", limits)
+  session = api.post_json<Session>("/login", json.encode(admin))
+  api.auth = web.bearer_from_secret(copy session.token, url)
+  pitcher = "a".repeat(64)
+  set_up_game(api, session.id, pitcher)
+  fill_books(api, pitcher)
+
+  _ = exec.stop(server, :kill, 0s)
+  server = start()
+  each_date = 2 * batters_in_book * most_pitches
+  last_date = march(throws_in_account)
+  counts = [
+    read_back(api, "/games/marathon/batters").at("pitchers").item(0).at("charged").int(),
+    read_back(api, "/squads/oak/availability?date={last_date}")
+      .at("players")
+      .item(0)
+      .at("pitches")
+      .int(),
+    read_back(api, "/squads/oak/roster/{pitcher}/days?from=2024-01-01&through=2024-12-31")
+      .at("days")
+      .item(0)
+      .at("pitches")
+      .int(),
+  ]
+
+  if counts.any(count => count != each_date) { panic("pitches were lost") }
+  if read_back(api, "/disputes?limit=200").at("batters").items().count() != 200 {
+    panic("disputes were lost")
+  }
 
   if exec.stop(server, :term, 10s) is not :exited(0) { panic("the server didn't stop cleanly") }
 }
