@@ -45,7 +45,12 @@ fn main() {
   host = settings.host("HOST") else "127.0.0.1"
   port = settings.port("PORT") else 8080
   local_zone = zone.local(system.time_zone())
-  http_config = http.Config { max_body: 65_536, staff_role: official_role }
+  http_config = http.Config {
+    max_body: 65_536,
+    staff_role: official_role,
+    // With these, the log says who changed which batter, roster or limit.
+    logged_params: ["level", "from", "squad", "member", "player", "game", "batter", "side"],
+  }
 
   // Check the settings first, since opening the data may upgrade it, and that can't be undone.
   http_config.validate(host)
