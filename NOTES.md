@@ -10,6 +10,11 @@
 - **Does one scorer's word count before the other has reported?** Yes, in full.
 - **Who settles a dispute?** An official does, by a ruling. It also ends if the scorers correct their
   books so that they agree.
+- **Is a pitcher cleared again if the count that put him at the limit comes down?** Yes. After a
+  correction, a ruling or a raised limit, he hasn't reached it.
+- **What if the scorers put one batter in different places in their books?** The service doesn't
+  guess that they're the same. Both are `one_sided` and both count, until a scorer withdraws one or
+  an official voids it.
 
 ## Rules that must always hold
 
@@ -23,3 +28,27 @@
 6. Only officials set limits, rosters and schedules, or settle disputes. Only a team's own scorers
    write in its book.
 7. A report that was acknowledged is never lost, and one that's sent twice counts once.
+
+## Other rules
+
+- Rest is whole calendar days, beginning the day after the pitches. So a pitcher may throw in both
+  games of a doubleheader, up to the daily limit.
+- Rest periods that overlap run together, and aren't added.
+- Pitches are judged by the limits of their own date, at the level of the pitcher's squad. Replacing
+  the limits that took effect on a date judges that period's pitches again.
+- Pitches over a limit or on a rest day are accepted and counted. No penalty is given.
+- If the books name different pitchers or dates for a batter, each is charged until that's settled.
+- A report that changes after a ruling counts again, and reopens the dispute if its count differs.
+  A ruling can be replaced, but not removed, and is refused if the batter has changed since its `version`.
+- The current batter is the last one reported, in playing order, in the pitcher's last game of the
+  date. No standing account may call him finished, and only the squad in the field sees `finish_batter`.
+- Availability for a date goes by the pitches through that date, and ignores later ones.
+- A report is refused if its pitcher has never been on the fielding squad's roster, or its date isn't
+  one of the game's or hasn't come yet. An official has to mend the roster or the schedule first.
+- A game can only be scheduled once both squads' levels have limits. A squad's level is fixed once it
+  has a game, and a game's squads are fixed once it has a batter.
+- A coach loses a player's history when the player leaves the roster.
+- Limits, squads, players, games and accounts are never deleted, and the chief can't be dismissed.
+- Sizes: a limit is at most 999 pitches and a rest 30 days. A game has at most 20 sessions, 99 innings,
+  99 trips through the order and 20 slots in it. A book has at most 500 batters, an account 8 entries
+  of 99 pitches, and a history 366 days.

@@ -1,3 +1,133 @@
 # Pitch Counts and Rest
 
 An HTTP service that meters high school pitchers' throws against daily limits and required rest.
+Officials enter each level's limits, both teams' scorers report batter by batter, and coaches see who
+may pitch on a date. Where the two books disagree, the higher count decides until that's settled.
+
+## Running it
+
+    stet build
+    ADMIN_NAME=chief ADMIN_PASSWORD='a long password' TZ=America/Chicago tmp/main
+
+| Setting | What it's for |
+|-|-|
+| `ADMIN_NAME`, `ADMIN_PASSWORD` | The chief official's account, which is made at the first start |
+| `TZ` | The federation's time zone, which decides what today is. By default it's the machine's |
+| `HOST`, `PORT`, `HOSTS` | Where it listens (127.0.0.1:8080 by default), and the host names that it answers to |
+| `DATA` | The folder for its data, which is data/ by default |
+
+## An example
+
+In another shell, set up a game, and have its scorers disagree:
+
+```sh
+url=http://127.0.0.1:8080
+field() { sed "s/.*\"$1\":\"\([^\"]*\)\".*/\1/"; }
+put() { curl -s -X PUT "$url$2" -H "Authorization: Bearer $1" --json "$3"; echo; }
+get() { curl -s "$url$2" -H "Authorization: Bearer $1"; echo; }
+chief=$(curl -s $url/login --json '{"name":"chief","password":"a long password"}' | field token)
+
+put $chief /levels/varsity/limits/2026-01-01 '{"daily_limit":110,"rest":[
+  {"from_pitches":31,"days":1},{"from_pitches":51,"days":2},{"from_pitches":76,"days":3}]}'
+put $chief /squads/oak '{"name":"Oak Hill","level":"varsity"}'
+put $chief /squads/elm '{"name":"Elm Park","level":"varsity"}'
+put $chief /players/al '{"name":"Al Reyes"}'
+put $chief /squads/oak/roster/al ''
+put $chief /games/opener '{"home":"oak","away":"elm","sessions":[{"date":"2026-04-06","time":"16:00"}]}'
+
+ann=$(curl -s $url/join --json '{"name":"ann","password":"oak keeps score"}')
+bea=$(curl -s $url/join --json '{"name":"bea","password":"elm keeps score"}')
+put $chief /squads/oak/staff/$(echo $ann | field id) '{"roles":["coach","scorer"]}'
+put $chief /squads/elm/staff/$(echo $bea | field id) '{"roles":["scorer"]}'
+ann=$(echo $ann | field token) bea=$(echo $bea | field token)
+
+threw() { echo '{"throws":[{"pitcher":"al","date":"2026-04-06","pitches":'$1'}],"finished":true}'; }
+for slot in 1 2 3 4; do
+  put $ann /games/opener/batters/top-1-1-$slot/reports/home "$(threw 6)"
+  put $bea /games/opener/batters/top-1-1-$slot/reports/away "$(threw 6)"
+done
+put $ann /games/opener/batters/top-1-1-5/reports/home "$(threw 6)"
+put $bea /games/opener/batters/top-1-1-5/reports/away "$(threw 7)"
+get $ann '/squads/oak/availability?date=2026-04-07'    # resting, since 31 counts
+
+version=$(get $chief /disputes | field version)
+put $chief /games/opener/batters/top-1-1-5/ruling '{"version":"'$version'","account":'"$(threw 6)"'}'
+get $ann '/squads/oak/availability?date=2026-04-07'    # cleared, since it was 30
+```
+
+## Routes
+
+Bodies are JSON. Officials choose the ids, from lower-case letters, digits and hyphens. A member's id
+comes from `/join`. A squad's *staff* are its coaches and scorers, and officials can read all that
+they can. Lists marked † come in pages: pass a page's `next` as `?cursor=`, and up to 200 as `?limit=`.
+
+| Route | Who | What |
+|-|-|-|
+| `POST /join`, `/login`, `/logout` | anyone | `{name, password}` gives an `id` and a bearer `token` |
+| `PUT`, `DELETE /officials/:member` | the chief | Appoints or dismisses an official |
+| `PUT /levels/:level/limits/:from` | officials | `{daily_limit, rest: [{from_pitches, days}]}`, from that date on |
+| `GET /levels/:level/limits` | any member | The level's limits, by date |
+| `PUT /squads/:squad` | officials | `{name, level}` |
+| `GET /squads` † | any member | The squads that the caller may see |
+| `PUT`, `DELETE /squads/:squad/staff/:member` | officials | `{roles}`, with `coach`, `scorer` or both |
+| `PUT /players/:player`, `GET /players` † | officials | `{name}` |
+| `PUT`, `DELETE /squads/:squad/roster/:player` | officials | A player joins or leaves |
+| `GET /squads/:squad/staff`, `/roster`, `/games` † | its staff | |
+| `PUT /games/:game` | officials | `{home, away, sessions: [{date, time}]}`. To resume a suspended game, send it again with another session |
+| `GET /games/:game` | both staffs | The game and both rosters |
+| `PUT`, `DELETE /games/:game/batters/:batter/reports/:side` | that side's scorers | An account of the batter. The side is `home` or `away` |
+| `GET /games/:game/batters?unsettled=` | both staffs | Both books side by side, and each pitcher's totals |
+| `GET /disputes` † | officials | Every batter that's `disputed` or `one_sided` |
+| `PUT /games/:game/batters/:batter/ruling` | officials | `{version, account, note}`, with the `version` that the official saw |
+| `GET /squads/:squad/availability?date=` | its staff | Who may pitch, today by default |
+| `GET /squads/:squad/roster/:player/days?from=&through=` | its coaches | His pitches and rest, for every squad |
+| `GET /healthz` | anyone | |
+
+**A batter** is named by his place in the scorebook, which is how the books are aligned. `top-3-2-7`
+is in the top of the third, on the second trip through the batting order, in the seventh slot. So a
+batter whom one scorer misses doesn't shift the rest. He's `agreed`, `disputed`, `one_sided` (in only
+one book) or `settled`.
+
+**An account** is `{throws: [{pitcher, date, pitches}], finished}`. `throws` has a second entry if the
+pitcher changes, or the game is suspended, in the middle of the batter. A new report replaces that
+side's last one, so a scorer can send it pitch by pitch with `"finished": false`, or to correct it. A
+ruling with no throws voids the batter.
+
+**Availability** gives these for each player:
+
+| Field | Meaning |
+|-|-|
+| `status` | `cleared`, `finish_batter` (at the limit, and may only finish this batter), `at_limit` or `resting` |
+| `pitches`, `daily_limit` | His count on that date, for every squad, and the lowest limit that applies |
+| `pitches_left` | Throws until that limit, or 0 unless he's cleared |
+| `pitches_before_more_rest` | How many of those he can throw without needing another day of rest |
+| `available_on` | The first date, from that one on, when he can face a new batter |
+
+## What's proved, and what's tested
+
+**Proved,** for every input:
+- A batter is charged at the highest count among the two reports and the ruling, leaving out reports
+  that were overruled. A ruling sets the count. No scorer's report takes it below the other book's
+  standing count or the ruling's, and a changed report is never ignored.
+- Given a player's outings, he's cleared exactly when it's not a rest day and his count is under every
+  limit that applies. At the limit, he may only finish a current batter whom he began under it.
+  Higher counts never clear someone whom lower counts wouldn't.
+- Given his outings, throwing the number that's shown before more rest adds no rest day, and one more
+  does, or goes over the limit.
+- No route lets anyone but an official change limits, squads, staff, players, rosters, games or
+  rulings, or anyone but a team's own scorers change the accounts in its book. This trusts the server
+  library's sign-in and store.
+
+**Checked at every write:** pitches belong to a game's dates and to the squad in the field, a game
+keeps the squads and dates of its pitches, and a book stays within its quota.
+
+**Only tested:**
+- Gathering a player's outings from the stored batters, choosing the limits for each, and finding the
+  current batter. Those and the days of rest that remain are compared with a plain model.
+- Each batter's status, the scoresheet's totals, the replies' JSON, who may read what, and who may
+  appoint officials.
+- That acknowledged reports survive crashes, power cuts, retries and scorers who write at once.
+- The largest game that's allowed, on the built server.
+
+A season of 300 squads and 250,000 batters took under 100 MB of memory when it was measured by hand,
+and a squad's availability took about 3 ms.
