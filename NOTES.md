@@ -42,6 +42,8 @@
   A ruling can be replaced, but not removed, and is refused if the batter has changed since its `version`.
 - The current batter is the last one reported, in playing order, in the pitcher's last game of the
   date. No standing account may call him finished, and only the squad in the field sees `finish_batter`.
+  He's no longer current once either squad has a batter, on that date, in another game that begins at
+  the same time or later.
 - Availability for a date goes by the pitches through that date, and ignores later ones.
 - A report is refused if its pitcher has never been on the fielding squad's roster, or its date isn't
   one of the game's or hasn't come yet. An official has to mend the roster or the schedule first.

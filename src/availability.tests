@@ -1,4 +1,4 @@
-import server/scenarios { Reply, day, move_clock }
+import server/scenarios { Reply, TestClient, day, move_clock }
 import ./scenes { appoint_new, league, rule_on, schedule, threw, with_server, League }
 
 fn on_day(it: League, day_of_march: Int, squad: Str = "oak") -> Reply {
@@ -78,6 +78,54 @@ test "a batter who was left unfinished isn't the current one once play has moved
     start = each("2027-03-01 08:00", "2027-03-01 08:30")
     expect schedule(it.chief, "nightcap", "oak", "elm", [start]).status() == 200
     _ = it.home("top-1-1-1", threw("al", 1), "nightcap")
+    expect al_on(it, 1) == "at_limit"
+  })
+}
+
+// Al has reached 111 on a batter who was left unfinished, and another game is set for that date.
+// Ash is a third school, for which Di pitches. Returns that game's home scorer too.
+fn left_unfinished_before(home: Str, away: Str, starts: [Str]) -> (League, TestClient) {
+  it = league_at_109()
+  _ = it.home("top-1-1-3", threw("al", 2, finished: false))
+  scenes.add_squad(it.chief, "ash", "varsity")
+  scenes.add_player(it.chief, "di", ["ash"])
+  expect schedule(it.chief, "other", home, away, starts).status() == 200
+  (scorer, id) = scenes.join("other-scorer")
+  expect it.chief.put("/squads/{home}/staff/{id}", `{"roles":["scorer"]}`).status() == 200
+  expect al_on(it, 1) == "finish_batter"
+  (it, scorer)
+}
+
+const other_leadoff = "/games/other/batters/top-1-1-1/reports/home"
+
+test "play has moved on once either squad has begun a later game, whoever pitches in it"
+    with scenarios {
+  with_server(() => {
+    (home, away, pitcher, start, status) = each(
+      ("oak", "elm", "bo", "14:00", "at_limit"),
+      ("ash", "oak", "di", "14:00", "at_limit"),  // Oak has only batted so far.
+      ("elm", "ash", "cy", "14:00", "at_limit"),  // The batter's own squad has left.
+      ("oak", "elm", "bo", "08:00", "at_limit"),  // They begin together, so either may be over.
+      ("oak", "elm", "bo", "06:00", "finish_batter"),
+      ("ash", "oak-jv", "di", "14:00", "finish_batter"),
+    )
+
+    (it, scorer) = left_unfinished_before(home, away, ["2027-03-01 {start}"])
+    expect scorer.put(other_leadoff, threw(pitcher, 1)).status() == 200
+    expect al_on(it, 1) == status
+    expect scorer.delete(other_leadoff).status() == 204
+    expect al_on(it, 1) == "finish_batter"
+  })
+}
+
+test "a suspended game hasn't resumed until it has a batter on that date" with scenarios {
+  with_server(() => {
+    (it, scorer) = left_unfinished_before("oak", "elm", ["2027-02-27 16:00", "2027-03-01 14:00"])
+    expect scorer.put(other_leadoff, threw("bo", 1, "2027-02-27")).status() == 200
+    expect al_on(it, 1) == "finish_batter"
+
+    // An intentional walk takes no pitches, but it's still play.
+    expect scorer.put(other_leadoff, threw("bo", 0)).status() == 200
     expect al_on(it, 1) == "at_limit"
   })
 }

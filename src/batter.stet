@@ -92,6 +92,11 @@ pub fn Batter.needs_ruling(self) -> Bool { @agreement() is :one_sided | :dispute
 // Whether an official has ruled that there was no such batter.
 pub fn Batter.is_void(self) -> Bool { @standing().all(account => account.throws.is_empty()) }
 
+// Whether any account that stands has him at the plate on that date.
+pub fn Batter.has_throws_on(self, date: Date) -> Bool {
+  @standing().any(account => account.throws.any(throws => throws.date == date))
+}
+
 // Whether every account that stands has this pitcher in the middle of the batter on that date.
 pub fn Batter.is_facing(self, pitcher: Str, date: Date) -> Bool {
   accounts = @standing()

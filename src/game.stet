@@ -23,6 +23,11 @@ pub fn Game.squad(self, side: Side) -> Str {
   }
 }
 
+// Returns none if the game has no session on that date.
+pub fn Game.start_on(self, date: Date) -> TimeOfDay? {
+  @sessions.first_where(session => session.date == date)?.time
+}
+
 pub fn Game.has_dates(self, account: Account) -> Bool {
   account.throws.all(throws => @sessions.any(session => session.date == throws.date))
 }

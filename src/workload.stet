@@ -1,6 +1,8 @@
 // Follows a player through every squad and game. Nothing here is stored, so a late report, a
 // correction or a ruling takes effect at once.
 import time { Date }
+import ./batter { Batter }
+import ./cell { Cell }
 import ./clearance { Clearance, Outing, OutingPitches }
 import ./game { Game }
 import ./limits { Limits, max_rest_days }
@@ -45,34 +47,56 @@ pub fn clear(state: State, player: Str, squad: Str, limits: Limits, date: Date) 
 }
 
 // Returns none unless he's in the middle of a batter for that squad. A batter whom a scorer forgot
-// to finish mustn't pass for that, so it has to be the last one in his last game of the date.
+// to finish mustn't pass for that, so it has to be the last one in his last game of the date, and
+// neither squad may have gone on to another game.
 fn pitches_to_current_batter(state: State, player: Str, squad: Str, date: Date) -> Int? {
-  game = try last_game(state, appearances_on(state, player, date), date)
+  id = try last_game(state, player, date)
+  game = stored_game(state, id)
+  (cell, batter) = try last_batter(state, id)
+  if game.squad(cell.pitching_side()) != squad or not batter.is_facing(player, date) { return none }
+  if has_moved_on(state, game.home, id, date) or has_moved_on(state, game.away, id, date) {
+    return none
+  }
+
+  batter.charged(player, date)
+}
+
+// Returns none if two games begin together, since either may be over.
+fn last_game(state: State, player: Str, date: Date) -> Text? {
+  appearances = appearances_on(state, player, date)
+  last = try appearances.first_where(it => {
+    not appearances.any(other => follows(state, other.game, it.game, date))
+  })
+
+  last.game
+}
+
+fn last_batter(state: State, game: Str) -> (Cell, Batter)? {
   for row in state.batters.all().under(game).reversed() {
-    (cell, batter) = (row.key().1, row.value().batter)
-    if batter.is_void() { continue }
-    is_for_squad = stored_game(state, game).squad(cell.pitching_side()) == squad
-    return if is_for_squad and batter.is_facing(player, date) {
-      batter.charged(player, date)
-    } else {
-      none
-    }
+    batter = row.value().batter
+    if not batter.is_void() { return (row.key().1, batter) }
   }
 
   none
 }
 
-// Returns none if two games begin together, since either may be over.
-fn last_game(state: State, appearances: [Appearance], date: Date) -> Text? {
-  starts = appearances.map(appearance => {
-    session = stored_game(state, appearance.game).sessions
-        .first_where(session => session.date == date)
-      else panic("pitches are thrown on a game's dates")
-    (session.time, appearance.game)
+// Whether the squad has played, on that date, in a game that follows this one.
+fn has_moved_on(state: State, squad: Str, game: Str, date: Date) -> Bool {
+  state.games.all_with_key(it => it.squad, squad).keys().any(other => {
+    follows(state, other, game, date) and has_play_on(state, other, date)
   })
+}
 
-  (last_time, last) = try starts.max_by(((start, _)) => start)
-  if starts.any(((start, game)) => start == last_time and game != last) { none } else { last }
+fn has_play_on(state: State, game: Str, date: Date) -> Bool {
+  state.batters.all().under(game).any(row => row.value().batter.has_throws_on(date))
+}
+
+// Whether `other` is a different game, which begins no earlier on that date.
+fn follows(state: State, other: Str, game: Str, date: Date) -> Bool {
+  other != game
+    and stored_game(state, other).start_on(date) is some(other_start)
+    and stored_game(state, game).start_on(date) is some(start)
+    and other_start >= start
 }
 
 fn stored_game(state: State, id: Str) -> Game {

@@ -84,9 +84,9 @@ fn Day.rest(self) -> Int {
 }
 
 fn to_open_batter(steps: [Step], pitcher: Pitcher, day: Int, level: Level) -> Int? {
+  // The same visitors play in every game, so only the last one that has begun can be under way.
   contest = try Contest.all.last_where(contest => [1, 2, 3].any(slot => {
-    voices(steps, contest, slot)
-      .any(step => parts(step.said).any(part => part.pitcher == pitcher and part.day == day))
+    voices(steps, contest, slot).any(step => parts(step.said).any(part => part.day == day))
   }))
 
   slot = try [1, 2, 3].last_where(
