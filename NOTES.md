@@ -15,6 +15,9 @@
 - **What if the scorers put one batter in different places in their books?** The service doesn't
   guess that they're the same. Both are `one_sided` and both count, until a scorer withdraws one or
   an official voids it.
+- **Should a past date's `available_on` allow for what he has thrown since?** It doesn't. It's the
+  answer as of that date, so if he pitched again during his rest, only a later date's answer shows it.
+  Today's answer, and any later one, has every pitch that's been reported.
 
 ## Rules that must always hold
 
@@ -28,6 +31,8 @@
 6. Only officials set limits, rosters and schedules, or settle disputes. Only a team's own scorers
    write in its book.
 7. A report that was acknowledged is never lost, and one that's sent twice counts once.
+8. Unless he pitches again, a pitcher is cleared on his `available_on`. He's cleared on no date from
+   the one that was asked about until then.
 
 ## Other rules
 

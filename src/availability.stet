@@ -24,11 +24,10 @@ data PitcherView is Json {
   daily_limit: Int,
   pitches_left: Int,
   pitches_before_more_rest: Int,
-  available_on: Date,  // the first date from this one on when he can face a new batter
+  available_on: Date,
 }
 
-fn view(player: PlayerView, date: Date, decided: Clearance) -> PitcherView {
-  days_to_wait = if decided.status is :cleared { 0 } else { decided.rest_days_left + 1 }
+fn view(player: PlayerView, decided: Clearance) -> PitcherView {
   PitcherView {
     id: player.id,
     name: player.name,
@@ -37,7 +36,7 @@ fn view(player: PlayerView, date: Date, decided: Clearance) -> PitcherView {
     daily_limit: decided.daily_limit,
     pitches_left: decided.pitches_left,
     pitches_before_more_rest: decided.pitches_before_more_rest,
-    available_on: date.plus_days(days_to_wait) else panic("pitches aren't dated in the future"),
+    available_on: decided.available_on else panic("pitches aren't dated in the future"),
   }
 }
 
@@ -56,7 +55,7 @@ fn show_availability(
     limits = state.limits_on(level, date)
       else fail error.conflict("the squad's level has no limits on that date", code: "no_limits")
     views = players.roster(state, squad).map(player => {
-      view(player, date, workload.clear(state, player.id, squad, limits, date))
+      view(player, workload.clear(state, player.id, squad, limits, date))
     })
 
     Availability { date, players: views }

@@ -18,6 +18,8 @@ pub data Clearance {
   pitches_left: Int,              // until he reaches that limit, or 0 unless he's cleared
   pitches_before_more_rest: Int,  // how many of those he can throw without another day of rest
   rest_days_left: Int,            // how many days after the date he has to rest
+  // The first date from this one on when he can face a new batter, unless it's after the year 9999.
+  available_on: Date?,
 }
 
 // `limits` are those of the squad that wants him. If he's in the middle of a batter for that squad,
@@ -48,6 +50,16 @@ pub fn decide(outings: [Outing], date: Date, limits: Limits, to_current_batter: 
     }
   }
 
+  claim 0 <= result.rest_days_left <= max_rest_days
+  claim every day: Int {
+    if day >= 1 {
+      (day <= result.rest_days_left) == owes_rest(outings, date, day)
+    }
+  }
+
+  claim result.available_on
+    == date.plus_days(if result.status is :cleared { 0 } else { result.rest_days_left + 1 })
+
   pitches = pitches_on(outings, date)
   daily_limit = lowest_limit(outings, date, limits)
   status: Status = if is_resting(outings, date) {
@@ -62,6 +74,8 @@ pub fn decide(outings: [Outing], date: Date, limits: Limits, to_current_batter: 
 
   is_cleared = status is :cleared
   most = most_without_more_rest(outings, date, limits)
+  days_left = rest_days_left(outings, date)
+  days_to_wait = if is_cleared { 0 } else { days_left + 1 }
   Clearance {
     status,
     pitches,
@@ -69,7 +83,8 @@ pub fn decide(outings: [Outing], date: Date, limits: Limits, to_current_batter: 
     pitches_left: if is_cleared { daily_limit - pitches } else { 0 },
     // At a stricter level than he has pitched at so far, his first pitch may already cost a day.
     pitches_before_more_rest: if is_cleared { max(most - pitches, 0) } else { 0 },
-    rest_days_left: rest_days_left(outings, date),
+    rest_days_left: days_left,
+    available_on: date.plus_days(days_to_wait),
   }
 }
 
@@ -107,6 +122,11 @@ fn is_resting(outings: [Outing], date: Date) -> Bool {
 }
 
 fn rest_days_left(outings: [Outing], date: Date) -> Int {
+  claim 0 <= result <= max_rest_days
+  claim every day: Int {
+    if day >= 1 { (day <= result) == owes_rest(outings, date, day) }
+  }
+
   var days = 0
   for outing in outings {
     elapsed = time.days_between(outing.date, date)
@@ -191,7 +211,77 @@ spec fn is_rest_day(outings: [Outing], date: Date) -> Bool {
   }
 }
 
+// Whether the pitches through `date` make a rest day of the one that's `day` days after it.
+spec fn owes_rest(outings: [Outing], date: Date, day: Int) -> Bool {
+  any outing in outings {
+    time.days_between(outing.date, date) >= 0
+      and must_rest(outings, outing.date, time.days_between(outing.date, date) + day)
+  }
+}
+
 // ## The harm that must never happen
+
+// A coach who plans by `available_on` finds him cleared on it, for any squad and whatever the
+// limits are by then, unless he has pitched again.
+pub proof fn he_is_cleared_on_the_date_shown(
+  outings: [Outing],
+  date: Date,
+  limits: Limits,
+  to_current_batter: Int?,
+  later_limits: Limits,
+) {
+  require every outing in outings { outing.date <= date }
+
+  spec decided = decide(outings, date, limits, to_current_batter)
+  claim if decided.available_on is some(shown) {
+    shown >= date
+      and decide(outings, shown, if shown == date { limits } else { later_limits }, none).status
+        is :cleared
+  }
+
+  time.epoch_day_round_trip(date)
+  if decided.status is not :cleared and decided.available_on is some(shown) {
+    wait = decided.rest_days_left + 1
+    time.date_round_trip_from_day(time.epoch_day(date) + wait)
+    prove time.days_between(date, shown) == wait
+    prove not owes_rest(outings, date, wait)
+    prove every outing in outings { time.days_between(outing.date, date) >= 0 } by {
+      time.epoch_day_is_monotonic(date, outing.date)
+    }
+
+    time.epoch_day_is_monotonic(date, shown)
+    prove not is_rest_day(outings, shown)
+    prove every outing in outings { outing.date != shown }
+    prove total_on(outings, shown) == 0
+    prove is_under(outings, shown, later_limits, 0)
+  }
+}
+
+// Nor is he kept waiting: no squad could use him on an earlier date.
+pub proof fn he_is_not_cleared_before_the_date_shown(
+  outings: [Outing],
+  date: Date,
+  limits: Limits,
+  to_current_batter: Int?,
+  later: Date,
+  later_limits: Limits,
+) {
+  claim if decide(outings, date, limits, to_current_batter).available_on is some(shown)
+      and date <= later < shown {
+    decide(outings, later, if later == date { limits } else { later_limits }, none).status
+      is not :cleared
+  }
+
+  decided = decide(outings, date, limits, to_current_batter)
+  time.epoch_day_round_trip(date)
+  if decided.available_on is some(shown) and date < later < shown {
+    time.date_round_trip_from_day(time.epoch_day(date) + decided.rest_days_left + 1)
+    time.epoch_day_is_monotonic(date, later)
+    time.epoch_day_is_monotonic(later, shown)
+    prove owes_rest(outings, date, time.days_between(date, later))
+    prove is_rest_day(outings, later)
+  }
+}
 
 // Throwing no more than are shown before more rest never adds a day of it.
 pub proof fn the_throws_shown_cost_no_rest(outings: [Outing], next: Outing, days: Int) {

@@ -32,6 +32,7 @@ test "a fresh pitcher has the whole limit" {
     pitches_left: 110,
     pitches_before_more_rest: 30,
     rest_days_left: 0,
+    available_on: march(1),
   }
 }
 
@@ -97,4 +98,20 @@ test "rest runs over the end of a year, and doesn't reach the far future" {
   outings = [Outing { date: Date { year: 2026, month: 12, day: 30 }, pitches: 80, limits: varsity }]
   expect decide(outings, Date { year: 2027, month: 1, day: 2 }, varsity, none).status == :resting
   expect decide(outings, Date { year: 9999, month: 12, day: 31 }, varsity, none).status == :cleared
+}
+
+test "he's available once the longest rest ends, or tomorrow if his limit needs none" {
+  expect on(1, [threw(1, 109)]).available_on == march(1)
+  expect on(1, [threw(1, 110)]).available_on == march(5)
+  expect on(3, [threw(1, 80), threw(3, 51)]).available_on == march(6)
+  expect on(2, [threw(1, 80), threw(2, 31)]).available_on == march(5)
+
+  no_rest = Limits { daily_limit: 10, rest: [] }
+  expect on(1, [threw(1, 10, no_rest)], no_rest).available_on == march(2)
+}
+
+test "a past date's answer ignores what he has thrown since" {
+  outings = [threw(1, 80), threw(3, 80)]
+  expect on(2, outings).available_on == march(5)
+  expect on(3, outings).available_on == march(7)
 }

@@ -140,6 +140,7 @@ fn expected(steps: [Step], pitcher: Pitcher, level: Level, day: Int) -> Clearanc
     pitches_left: left,
     pitches_before_more_rest: free,
     rest_days_left: last_rest_day - day,
+    available_on: march(if status is :cleared { day } else { last_rest_day + 1 }),
   }
 }
 
