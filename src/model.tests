@@ -1,0 +1,226 @@
+// A slow model of a small league, which is written from the spec and NOTES.md, and calls none of
+// the code.
+
+pub type Level = varsity | junior
+
+pub table Edition | limit: Int | one_day_from: Int | three_days_from: Int {
+  standard        | 9          | 4                 | 8
+  cautious        | 6          | 2                 | 9
+  strict          | 3          | 1                 | 3
+  no_rest         | 4          | 98                | 99
+}
+
+pub table first_edition(level: Level) -> Edition {
+  :varsity => :standard
+  :junior  => :cautious
+}
+
+// Both pitchers are on every roster.
+pub type Pitcher = al | bo
+
+pub table Team | level: Level {
+  oak          | :varsity
+  elm          | :varsity
+  ash          | :junior
+  fir          | :junior
+}
+
+// Each is played on all three days. They're in another order after the first, and two of them then
+// begin together.
+pub table Contest | home: Team | away: Team | first_hour: Int | later_hour: Int {
+  opener          | :oak       | :elm       | 10              | 16
+  juniors         | :ash       | :fir       | 13              | 13
+  mixed           | :fir       | :oak       | 16              | 13
+  nightcap        | :elm       | :ash       | 19              | 9
+}
+
+pub fn Contest.hour(self, day: Int) -> Int {
+  if day == 1 { @first_hour } else { @later_hour }
+}
+
+// These are in playing order, which isn't the order of their texts, or of any one of their parts.
+pub table Place | cell: Str       | is_home_pitching: Bool {
+  second_slot   | "top-1-1-2"     | true
+  tenth_slot    | "top-1-1-10"    | true
+  second_trip   | "top-1-2-1"     | true
+  home_half     | "bottom-1-1-2"  | false
+  next_inning   | "top-2-2-2"     | true
+  extra_inning  | "bottom-10-1-3" | false
+}
+
+fn Contest.in_field(self, place: Place) -> Team {
+  if place.is_home_pitching { @home } else { @away }
+}
+
+pub const last_day_of_play = 3
+
+pub type Author = home | away | official
+pub type DayOfPlay = Int where 1 <= it <= last_day_of_play
+pub type DayOfChange = Int where 1 <= it <= 5
+pub type Count = Int where 0 <= it <= 6
+
+pub data Part { pitcher: Pitcher, day: DayOfPlay, count: Count }
+pub data Said { first: Part, second: Part?, finished: Bool }
+
+// If `said` is none, a scorer withdraws a report, or an official voids the batter.
+pub data Voice { author: Author, said: Said? }
+
+// One step has several voices, or they would seldom meet on a batter.
+pub type Voices = List<Voice> where 1 <= it.size <= 4
+pub type Step = batter(Contest, Place, Voices) | limits(Level, DayOfChange, Edition)
+
+pub fn Voice.parts(self) -> List<Part> {
+  said = @said else return []
+  if said.second is some(second) { [said.first, second] } else { [said.first] }
+}
+
+// `heard` is the last ruling, and each scorer's latest change since.
+data Line { books: Map<Author, Said?> = Map(), heard: List<Voice> = [] }
+
+pub type Season {
+  lines: Map<(Contest, Place), Line> = Map(),
+  editions: Map<(Level, Int), Edition> = Map(),
+}
+
+pub fn Season.new() -> Season { Season {} }
+
+pub fn Season.set_limits(edit self, level: Level, from: Int, edition: Edition) {
+  @editions[(level, from)] = edition
+}
+
+pub fn Season.hear(edit self, contest: Contest, place: Place, voice: Voice) {
+  edit line = @lines.get_or_insert((contest, place), Line {})
+  if voice.author is :official {
+    line.heard = [voice]
+  } else if (line.books.get(voice.author) else none) != voice.said {
+    line.books[voice.author] = voice.said
+    line.heard.retain(other => other.author != voice.author)
+    if voice.said is not none { line.heard.push(voice) }
+  }
+}
+
+pub fn Season.edition_on(self, level: Level, day: Int) -> Edition {
+  for from in reverse 1..=day {
+    if @editions.get((level, from)) is some(edition) { return edition }
+  }
+
+  first_edition(level)
+}
+
+fn Season.voices(self, contest: Contest, place: Place) -> List<Voice> {
+  @lines.get((contest, place))?.heard else []
+}
+
+fn Season.has_part(self, contest: Contest, is_wanted: fn(Part) -> Bool) -> Bool {
+  Place.all.any(place => @voices(contest, place).any(voice => voice.parts().any(is_wanted)))
+}
+
+fn Season.to_batter(self, contest: Contest, place: Place, pitcher: Pitcher, day: Int) -> Int {
+  counts = @voices(contest, place).map(voice => {
+    voice.parts()
+      .filter(part => part.pitcher == pitcher and part.day == day)
+      .sum(part => Int(part.count))
+  })
+
+  counts.max() else 0
+}
+
+pub data Day { total: Int = 0, editions: List<Edition> = [] }
+
+pub fn Season.day_of(self, pitcher: Pitcher, day: Int) -> Day {
+  var found = Day {}
+  for (contest, place), _ in @lines {
+    count = @to_batter(contest, place, pitcher, day)
+    found.total += count
+    if count > 0 {
+      found.editions.push(@edition_on(contest.in_field(place).level, day))
+    }
+  }
+
+  found
+}
+
+pub fn Day.rest(self) -> Int {
+  if @editions.any(edition => @total >= edition.three_days_from) { return 3 }
+  if @editions.any(edition => @total >= edition.one_day_from) { 1 } else { 0 }
+}
+
+fn Season.has_moved_on(self, contest: Contest, pitcher: Pitcher, day: Int) -> Bool {
+  Contest.all.any(other => {
+    shares_team = [other.home, other.away].any(team => team == contest.home or team == contest.away)
+    other != contest
+      and other.hour(day) >= contest.hour(day)
+      and @has_part(other, part => part.day == day and (shares_team or part.pitcher == pitcher))
+  })
+}
+
+pub fn Season.to_open_batter(self, pitcher: Pitcher, team: Team, day: Int) -> Int? {
+  for contest in Contest.all {
+    place = Place.all.last_where(
+      place => @voices(contest, place).any(voice => voice.said is not none)
+    ) else continue
+    is_open = @voices(contest, place).all(voice => {
+      said = voice.said else return false
+      last = said.second else said.first
+      not said.finished and last.pitcher == pitcher and last.day == day
+    })
+
+    if is_open and contest.in_field(place) == team and not @has_moved_on(contest, pitcher, day) {
+      return @to_batter(contest, place, pitcher, day)
+    }
+  }
+
+  none
+}
+
+pub data Answer {
+  status: Text,
+  pitches: Int,
+  daily_limit: Int,
+  pitches_left: Int,
+  pitches_before_more_rest: Int,
+  rest_days_left: Int,
+  available_on: Int,
+}
+
+pub fn Season.answer(self, pitcher: Pitcher, team: Team, day: Int) -> Answer {
+  today = @day_of(pitcher, day)
+  editions = today.editions + [@edition_on(team.level, day)]
+  limit = editions.map(it => it.limit).min() else panic("it has at least one edition")
+
+  // Cross off each day of rest on a calendar.
+  var rest_days = Set<Int>()
+  for pitched in 1..=min(day, last_day_of_play) {
+    for after in 1..=@day_of(pitcher, pitched).rest() { rest_days.add(pitched + after) }
+  }
+
+  status = if rest_days.has(day) {
+    "resting"
+  } else if today.total < limit {
+    "cleared"
+  } else if @to_open_batter(pitcher, team, day) is some(count) and today.total - count < limit {
+    "finish_batter"
+  } else {
+    "at_limit"
+  }
+
+  // Throw one more pitch at a time, and see what it costs.
+  var left = 0, free = 0
+  while status == "cleared" and today.total + left < limit {
+    left += 1
+    if (Day { total: today.total + left, editions }).rest() == today.rest() { free = left }
+  }
+
+  var available_on = if today.total < limit { day } else { day + 1 }
+  while rest_days.has(available_on) { available_on += 1 }
+
+  Answer {
+    status,
+    pitches: today.total,
+    daily_limit: limit,
+    pitches_left: left,
+    pitches_before_more_rest: free,
+    rest_days_left: rest_days.count(it => it > day),
+    available_on,
+  }
+}
