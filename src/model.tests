@@ -99,6 +99,17 @@ pub fn Season.hear(edit self, contest: Contest, place: Place, voice: Voice) {
   }
 }
 
+// Returns the HTTP status that's due. There has to be a batter to rule on, or a report to withdraw.
+pub fn Season.status_for(self, contest: Contest, place: Place, voice: Voice) -> Int {
+  line = @lines.get((contest, place)) else Line {}
+  if voice.author is :official {
+    return if line.heard.is_empty() { 404 } else { 200 }
+  }
+
+  if voice.said is not none { return 200 }
+  if (line.books.get(voice.author) else none) is none { 404 } else { 204 }
+}
+
 pub fn Season.edition_on(self, level: Level, day: Int) -> Edition {
   for from in reverse 1..=day {
     if @editions.get((level, from)) is some(edition) { return edition }

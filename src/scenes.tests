@@ -114,10 +114,25 @@ pub fn League.away(self, cell: Str, account: Str, game: Str = "opener") -> Reply
   reply
 }
 
-// Sends a ruling on one of the opener's batters.
-pub fn rule_on(client: TestClient, cell: Str, version: Str, account: Str) -> Reply {
+// Returns none if the game has no such batter.
+pub fn version_of(client: TestClient, cell: Str, game: Str = "opener") -> Text? {
+  sheet = json.parse(client.get("/games/{game}/batters").body)
+  for line in sheet.at("batters").items() {
+    if line.at("batter").text() == cell { return line.at("version").text() }
+  }
+
+  none
+}
+
+pub fn rule_on(
+  client: TestClient,
+  cell: Str,
+  version: Str,
+  account: Str,
+  game: Str = "opener",
+) -> Reply {
   client.put(
-    "/games/opener/batters/{cell}/ruling",
+    "/games/{game}/batters/{cell}/ruling",
     `{"version":` + json.quote(version) + `,"account":` + account + "}",
   )
 }
