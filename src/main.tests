@@ -4,7 +4,9 @@ import tasks
 import server/access_test { Customer }
 import server/request_search
 import server/scenarios { Reply, TestClient }
-import ./scenes { League, add_player, add_squad, appoint_new, league, threw, with_server }
+import ./scenes {
+  League, add_player, add_squad, appoint_new, league, rule_on, threw, version_of, with_server,
+}
 
 // Both scorers report two batters at once. Elm's has one more pitch for each.
 fn report_at_once(it: League) -> List<Reply> {
@@ -35,18 +37,145 @@ test "whatever fails, an acknowledged report is kept, and a retry counts once" w
   with_server(() => {
     it = league()
     replies = simulate(() => report_at_once(it))
+
+    // A report that got no answer may have been saved, but only in full.
     saved = json.parse(it.coach.get("/games/opener/batters").body)
+    var charged = [0, 0]
     for at, reply in replies {
-      if reply.end is not :status(200) { continue }
-      (cell, side) = ("top-1-1-{1 + at % 2}", if at < 2 { "home" } else { "away" })
-      expect saved.at("batters").items().any(line => {
-        line.at("batter").text() == cell and line.at(side).at("overruled").opt_bool() == false
-      })
+      cell = "top-1-1-{1 + at % 2}"
+      (side, pitches) = if at < 2 { ("home", 4) } else { ("away", 5) }
+      line = saved.at("batters").items().first_where(line => line.at("batter").text() == cell)
+      if line?.at(side) is some(report) and report.at("overruled").opt_bool() is some(overruled) {
+        expect not overruled and report.at("account").json() == threw("al", pitches)
+        charged[at % 2] = max(charged[at % 2], pitches)
+      } else {
+        expect reply.end is not :status(200)
+      }
     }
+
+    expect it.coach.get("/squads/oak/availability").int_at("players.0.pitches") == charged.sum()
 
     expect report_at_once(it).all(reply => reply.status() == 200)
     expect it.coach.get("/games/opener/batters").json_at("pitchers") == all_reported
     expect it.coach.get("/squads/oak/availability").int_at("players.0.pitches") == 10
+  })
+}
+
+// Al is charged 16. The first batter is disputed at 4 and 7, the second is in only one book at 3,
+// and the third has been settled at 6. Returns the first one's version too.
+fn league_in_play() -> (League, Text) {
+  it = league()
+  _ = it.home("top-1-1-2", threw("al", 3))
+  third = it.home("top-1-1-3", threw("al", 5)).text_at("version")
+  expect rule_on(it.chief, "top-1-1-3", third, threw("al", 6)).status() == 200
+  _ = it.home("top-1-1-1", threw("al", 4))
+  version = it.away("top-1-1-1", threw("al", 7)).text_at("version")
+  (it, version)
+}
+
+// Each write's reply, what it adds to Al's count, and what it adds to the list of disputes.
+table Write       | status: Int | pitches: Int | disputes: Int {
+  second_report   | 200         | 0            | -1
+  correction_up   | 200         | 2            | 0
+  correction_down | 200         | -3           | -1
+  withdrawal      | 204         | -3           | 0
+  last_withdrawal | 204         | -3           | -1
+  ruling          | 200         | -2           | -1
+  voiding         | 200         | -7           | -1
+  reopening       | 200         | 4            | 1
+}
+
+fn send(it: League, version: Str, write: Write) -> Reply {
+  book = "/games/opener/batters"
+  match write {
+    :second_report => it.elm_scorer.put("{book}/top-1-1-2/reports/away", threw("al", 3))
+    :correction_up => it.oak_scorer.put("{book}/top-1-1-1/reports/home", threw("al", 9))
+    :correction_down => it.elm_scorer.put("{book}/top-1-1-1/reports/away", threw("al", 4))
+    :withdrawal => it.elm_scorer.delete("{book}/top-1-1-1/reports/away")
+    :last_withdrawal => it.oak_scorer.delete("{book}/top-1-1-2/reports/home")
+    :ruling => rule_on(it.chief, "top-1-1-1", version, threw("al", 5))
+    :voiding => rule_on(it.chief, "top-1-1-1", version, `{"throws":[],"finished":true}`)
+    :reopening => it.oak_scorer.put("{book}/top-1-1-3/reports/home", threw("al", 10))
+  }
+}
+
+data Seen { sheet: Text, pitches: Int, disputes: Int }
+
+fn look(it: League) -> Seen {
+  sheet = it.coach.get("/games/opener/batters")
+  pitches = it.coach.get("/squads/oak/availability").int_at("players.0.pitches")
+  expect sheet.int_at("pitchers.0.charged") == pitches
+  Seen { sheet: sheet.body, pitches, disputes: it.chief.get("/disputes").int_at("batters.size") }
+}
+
+fn Seen.has_just(self, writes: [Write]) -> Bool {
+  @pitches == 16 + writes.sum(it => it.pitches) and @disputes == 2 + writes.sum(it => it.disputes)
+}
+
+fn cut_power() {
+  scenarios.power_loss()
+  scenarios.start([])
+}
+
+test "whatever fails, an acknowledged correction, withdrawal or ruling is kept, and counts once"
+    with scenarios {
+  set_time_limit(5m)
+  with_server(() => {
+    write = each(Write.all)
+    (it, version) = league_in_play()
+    before = look(it)
+    is_acknowledged = simulate(() => send(it, version, write)).end is :status(200..=299)
+
+    // This comes before any retry, which would hide a loss.
+    after = look(it)
+    is_saved = after.has_just([write])
+    expect is_saved or (not is_acknowledged and after == before)
+    if is_acknowledged {
+      cut_power()
+      expect look(it) == after
+    }
+
+    // A withdrawal that's repeated finds no report.
+    repeat_status = if write.status == 204 { 404 } else { 200 }
+    expect send(it, version, write).status() == if is_saved { repeat_status } else { write.status }
+    retried = look(it)
+    expect retried.has_just([write]) and (retried == after) == is_saved
+
+    cut_power()
+    expect look(it) == retried
+  })
+}
+
+test "whatever fails, writes of different kinds at once are each kept if acknowledged"
+    with scenarios {
+  set_time_limit(120s)
+  with_server(() => {
+    (it, version) = league_in_play()
+    writes = [Write.ruling, :last_withdrawal, :reopening]  // one for each batter, in order
+    before = List.filled_by(3, at => version_of(it.coach, "top-1-1-{at + 1}"))
+    replies = simulate(() => tasks.map_index(3, at => send(it, version, writes[at])))
+
+    var saved = List<Write>()
+    for at, reply in replies {
+      is_saved = version_of(it.coach, "top-1-1-{at + 1}") != before[at]
+      expect is_saved or reply.end is not :status(200..=299)
+      if is_saved { saved.push(writes[at]) }
+    }
+
+    expect look(it).has_just(saved)
+  })
+}
+
+test "a late repeat with its idempotency key doesn't undo a correction" with scenarios {
+  with_server(() => {
+    it = league()
+    leadoff = "/games/opener/batters/top-1-1-1/reports/home"
+    keyed = it.oak_scorer.with_header("idempotency-key", "leadoff-first-pitch")
+    expect keyed.put(leadoff, threw("al", 1, finished: false)).status() == 200
+    _ = it.home("top-1-1-1", threw("al", 6))
+    cut_power()
+    expect keyed.put(leadoff, threw("al", 1, finished: false)).status() == 200
+    expect look(it).pitches == 6
   })
 }
 
