@@ -183,7 +183,26 @@ pub proof fn no_new_report_is_ignored(
   }
 }
 
+// A report, a withdrawal or a ruling that's sent twice counts once, and a ruling isn't undone by a
+// repeat of the report that it overruled.
+pub proof fn a_repeat_changes_nothing(
+  batter: Batter,
+  side: Side,
+  account: Account?,
+  ruling: Ruling,
+) {
+  spec sent = after_report(batter, side, account)
+  claim after_report(sent, side, account) == sent
+  claim after_ruling(after_ruling(batter, ruling), ruling) == after_ruling(batter, ruling)
+  claim after_report(after_ruling(sent, ruling), side, account) == after_ruling(sent, ruling)
+}
+
 fn after_report(take batter: Batter, side: Side, account: Account?) -> Batter {
   batter.set_report(side, account)
+  batter
+}
+
+fn after_ruling(take batter: Batter, ruling: Ruling) -> Batter {
+  batter.settle(ruling)
   batter
 }

@@ -114,6 +114,14 @@ pub fn State.keeps_pitches(self, id: Str, was: Game, changed: Game) -> Bool {
 }
 
 pub fn State.put_batter(edit self, edit tx: Tx, game: Str, cell: Cell, batter: Batter) {
+  claim (@batters.row((game, cell))?.batter else Batter {}) == batter
+  claim @batters.differs_only_at(old @batters, (game, cell))
+
+  // A repeat keeps the version, so it doesn't make an official's ruling stale.
+  claim if batter != Batter {} and (old @batters).row((game, cell))?.batter == batter {
+    @batters.row((game, cell)) == (old @batters).row((game, cell))
+  }
+
   if batter == Batter {} {
     @batters.remove((game, cell))
   } else if @batters.get((game, cell))?.batter != batter {
