@@ -147,7 +147,25 @@ spec fn reported(report: Report?, pitcher: Str, date: Date) -> Int {
   if report is some(it) and not it.overruled { pitches_in(it.account, pitcher, date) } else { 0 }
 }
 
-spec fn highest_count(batter: Batter, pitcher: Str, date: Date) -> Int {
+// Whether that's true of any account that stands.
+spec fn Batter.any_account(self, test: fn(Account) -> Bool) -> Bool {
+  (@home is some(home) and not home.overruled and test(home.account))
+    or (@away is some(away) and not away.overruled and test(away.account))
+    or (@ruling is some(ruling) and test(ruling.account))
+}
+
+pub spec fn Account.names(self, pitcher: Str, date: Date) -> Bool {
+  any throws in @throws { throws.pitcher == pitcher and throws.date == date }
+}
+
+pub spec fn Batter.names(self, pitcher: Str, date: Date) -> Bool {
+  @any_account(account => account.names(pitcher, date))
+}
+
+pub spec fn highest_count(batter: Batter, pitcher: Str, date: Date) -> Int {
+  claim result >= 0
+  claim result == 0 or batter.names(pitcher, date)
+
   ruled = if batter.ruling is some(ruling) { pitches_in(ruling.account, pitcher, date) } else { 0 }
   max(max(reported(batter.home, pitcher, date), reported(batter.away, pitcher, date)), ruled)
 }

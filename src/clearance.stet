@@ -169,20 +169,20 @@ fn most_without_more_rest(outings: [Outing], date: Date, limits: Limits) -> Int 
 // ## The rules as the claims state them
 // These are written apart from the code above, so that a slip in either makes a proof fail.
 
-spec fn total_on(outings: [Outing], date: Date) -> Int {
+pub spec fn total_on(outings: [Outing], date: Date) -> Int {
   outings.sum(outing => if outing.date == date { Int(outing.pitches) } else { 0 })
 }
 
 // Whether `count` is under the asking squad's limit, and that of each level he pitched at that
 // date.
-spec fn is_under(outings: [Outing], date: Date, limits: Limits, count: Int) -> Bool {
+pub spec fn is_under(outings: [Outing], date: Date, limits: Limits, count: Int) -> Bool {
   count < limits.daily_limit and every outing in outings {
     if outing.date == date { count < outing.limits.daily_limit }
   }
 }
 
 // Whether the pitches of `date` require at least that many days of rest.
-spec fn must_rest(outings: [Outing], date: Date, days: Int) -> Bool {
+pub spec fn must_rest(outings: [Outing], date: Date, days: Int) -> Bool {
   any outing in outings {
     outing.date == date and any step in outing.limits.rest {
       step.from_pitches <= total_on(outings, date) and days <= step.days
@@ -204,7 +204,7 @@ spec fn reaches_new_step(outings: [Outing], date: Date, limits: Limits, count: I
   }
 }
 
-spec fn is_rest_day(outings: [Outing], date: Date) -> Bool {
+pub spec fn is_rest_day(outings: [Outing], date: Date) -> Bool {
   any outing in outings {
     time.days_between(outing.date, date) >= 1
       and must_rest(outings, outing.date, time.days_between(outing.date, date))
@@ -212,7 +212,7 @@ spec fn is_rest_day(outings: [Outing], date: Date) -> Bool {
 }
 
 // Whether the pitches through `date` make a rest day of the one that's `day` days after it.
-spec fn owes_rest(outings: [Outing], date: Date, day: Int) -> Bool {
+pub spec fn owes_rest(outings: [Outing], date: Date, day: Int) -> Bool {
   any outing in outings {
     time.days_between(outing.date, date) >= 0
       and must_rest(outings, outing.date, time.days_between(outing.date, date) + day)

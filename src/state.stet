@@ -55,14 +55,43 @@ pub data EntryIndexes {
 
 pub EntryIndexes is store.Indexes<(Text, Cell), Entry> {
   fn add_keys(edit self, key: (Text, Cell), entry: Entry) {
+    claim every pitcher: Text, date: Date {
+      @pitcher.has((pitcher, date))
+        == ((old @pitcher).has((pitcher, date)) or entry.batter.names(pitcher, date))
+    }
+
     for side in Side.all {
       if entry.batter.report_of(side) is not none { @book.add((key.0, side.name)) }
     }
 
     if entry.batter.needs_ruling() { @unsettled.add(entry.batter.agreement().name) }
-    for account in entry.batter.standing() {
-      for throws in account.throws { @pitcher.add((throws.pitcher, throws.date)) }
+    accounts = entry.batter.standing()
+    for done, account in accounts {
+      invariant every pitcher: Text, date: Date {
+        @pitcher.has((pitcher, date))
+          == ((old @pitcher).has((pitcher, date))
+            or any at in 0..done { accounts[at].names(pitcher, date) })
+      }
+
+      add_pitchers(edit @pitcher, account)
     }
+  }
+}
+
+fn add_pitchers(edit index: store.Index<(Text, Date)>, account: Account) {
+  claim every pitcher: Text, date: Date {
+    index.has((pitcher, date)) == ((old index).has((pitcher, date)) or account.names(pitcher, date))
+  }
+
+  for done, throws in account.throws {
+    invariant every pitcher: Text, date: Date {
+      index.has((pitcher, date))
+        == ((old index).has((pitcher, date)) or any at in 0..done {
+          account.throws[at].pitcher == pitcher and account.throws[at].date == date
+        })
+    }
+
+    index.add((throws.pitcher, throws.date))
   }
 }
 
@@ -88,7 +117,41 @@ pub const database = saved_state.Database<State>.new()
 
 // Returns the limits that are in force for a level on a date.
 pub fn State.limits_on(self, level: Str, date: Date) -> Limits? {
-  @limits.all().under(level).through((level, date)).reversed().limit(1).values().first()
+  claim every limits: Limits { (result == limits) == @are_in_force(level, date, limits) }
+
+  for row in @limits.all().under(level).reversed() {
+    invariant every from: Date {
+      if from <= date and @limits.row((level, from)) is not none {
+        _rest.rows_left().has((level, from))
+      }
+    }
+
+    from = row.key().1
+    if from > date { continue }
+    prove row.key().0 == level
+    prove @is_latest_change(level, from, date)
+    prove @are_in_force(level, date, row.value())
+    prove every other: Date {
+      if @is_latest_change(level, other, date) { other == from }
+    }
+
+    return row.value()
+  }
+
+  none
+}
+
+pub spec fn State.are_in_force(self, level: Str, date: Date, limits: Limits) -> Bool {
+  any from: Date {
+    @is_latest_change(level, from, date) and @limits.row((level, from)) == limits
+  }
+}
+
+// Whether the level's limits were set on `from`, and not again through `date`.
+spec fn State.is_latest_change(self, level: Str, from: Date, date: Date) -> Bool {
+  from <= date and @limits.row((level, from)) is not none and every other: Date {
+    if from < other <= date { @limits.row((level, other)) is none }
+  }
 }
 
 pub fn State.has_role(self, member: Str, squad: Str, role: Role) -> Bool {

@@ -1,48 +1,156 @@
 // Follows a player through every squad and game. Nothing here is stored, so a late report, a
 // correction or a ruling takes effect at once.
 import time { Date }
-import ./batter { Batter }
+import ./batter { Batter, highest_count }
 import ./cell { Cell }
-import ./clearance { Clearance, Outing, OutingPitches }
+import ./clearance { Clearance, Outing, OutingPitches, total_on }
 import ./game { Game }
 import ./limits { Limits, max_rest_days }
-import ./state { State }
+import ./state { Entry, State }
 
 // What a player is charged for one game on one date.
-pub data Appearance { game: Text, squad: Text, pitches: Int = 0 }
+pub data Appearance { game: Text, squad: Text, pitches: Int }
 
-pub fn appearances_on(state: State, player: Str, date: Date) -> List<Appearance> {
-  // The squad is in the key because a player can be on both rosters.
+// Returns the batters for whom an account that stands names the player on that date.
+fn batters_faced(state: State, player: Str, date: Date) -> List<((Text, Cell), Entry)> {
+  spec named = state.batters.entries().filter(row => row.1.batter.names(player, date))
+  claim identical(result, named)
+
+  rows = state.batters.all_with_key(it => it.pitcher, (player, date)).to_list()
+  prove every row in rows { state.batters.entries().has(row) }
+  prove every row in rows { named.has(row) }
+  prove every row in named { rows.has(row) }
+  proof same_members_sorted(rows, named, (a, b) => a.0 < b.0)
+  rows
+}
+
+// Returns one for each batter.
+fn charges_on(state: State, player: Str, date: Date) -> List<Appearance> {
+  claim result.sum(it => it.pitches) == charged_on(state, player, date)
+  claim every it in result { it.pitches >= 0 }
+  claim every squad: Text {
+    has_pitches_for(result, squad) == has_pitched_for(state, player, date, squad)
+  }
+
+  rows = batters_faced(state, player, date)
+  charges = rows.map((((game, cell), entry)) => Appearance {
+    game,
+    squad: stored_game(state, game).squad(cell.pitching_side()),
+    pitches: entry.batter.charged(player, date),
+  })
+
+  prove every at in 0..rows.size {
+    charges[at].pitches == highest_count(rows[at].1.batter, player, date)
+      and is_in_field(state, charges[at].squad, rows[at].0)
+  }
+
+  prove charges.sum(it => it.pitches) == rows.sum(row => highest_count(row.1.batter, player, date))
+  charges
+}
+
+// The squad is in the key because a player can be on both rosters.
+fn added_by_game(charges: [Appearance]) -> List<Appearance> {
+  proved require every it in charges { it.pitches >= 0 }
+  claim result.sum(it => it.pitches) == charges.sum(it => it.pitches)
+  claim every it in result { it.pitches >= 0 }
+  claim every squad: Text {
+    has_pitches_for(result, squad) == has_pitches_for(charges, squad)
+  }
+
   var found = Map<(Text, Text), Appearance>()
-  for ((game, cell), entry) in state.batters
-      .all_with_key(it => it.pitcher, (player, date))
-      .to_list() {
-    squad = stored_game(state, game).squad(cell.pitching_side())
-    edit appearance = found.get_or_insert((game, squad), Appearance { game, squad })
-    appearance.pitches += entry.batter.charged(player, date)
+  for done, charge in charges {
+    invariant found.values().sum(it => it.pitches) == charges[..done].sum(it => it.pitches)
+    invariant every key, it in found { it.game == key.0 and it.squad == key.1 and it.pitches >= 0 }
+    invariant every _, it in found { it.pitches == 0 or has_pitches_for(charges, it.squad) }
+    invariant every at in 0..done {
+      found.get((charges[at].game, charges[at].squad)) is some(it)
+        and it.pitches >= charges[at].pitches
+    }
+
+    edit appearance =
+      found.get_or_insert((charge.game, charge.squad), Appearance { ..charge, pitches: 0 })
+    appearance.pitches += charge.pitches
   }
 
   found.values()
 }
 
+pub fn appearances_on(state: State, player: Str, date: Date) -> List<Appearance> {
+  added_by_game(charges_on(state, player, date))
+}
+
 pub fn outings_on(state: State, player: Str, date: Date) -> List<Outing> {
-  appearances_on(state, player, date).filter_map(appearance => {
+  claim every outing in result { outing.date == date }
+  claim agrees_with(state, result, player, date)
+
+  appearances = appearances_on(state, player, date)
+  var outings = List<Outing>()
+  for done, appearance in appearances {
+    invariant every outing in outings {
+      outing.date == date and has_pitched_under(state, player, date, outing.limits)
+    }
+
+    invariant total_on(outings, date) == appearances[..done].sum(it => it.pitches)
+    invariant every at in 0..done {
+      every limits: Limits {
+        if appearances[at].pitches > 0 and has_limits(state, appearances[at].squad, date, limits) {
+          has_outing(outings, date, limits)
+        }
+      }
+    }
+
     // An intentional walk with no pitches doesn't bring that level's limits into play.
-    pitches = try OutingPitches.of(appearance.pitches)
-    squad = state.squads.get(appearance.squad) else panic("squads are never removed")
-    limits =
-      state.limits_on(squad.level, date) else panic("a game is only scheduled once it has limits")
-    Outing { date, pitches, limits }
-  })
+    pitches = OutingPitches.of(appearance.pitches) else continue
+    limits = squad_limits(state, appearance.squad, date)
+    prove has_pitches_for(appearances, appearance.squad)
+    prove has_pitched_for(state, player, date, appearance.squad)
+    prove has_pitched_under(state, player, date, limits)
+    outings.push(Outing { date, pitches, limits })
+    prove has_outing(outings, date, outings[outings.size - 1].limits)
+  }
+
+  outings
+}
+
+fn squad_limits(state: State, id: Str, date: Date) -> Limits {
+  claim every limits: Limits { (result == limits) == has_limits(state, id, date, limits) }
+  claim has_limits(state, id, date, result)
+
+  squad = state.squads.get(id) else panic("squads are never removed")
+  state.limits_on(squad.level, date) else panic("a game is only scheduled once it has limits")
+}
+
+// Returns his outings on that date, and on each earlier one whose rest could reach it.
+fn recent_outings(state: State, player: Str, date: Date) -> List<Outing> {
+  claim every outing in result { 0 <= time.days_between(outing.date, date) <= max_rest_days }
+  claim every day: Date {
+    if 0 <= time.days_between(day, date) <= max_rest_days {
+      agrees_with(state, result, player, day)
+    }
+  }
+
+  var outings = List<Outing>()
+  for days_back in 0..max_rest_days + 1 {
+    invariant every outing in outings { 0 <= time.days_between(outing.date, date) < days_back }
+    invariant every day: Date {
+      if 0 <= time.days_between(day, date) < days_back { agrees_with(state, outings, player, day) }
+    }
+
+    proof only_one_date_is_that_far_back(date, days_back)
+    earlier = date.plus_days(-days_back) else continue
+    more = outings_on(state, player, earlier)
+    proof other_dates_still_agree(state, outings, more, player, earlier)
+    outings.append(more)
+  }
+
+  outings
 }
 
 // Decides whether a player may pitch for a squad on a date, when the squad has those limits.
 pub fn clear(state: State, player: Str, squad: Str, limits: Limits, date: Date) -> Clearance {
-  var outings = List<Outing>()
-  for days_back in 0..=max_rest_days {
-    outings.append(outings_on(state, player, date.plus_days(-days_back) else break))
-  }
+  claim result.pitches == charged_on(state, player, date)
 
+  outings = recent_outings(state, player, date)
   clearance.decide(outings, date, limits, pitches_to_current_batter(state, player, squad, date))
 }
 
@@ -101,4 +209,85 @@ fn follows(state: State, other: Str, game: Str, date: Date) -> Bool {
 
 fn stored_game(state: State, id: Str) -> Game {
   state.games.get(id) else panic("games are never removed")
+}
+
+// ## The rules as the claims state them
+// These go through every stored batter, and use no index.
+
+spec fn charged_on(state: State, player: Str, date: Date) -> Int {
+  state.batters.entries().sum(row => highest_count(row.1.batter, player, date))
+}
+
+// The visitors are in the field in the bottom of an inning.
+spec fn is_in_field(state: State, squad: Str, key: (Text, Cell)) -> Bool {
+  state.games.row(key.0) is some(game)
+    and squad == if key.1.is_bottom { game.away } else { game.home }
+}
+
+spec fn has_pitched_for(state: State, player: Str, date: Date, squad: Str) -> Bool {
+  any row in state.batters.entries() {
+    highest_count(row.1.batter, player, date) > 0 and is_in_field(state, squad, row.0)
+  }
+}
+
+// Whether he threw a pitch on that date for a squad whose level had those limits then.
+spec fn has_pitched_under(state: State, player: Str, date: Date, limits: Limits) -> Bool {
+  any squad: Text {
+    has_pitched_for(state, player, date, squad) and has_limits(state, squad, date, limits)
+  }
+}
+
+spec fn has_limits(state: State, squad: Str, date: Date, limits: Limits) -> Bool {
+  state.squads.row(squad) is some(it) and state.are_in_force(it.level, date, limits)
+}
+
+// Whether the outings have just the player's pitches of that date, and the limits that judge them.
+spec fn agrees_with(state: State, outings: [Outing], player: Str, date: Date) -> Bool {
+  total_on(outings, date) == charged_on(state, player, date) and every limits: Limits {
+    has_outing(outings, date, limits) == has_pitched_under(state, player, date, limits)
+  }
+}
+
+spec fn has_outing(outings: [Outing], date: Date, limits: Limits) -> Bool {
+  any outing in outings { outing.date == date and outing.limits == limits }
+}
+
+spec fn has_pitches_for(appearances: [Appearance], squad: Str) -> Bool {
+  any it in appearances { it.squad == squad and it.pitches > 0 }
+}
+
+// ## Lemmas
+
+proof fn only_one_date_is_that_far_back(date: Date, days: Int) {
+  require 0 <= days <= max_rest_days
+  claim every day: Date {
+    (time.days_between(day, date) == days) == (date.plus_days(-days) == day)
+  } by {
+    time.epoch_day_round_trip(day)
+    time.date_round_trip_from_day(time.epoch_day(date) - days)
+  }
+}
+
+proof fn other_dates_still_agree(
+  state: State,
+  outings: [Outing],
+  more: [Outing],
+  player: Str,
+  date: Date,
+) {
+  require every outing in outings { outing.date != date }
+  require every outing in more { outing.date == date }
+  require agrees_with(state, more, player, date)
+  claim every day: Date {
+    if day == date or agrees_with(state, outings, player, day) {
+      agrees_with(state, outings + more, player, day)
+    }
+  } by {
+    prove total_on(outings + more, day) == total_on(outings, day) + total_on(more, day)
+    prove if day == date { total_on(outings, day) == 0 } else { total_on(more, day) == 0 }
+    prove every limits: Limits {
+      has_outing(outings + more, day, limits)
+        == (has_outing(outings, day, limits) or has_outing(more, day, limits))
+    }
+  }
 }
