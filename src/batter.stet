@@ -90,15 +90,23 @@ pub fn Batter.agreement(self) -> Agreement {
 pub fn Batter.needs_ruling(self) -> Bool { @agreement() is :one_sided | :disputed }
 
 // Whether an official has ruled that there was no such batter.
-pub fn Batter.is_void(self) -> Bool { @standing().all(account => account.throws.is_empty()) }
+pub fn Batter.is_void(self) -> Bool {
+  claim result == not @came_to_bat()
+
+  @standing().all(account => account.throws.is_empty())
+}
 
 // Whether any account that stands has him at the plate on that date.
 pub fn Batter.has_throws_on(self, date: Date) -> Bool {
+  claim result == @batted_on(date)
+
   @standing().any(account => account.throws.any(throws => throws.date == date))
 }
 
 // Whether every account that stands has this pitcher in the middle of the batter on that date.
 pub fn Batter.is_facing(self, pitcher: Str, date: Date) -> Bool {
+  claim result == @is_left_open_by(pitcher, date)
+
   accounts = @standing()
   not accounts.is_empty() and accounts.all(account => {
     not account.finished
@@ -160,6 +168,24 @@ pub spec fn Account.names(self, pitcher: Str, date: Date) -> Bool {
 
 pub spec fn Batter.names(self, pitcher: Str, date: Date) -> Bool {
   @any_account(account => account.names(pitcher, date))
+}
+
+pub spec fn Batter.came_to_bat(self) -> Bool { @any_account(account => account.throws.size > 0) }
+
+pub spec fn Batter.batted_on(self, date: Date) -> Bool {
+  @any_account(account => any throws in account.throws { throws.date == date })
+}
+
+// Whether he pitched to this batter on that date, and no account that stands says that it's over.
+pub spec fn Batter.is_left_open_by(self, pitcher: Str, date: Date) -> Bool {
+  @names(pitcher, date) and not @any_account(account => is_over_for(account, pitcher, date))
+}
+
+// Whether the batter was finished or voided, or went on to another pitcher or date.
+spec fn is_over_for(account: Account, pitcher: Str, date: Date) -> Bool {
+  if account.finished or account.throws.size == 0 { return true }
+  last = account.throws[account.throws.size - 1]
+  last.pitcher != pitcher or last.date != date
 }
 
 pub spec fn highest_count(batter: Batter, pitcher: Str, date: Date) -> Int {

@@ -36,6 +36,14 @@ pub fn Cell.pitching_side(self) -> Side {
   if @is_bottom { :away } else { :home }
 }
 
+// Playing order as the claims state it, which doesn't depend on the order of the fields.
+pub spec fn Cell.is_after(self, other: Cell) -> Bool {
+  if @inning != other.inning { return @inning > other.inning }
+  if @is_bottom != other.is_bottom { return @is_bottom }
+  if @trip != other.trip { return @trip > other.trip }
+  @slot > other.slot
+}
+
 test "a cell reads back from its text" (cell: Cell) { expect Cell.read("{cell}") == cell }
 
 test "other texts aren't cells" {

@@ -25,6 +25,12 @@ pub fn Game.squad(self, side: Side) -> Str {
 
 // Returns none if the game has no session on that date.
 pub fn Game.start_on(self, date: Date) -> TimeOfDay? {
+  claim every session in @sessions {
+    if session.date == date { result == session.time }
+  }
+
+  claim result is none or any session in @sessions { session.date == date }
+
   @sessions.first_where(session => session.date == date)?.time
 }
 
