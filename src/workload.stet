@@ -7,6 +7,7 @@ import ./clearance { Clearance, Outing, OutingPitches, total_on }
 import ./game { Game }
 import ./limits { Limits, max_rest_days }
 import ./state { Entry, State }
+import ./current_batter
 
 // What a player is charged for one game on one date.
 pub data Appearance { game: Text, squad: Text, pitches: Int }
@@ -161,102 +162,15 @@ pub fn clear(state: State, player: Str, squad: Str, limits: Limits, date: Date) 
   claim result.pitches == charged_on(state, player, date)
 
   outings = recent_outings(state, player, date)
-  clearance.decide(outings, date, limits, pitches_to_current_batter(state, player, squad, date))
+  clearance.decide(
+    outings,
+    date,
+    limits,
+    current_batter.pitches_to_current_batter(state, player, squad, date),
+  )
 }
 
-// Returns none unless he's in the middle of a batter for that squad. A batter whom a scorer forgot
-// to finish mustn't pass for that, so it has to be the last one in his last game of the date, and
-// neither squad may have gone on to another game.
-fn pitches_to_current_batter(state: State, player: Str, squad: Str, date: Date) -> Int? {
-  claim every row in state.batters.entries() {
-    if is_current(state, row, player, squad, date) {
-      result == highest_count(row.1.batter, player, date)
-    }
-  }
-
-  claim result is none
-    or any row in state.batters.entries() { is_current(state, row, player, squad, date) }
-
-  id = try last_game(state, player, date)
-  game = stored_game(state, id)
-  (cell, batter) = try last_batter(state, id)
-  if game.squad(cell.pitching_side()) != squad or not batter.is_facing(player, date) { return none }
-  if has_moved_on(state, game.home, id, date) or has_moved_on(state, game.away, id, date) {
-    return none
-  }
-
-  batter.charged(player, date)
-}
-
-// Returns none if two games begin together, since either may be over.
-fn last_game(state: State, player: Str, date: Date) -> Text? {
-  claim if result is some(game) { is_last_game(state, game, player, date) }
-  claim every game: Text {
-    if is_last_game(state, game, player, date) { result == game }
-  }
-
-  appearances = appearances_on(state, player, date)
-  last = try appearances.first_where(it => {
-    not appearances.any(other => follows(state, other.game, it.game, date))
-  })
-
-  last.game
-}
-
-fn last_batter(state: State, game: Str) -> (Cell, Batter)? {
-  claim if result is some((cell, batter)) {
-    state.batters.row((game, cell))?.batter == batter and batter.came_to_bat()
-  }
-
-  claim every other: Cell {
-    if state.batters.row((game, other)) is some(entry) and entry.batter.came_to_bat() {
-      result is some((cell, _)) and not other.is_after(cell)
-    }
-  }
-
-  for row in state.batters.all().under(game).reversed() {
-    invariant every other: Cell {
-      if state.batters.row((game, other)) is some(entry) and entry.batter.came_to_bat() {
-        _rest.rows_left().has((game, other))
-      }
-    }
-
-    batter = row.value().batter
-    if not batter.is_void() { return (row.key().1, batter) }
-  }
-
-  none
-}
-
-// Whether the squad has played, on that date, in a game that follows this one.
-fn has_moved_on(state: State, squad: Str, game: Str, date: Date) -> Bool {
-  claim result == has_played_since(state, squad, game, date)
-
-  state.games.all_with_key(it => it.squad, squad).keys().any(other => {
-    stored_game(state, other).start_on(date) is not none
-      and follows(state, other, game, date)
-      and has_play_on(state, other, date)
-  })
-}
-
-fn has_play_on(state: State, game: Str, date: Date) -> Bool {
-  claim result == was_played_on(state, game, date)
-
-  state.batters.all().under(game).any(row => row.value().batter.has_throws_on(date))
-}
-
-// Whether `other` is a different game, which begins no earlier on that date.
-fn follows(state: State, other: Str, game: Str, date: Date) -> Bool {
-  claim result == (other != game and not begins_before(state, other, game, date))
-
-  other != game and start_of(state, other, date) >= start_of(state, game, date)
-}
-
-fn start_of(state: State, game: Str, date: Date) -> time.TimeOfDay {
-  stored_game(state, game).start_on(date) else panic("pitches are thrown on a game's dates")
-}
-
-fn stored_game(state: State, id: Str) -> Game {
+pub fn stored_game(state: State, id: Str) -> Game {
   state.games.get(id) else panic("games are never removed")
 }
 
@@ -268,7 +182,7 @@ spec fn charged_on(state: State, player: Str, date: Date) -> Int {
 }
 
 // The visitors are in the field in the bottom of an inning.
-spec fn is_in_field(state: State, squad: Str, key: (Text, Cell)) -> Bool {
+pub spec fn is_in_field(state: State, squad: Str, key: (Text, Cell)) -> Bool {
   state.games.row(key.0) is some(game)
     and squad == if key.1.is_bottom { game.away } else { game.home }
 }
@@ -309,68 +223,8 @@ spec fn has_game(appearances: [Appearance], game: Str) -> Bool {
   any it in appearances { it.game == game }
 }
 
-// Whether the player is in the middle of this batter, for that squad, and play hasn't moved on.
-spec fn is_current(
-  state: State,
-  row: ((Text, Cell), Entry),
-  player: Str,
-  squad: Str,
-  date: Date,
-) -> Bool {
-  (id, cell) = row.0
-  row.1.batter.is_left_open_by(player, date)
-    and is_in_field(state, squad, row.0)
-    and is_last_batter(state, id, cell)
-    and is_last_game(state, id, player, date)
-    and state.games.row(id) is some(game)
-    and not has_played_since(state, game.home, id, date)
-    and not has_played_since(state, game.away, id, date)
-}
-
-spec fn is_last_batter(state: State, game: Str, cell: Cell) -> Bool {
-  every other: Cell {
-    if state.batters.row((game, other)) is some(entry) and entry.batter.came_to_bat() {
-      not other.is_after(cell)
-    }
-  }
-}
-
-spec fn is_last_game(state: State, game: Str, player: Str, date: Date) -> Bool {
-  appears_in(state, game, player, date) and every other: Text {
-    if other != game and appears_in(state, other, player, date) {
-      begins_before(state, other, game, date)
-    }
-  }
-}
-
-spec fn appears_in(state: State, game: Str, player: Str, date: Date) -> Bool {
+pub spec fn appears_in(state: State, game: Str, player: Str, date: Date) -> Bool {
   any row in state.batters.entries() { row.0.0 == game and row.1.batter.names(player, date) }
-}
-
-spec fn has_played_since(state: State, squad: Str, game: Str, date: Date) -> Bool {
-  any (other, it) in state.games.entries() {
-    other != game
-      and (it.home == squad or it.away == squad)
-      and (any session in it.sessions { session.date == date })
-      and was_played_on(state, other, date)
-      and not begins_before(state, other, game, date)
-  }
-}
-
-spec fn was_played_on(state: State, game: Str, date: Date) -> Bool {
-  any cell: Cell {
-    state.batters.row((game, cell)) is some(entry) and entry.batter.batted_on(date)
-  }
-}
-
-spec fn begins_before(state: State, first: Str, second: Str, date: Date) -> Bool {
-  state.games.row(first) is some(a)
-    and state.games.row(second) is some(b)
-    and any early in a.sessions {
-      any late in b.sessions {
-        early.date == date and late.date == date and early.time < late.time
-      }
-    }
 }
 
 // ## Lemmas

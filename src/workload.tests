@@ -5,6 +5,7 @@ import ./game { Session }
 import ./limits { RestStep }
 import ./model { Contest, Edition, Level, Pitcher, Place, Season, Step, Team, Voice }
 import ./state { Squad }
+import ./current_batter
 
 fn march(day: Int) -> Date { Date.of(2027, 3, day) else panic("not a day in March") }
 
@@ -67,7 +68,7 @@ fn compare(state: State, season: Season, pitcher: Pitcher, team: Team, day: Int)
   expect state.limits_on(team.level.name, march(day)) == limits
 
   // A clearance only shows this if he's at the limit.
-  expect pitches_to_current_batter(state, pitcher.name, team.name, march(day))
+  expect current_batter.pitches_to_current_batter(state, pitcher.name, team.name, march(day))
     == season.to_open_batter(pitcher, team, day)
 
   decided = clear(state, pitcher.name, team.name, limits, march(day))
