@@ -100,7 +100,7 @@ fn start_of(state: State, game: Str, date: Date) -> TimeOfDay {
 // ## The rules as the claims state them
 
 // Whether the player is in the middle of this batter, for that squad, and play hasn't moved on.
-spec fn is_current(
+pub spec fn is_current(
   state: State,
   row: ((Text, Cell), Entry),
   player: Str,

@@ -159,9 +159,34 @@ fn recent_outings(state: State, player: Str, date: Date) -> List<Outing> {
 
 // Decides whether a player may pitch for a squad on a date, when the squad has those limits.
 pub fn clear(state: State, player: Str, squad: Str, limits: Limits, date: Date) -> Clearance {
-  claim result.pitches == charged_on(state, player, date)
+  spec total = charged_on(state, player, date)
+  spec is_rested = not is_day_off(state, player, date)
+  claim result.pitches == total
+  claim every count: Int {
+    (count < result.daily_limit) == has_room(state, player, date, limits, count)
+  }
+
+  claim (result.status is :resting) == not is_rested
+  claim (result.status is :cleared) == (is_rested and total < result.daily_limit)
+  claim (result.status is :finish_batter)
+    == (is_rested and total >= result.daily_limit and any row in state.batters.entries() {
+      current_batter.is_current(state, row, player, squad, date)
+        and total - highest_count(row.1.batter, player, date) < result.daily_limit
+    })
+
+  claim 0 <= result.rest_days_left <= max_rest_days
+  claim every days: Int {
+    if days >= 1 {
+      (days <= result.rest_days_left) == owes_rest_after(state, player, date, days)
+    }
+  }
+
+  claim result.available_on
+    == date.plus_days(if result.status is :cleared { 0 } else { result.rest_days_left + 1 })
 
   outings = recent_outings(state, player, date)
+  proof same_limits(state, outings, player, date, limits)
+  proof older_pitches_need_no_rest(state, outings, player, date)
   clearance.decide(
     outings,
     date,
@@ -202,6 +227,37 @@ spec fn has_pitched_under(state: State, player: Str, date: Date, limits: Limits)
 
 spec fn has_limits(state: State, squad: Str, date: Date, limits: Limits) -> Bool {
   state.squads.row(squad) is some(it) and state.are_in_force(it.level, date, limits)
+}
+
+// Whether `count` is under the asking squad's limit, and each that he pitched under on that date.
+spec fn has_room(state: State, player: Str, date: Date, limits: Limits, count: Int) -> Bool {
+  count < limits.daily_limit and every other: Limits {
+    if has_pitched_under(state, player, date, other) { count < other.daily_limit }
+  }
+}
+
+// Whether his pitches of that date require at least that many days of rest.
+spec fn has_earned_rest(state: State, player: Str, date: Date, days: Int) -> Bool {
+  any limits: Limits {
+    has_pitched_under(state, player, date, limits) and any step in limits.rest {
+      step.from_pitches <= charged_on(state, player, date) and days <= step.days
+    }
+  }
+}
+
+spec fn is_day_off(state: State, player: Str, date: Date) -> Bool {
+  any pitched: Date {
+    time.days_between(pitched, date) >= 1
+      and has_earned_rest(state, player, pitched, time.days_between(pitched, date))
+  }
+}
+
+// Whether his pitches through `date` make a rest day of the one that's that many days after it.
+spec fn owes_rest_after(state: State, player: Str, date: Date, days: Int) -> Bool {
+  any pitched: Date {
+    time.days_between(pitched, date) >= 0
+      and has_earned_rest(state, player, pitched, time.days_between(pitched, date) + days)
+  }
 }
 
 // Whether the outings have just the player's pitches of that date, and the limits that judge them.
@@ -259,6 +315,69 @@ proof fn other_dates_still_agree(
     prove every limits: Limits {
       has_outing(outings + more, day, limits)
         == (has_outing(outings, day, limits) or has_outing(more, day, limits))
+    }
+  }
+}
+
+proof fn same_limits(state: State, outings: [Outing], player: Str, date: Date, limits: Limits) {
+  require agrees_with(state, outings, player, date)
+  claim every count: Int {
+    clearance.is_under(outings, date, limits, count) == has_room(state, player, date, limits, count)
+  }
+
+  prove every outing in outings { has_outing(outings, outing.date, outing.limits) }
+}
+
+proof fn same_rest(state: State, outings: [Outing], player: Str, date: Date, days: Int) {
+  require agrees_with(state, outings, player, date)
+  claim clearance.must_rest(outings, date, days) == has_earned_rest(state, player, date, days)
+
+  prove every outing in outings { has_outing(outings, outing.date, outing.limits) }
+}
+
+proof fn older_pitches_need_no_rest(state: State, outings: [Outing], player: Str, date: Date) {
+  require every outing in outings { 0 <= time.days_between(outing.date, date) <= max_rest_days }
+  require every day: Date {
+    if 0 <= time.days_between(day, date) <= max_rest_days {
+      agrees_with(state, outings, player, day)
+    }
+  }
+
+  claim clearance.is_rest_day(outings, date) == is_day_off(state, player, date) by {
+    same_rest_on_each_date(state, outings, player, date, 0)
+  }
+
+  claim every days: Int {
+    if days >= 1 {
+      clearance.owes_rest(outings, date, days) == owes_rest_after(state, player, date, days)
+    }
+  } by {
+    same_rest_on_each_date(state, outings, player, date, max(days, 0))
+  }
+}
+
+proof fn same_rest_on_each_date(
+  state: State,
+  outings: [Outing],
+  player: Str,
+  date: Date,
+  days: Int,
+) {
+  require days >= 0
+  require every day: Date {
+    if 0 <= time.days_between(day, date) <= max_rest_days {
+      agrees_with(state, outings, player, day)
+    }
+  }
+
+  claim every pitched: Date {
+    if time.days_between(pitched, date) >= 0 {
+      clearance.must_rest(outings, pitched, time.days_between(pitched, date) + days)
+        == has_earned_rest(state, player, pitched, time.days_between(pitched, date) + days)
+    }
+  } by {
+    if 0 <= time.days_between(pitched, date) <= max_rest_days {
+      same_rest(state, outings, player, pitched, time.days_between(pitched, date) + days)
     }
   }
 }
