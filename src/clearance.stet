@@ -308,3 +308,15 @@ pub proof fn more_pitches_never_clear(fewer: [Outing], more: [Outing], date: Dat
     decide(fewer, date, limits, none).status is :cleared
   }
 }
+
+// ## Lemmas
+
+pub proof fn days_add_up(date: Date, days: Int, later: Date) {
+  require 0 <= days <= max_rest_days + 1, date.plus_days(days) == later
+  claim time.days_between(date, later) == days
+  claim later >= date and (later == date) == (days == 0)
+
+  time.epoch_day_round_trip(date)
+  time.date_round_trip_from_day(time.epoch_day(date) + days)
+  time.epoch_day_is_monotonic(date, later)
+}

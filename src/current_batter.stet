@@ -133,7 +133,7 @@ spec fn is_last_game(state: State, game: Str, player: Str, date: Date) -> Bool {
   }
 }
 
-spec fn has_played_since(state: State, squad: Str, game: Str, date: Date) -> Bool {
+pub spec fn has_played_since(state: State, squad: Str, game: Str, date: Date) -> Bool {
   any (other, it) in state.games.entries() {
     other != game
       and (it.home == squad or it.away == squad)
@@ -149,7 +149,7 @@ spec fn was_played_on(state: State, game: Str, date: Date) -> Bool {
   }
 }
 
-spec fn begins_before(state: State, first: Str, second: Str, date: Date) -> Bool {
+pub spec fn begins_before(state: State, first: Str, second: Str, date: Date) -> Bool {
   state.games.row(first) is some(a)
     and state.games.row(second) is some(b)
     and any early in a.sessions {
@@ -157,4 +157,13 @@ spec fn begins_before(state: State, first: Str, second: Str, date: Date) -> Bool
         early.date == date and late.date == date and early.time < late.time
       }
     }
+}
+
+pub proof fn games_have_one_order(state: State, first: Str, second: Str, date: Date) {
+  require begins_before(state, first, second, date)
+  claim not begins_before(state, second, first, date)
+
+  if state.games.row(first) is some(a) and state.games.row(second) is some(b) {
+    prove a.start_on(date) is some(early) and b.start_on(date) is some(late) and early < late
+  }
 }

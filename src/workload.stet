@@ -283,6 +283,110 @@ pub spec fn appears_in(state: State, game: Str, player: Str, date: Date) -> Bool
   any row in state.batters.entries() { row.0.0 == game and row.1.batter.names(player, date) }
 }
 
+// ## The harm that must never happen
+
+// A coach who asks again on `available_on` finds him cleared, unless he has pitched since.
+pub proof fn a_plan_holds(
+  state: State,
+  player: Str,
+  squad: Str,
+  limits: Limits,
+  date: Date,
+  later_squad: Str,
+  later_limits: Limits,
+) {
+  require every day: Date { day <= date or charged_on(state, player, day) == 0 }
+
+  claim if clear(state, player, squad, limits, date) returns first
+      and first.available_on is some(shown) {
+    (shown == date) == (first.status is :cleared)
+      and shown >= date
+      and if shown > date
+          and clear(state, player, later_squad, later_limits, shown) returns second {
+            second.status is :cleared
+          }
+  }
+
+  if clear(state, player, squad, limits, date) returns first and first.available_on is some(shown) {
+    wait = if first.status is :cleared { 0 } else { first.rest_days_left + 1 }
+    clearance.days_add_up(date, wait, shown)
+    if wait > 0 {
+      prove not owes_rest_after(state, player, date, wait)
+      prove every day: Date { (day <= date) == (time.days_between(day, date) >= 0) } by {
+        time.epoch_day_is_monotonic(date, day)
+      }
+
+      prove not is_day_off(state, player, shown)
+      prove charged_on(state, player, shown) == 0
+      prove has_room(state, player, shown, later_limits, 0)
+    }
+  }
+}
+
+// Nor is he kept waiting: he's resting on each date in between, whichever squad asks.
+pub proof fn no_date_is_wasted(
+  state: State,
+  player: Str,
+  squad: Str,
+  limits: Limits,
+  date: Date,
+  later_squad: Str,
+  later_limits: Limits,
+  later: Date,
+) {
+  claim if clear(state, player, squad, limits, date) returns first
+      and first.available_on is some(shown)
+      and date < later < shown
+      and clear(state, player, later_squad, later_limits, later) returns second {
+    second.status is :resting
+  }
+
+  if clear(state, player, squad, limits, date) returns first
+      and first.available_on is some(shown)
+      and date < later < shown {
+    clearance.days_add_up(
+      date,
+      if first.status is :cleared { 0 } else { first.rest_days_left + 1 },
+      shown,
+    )
+    time.epoch_day_is_monotonic(date, later)
+    time.epoch_day_is_monotonic(later, shown)
+    prove owes_rest_after(state, player, date, time.days_between(date, later))
+    prove is_day_off(state, player, later)
+  }
+}
+
+// A pitcher at the limit isn't sent back out once his squad has begun a game after all of his own.
+pub proof fn he_stays_out_of_the_next_game(
+  state: State,
+  player: Str,
+  squad: Str,
+  limits: Limits,
+  date: Date,
+  next: Text,
+  cell: Cell,
+) {
+  require state.games.row(next) is some(game) and (game.home == squad or game.away == squad)
+  require state.batters.row((next, cell)) is some(entry) and entry.batter.batted_on(date)
+  require every row in state.batters.entries() {
+    if row.1.batter.names(player, date) { current_batter.begins_before(state, row.0.0, next, date) }
+  }
+
+  claim if clear(state, player, squad, limits, date) returns decided
+      and decided.pitches >= limits.daily_limit {
+    decided.status is :at_limit | :resting
+  }
+
+  prove has_room(state, player, date, limits, limits.daily_limit) == false
+  prove every row in state.batters.entries() {
+    if row.1.batter.names(player, date) {
+      current_batter.has_played_since(state, squad, row.0.0, date)
+    }
+  } by {
+    current_batter.games_have_one_order(state, row.0.0, next, date)
+  }
+}
+
 // ## Lemmas
 
 proof fn only_one_date_is_that_far_back(date: Date, days: Int) {
