@@ -239,10 +239,9 @@ pub proof fn he_is_cleared_on_the_date_shown(
         is :cleared
   }
 
-  time.epoch_day_round_trip(date)
   if decided.status is not :cleared and decided.available_on is some(shown) {
     wait = decided.rest_days_left + 1
-    time.date_round_trip_from_day(time.epoch_day(date) + wait)
+    days_add_up(date, wait, shown)
     prove time.days_between(date, shown) == wait
     prove not owes_rest(outings, date, wait)
     prove every outing in outings { time.days_between(outing.date, date) >= 0 } by {
