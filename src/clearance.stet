@@ -241,18 +241,8 @@ pub proof fn he_is_cleared_on_the_date_shown(
 
   if decided.status is not :cleared and decided.available_on is some(shown) {
     wait = decided.rest_days_left + 1
-    days_add_up(date, wait, shown)
-    prove time.days_between(date, shown) == wait
     prove not owes_rest(outings, date, wait)
-    prove every outing in outings { time.days_between(outing.date, date) >= 0 } by {
-      time.epoch_day_is_monotonic(date, outing.date)
-    }
-
-    time.epoch_day_is_monotonic(date, shown)
-    prove not is_rest_day(outings, shown)
-    prove every outing in outings { outing.date != shown }
-    prove total_on(outings, shown) == 0
-    prove is_under(outings, shown, later_limits, 0)
+    prove every outing in outings { time.days_between(outing.date, date) >= 0 }
   }
 }
 
@@ -272,13 +262,8 @@ pub proof fn he_is_not_cleared_before_the_date_shown(
   }
 
   decided = decide(outings, date, limits, to_current_batter)
-  time.epoch_day_round_trip(date)
   if decided.available_on is some(shown) and date < later < shown {
-    time.date_round_trip_from_day(time.epoch_day(date) + decided.rest_days_left + 1)
-    time.epoch_day_is_monotonic(date, later)
-    time.epoch_day_is_monotonic(later, shown)
     prove owes_rest(outings, date, time.days_between(date, later))
-    prove is_rest_day(outings, later)
   }
 }
 
@@ -306,16 +291,4 @@ pub proof fn more_pitches_never_clear(fewer: [Outing], more: [Outing], date: Dat
   claim if decide(more, date, limits, none).status is :cleared {
     decide(fewer, date, limits, none).status is :cleared
   }
-}
-
-// ## Lemmas
-
-pub proof fn days_add_up(date: Date, days: Int, later: Date) {
-  require 0 <= days <= max_rest_days + 1, date.plus_days(days) == later
-  claim time.days_between(date, later) == days
-  claim later >= date and (later == date) == (days == 0)
-
-  time.epoch_day_round_trip(date)
-  time.date_round_trip_from_day(time.epoch_day(date) + days)
-  time.epoch_day_is_monotonic(date, later)
 }

@@ -130,10 +130,6 @@ pub fn State.limits_on(self, level: Str, date: Date) -> Limits? {
     if from > date { continue }
     prove row.key().0 == level
     prove @is_latest_change(level, from, date)
-    prove @are_in_force(level, date, row.value())
-    prove every other: Date {
-      if @is_latest_change(level, other, date) { other == from }
-    }
 
     return row.value()
   }

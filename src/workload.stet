@@ -4,10 +4,12 @@ import time { Date }
 import ./batter { Batter, highest_count }
 import ./cell { Cell }
 import ./clearance { Clearance, Outing, OutingPitches, total_on }
+import ./current_batter
 import ./game { Game }
 import ./limits { Limits, max_rest_days }
 import ./state { Entry, State }
-import ./current_batter
+
+part proofs/workload
 
 // What a player is charged for one game on one date.
 pub data Appearance { game: Text, squad: Text, pitches: Int }
@@ -50,7 +52,6 @@ fn charges_on(state: State, player: Str, date: Date) -> List<Appearance> {
   }
 
   prove every at in 0..rows.size { charges[at].game == rows[at].0.0 }
-  prove every it in charges { appears_in(state, it.game, player, date) }
   prove every row in rows { has_game(charges, row.0.0) }
   prove charges.sum(it => it.pitches) == rows.sum(row => highest_count(row.1.batter, player, date))
   charges
@@ -309,15 +310,9 @@ pub proof fn a_plan_holds(
 
   if clear(state, player, squad, limits, date) returns first and first.available_on is some(shown) {
     wait = if first.status is :cleared { 0 } else { first.rest_days_left + 1 }
-    clearance.days_add_up(date, wait, shown)
     if wait > 0 {
       prove not owes_rest_after(state, player, date, wait)
-      prove every day: Date { (day <= date) == (time.days_between(day, date) >= 0) } by {
-        time.epoch_day_is_monotonic(date, day)
-      }
-
       prove not is_day_off(state, player, shown)
-      prove charged_on(state, player, shown) == 0
       prove has_room(state, player, shown, later_limits, 0)
     }
   }
@@ -344,13 +339,7 @@ pub proof fn no_date_is_wasted(
   if clear(state, player, squad, limits, date) returns first
       and first.available_on is some(shown)
       and date < later < shown {
-    clearance.days_add_up(
-      date,
-      if first.status is :cleared { 0 } else { first.rest_days_left + 1 },
-      shown,
-    )
     time.epoch_day_is_monotonic(date, later)
-    time.epoch_day_is_monotonic(later, shown)
     prove owes_rest_after(state, player, date, time.days_between(date, later))
     prove is_day_off(state, player, later)
   }
@@ -384,104 +373,5 @@ pub proof fn he_stays_out_of_the_next_game(
     }
   } by {
     current_batter.games_have_one_order(state, row.0.0, next, date)
-  }
-}
-
-// ## Lemmas
-
-proof fn only_one_date_is_that_far_back(date: Date, days: Int) {
-  require 0 <= days <= max_rest_days
-  claim every day: Date {
-    (time.days_between(day, date) == days) == (date.plus_days(-days) == day)
-  } by {
-    time.epoch_day_round_trip(day)
-    time.date_round_trip_from_day(time.epoch_day(date) - days)
-  }
-}
-
-proof fn other_dates_still_agree(
-  state: State,
-  outings: [Outing],
-  more: [Outing],
-  player: Str,
-  date: Date,
-) {
-  require every outing in outings { outing.date != date }
-  require every outing in more { outing.date == date }
-  require agrees_with(state, more, player, date)
-  claim every day: Date {
-    if day == date or agrees_with(state, outings, player, day) {
-      agrees_with(state, outings + more, player, day)
-    }
-  } by {
-    prove total_on(outings + more, day) == total_on(outings, day) + total_on(more, day)
-    prove if day == date { total_on(outings, day) == 0 } else { total_on(more, day) == 0 }
-    prove every limits: Limits {
-      has_outing(outings + more, day, limits)
-        == (has_outing(outings, day, limits) or has_outing(more, day, limits))
-    }
-  }
-}
-
-proof fn same_limits(state: State, outings: [Outing], player: Str, date: Date, limits: Limits) {
-  require agrees_with(state, outings, player, date)
-  claim every count: Int {
-    clearance.is_under(outings, date, limits, count) == has_room(state, player, date, limits, count)
-  }
-
-  prove every outing in outings { has_outing(outings, outing.date, outing.limits) }
-}
-
-proof fn same_rest(state: State, outings: [Outing], player: Str, date: Date, days: Int) {
-  require agrees_with(state, outings, player, date)
-  claim clearance.must_rest(outings, date, days) == has_earned_rest(state, player, date, days)
-
-  prove every outing in outings { has_outing(outings, outing.date, outing.limits) }
-}
-
-proof fn older_pitches_need_no_rest(state: State, outings: [Outing], player: Str, date: Date) {
-  require every outing in outings { 0 <= time.days_between(outing.date, date) <= max_rest_days }
-  require every day: Date {
-    if 0 <= time.days_between(day, date) <= max_rest_days {
-      agrees_with(state, outings, player, day)
-    }
-  }
-
-  claim clearance.is_rest_day(outings, date) == is_day_off(state, player, date) by {
-    same_rest_on_each_date(state, outings, player, date, 0)
-  }
-
-  claim every days: Int {
-    if days >= 1 {
-      clearance.owes_rest(outings, date, days) == owes_rest_after(state, player, date, days)
-    }
-  } by {
-    same_rest_on_each_date(state, outings, player, date, max(days, 0))
-  }
-}
-
-proof fn same_rest_on_each_date(
-  state: State,
-  outings: [Outing],
-  player: Str,
-  date: Date,
-  days: Int,
-) {
-  require days >= 0
-  require every day: Date {
-    if 0 <= time.days_between(day, date) <= max_rest_days {
-      agrees_with(state, outings, player, day)
-    }
-  }
-
-  claim every pitched: Date {
-    if time.days_between(pitched, date) >= 0 {
-      clearance.must_rest(outings, pitched, time.days_between(pitched, date) + days)
-        == has_earned_rest(state, player, pitched, time.days_between(pitched, date) + days)
-    }
-  } by {
-    if 0 <= time.days_between(pitched, date) <= max_rest_days {
-      same_rest(state, outings, player, pitched, time.days_between(pitched, date) + days)
-    }
   }
 }
