@@ -192,7 +192,7 @@ pub spec fn must_rest(outings: [Outing], date: Date, days: Int) -> Bool {
 
 // Whether bringing the date's count up to `count` reaches a step with more rest than is owed
 // already.
-spec fn costs_more_rest(outings: [Outing], date: Date, limits: Limits, count: Int) -> Bool {
+pub spec fn costs_more_rest(outings: [Outing], date: Date, limits: Limits, count: Int) -> Bool {
   reaches_new_step(outings, date, limits, count) or any outing in outings {
     outing.date == date and reaches_new_step(outings, date, outing.limits, count)
   }

@@ -175,6 +175,14 @@ pub fn clear(state: State, player: Str, squad: Str, limits: Limits, date: Date) 
         and total - highest_count(row.1.batter, player, date) < result.daily_limit
     })
 
+  claim result.pitches_left
+    == if result.status is :cleared { result.daily_limit - total } else { 0 }
+  claim 0 <= result.pitches_before_more_rest <= result.pitches_left
+  claim every extra in 1..=result.pitches_left {
+    (extra <= result.pitches_before_more_rest)
+      == not adds_rest(state, player, date, limits, total + extra)
+  }
+
   claim 0 <= result.rest_days_left <= max_rest_days
   claim every days: Int {
     if days >= 1 {
@@ -187,6 +195,7 @@ pub fn clear(state: State, player: Str, squad: Str, limits: Limits, date: Date) 
 
   outings = recent_outings(state, player, date)
   proof same_limits(state, outings, player, date, limits)
+  proof same_cost(state, outings, player, date, limits)
   proof older_pitches_need_no_rest(state, outings, player, date)
   clearance.decide(
     outings,
@@ -242,6 +251,16 @@ spec fn has_earned_rest(state: State, player: Str, date: Date, days: Int) -> Boo
   any limits: Limits {
     has_pitched_under(state, player, date, limits) and any step in limits.rest {
       step.from_pitches <= charged_on(state, player, date) and days <= step.days
+    }
+  }
+}
+
+// Whether bringing the date's count up to `count`, for a squad with those limits, reaches a step
+// with more rest than he has earned on it.
+spec fn adds_rest(state: State, player: Str, date: Date, limits: Limits, count: Int) -> Bool {
+  any other: Limits {
+    (other == limits or has_pitched_under(state, player, date, other)) and any step in other.rest {
+      step.from_pitches <= count and not has_earned_rest(state, player, date, step.days)
     }
   }
 }

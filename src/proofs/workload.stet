@@ -32,6 +32,19 @@ proof fn same_limits(state: State, outings: [Outing], player: Str, date: Date, l
   }
 }
 
+proof fn same_cost(state: State, outings: [Outing], player: Str, date: Date, limits: Limits) {
+  require agrees_with(state, outings, player, date)
+  claim every count: Int {
+    clearance.costs_more_rest(outings, date, limits, count)
+      == adds_rest(state, player, date, limits, count)
+  }
+
+  prove every outing in outings { has_outing(outings, outing.date, outing.limits) }
+  prove every days: Int {
+    clearance.must_rest(outings, date, days) == has_earned_rest(state, player, date, days)
+  }
+}
+
 proof fn older_pitches_need_no_rest(state: State, outings: [Outing], player: Str, date: Date) {
   require every outing in outings { 0 <= time.days_between(outing.date, date) <= max_rest_days }
   require every day: Date {
