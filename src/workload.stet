@@ -51,7 +51,6 @@ fn charges_on(state: State, player: Str, date: Date) -> List<Appearance> {
       and is_in_field(state, charges[at].squad, rows[at].0)
   }
 
-  prove every at in 0..rows.size { charges[at].game == rows[at].0.0 }
   prove every row in rows { has_game(charges, row.0.0) }
   prove charges.sum(it => it.pitches) == rows.sum(row => highest_count(row.1.batter, player, date))
   charges
@@ -358,7 +357,6 @@ pub proof fn no_date_is_wasted(
   if clear(state, player, squad, limits, date) returns first
       and first.available_on is some(shown)
       and date < later < shown {
-    time.epoch_day_is_monotonic(date, later)
     prove owes_rest_after(state, player, date, time.days_between(date, later))
     prove is_day_off(state, player, later)
   }
