@@ -49,7 +49,8 @@
   date. No standing account may call him finished, and only the squad in the field sees `finish_batter`.
   He's no longer current once either squad has a batter, on that date, in another game that begins at
   the same time or later.
-- Availability for a date goes by the pitches through that date, and ignores later ones.
+- Availability for a date goes by the pitches through that date, and ignores later ones. But a batter
+  is no longer current once his suspended game has gone on.
 - A report is refused if its pitcher has never been on the fielding squad's roster, or its date isn't
   one of the game's or hasn't come yet. An official has to mend the roster or the schedule first.
 - A game can only be scheduled once both squads' levels have limits. A squad's level is fixed once it

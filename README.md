@@ -93,6 +93,10 @@ pitcher changes, or the game is suspended, in the middle of the batter. A new re
 side's last one, so a scorer can send it pitch by pitch with `"finished": false`, or to correct it. A
 ruling with no throws voids the batter.
 
+**A write that gets no answer** can be sent again, and counts once. A withdrawal that had already been
+saved then gets 404. Send one batter's writes in order, each with its own `Idempotency-Key` header. For
+a day, a late repeat of one that was saved then can't undo a correction.
+
 **Availability** gives these for each player:
 
 | Field | Meaning |
@@ -101,32 +105,49 @@ ruling with no throws voids the batter.
 | `pitches`, `daily_limit` | His count on that date, for every squad, and the lowest limit that applies |
 | `pitches_left` | Throws until that limit, or 0 unless he's cleared |
 | `pitches_before_more_rest` | How many of those he can throw without needing another day of rest |
-| `available_on` | The first date, from that one on, when he can face a new batter |
+| `available_on` | The first date, from that one on, when he can face a new batter, going by his pitches through that date |
 
 ## What's proved, and what's tested
 
-**Proved,** for every input:
+**Proved,** for every input and whatever is stored:
 - A batter is charged at the highest count among the two reports and the ruling, leaving out reports
   that were overruled. A ruling sets the count. No scorer's report takes it below the other book's
   standing count or the ruling's, and a changed report is never ignored.
-- Given a player's outings, he's cleared exactly when it's not a rest day and his count is under every
-  limit that applies. At the limit, he may only finish a current batter whom he began under it.
-  Higher counts never clear someone whom lower counts wouldn't.
-- Given his outings, throwing the number that's shown before more rest adds no rest day, and one more
-  does, or goes over the limit.
+- Repeating the last report, withdrawal or ruling leaves a batter as it was, and so does repeating a
+  report that has just been overruled. Saving a batter changes no other.
+- A player's count for a date is what he's charged on that date for every stored batter, in any game,
+  inning or squad. It's judged by the limits in force on that date, at the level of each squad that he
+  threw a pitch for.
+- He's cleared exactly when it's not a rest day and his count is under every limit that applies.
+  Given two lists of outings under the same limits, the one with higher counts never clears someone
+  whom the other wouldn't.
+- He gets `finish_batter` exactly when he's at the limit, isn't resting, and began the current batter
+  under it, for the squad that asks. That's the last batter, in playing order, of his last game of the
+  date, if every standing account has him in the middle of it, and neither squad has a batter on that
+  date in a game that begins at the same time or later.
+- Throwing the number that's shown before more rest adds no rest day, and one more does, or goes over
+  the limit.
+- He's cleared on `available_on`, unless he has pitches after the date that was asked about. He's not
+  cleared on any date from that one until then.
 - No route lets anyone but an official change limits, squads, staff, players, rosters, games or
   rulings, or anyone but a team's own scorers change the accounts in its book. This trusts the server
   library's sign-in and store.
+
+The proofs about availability run from the stored rows to one player's answer, given the asking squad's
+limits. They trust the store's lookups and indexes, and are about calls that return: they don't rule
+out a request that fails with 500.
 
 **Checked at every write:** pitches belong to a game's dates and to the squad in the field, a game
 keeps the squads and dates of its pitches, and a book stays within its quota.
 
 **Only tested:**
-- Gathering a player's outings from the stored batters, choosing the limits for each, and finding the
-  current batter. Those and the days of rest that remain are compared with a plain model.
+- That a route saves the account that was sent, and that availability and history ask about the right
+  players, date and limits, and show the answer. The whole server is compared with a plain model, with
+  home and visiting pitchers, later innings and trips, doubleheaders, and limits that change.
 - Each batter's status, the scoresheet's totals, the replies' JSON, who may read what, and who may
   appoint officials.
-- That acknowledged reports survive crashes, power cuts, retries and scorers who write at once.
+- That acknowledged reports, corrections, withdrawals and rulings survive crashes, power cuts, disk
+  faults and people who write at once. The counts are checked before any retry, and again after it.
 - The largest game that's allowed, on the built server.
 
 A season of 300 squads and 250,000 batters took under 100 MB of memory when it was measured by hand,
