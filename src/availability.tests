@@ -131,6 +131,48 @@ test "a suspended game hasn't resumed until it has a batter on that date" with s
   })
 }
 
+// The opener is suspended, the second game is played, and the opener resumes that evening.
+fn resume_opener_after_nightcap(it: League) {
+  expect schedule(it.chief, "opener", "oak", "elm", ["2027-03-01 08:00", "2027-03-01 17:00"])
+      .status()
+    == 200
+}
+
+test "a game that resumes on the same date gives a pitcher at the limit no other batter"
+    with scenarios {
+  with_server(() => {
+    it = league()
+    expect schedule(it.chief, "nightcap", "oak", "elm", ["2027-03-01 13:00"]).status() == 200
+
+    // Al leaves a batter unfinished in one game, and later reaches the limit in the other.
+    if each("opener", "nightcap") == "opener" {
+      _ = it.home("top-1-1-1", threw("al", 5, finished: false))
+      _ = it.home("top-1-1-1", threw("al", 99), "nightcap")
+      _ = it.home("top-1-1-2", threw("al", 6), "nightcap")
+      resume_opener_after_nightcap(it)
+    } else {
+      _ = it.home("top-1-1-1", threw("al", 99))
+      _ = it.home("top-1-1-1", threw("al", 5, finished: false), "nightcap")
+      resume_opener_after_nightcap(it)
+      _ = it.home("top-1-1-2", threw("al", 6))
+    }
+
+    expect al_on(it, 1) == "at_limit"
+  })
+}
+
+test "a pitcher who reaches the limit in a game that has resumed may finish the batter"
+    with scenarios {
+  with_server(() => {
+    it = league_at_109()
+    expect schedule(it.chief, "nightcap", "oak", "elm", ["2027-03-01 13:00"]).status() == 200
+    _ = it.home("top-1-1-1", threw("bo", 4), "nightcap")
+    resume_opener_after_nightcap(it)
+    _ = it.home("top-1-1-3", threw("al", 2, finished: false))
+    expect al_on(it, 1) == "finish_batter"
+  })
+}
+
 test "pitches for two squads on one date add up, under the stricter limits" with scenarios {
   with_server(() => {
     it = league()
