@@ -94,10 +94,19 @@ pub fn league() -> League {
   }
 }
 
+// One entry in an account.
+pub fn throws(pitcher: Str, pitches: Int, date: Str = "2027-03-01") -> Text {
+  json.object().put("pitcher", pitcher).put("date", date).put("pitches", pitches).finish()
+}
+
 // The body of a report of one batter.
+pub fn account(entries: [Text], finished: Bool) -> Text {
+  `{"throws":[` + entries.join(",") + `],"finished":` + "{finished}}"
+}
+
+// The same, for a batter who saw one pitcher on one date.
 pub fn threw(pitcher: Str, pitches: Int, date: Str = "2027-03-01", finished: Bool = true) -> Text {
-  throws = json.object().put("pitcher", pitcher).put("date", date).put("pitches", pitches).finish()
-  `{"throws":[` + throws + `],"finished":` + "{finished}}"
+  account([throws(pitcher, pitches, date)], finished)
 }
 
 // Has Oak's scorer report a batter.
