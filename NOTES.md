@@ -15,6 +15,9 @@
 - **What if the scorers put one batter in different places in their books?** The service doesn't
   guess that they're the same. Both are `one_sided` and both count, until a scorer withdraws one or
   an official voids it.
+- **May he finish a batter if two of his games took turns on one date?** No. If a game is resumed
+  after another, and he pitched in both, the books don't show which pitches came first. At the limit
+  he gets `at_limit` in both. Telling them apart would take a session in each report.
 - **Should a past date's `available_on` allow for what he has thrown since?** It doesn't. It's the
   answer as of that date, so if he pitched again during his rest, only a later date's answer shows it.
   Today's answer, and any later one, has every pitch that's been reported.
@@ -47,8 +50,9 @@
   A ruling can be replaced, but not removed, and is refused if the batter has changed since its `version`.
 - The current batter is the last one reported, in playing order, in the pitcher's last game of the
   date. No standing account may call him finished, and only the squad in the field sees `finish_batter`.
-  He's no longer current once either squad has a batter, on that date, in another game that begins at
-  the same time or later.
+  He's no longer current once either squad has a batter, on that date, in another game whose last
+  session of the date begins at the same time or later. A pitcher's last game is the one whose sessions
+  on that date all come after those of his others.
 - Availability for a date goes by the pitches through that date, and ignores later ones. But a batter
   is no longer current once his suspended game has gone on.
 - A report is refused if its pitcher has never been on the fielding squad's roster, or its date isn't

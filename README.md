@@ -73,7 +73,7 @@ they can. Lists marked † come in pages: pass a page's `next` as `?cursor=`, an
 | `PUT /players/:player`, `GET /players` † | officials | `{name}` |
 | `PUT`, `DELETE /squads/:squad/roster/:player` | officials | A player joins or leaves |
 | `GET /squads/:squad/staff`, `/roster`, `/games` † | its staff | |
-| `PUT /games/:game` | officials | `{home, away, sessions: [{date, time}]}`. To resume a suspended game, send it again with another session |
+| `PUT /games/:game` | officials | `{home, away, sessions: [{date, time}]}`. To resume a suspended game, send it again with another session, even on the same date |
 | `GET /games/:game` | both staffs | The game and both rosters |
 | `PUT`, `DELETE /games/:game/batters/:batter/reports/:side` | that side's scorers | An account of the batter. The side is `home` or `away` |
 | `GET /games/:game/batters?unsettled=` | both staffs | Both books side by side, and each pitcher's totals |
@@ -82,6 +82,9 @@ they can. Lists marked † come in pages: pass a page's `next` as `?cursor=`, an
 | `GET /squads/:squad/availability?date=` | its staff | Who may pitch, today by default |
 | `GET /squads/:squad/roster/:player/days?from=&through=` | its coaches | His pitches and rest, for every squad |
 | `GET /healthz` | anyone | |
+
+**A game's sessions** put a date's pitches in order. If a game resumes on the date that it was suspended,
+add the session when play resumes, and leave the first one's time as it was.
 
 **A batter** is named by his place in the scorebook, which is how the books are aligned. `top-3-2-7`
 is in the top of the third, on the second trip through the batting order, in the seventh slot. So a
@@ -124,7 +127,8 @@ a day, a late repeat of one that was saved then can't undo a correction.
 - He gets `finish_batter` exactly when he's at the limit, isn't resting, and began the current batter
   under it, for the squad that asks. That's the last batter, in playing order, of his last game of the
   date, if every standing account has him in the middle of it, and neither squad has a batter on that
-  date in a game that begins at the same time or later.
+  date in a game that last began or resumed at the same time or later. The order of games is the
+  schedule's.
 - Throwing the number that's shown before more rest adds no rest day, and one more does, or goes over
   the limit.
 - He's cleared on `available_on`, unless he has pitches after the date that was asked about. He's not
@@ -144,6 +148,8 @@ keeps the squads and dates of its pitches, and a book stays within its quota.
 - That a route saves the account that was sent, and that availability and history ask about the right
   players, date and limits, and show the answer. The whole server is compared with a plain model, with
   home and visiting pitchers, later innings and trips, doubleheaders, and limits that change.
+- That `finish_batter` is only for the batter on whom he really reached the limit, when games take turns
+  on one date and the schedule and the book are kept truly.
 - Each batter's status, the scoresheet's totals, the replies' JSON, who may read what, and who may
   appoint officials.
 - That acknowledged reports, corrections, withdrawals and rulings survive crashes, power cuts, disk

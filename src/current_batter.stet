@@ -1,7 +1,8 @@
 // Finds the batter whom a pitcher at the limit may still finish.
-import time { Date, TimeOfDay }
+import time { Date }
 import ./batter { Batter, highest_count }
 import ./cell { Cell }
+import ./game { Game, Session, Starts }
 import ./state { Entry, State }
 import ./workload { appearances_on, appears_in, is_in_field, stored_game }
 
@@ -29,7 +30,8 @@ pub fn pitches_to_current_batter(state: State, player: Str, squad: Str, date: Da
   batter.charged(player, date)
 }
 
-// Returns none if two games begin together, since either may be over.
+// Returns none if two of his games begin together or take turns, since his last pitch may be in
+// either.
 fn last_game(state: State, player: Str, date: Date) -> Text? {
   claim if result is some(game) { is_last_game(state, game, player, date) }
   claim every game: Text {
@@ -38,7 +40,7 @@ fn last_game(state: State, player: Str, date: Date) -> Text? {
 
   appearances = appearances_on(state, player, date)
   last = try appearances.first_where(it => {
-    not appearances.any(other => follows(state, other.game, it.game, date))
+    not appearances.any(other => may_follow(state, other.game, it.game, date))
   })
 
   last.game
@@ -74,9 +76,7 @@ fn has_moved_on(state: State, squad: Str, game: Str, date: Date) -> Bool {
   claim result == has_played_since(state, squad, game, date)
 
   state.games.all_with_key(it => it.squad, squad).keys().any(other => {
-    stored_game(state, other).start_on(date) is not none
-      and follows(state, other, game, date)
-      and has_play_on(state, other, date)
+    follows(state, other, game, date) and has_play_on(state, other, date)
   })
 }
 
@@ -86,15 +86,25 @@ fn has_play_on(state: State, game: Str, date: Date) -> Bool {
   state.batters.all().under(game).any(row => row.value().batter.has_throws_on(date))
 }
 
-// Whether `other` is a different game, which begins no earlier on that date.
+// Whether `other` is a different game, whose last session on that date is no earlier than this
+// one's.
 fn follows(state: State, other: Str, game: Str, date: Date) -> Bool {
-  claim result == (other != game and not begins_before(state, other, game, date))
+  claim result == comes_after(state, other, game, date)
 
-  other != game and start_of(state, other, date) >= start_of(state, game, date)
+  starts = stored_game(state, other).starts_on(date) else return false
+  other != game and starts.last >= stored_starts(state, game, date).last
 }
 
-fn start_of(state: State, game: Str, date: Date) -> TimeOfDay {
-  stored_game(state, game).start_on(date) else panic("pitches are thrown on a game's dates")
+// Whether `other` is a different game, in which a pitch on that date may have come after one in
+// this.
+fn may_follow(state: State, other: Str, game: Str, date: Date) -> Bool {
+  claim result == (other != game and not is_wholly_before(state, other, game, date))
+
+  other != game and stored_starts(state, other, date).last >= stored_starts(state, game, date).first
+}
+
+fn stored_starts(state: State, game: Str, date: Date) -> Starts {
+  stored_game(state, game).starts_on(date) else panic("pitches are thrown on a game's dates")
 }
 
 // ## The rules as the claims state them
@@ -128,19 +138,26 @@ spec fn is_last_batter(state: State, game: Str, cell: Cell) -> Bool {
 spec fn is_last_game(state: State, game: Str, player: Str, date: Date) -> Bool {
   appears_in(state, game, player, date) and every other: Text {
     if other != game and appears_in(state, other, player, date) {
-      begins_before(state, other, game, date)
+      is_wholly_before(state, other, game, date)
     }
   }
 }
 
 pub spec fn has_played_since(state: State, squad: Str, game: Str, date: Date) -> Bool {
   any (other, it) in state.games.entries() {
-    other != game
-      and (it.home == squad or it.away == squad)
-      and (any session in it.sessions { session.date == date })
+    (it.home == squad or it.away == squad)
+      and comes_after(state, other, game, date)
       and was_played_on(state, other, date)
-      and not begins_before(state, other, game, date)
   }
+}
+
+// Of two games that begin together, each counts as coming after the other.
+spec fn comes_after(state: State, other: Str, game: Str, date: Date) -> Bool {
+  opaque
+  other != game
+    and state.games.row(other) is some(it)
+    and (any session in it.sessions { session.date == date })
+    and not ends_before(state, other, game, date)
 }
 
 spec fn was_played_on(state: State, game: Str, date: Date) -> Bool {
@@ -149,21 +166,31 @@ spec fn was_played_on(state: State, game: Str, date: Date) -> Bool {
   }
 }
 
-pub spec fn begins_before(state: State, first: Str, second: Str, date: Date) -> Bool {
-  state.games.row(first) is some(a)
+// Whether all of the first game's sessions on that date are before all of the second's.
+spec fn is_wholly_before(state: State, first: Str, second: Str, date: Date) -> Bool {
+  ends_before(state, first, second, date)
+    and state.games.row(first) is some(a)
     and state.games.row(second) is some(b)
-    and any early in a.sessions {
-      any late in b.sessions {
-        early.date == date and late.date == date and early.time < late.time
-      }
+    and every late in b.sessions {
+      if late.date == date { is_over_by(a, late) }
     }
 }
 
-pub proof fn games_have_one_order(state: State, first: Str, second: Str, date: Date) {
-  require begins_before(state, first, second, date)
-  claim not begins_before(state, second, first, date)
+// Whether both games have sessions on that date, and the latest is the second's alone.
+pub spec fn ends_before(state: State, first: Str, second: Str, date: Date) -> Bool {
+  state.games.row(first) is some(a)
+    and state.games.row(second) is some(b)
+    and (any early in a.sessions { early.date == date })
+    and any late in b.sessions { late.date == date and is_over_by(a, late) }
+}
 
-  if state.games.row(first) is some(a) and state.games.row(second) is some(b) {
-    prove a.start_on(date) is some(early) and b.start_on(date) is some(late) and early < late
+spec fn is_over_by(game: Game, late: Session) -> Bool {
+  every early in game.sessions {
+    if early.date == late.date { early.time < late.time }
   }
+}
+
+pub proof fn games_have_one_order(state: State, first: Str, second: Str, date: Date) {
+  require ends_before(state, first, second, date)
+  claim not ends_before(state, second, first, date)
 }

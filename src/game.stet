@@ -4,13 +4,18 @@ import time { Date, TimeOfDay }
 import ./batter { Account, Side }
 import ./names { Id }
 
-// One date's play, in the federation's local time. The time puts a doubleheader's games in order.
+// When play begins or resumes, in the federation's local time. The time puts a date's games in
+// order.
 pub data Session is Json { date: Date, time: TimeOfDay }
 
-// A suspended game has another session for each date that it resumes on.
+fn Session.is_before(self, other: Session) -> Bool {
+  @date < other.date or (@date == other.date and @time < other.time)
+}
+
+// A suspended game has another session each time that it resumes, even on the same date.
 pub type Sessions = List<Session>
-  where 1 <= it.size <= 20 and every at in 1..it.size { it[at - 1].date < it[at].date },
-    "must be 1 to 20 sessions, each on a later date than the one before"
+  where 1 <= it.size <= 20 and every at in 1..it.size { it[at - 1].is_before(it[at]) },
+    "must be 1 to 20 sessions, each later than the one before"
 
 pub data Game { home: Id, away: Id, sessions: Sessions }
 
@@ -23,15 +28,22 @@ pub fn Game.squad(self, side: Side) -> Str {
   }
 }
 
+// When a game first begins on one date, and when it last does. They differ if it resumes that day.
+pub data Starts { first: TimeOfDay, last: TimeOfDay }
+
 // Returns none if the game has no session on that date.
-pub fn Game.start_on(self, date: Date) -> TimeOfDay? {
+pub fn Game.starts_on(self, date: Date) -> Starts? {
   claim every session in @sessions {
-    if session.date == date { result == session.time }
+    if session.date == date { result is some(it) and it.first <= session.time <= it.last }
   }
 
-  claim result is none or any session in @sessions { session.date == date }
+  claim if result is some(it) {
+    (any session in @sessions { session.date == date and session.time == it.first })
+      and any session in @sessions { session.date == date and session.time == it.last }
+  }
 
-  @sessions.first_where(session => session.date == date)?.time
+  times = @sessions.filter(session => session.date == date).map(session => session.time)
+  Starts { first: try times.min(), last: try times.max() }
 }
 
 pub fn Game.has_dates(self, account: Account) -> Bool {

@@ -31,13 +31,21 @@ test "a squad's games are listed by when they begin" with scenarios {
   })
 }
 
-test "a game needs two squads, limits for both, and dates in order" with scenarios {
+test "a game needs two squads, limits for both, and sessions in order" with scenarios {
   with_server(() => {
     chief = league().chief
     expect schedule(chief, "g", "oak", "oak", ["2027-03-02 16:00"]).status() == 400
     expect schedule(chief, "g", "oak", "elm", []).status() == 400
-    expect schedule(chief, "g", "oak", "elm", ["2027-03-02 16:00", "2027-03-02 18:00"]).status()
-      == 400
+    for (resumed, status) in [
+      ("2027-03-01 18:00", 400),
+      ("2027-03-02 15:59", 400),
+      ("2027-03-02 16:00", 400),
+      ("2027-03-02 18:00", 200),
+      ("2027-03-03 09:00", 200),
+    ] {
+      expect schedule(chief, "g", "oak", "elm", ["2027-03-02 16:00", resumed]).status() == status
+    }
+
     expect schedule(chief, "g", "oak", "ash", ["2027-03-02 16:00"]).text_at("error") == "no_squad"
     expect schedule(chief, "g", "oak", "elm", ["2026-12-31 16:00"]).text_at("error") == "no_limits"
   })

@@ -362,7 +362,8 @@ pub proof fn no_date_is_wasted(
   }
 }
 
-// A pitcher at the limit isn't sent back out once his squad has begun a game after all of his own.
+// A pitcher at the limit isn't sent back out once his squad has begun or resumed a game after all
+// of his own.
 pub proof fn he_stays_out_of_the_next_game(
   state: State,
   player: Str,
@@ -375,7 +376,7 @@ pub proof fn he_stays_out_of_the_next_game(
   require state.games.row(next) is some(game) and (game.home == squad or game.away == squad)
   require state.batters.row((next, cell)) is some(entry) and entry.batter.batted_on(date)
   require every row in state.batters.entries() {
-    if row.1.batter.names(player, date) { current_batter.begins_before(state, row.0.0, next, date) }
+    if row.1.batter.names(player, date) { current_batter.ends_before(state, row.0.0, next, date) }
   }
 
   claim if clear(state, player, squad, limits, date) returns decided
