@@ -136,6 +136,8 @@ a day, a late repeat of one that was saved then can't undo a correction.
 - No route lets anyone but an official change limits, squads, staff, players, rosters, games or
   rulings, or anyone but a team's own scorers change the accounts in its book. This trusts the server
   library's sign-in and store.
+- No route overrules a report except for an official, on a batter who then has a ruling. None makes an
+  overruled report count again unless its scorer changes it, or withdraws it and sends it anew.
 
 The proofs about availability run from the stored rows to one player's answer, given the asking squad's
 limits. They trust the store's lookups and indexes, and are about calls that return: they don't rule

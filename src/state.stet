@@ -268,13 +268,26 @@ pub State is saved_state.Stored {
       "only an official settles a batter, and a ruling is never removed",
       batters.all_changes(before.batters, (_, was, now) => {
         (old_ruling, new_ruling) = (was?.batter.ruling, now?.batter.ruling)
-        if is_official { return old_ruling is none or new_ruling is not none }
-        old_ruling == new_ruling and Side.all.all(side => {
-          report_in(was, side) == report_in(now, side) or report_in(now, side)?.overruled != true
-        })
+        if is_official {
+          old_ruling is none or new_ruling is not none
+        } else {
+          old_ruling == new_ruling
+        }
       }),
     )
     proved require kept_rulings
+
+    kept_overruling = tx.keeps_rule(
+      "only a ruling overrules a report, and only a new account makes it count again",
+      batters.all_changes(before.batters, (_, was, now) => Side.all.all(side => {
+        earlier = report_in(was, side)
+        report = report_in(now, side) else return true
+        if earlier == report { return true }
+        if report.overruled { return is_official and now?.batter.ruling is not none }
+        earlier?.account != report.account
+      })),
+    )
+    proved require kept_overruling
 
     // Each side has its own quota, so that neither can shut the other out.
     tx.guard_rule(

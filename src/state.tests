@@ -16,6 +16,7 @@ const opener: Game = Game {
 
 const leadoff: Cell = Cell { inning: 1, is_bottom: false, trip: 1, slot: 1 }
 const settled_cell: Cell = Cell { ..leadoff, slot: 2 }
+const overruled_cell: Cell = Cell { ..leadoff, slot: 3 }
 
 fn account_of(pitcher: Id, pitches: batter.Pitches, date: Date = opening_day) -> Account {
   Account { throws: [Throws { pitcher, date, pitches }], finished: true }
@@ -47,6 +48,8 @@ fn sample() -> State {
   state.games.put("opener", opener)
   put_report(edit state, :home, account_of("oak-ace", 5))
   put_ruling(edit state, settled_cell)
+  put_report(edit state, :home, account_of("oak-ace", 5), overruled_cell)
+  put_ruling(edit state, overruled_cell)
   state
 }
 
@@ -157,6 +160,24 @@ test "only an official settles a batter, and a ruling is never removed" {
     batter: overruled,
     version: "",
   }))
+}
+
+test "only a ruling overrules a report, and only a new account makes it count again" {
+  said = account_of("oak-ace", 5)
+  expect not is_allowed("official", state => state.batters.put(("opener", leadoff), Entry {
+    batter: Batter { home: Report { account: said, overruled: true } },
+    version: "",
+  }))
+
+  expect is_allowed(
+    "oak-scorer",
+    state => put_report(edit state, :home, account_of("oak-ace", 6), overruled_cell),
+  )
+  expect not is_allowed(each("ann", "elm-scorer", "oak-scorer", "official"), state => {
+    _ = state.batters.update(("opener", overruled_cell), entry => {
+      entry.batter.home = Report { account: said }
+    })
+  })
 }
 
 test "a book has at most 500 batters" {
