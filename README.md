@@ -116,6 +116,8 @@ a day, a late repeat of one that was saved then can't undo a correction.
 - A batter is charged at the highest count among the two reports and the ruling, leaving out reports
   that were overruled. A ruling sets the count. No scorer's report takes it below the other book's
   standing count or the ruling's, and a changed report is never ignored.
+- A batter is `disputed` exactly when two standing accounts differ on some pitcher's count for some date.
+  Otherwise he's `settled` if he has a ruling, `agreed` if he's in both books, and `one_sided` if not.
 - Repeating the last report, withdrawal or ruling leaves a batter as it was, and so does repeating a
   report that has just been overruled. Saving a batter changes no other.
 - A player's count for a date is what he's charged on that date for every stored batter, in any game,
@@ -152,7 +154,7 @@ keeps the squads and dates of its pitches, and a book stays within its quota.
   home and visiting pitchers, later innings and trips, doubleheaders, and limits that change.
 - That `finish_batter` is only for the batter on whom he really reached the limit, when games take turns
   on one date and the schedule and the book are kept truly.
-- Each batter's status, the scoresheet's totals, the replies' JSON, who may read what, and who may
+- The list of disputes, the scoresheet's totals, the replies' JSON, who may read what, and who may
   appoint officials.
 - That acknowledged reports, corrections, withdrawals and rulings survive crashes, power cuts, disk
   faults and people who write at once. The counts are checked before any retry, and again after it.

@@ -30,6 +30,8 @@ pub fn Account.pitches(self, pitcher: Str, date: Date) -> Int {
 }
 
 fn Account.has_same_counts(self, other: Account) -> Bool {
+  claim result == not differ(self, other)
+
   (@throws + other.throws).all(throws => {
     @pitches(throws.pitcher, throws.date) == other.pitches(throws.pitcher, throws.date)
   })
@@ -47,6 +49,8 @@ pub type Agreement = agreed | one_sided | disputed | settled
 pub Agreement is Json
 
 pub fn Batter.report_of(self, side: Side) -> Report? {
+  claim result == if side is :home { @home } else { @away }
+
   match side {
     :home => @home
     :away => @away
@@ -81,6 +85,10 @@ pub fn Batter.charged(self, pitcher: Str, date: Date) -> Int {
 }
 
 pub fn Batter.agreement(self) -> Agreement {
+  claim (result is :disputed) == @is_in_dispute()
+  claim (result is :settled) == (not @is_in_dispute() and @ruling is not none)
+  claim (result is :agreed) == (not @is_in_dispute() and @ruling is none and @is_in_both_books())
+
   accounts = @standing()
   if accounts.any(account => not account.has_same_counts(accounts[0])) { return :disputed }
   if @ruling is not none { return :settled }
@@ -160,6 +168,20 @@ spec fn Batter.any_account(self, test: fn(Account) -> Bool) -> Bool {
   (@home is some(home) and not home.overruled and test(home.account))
     or (@away is some(away) and not away.overruled and test(away.account))
     or (@ruling is some(ruling) and test(ruling.account))
+}
+
+spec fn differ(one: Account, other: Account) -> Bool {
+  any pitcher: Text, date: Date {
+    pitches_in(one, pitcher, date) != pitches_in(other, pitcher, date)
+  }
+}
+
+spec fn Batter.is_in_dispute(self) -> Bool {
+  @any_account(one => @any_account(other => differ(one, other)))
+}
+
+spec fn Batter.is_in_both_books(self) -> Bool {
+  @home?.overruled == false and @away?.overruled == false
 }
 
 pub spec fn Account.names(self, pitcher: Str, date: Date) -> Bool {
