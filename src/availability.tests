@@ -37,6 +37,23 @@ test "a coach sees who may pitch today, and how many throws remain" with scenari
   })
 }
 
+test "today is the federation's date, even when it's tomorrow in UTC" with scenarios {
+  with_server(() => {
+    it = league()
+    _ = it.home("top-1-1-1", threw("al", 25))
+    scenarios.kill()
+    scenarios.start(["TZ=CST6"])
+
+    move_clock(20h)  // to 23:00 there
+    evening = it.coach.get("/squads/oak/availability")
+    expect evening.text_at("date") == "2027-03-01"
+    expect evening.int_at("players.0.pitches_before_more_rest") == 5
+
+    move_clock(1h)
+    expect it.coach.get("/squads/oak/availability").text_at("date") == "2027-03-02"
+  })
+}
+
 test "the higher count decides rest until the dispute is settled" with scenarios {
   with_server(() => {
     it = league()

@@ -1,3 +1,4 @@
+import json
 import tasks
 import server/scenarios
 import ./scenes { league, rule_on, threw, with_server, League }
@@ -25,6 +26,32 @@ test "an official finds a dispute and settles it" with scenarios {
     }
 
     expect charged(it) == 6 and it.chief.get("/disputes").int_at("batters.size") == 1
+  })
+}
+
+test "the pages of disputes have each unsettled batter once, from every game" with scenarios {
+  with_server(() => {
+    it = league()
+    expect scenes.schedule(it.chief, "rematch", "oak", "elm", ["2027-03-01 13:00"]).status() == 200
+    for game in ["opener", "rematch"] {
+      for slot in 1..=3 { _ = it.home("top-1-1-{slot}", threw("al", 4), game) }
+      _ = it.away("top-1-1-2", threw("al", 4), game)
+      _ = it.away("top-1-1-3", threw("al", 5), game)
+    }
+
+    limit = each(1, 3)
+    var listed = List<Text>(), cursor = ""
+    loop {
+      page = json.parse(it.chief.get("/disputes?limit={limit}&cursor={cursor}").body)
+      for line in page.at("batters").items() {
+        listed.push("{line.at("game").text()} {line.at("batter").text()}")
+      }
+
+      cursor = page.at("next").opt_text() else break
+    }
+
+    expect listed
+      == ["opener top-1-1-3", "rematch top-1-1-3", "opener top-1-1-1", "rematch top-1-1-1"]
   })
 }
 
