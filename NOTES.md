@@ -9,7 +9,27 @@
   count for the date is held against the daily limit and the rest table of each of those levels.
 - **Does one scorer's word count before the other has reported?** Yes, in full.
 - **Who settles a dispute?** An official does, by a ruling. It also ends if the scorers correct their
-  books so that they agree.
+  books so that they agree with each other, and with the ruling if there is one.
+- **Is a ruling final?** No. Any change to an overruled report makes all of it count again, even if the
+  scorer only marks the batter finished or adds a later date's pitches. So an opponent's scorer can put a
+  pitcher back on rest until the next ruling. A ruling could be final for its dates instead, but then
+  only an official could add pitches that it missed.
+- **What if a real batter comes up in a place that was voided?** He's `disputed` until an official rules
+  again, and a pitcher who reaches the limit on him gets `at_limit`. A report that's identical to the
+  voided one is taken for a repeat, and doesn't count unless the scorer withdraws the old one first.
+  Letting officials remove a ruling would free the place.
+- **Should every report need an `Idempotency-Key`?** It's optional. Without one, a late repeat of an
+  older report looks like a correction. It replaces the newer one, and can clear a pitcher who had
+  reached the limit. Requiring a key would stop that, but would refuse any client that sends none.
+- **Can a player be charged for a game after he has left the squad?** Yes, so that late reports count.
+  But the scorers in his old squad's games can then put him on rest for his new one. Dating each
+  roster change would stop that.
+- **What if the chief's password is stolen?** Nothing shuts that account out. No route changes a
+  password, and a second chief, made with a new `ADMIN_NAME`, can't dismiss the first. Letting one
+  chief dismiss another would let the thief do so too, so the operator's setting would have to decide.
+- **Should a session's time be fixed once it has pitches?** It isn't, so that a wrong one can be
+  corrected. But an official who moves it, instead of adding a session, reorders those pitches, and a
+  pitcher at the limit may then get `finish_batter` for the wrong batter.
 - **Is a pitcher cleared again if the count that put him at the limit comes down?** Yes. After a
   correction, a ruling or a raised limit, he hasn't reached it.
 - **What if the scorers put one batter in different places in their books?** The service doesn't
@@ -33,7 +53,8 @@
 5. A coach who keeps to the number of throws that's shown never costs a pitcher another rest day.
 6. Only officials set limits, rosters and schedules, or settle disputes. Only a team's own scorers
    write in its book.
-7. A report that was acknowledged is never lost, and one that's sent twice counts once.
+7. A report that was acknowledged is never lost, and one that's sent twice counts once. A repeat that
+   comes after a correction needs its `Idempotency-Key` for that.
 8. Unless he pitches again, a pitcher is cleared on his `available_on`. He's cleared on no date from
    the one that was asked about until then.
 
