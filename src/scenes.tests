@@ -94,6 +94,25 @@ pub fn league() -> League {
   }
 }
 
+pub const april_6 = "2026-04-06"
+pub const april_7 = "2026-04-07"
+pub const april_9 = "2026-04-09"
+
+// The same league, but the opener was begun on 6 April 2026 and resumed on the 9th.
+pub fn league_in_april() -> League {
+  it = league()
+  expect it.chief.put("/levels/varsity/limits/2026-01-01", varsity_limits).status() == 200
+  expect schedule(it.chief, "opener", "oak", "elm", ["{april_6} 16:00", "{april_9} 16:00"]).status()
+    == 200
+  it
+}
+
+// Returns Al's status and count on that date, as in "cleared 30".
+pub fn League.al_on(self, date: Str) -> Text {
+  reply = @coach.get("/squads/oak/availability?date={date}")
+  "{reply.text_at("players.0.status")} {reply.int_at("players.0.pitches")}"
+}
+
 // One entry in an account.
 pub fn throws(pitcher: Str, pitches: Int, date: Str = "2027-03-01") -> Text {
   json.object().put("pitcher", pitcher).put("date", date).put("pitches", pitches).finish()
@@ -107,6 +126,11 @@ pub fn account(entries: [Text], finished: Bool) -> Text {
 // The same, for a batter who saw one pitcher on one date.
 pub fn threw(pitcher: Str, pitches: Int, date: Str = "2027-03-01", finished: Bool = true) -> Text {
   account([throws(pitcher, pitches, date)], finished)
+}
+
+// Adds a batter's version to the body of a report.
+pub fn with_version(account: Str, version: Str) -> Text {
+  `{"version":` + json.quote(version) + "," + account[1..]
 }
 
 // Has Oak's scorer report a batter.

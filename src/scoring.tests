@@ -1,5 +1,5 @@
 import server/scenarios { move_clock, stored_rows }
-import ./scenes { league, schedule, threw, with_server }
+import ./scenes { april_6, league, schedule, threw, with_server, with_version }
 
 const home_book = "/games/opener/batters/top-1-1-1/reports/home"
 const away_book = "/games/opener/batters/top-1-1-1/reports/away"
@@ -63,5 +63,43 @@ test "a game can't be moved out from under its pitches" with scenarios {
     expect schedule(it.chief, "opener", "oak-jv", "elm", ["2027-03-01 08:00"]).text_at("error")
       == "has_pitches"
     expect schedule(it.chief, "opener", "oak", "elm", ["2027-03-01 07:00"]).status() == 200
+  })
+}
+
+test "a late report or withdrawal doesn't clear a pitcher who is at the limit" with scenarios {
+  with_server(() => {
+    it = scenes.league_in_april()
+    third = "/games/opener/batters/top-1-1-3/reports/home"
+    _ = it.home("top-1-1-1", threw("al", 52, april_6))
+    _ = it.home("top-1-1-2", threw("al", 51, april_6))
+    early = it.home("top-1-1-3", threw("al", 1, april_6, finished: false)).text_at("version")
+    current = it.home("top-1-1-3", threw("al", 7, april_6)).text_at("version")
+    for pitches in [1, 7] {
+      late = it.oak_scorer.put(third, threw("al", pitches, april_6, finished: false))
+      expect it.al_on(april_6) == "at_limit 110"
+      expect late.status() == 409 and late.text_at("error") == "needs_version"
+    }
+
+    // A correction needs the current version, and can be sent twice.
+    six = threw("al", 6, april_6)
+    stale = it.oak_scorer.put(third, with_version(six, early))
+    expect stale.status() == 409 and stale.text_at("error") == "stale_version"
+    corrected = it.home("top-1-1-3", with_version(six, current))
+    expect it.home("top-1-1-3", with_version(six, current)).body == corrected.body
+    expect it.al_on(april_6) == "cleared 109"
+    expect it.coach.get("/squads/oak/availability?date={april_6}").int_at("players.0.pitches_left")
+      == 1
+
+    // So does a withdrawal.
+    bare = it.oak_scorer.delete(third)
+    expect bare.status() == 409 and bare.text_at("error") == "needs_version"
+    withdrawal = "{third}?version={corrected.text_at("version")}"
+    expect it.oak_scorer.delete(withdrawal).status() == 204
+    expect it.al_on(april_6) == "cleared 103"
+    expect it.oak_scorer.delete(withdrawal).status() == 404
+    _ = it.home("top-1-1-3", threw("al", 7, april_6))
+    again = it.oak_scorer.delete(withdrawal)
+    expect again.status() == 409 and again.text_at("error") == "stale_version"
+    expect it.al_on(april_6) == "at_limit 110"
   })
 }
