@@ -18,9 +18,6 @@
   again, and a pitcher who reaches the limit on him gets `at_limit`. A report that's identical to the
   voided one is taken for a repeat, and doesn't count unless the scorer withdraws the old one first.
   Letting officials remove a ruling would free the place.
-- **Should every report need an `Idempotency-Key`?** It's optional. Without one, a late repeat of an
-  older report looks like a correction. It replaces the newer one, and can clear a pitcher who had
-  reached the limit. Requiring a key would stop that, but would refuse any client that sends none.
 - **Can a player be charged for a game after he has left the squad?** Yes, so that late reports count.
   But the scorers in his old squad's games can then put him on rest for his new one. Dating each
   roster change would stop that.
@@ -54,9 +51,10 @@
 6. Only officials set limits, rosters and schedules, or settle disputes. Only a team's own scorers
    write in its book.
 7. A report that was acknowledged is never lost, and one that's sent twice counts once. A repeat that
-   comes after a correction needs its `Idempotency-Key` for that.
+   comes after a correction downward needs its `Idempotency-Key` for that.
 8. Unless he pitches again, a pitcher is cleared on his `available_on`. He's cleared on no date from
    the one that was asked about until then.
+9. A late report or withdrawal never lowers a count, or makes a finished batter unfinished.
 
 ## Other rules
 
@@ -67,6 +65,7 @@
   the limits that took effect on a date judges that period's pitches again.
 - Pitches over a limit or on a rest day are accepted and counted. No penalty is given.
 - If the books name different pitchers or dates for a batter, each is charged until that's settled.
+- Leaving out an entry of 0 pitches drops a count like any other, so it needs the batter's `version`.
 - A report that changes after a ruling counts again, and reopens the dispute if its count differs.
   A ruling can be replaced, but not removed, and is refused if the batter has changed since its `version`.
 - The current batter is the last one reported, in playing order, in the pitcher's last game of the

@@ -75,7 +75,7 @@ they can. Lists marked † come in pages: pass a page's `next` as `?cursor=`, an
 | `GET /squads/:squad/staff`, `/roster`, `/games` † | its staff | |
 | `PUT /games/:game` | officials | `{home, away, sessions: [{date, time}]}`. To resume a suspended game, send it again with another session, even on the same date |
 | `GET /games/:game` | both staffs | The game and both rosters |
-| `PUT`, `DELETE /games/:game/batters/:batter/reports/:side` | that side's scorers | An account of the batter. The side is `home` or `away` |
+| `PUT`, `DELETE /games/:game/batters/:batter/reports/:side` | that side's scorers | An account of the batter. The side is `home` or `away`. Taking anything back needs a `version` |
 | `GET /games/:game/batters?unsettled=` | both staffs | Both books side by side, and each pitcher's totals |
 | `GET /disputes` † | officials | Every batter that's `disputed` or `one_sided` |
 | `PUT /games/:game/batters/:batter/ruling` | officials | `{version, account, note}`, with the `version` that the official saw |
@@ -96,9 +96,18 @@ pitcher changes, or the game is suspended, in the middle of the batter. A new re
 side's last one, so a scorer can send it pitch by pitch with `"finished": false`, or to correct it. A
 ruling with no throws voids the batter.
 
+**Taking something back** needs the batter's current `version`, which is in the scoresheet and in the
+reply to each report. Send it beside `throws` in a report, and as `?version=` in a withdrawal. A
+withdrawal always takes something back. A report does if, against that side's last one, it lowers or
+drops a pitcher's count for a date, or turns finished into unfinished. With no version such a write
+gets 409 `needs_version`, with any other 409 `stale_version`, and nothing changes. Other reports are
+accepted whatever version they have.
+
 **A write that gets no answer** can be sent again, and counts once. A withdrawal that had already been
-saved then gets 404. Send one batter's writes in order, each with its own `Idempotency-Key` header. For
-a day, a late repeat of one that was saved then can't undo a correction.
+saved then gets 404. However late a repeat comes, it can't lower a count or reopen a finished batter.
+But it can still raise a count that was corrected downward or withdrawn, or finish a batter who was
+reopened. To stop that for a day, send one batter's writes in order, each with its own
+`Idempotency-Key` header.
 
 **Availability** gives these for each player:
 
@@ -120,6 +129,9 @@ a day, a late repeat of one that was saved then can't undo a correction.
   Otherwise he's `settled` if he has a ruling, `agreed` if he's in both books, and `one_sided` if not.
 - Repeating the last report, withdrawal or ruling leaves a batter as it was, and so does repeating a
   report that has just been overruled. Saving a batter changes no other.
+- Without the batter's current version, a report or a withdrawal is refused exactly when it takes
+  something back, and the batter is then unchanged. One that's accepted without it lowers nobody's
+  charge, and leaves a finished batter finished. That both routes make this check is only tested.
 - A player's count for a date is what he's charged on that date for every stored batter, in any game,
   inning or squad. It's judged by the limits in force on that date, at the level of each squad that he
   threw a pitch for.

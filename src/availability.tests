@@ -131,7 +131,7 @@ test "play has moved on once either squad has begun a later game, whoever pitche
     (it, scorer) = left_unfinished_before(home, away, ["2027-03-01 {start}"])
     expect scorer.put(other_leadoff, threw(pitcher, 1)).status() == 200
     expect al_on(it, 1) == status
-    expect scorer.delete(other_leadoff).status() == 204
+    expect scenes.withdraw(scorer, "top-1-1-1", "home", "other").status() == 204
     expect al_on(it, 1) == "finish_batter"
   })
 }
@@ -143,7 +143,8 @@ test "a suspended game hasn't resumed until it has a batter on that date" with s
     expect al_on(it, 1) == "finish_batter"
 
     // An intentional walk takes no pitches, but it's still play.
-    expect scorer.put(other_leadoff, threw("bo", 0)).status() == 200
+    resumed = scenes.account([scenes.throws("bo", 1, "2027-02-27"), scenes.throws("bo", 0)], true)
+    expect scorer.put(other_leadoff, resumed).status() == 200
     expect al_on(it, 1) == "at_limit"
   })
 }
@@ -207,16 +208,14 @@ test "a game that's suspended in the middle of a batter counts each pitch on its
   with_server(() => {
     it = league()
     version = it.home("top-1-1-1", threw("al", 31, finished: false)).text_at("version")
-    expect rule_on(it.chief, "top-1-1-1", version, threw("al", 30, finished: false)).status() == 200
+    ruled = rule_on(it.chief, "top-1-1-1", version, threw("al", 30, finished: false))
+    expect ruled.status() == 200
     expect schedule(it.chief, "opener", "oak", "elm", ["2027-03-01 08:00", "2027-03-02 08:00"])
         .status()
       == 200
     move_clock(day)
-    _ = it.home(
-      "top-1-1-1",
-      `{"throws":[{"pitcher":"al","date":"2027-03-01","pitches":30},`
-        + `{"pitcher":"al","date":"2027-03-02","pitches":2}],"finished":true}`,
-    )
+    both = scenes.account([scenes.throws("al", 30), scenes.throws("al", 2, "2027-03-02")], true)
+    _ = it.home("top-1-1-1", scenes.with_version(both, ruled.text_at("version")))
 
     expect on_day(it, 1).int_at("players.0.pitches") == 30
     expect on_day(it, 2).int_at("players.0.pitches") == 2
@@ -281,7 +280,7 @@ fn set_up_model_league() -> TestClient {
   chief
 }
 
-fn send(chief: TestClient, contest: Contest, place: Place, voice: Voice) -> Reply {
+fn send(chief: TestClient, contest: Contest, place: Place, voice: Voice, version: Text?) -> Reply {
   throws = voice.parts().map(part => {
     json.object()
       .put("pitcher", part.pitcher.name)
@@ -292,12 +291,32 @@ fn send(chief: TestClient, contest: Contest, place: Place, voice: Voice) -> Repl
 
   account = "\{\"throws\":[{throws.join(",")}],\"finished\":{voice.said?.finished else true}}"
   if voice.author is :official {
-    version = scenes.version_of(chief, place.cell, contest.name) else ""
-    return rule_on(chief, place.cell, version, account, contest.name)
+    return rule_on(chief, place.cell, version else "", account, contest.name)
   }
 
   path = "/games/{contest.name}/batters/{place.cell}/reports/{voice.author.name}"
-  if voice.said is none { chief.delete(path) } else { chief.put(path, account) }
+  if voice.said is none { return chief.delete("{path}?version={version else ""}") }
+  chief.put(path, if version is some(seen) { scenes.with_version(account, seen) } else { account })
+}
+
+// Gives the current version only where the model says that it's needed.
+fn compare_write(chief: TestClient, season: Season, contest: Contest, place: Place, voice: Voice) {
+  takes_back = season.takes_back(contest, place, voice)
+  if takes_back {
+    expect send(chief, contest, place, voice, none).text_at("error") == "needs_version"
+    expect send(chief, contest, place, voice, "old").text_at("error") == "stale_version"
+  }
+
+  version: Text? = if takes_back or voice.author is :official {
+    scenes.version_of(chief, place.cell, contest.name)
+  } else if voice.author is :home {
+    none
+  } else {
+    "old"
+  }
+
+  expect send(chief, contest, place, voice, version).status()
+    == season.status_for(contest, place, voice)
 }
 
 fn compare_availability(chief: TestClient, season: Season, team: Team, asked: Int) {
@@ -346,9 +365,8 @@ test "the server agrees with a plain model, even after a power cut" (
     for step in steps {
       match step {
         :batter(contest, place, voices) => for voice in voices {
-          status = season.status_for(contest, place, voice)
-          expect send(chief, contest, place, voice).status() == status
-          if status != 404 { season.hear(contest, place, voice) }
+          compare_write(chief, season, contest, place, voice)
+          if season.status_for(contest, place, voice) != 404 { season.hear(contest, place, voice) }
         }
         :limits(level, from, edition) => {
           put_limits(chief, level, from, edition)

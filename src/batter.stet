@@ -37,6 +37,17 @@ fn Account.has_same_counts(self, other: Account) -> Bool {
   })
 }
 
+// Whether this lowers or drops one of the earlier account's counts, or reopens its batter. Dropping
+// a count of 0 matters too, since an intentional walk shows that play has moved on.
+fn Account.takes_back(self, earlier: Account) -> Bool {
+  claim result == not keeps_all_of(self, earlier)
+
+  (earlier.finished and not @finished) or earlier.throws.any(was => {
+    @pitches(was.pitcher, was.date) < earlier.pitches(was.pitcher, was.date)
+      or not @throws.any(now => now.pitcher == was.pitcher and now.date == was.date)
+  })
+}
+
 // A ruling overrules only the reports that the official saw. A later one counts again, or pitches
 // that were thrown after the ruling, as when a suspended game resumes, would be lost.
 pub data Report is Json { account: Account, overruled: Bool = false }
@@ -124,6 +135,15 @@ pub fn Batter.is_facing(self, pitcher: Str, date: Date) -> Bool {
   })
 }
 
+// Whether that report, or a withdrawal if `account` is none, would take back any of the side's
+// last.
+pub fn Batter.would_take_back(self, side: Side, account: Account?) -> Bool {
+  claim result == @loses_by(side, account)
+
+  last = @report_of(side) else return false
+  (account else return true).takes_back(last.account)
+}
+
 // Replaces one side's report, or withdraws it if `account` is none.
 pub fn Batter.set_report(edit self, side: Side, account: Account?) {
   claim @report_of(side)?.account == account
@@ -175,6 +195,21 @@ spec fn differ(one: Account, other: Account) -> Bool {
     pitches_in(one, pitcher, date) != pitches_in(other, pitcher, date)
   }
 }
+
+spec fn keeps_all_of(later: Account, earlier: Account) -> Bool {
+  (later.finished or not earlier.finished) and every pitcher: Text, date: Date {
+    pitches_in(later, pitcher, date) >= pitches_in(earlier, pitcher, date)
+      and (later.names(pitcher, date) or not earlier.names(pitcher, date))
+  }
+}
+
+// Whether the side's book would lose something, if its report were replaced or withdrawn.
+pub spec fn Batter.loses_by(self, side: Side, account: Account?) -> Bool {
+  @report_of(side) is some(last)
+    and not (account is some(later) and keeps_all_of(later, last.account))
+}
+
+pub spec fn Batter.is_finished(self) -> Bool { @any_account(account => account.finished) }
 
 spec fn Batter.is_in_dispute(self) -> Bool {
   @any_account(one => @any_account(other => differ(one, other)))

@@ -79,3 +79,19 @@ test "a pitcher is facing a batter only if no book says otherwise" {
   expect not reported_as(open, under_way([threw("al", 2), threw("bo", 1)])).is_facing("al", monday)
   expect not reported_as(none, none).is_facing("al", monday)
 }
+
+test "a report takes back what it lowers, drops or reopens, even if that was overruled" {
+  last = done([threw("al", 5), threw("bo", 0)])
+  var batter = reported_as(last, done([threw("al", 9)]))
+  if each(false, true) {
+    batter.settle(Ruling { account: done([threw("al", 2)]), note: "" })
+  }
+
+  expect not batter.would_take_back(:home, last)
+  expect not batter.would_take_back(:home, done([threw("bo", 1), threw("al", 2), threw("al", 3)]))
+  expect batter.would_take_back(:home, done([threw("al", 4), threw("bo", 9)]))
+  expect batter.would_take_back(:home, done([threw("al", 5, tuesday), threw("bo", 0)]))
+  expect batter.would_take_back(:home, done([threw("al", 5)]))
+  expect batter.would_take_back(:home, under_way(last.throws))
+  expect batter.would_take_back(:home, none)
+}

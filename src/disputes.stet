@@ -43,9 +43,7 @@ fn settle(caller: Official, request: Request, game: Id, batter: Cell, new: NewRu
     settled.settle(Ruling { account: new.account, note: new.note })
 
     // Otherwise it would overrule pitches that the official hasn't seen. A repeat changes nothing.
-    if entry.version != new.version and settled != entry.batter {
-      fail error.conflict("the batter has changed since that version", code: "stale_version")
-    }
+    if entry.version != new.version and settled != entry.batter { fail scoring.stale_version() }
 
     state.put_batter(edit tx, game, batter, settled)
     scoring.respond_with_batter(state, game, batter)

@@ -72,10 +72,12 @@ test "a scorer can reopen a settled batter, but can't lower it" with scenarios {
     it = league()
     version = it.home("top-1-1-1", threw("al", 3)).text_at("version")
     expect rule_on(it.chief, "top-1-1-1", version, threw("al", 6)).status() == 200
-    expect it.home("top-1-1-1", threw("al", 3)).text_at("status") == "settled"
-    expect it.home("top-1-1-1", threw("al", 2)).text_at("status") == "disputed"
+    repeat = it.home("top-1-1-1", threw("al", 3))
+    expect repeat.text_at("status") == "settled"
+    lower = scenes.with_version(threw("al", 2), repeat.text_at("version"))
+    expect it.home("top-1-1-1", lower).text_at("status") == "disputed"
     expect charged(it) == 6
-    expect it.oak_scorer.delete("/games/opener/batters/top-1-1-1/reports/home").status() == 204
+    expect scenes.withdraw(it.oak_scorer, "top-1-1-1", "home").status() == 204
     expect charged(it) == 6
   })
 }

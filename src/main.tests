@@ -6,6 +6,7 @@ import server/request_search
 import server/scenarios { Reply, TestClient }
 import ./scenes {
   League, add_player, add_squad, appoint_new, league, rule_on, threw, version_of, with_server,
+  with_version,
 }
 
 // Both scorers report two batters at once. Elm's has one more pitch for each.
@@ -61,16 +62,18 @@ test "whatever fails, an acknowledged report is kept, and a retry counts once" w
   })
 }
 
+data Versions { first: Text, second: Text }
+
 // Al is charged 16. The first batter is disputed at 4 and 7, the second is in only one book at 3,
-// and the third has been settled at 6. Returns the first one's version too.
-fn league_in_play() -> (League, Text) {
+// and the third has been settled at 6. Returns the first two's versions too.
+fn league_in_play() -> (League, Versions) {
   it = league()
-  _ = it.home("top-1-1-2", threw("al", 3))
+  second = it.home("top-1-1-2", threw("al", 3)).text_at("version")
   third = it.home("top-1-1-3", threw("al", 5)).text_at("version")
   expect rule_on(it.chief, "top-1-1-3", third, threw("al", 6)).status() == 200
   _ = it.home("top-1-1-1", threw("al", 4))
-  version = it.away("top-1-1-1", threw("al", 7)).text_at("version")
-  (it, version)
+  first = it.away("top-1-1-1", threw("al", 7)).text_at("version")
+  (it, Versions { first, second })
 }
 
 // Each write's reply, what it adds to Al's count, and what it adds to the list of disputes.
@@ -85,16 +88,18 @@ table Write       | status: Int | pitches: Int | disputes: Int {
   reopening       | 200         | 4            | 1
 }
 
-fn send(it: League, version: Str, write: Write) -> Reply {
+fn send(it: League, versions: Versions, write: Write) -> Reply {
   book = "/games/opener/batters"
+  Versions { first, second } = versions
   match write {
     :second_report => it.elm_scorer.put("{book}/top-1-1-2/reports/away", threw("al", 3))
     :correction_up => it.oak_scorer.put("{book}/top-1-1-1/reports/home", threw("al", 9))
-    :correction_down => it.elm_scorer.put("{book}/top-1-1-1/reports/away", threw("al", 4))
-    :withdrawal => it.elm_scorer.delete("{book}/top-1-1-1/reports/away")
-    :last_withdrawal => it.oak_scorer.delete("{book}/top-1-1-2/reports/home")
-    :ruling => rule_on(it.chief, "top-1-1-1", version, threw("al", 5))
-    :voiding => rule_on(it.chief, "top-1-1-1", version, `{"throws":[],"finished":true}`)
+    :correction_down =>
+      it.elm_scorer.put("{book}/top-1-1-1/reports/away", with_version(threw("al", 4), first))
+    :withdrawal => it.elm_scorer.delete("{book}/top-1-1-1/reports/away?version={first}")
+    :last_withdrawal => it.oak_scorer.delete("{book}/top-1-1-2/reports/home?version={second}")
+    :ruling => rule_on(it.chief, "top-1-1-1", first, threw("al", 5))
+    :voiding => rule_on(it.chief, "top-1-1-1", first, `{"throws":[],"finished":true}`)
     :reopening => it.oak_scorer.put("{book}/top-1-1-3/reports/home", threw("al", 10))
   }
 }
@@ -122,9 +127,9 @@ test "whatever fails, an acknowledged correction, withdrawal or ruling is kept, 
   set_time_limit(5m)
   with_server(() => {
     write = each(Write.all)
-    (it, version) = league_in_play()
+    (it, versions) = league_in_play()
     before = look(it)
-    is_acknowledged = simulate(() => send(it, version, write)).end is :status(200..=299)
+    is_acknowledged = simulate(() => send(it, versions, write)).end is :status(200..=299)
 
     // This comes before any retry, which would hide a loss.
     after = look(it)
@@ -137,7 +142,7 @@ test "whatever fails, an acknowledged correction, withdrawal or ruling is kept, 
 
     // A withdrawal that's repeated finds no report.
     repeat_status = if write.status == 204 { 404 } else { 200 }
-    expect send(it, version, write).status() == if is_saved { repeat_status } else { write.status }
+    expect send(it, versions, write).status() == if is_saved { repeat_status } else { write.status }
     retried = look(it)
     expect retried.has_just([write]) and (retried == after) == is_saved
 
@@ -150,10 +155,10 @@ test "whatever fails, writes of different kinds at once are each kept if acknowl
     with scenarios {
   set_time_limit(120s)
   with_server(() => {
-    (it, version) = league_in_play()
+    (it, versions) = league_in_play()
     writes = [Write.ruling, :last_withdrawal, :reopening]  // one for each batter, in order
     before = List.filled_by(3, at => version_of(it.coach, "top-1-1-{at + 1}"))
-    replies = simulate(() => tasks.map_index(3, at => send(it, version, writes[at])))
+    replies = simulate(() => tasks.map_index(3, at => send(it, versions, writes[at])))
 
     var saved = List<Write>()
     for at, reply in replies {
@@ -179,6 +184,20 @@ test "a late repeat with its idempotency key doesn't undo a correction" with sce
   })
 }
 
+test "a correction never takes back pitches that arrive at the same time" with scenarios {
+  with_server(() => {
+    (it, versions) = league_in_play()
+    write = each(Write.correction_down, :withdrawal)
+    (correction, _) = simulate(
+      only: [],
+      () => tasks.all(() => send(it, versions, write), () => it.away("top-1-1-1", threw("al", 8))),
+    )
+
+    expect correction.status() == write.status or correction.text_at("error") == "stale_version"
+    expect look(it).pitches == 17
+  })
+}
+
 // A customer here is a school whose two squads have played each other, and have a dispute.
 fn set_up_school(name: Str) -> Customer {
   chief = scenes.chief_with_levels()
@@ -200,6 +219,7 @@ fn set_up_school(name: Str) -> Customer {
   expect chief.put("/officials/{umpire_id}", "").status() == 204
 
   leadoff = "/games/{game}/batters/top-1-1-1"
+  expect home.put("{leadoff}/reports/home", threw(player, 1, finished: false)).status() == 200
   expect home.put("{leadoff}/reports/home", threw(player, 4)).status() == 200
   version = away.put("{leadoff}/reports/away", threw(player, 5)).text_at("version")
   ruling = `{"version":` + json.quote(version) + `,"account":` + threw(player, 5) + "}"

@@ -74,6 +74,12 @@ pub fn Voice.parts(self) -> List<Part> {
   if said.second is some(second) { [said.first, second] } else { [said.first] }
 }
 
+// Returns none if it doesn't name that pitcher on that day.
+fn Voice.count(self, pitcher: Pitcher, day: Int) -> Int? {
+  parts = @parts().filter(part => part.pitcher == pitcher and part.day == day)
+  if parts.is_empty() { none } else { parts.sum(part => Int(part.count)) }
+}
+
 // `heard` is the last ruling, and each scorer's latest change since.
 data Line { books: Map<Author, Said?> = Map(), heard: List<Voice> = [] }
 
@@ -97,6 +103,15 @@ pub fn Season.hear(edit self, contest: Contest, place: Place, voice: Voice) {
     line.heard.retain(other => other.author != voice.author)
     if voice.said is not none { line.heard.push(voice) }
   }
+}
+
+// Whether a scorer's write needs the batter's version.
+pub fn Season.takes_back(self, contest: Contest, place: Place, voice: Voice) -> Bool {
+  line = @lines.get((contest, place)) else return false
+  last = Voice { ..voice, said: line.books.get(voice.author) else none }
+  (last.said?.finished == true and voice.said?.finished != true) or last.parts().any(part => {
+    (voice.count(part.pitcher, part.day) else -1) < (last.count(part.pitcher, part.day) else 0)
+  })
 }
 
 // Returns the HTTP status that's due. There has to be a batter to rule on, or a report to withdraw.
@@ -127,13 +142,7 @@ fn Season.has_part(self, contest: Contest, is_wanted: fn(Part) -> Bool) -> Bool 
 }
 
 fn Season.to_batter(self, contest: Contest, place: Place, pitcher: Pitcher, day: Int) -> Int {
-  counts = @voices(contest, place).map(voice => {
-    voice.parts()
-      .filter(part => part.pitcher == pitcher and part.day == day)
-      .sum(part => Int(part.count))
-  })
-
-  counts.max() else 0
+  @voices(contest, place).filter_map(voice => voice.count(pitcher, day)).max() else 0
 }
 
 pub data Day { total: Int = 0, editions: List<Edition> = [] }

@@ -157,6 +157,12 @@ pub fn version_of(client: TestClient, cell: Str, game: Str = "opener") -> Text? 
   none
 }
 
+// Withdraws a report, with the batter's current version.
+pub fn withdraw(client: TestClient, cell: Str, side: Str, game: Str = "opener") -> Reply {
+  version = version_of(client, cell, game) else ""
+  client.delete("/games/{game}/batters/{cell}/reports/{side}?version={version}")
+}
+
 pub fn rule_on(
   client: TestClient,
   cell: Str,

@@ -50,9 +50,11 @@ test "scorers end a dispute by correcting their books" with scenarios {
   with_server(() => {
     it = league()
     _ = it.home("top-1-1-1", threw("al", 4))
-    expect it.away("top-1-1-1", threw("bo", 4)).text_at("status") == "disputed"
+    mistake = it.away("top-1-1-1", threw("bo", 4))
+    expect mistake.text_at("status") == "disputed"
     expect it.chief.get("/games/opener/batters").int_at("pitchers.size") == 2
-    expect it.away("top-1-1-1", threw("al", 4)).text_at("status") == "agreed"
+    correction = scenes.with_version(threw("al", 4), mistake.text_at("version"))
+    expect it.away("top-1-1-1", correction).text_at("status") == "agreed"
     expect it.chief.get("/games/opener/batters").int_at("pitchers.size") == 1
   })
 }

@@ -15,7 +15,7 @@ test "only a team's own scorer writes in its book" with scenarios {
 
     expect scenes.sign_up("ann").put(home_book, threw("al", 1)).status() == 404
     expect it.elm_scorer.delete(away_book).status() == 404
-    expect it.oak_scorer.delete(home_book).status() == 204
+    expect scenes.withdraw(it.oak_scorer, "top-1-1-1", "home").status() == 204
     expect stored_rows("batters").is_empty()
   })
 }
