@@ -1,7 +1,7 @@
 import json
 import tasks
 import server/scenarios
-import ./scenes { league, rule_on, threw, with_server, League }
+import ./scenes { april_6, april_7, april_9, league, rule_on, threw, with_server, League }
 
 fn charged(it: League) -> Int {
   it.chief.get("/games/opener/batters").int_at("pitchers.0.charged")
@@ -96,5 +96,77 @@ test "a ruling never overrules a report that arrives at the same time" with scen
 
     expect ruling.status() == 200 or ruling.text_at("error") == "stale_version"
     expect charged(it) == 8
+  })
+}
+
+const ruled_cell = "top-1-1-9"
+
+// Both books give Al those finished batters. For the next, home has 6 and away has 7, unfinished,
+// and an official rules that it was 6. `finished` is what home and the official say.
+fn league_with_ruling(agreed: [Int], finished: Bool) -> League {
+  it = scenes.league_in_april()
+  for at, pitches in agreed {
+    _ = it.home("top-1-1-{at + 1}", threw("al", pitches, april_6))
+    _ = it.away("top-1-1-{at + 1}", threw("al", pitches, april_6))
+  }
+
+  six = threw("al", 6, april_6, finished)
+  _ = it.home(ruled_cell, six)
+  version = it.away(ruled_cell, threw("al", 7, april_6, finished: false)).text_at("version")
+  expect rule_on(it.chief, ruled_cell, version, six).status() == 200
+  it
+}
+
+test "marking a batter finished keeps the ruling, and changing the count reopens it"
+    with scenarios {
+  with_server(() => {
+    it = league_with_ruling([24], finished: true)
+    marked = it.away(ruled_cell, threw("al", 7, april_6))
+    expect it.al_on(april_6) == "cleared 30" and it.al_on(april_7) == "cleared 0"
+    expect marked.text_at("status") == "settled"
+
+    expect it.away(ruled_cell, threw("al", 8, april_6)).text_at("status") == "disputed"
+    expect it.al_on(april_6) == "cleared 32" and it.al_on(april_7) == "resting 0"
+  })
+}
+
+test "a later date's pitches count at once, and the ruling holds for the earlier date"
+    with scenarios {
+  with_server(() => {
+    it = league_with_ruling([24], finished: false)
+    resumed =
+      scenes.account([scenes.throws("al", 7, april_6), scenes.throws("al", 2, april_9)], true)
+    expect it.away(ruled_cell, resumed).text_at("status") == "disputed"
+    expect it.al_on(april_6) == "cleared 30" and it.al_on(april_7) == "cleared 0"
+    expect it.al_on(april_9) == "cleared 2"
+  })
+}
+
+test "a scorer can finish a batter whom the ruling left open" with scenarios {
+  with_server(() => {
+    it = league_with_ruling([52, 53], finished: false)
+    expect it.al_on(april_6) == "finish_batter 111"
+    marked = it.away(ruled_cell, threw("al", 7, april_6))
+    expect it.al_on(april_6) == "at_limit 111" and marked.text_at("status") == "settled"
+  })
+}
+
+test "a voided batter stays void until a count changes, or the report is withdrawn" with scenarios {
+  with_server(() => {
+    it = league_with_ruling([52, 53], finished: false)
+    next = "top-1-1-10"
+    version = it.away(next, threw("bo", 2, april_6, finished: false)).text_at("version")
+    expect rule_on(it.chief, next, version, scenes.account([], true)).status() == 200
+    marked = it.away(next, threw("bo", 2, april_6))
+    expect it.al_on(april_6) == "finish_batter 111" and marked.text_at("status") == "settled"
+
+    pitches = each(2, 3)
+    if pitches == 2 {
+      expect scenes.withdraw(it.elm_scorer, next, "away").status() == 204
+    }
+
+    expect it.away(next, threw("bo", pitches, april_6)).text_at("status") == "disputed"
+    expect it.al_on(april_6) == "at_limit 111"
+    expect it.coach.get("/games/opener/batters").int_at("pitchers.1.charged") == pitches
   })
 }
