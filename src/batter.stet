@@ -284,6 +284,25 @@ pub proof fn no_new_report_is_ignored(
   }
 }
 
+// Whatever else a report changes, a count that it repeats is charged as before. If it repeats them
+// all, and adds none, a settled batter stays settled and a voided one stays void.
+pub proof fn a_ruling_holds(batter: Batter, side: Side, last: Account, account: Account) {
+  require batter.report_of(side)?.account == last
+
+  spec after = after_report(batter, side, account)
+  claim every pitcher: Text, date: Date {
+    if pitches_in(account, pitcher, date) == pitches_in(last, pitcher, date) {
+      highest_count(after, pitcher, date) == highest_count(batter, pitcher, date)
+    }
+  }
+
+  claim if not differ(account, last) { after.agreement() == batter.agreement() }
+  claim if not differ(account, last)
+      and every throws in account.throws { last.names(throws.pitcher, throws.date) } {
+    batter.came_to_bat() or not after.came_to_bat()
+  }
+}
+
 // A report, a withdrawal or a ruling that's sent twice counts once, and a ruling isn't undone by a
 // repeat of the report that it overruled.
 pub proof fn a_repeat_changes_nothing(
