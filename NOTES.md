@@ -10,10 +10,6 @@
 - **Does one scorer's word count before the other has reported?** Yes, in full.
 - **Who settles a dispute?** An official does, by a ruling. It also ends if the scorers correct their
   books so that they agree with each other, and with the ruling if there is one.
-- **Is a ruling final?** No. Any change to an overruled report makes all of it count again, even if the
-  scorer only marks the batter finished or adds a later date's pitches. So an opponent's scorer can put a
-  pitcher back on rest until the next ruling. A ruling could be final for its dates instead, but then
-  only an official could add pitches that it missed.
 - **What if a real batter comes up in a place that was voided?** He's `disputed` until an official rules
   again, and a pitcher who reaches the limit on him gets `at_limit`. A report that's identical to the
   voided one is taken for a repeat, and doesn't count unless the scorer withdraws the old one first.
@@ -55,6 +51,7 @@
 8. Unless he pitches again, a pitcher is cleared on his `available_on`. He's cleared on no date from
    the one that was asked about until then.
 9. A late report or withdrawal never lowers a count, or makes a finished batter unfinished.
+10. A ruling holds until a scorer changes a count, and never hides a changed one.
 
 ## Other rules
 
@@ -66,8 +63,12 @@
 - Pitches over a limit or on a rest day are accepted and counted. No penalty is given.
 - If the books name different pitchers or dates for a batter, each is charged until that's settled.
 - Leaving out an entry of 0 pitches drops a count like any other, so it needs the batter's `version`.
-- A report that changes after a ruling counts again, and reopens the dispute if its count differs.
-  A ruling can be replaced, but not removed, and is refused if the batter has changed since its `version`.
+- A ruling overrules both books' counts, including one that a book left out. A count that's changed and
+  then changed back is no longer overruled. An entry of 0 that neither the last report nor the ruling
+  had is a new count.
+- A finished report ends a batter whom the ruling left open only if it differs from the one that was
+  overruled. An identical one is taken for a repeat, so that scorer has to withdraw it first.
+- A ruling can be replaced, but not removed, and is refused if the batter has changed since its `version`.
 - The current batter is the last one reported, in playing order, in the pitcher's last game of the
   date. No standing account may call him finished, and only the squad in the field sees `finish_batter`.
   He's no longer current once either squad has a batter, on that date, in another game whose last

@@ -93,8 +93,18 @@ one book) or `settled`.
 
 **An account** is `{throws: [{pitcher, date, pitches}], finished}`. `throws` has a second entry if the
 pitcher changes, or the game is suspended, in the middle of the batter. A new report replaces that
-side's last one, so a scorer can send it pitch by pitch with `"finished": false`, or to correct it. A
-ruling with no throws voids the batter.
+side's last one, so a scorer can send it pitch by pitch with `"finished": false`, or to correct it.
+
+**A ruling** overrules both books' counts. Each stays overruled, for its pitcher and date, until that
+scorer changes that very count or withdraws the report, and the ruling's count stands in for it. A new or
+changed count is charged at once, and reopens the dispute if it differs from the ruling. A scorer who marks
+the batter finished ends him, even if the ruling left him open. On the scoresheet, a report's `account` is
+what the scorer sent, `overruled_throws` is its entries that are overruled, and `overruled` says whether
+they all are.
+
+A ruling with no throws voids the batter, who stays void until a count changes. **A scorer who needs a
+voided place for a real batter should withdraw the old report first,** or a count that happens to be the
+same stays overruled.
 
 **Taking something back** needs the batter's current `version`, which is in the scoresheet and in the
 reply to each report. Send it beside `throws` in a report, and as `?version=` in a withdrawal. A
@@ -122,11 +132,16 @@ reopened. To stop that for a day, send one batter's writes in order, each with i
 ## What's proved, and what's tested
 
 **Proved,** for every input and whatever is stored:
-- A batter is charged at the highest count among the two reports and the ruling, leaving out reports
-  that were overruled. A ruling sets the count. No scorer's report takes it below the other book's
-  standing count or the ruling's, and a changed report is never ignored.
-- A batter is `disputed` exactly when two standing accounts differ on some pitcher's count for some date.
-  Otherwise he's `settled` if he has a ruling, `agreed` if he's in both books, and `one_sided` if not.
+- A batter is charged at the highest count among the two reports and the ruling, leaving out counts
+  that are overruled. A ruling sets the count. No scorer's report takes it below the other book's
+  standing count or the ruling's.
+- A count that a report repeats is charged as before. A report that repeats them all keeps the batter's
+  status, and if it adds no entry for another pitcher or date, a voided batter stays void. A new or changed
+  count is charged at once, and is disputed if the ruling differs. A changed report that calls the batter
+  finished ends him.
+- A batter is `disputed` exactly when two of the books and the ruling differ on some pitcher's count for
+  some date, with the ruling's count standing in for an overruled one. Otherwise he's `settled` if he has a
+  ruling, `agreed` if he's in both books, and `one_sided` if not.
 - Repeating the last report, withdrawal or ruling leaves a batter as it was, and so does repeating a
   report that has just been overruled. Saving a batter changes no other.
 - Without the batter's current version, a report or a withdrawal is refused exactly when it takes
@@ -140,9 +155,9 @@ reopened. To stop that for a day, send one batter's writes in order, each with i
   whom the other wouldn't.
 - He gets `finish_batter` exactly when he's at the limit, isn't resting, and began the current batter
   under it, for the squad that asks. That's the last batter, in playing order, of his last game of the
-  date, if every standing account has him in the middle of it, and neither squad has a batter on that
-  date in a game that last began or resumed at the same time or later. The order of games is the
-  schedule's.
+  date, if neither the ruling nor what stands of a report says that it's over for him, and neither
+  squad has a batter on that date in a game that last began or resumed at the same time or later. The
+  order of games is the schedule's.
 - Throwing the number that's shown before more rest adds no rest day, and one more does, or goes over
   the limit.
 - He's cleared on `available_on`, unless he has pitches after the date that was asked about. He's not
@@ -150,8 +165,8 @@ reopened. To stop that for a day, send one batter's writes in order, each with i
 - No route lets anyone but an official change limits, squads, staff, players, rosters, games or
   rulings, or anyone but a team's own scorers change the accounts in its book. This trusts the server
   library's sign-in and store.
-- No route overrules a report except for an official, on a batter who then has a ruling. None makes an
-  overruled report count again unless its scorer changes it, or withdraws it and sends it anew.
+- No route overrules a count except for an official, on a batter who then has a ruling. None makes an
+  overruled count stand again unless its scorer changes that count, or withdraws the report.
 
 The proofs about availability run from the stored rows to one player's answer, given the asking squad's
 limits. They trust the store's lookups and indexes, and are about calls that return: they don't rule

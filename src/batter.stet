@@ -11,6 +11,8 @@ pub type Pitches = Int where 0 <= it <= 99
 // Pitches that one pitcher threw to the batter on one date.
 pub data Throws is Json { pitcher: Id, date: Date, pitches: Pitches }
 
+fn Throws.is_by(self, pitcher: Str, date: Date) -> Bool { @pitcher == pitcher and @date == date }
+
 // Usually there's one. A change of pitcher or a suspension in the middle of the batter adds
 // another.
 pub type ThrowsInOrder = List<Throws> where it.size <= 8, "must have at most 8 entries"
@@ -44,13 +46,62 @@ fn Account.takes_back(self, earlier: Account) -> Bool {
 
   (earlier.finished and not @finished) or earlier.throws.any(was => {
     @pitches(was.pitcher, was.date) < earlier.pitches(was.pitcher, was.date)
-      or not @throws.any(now => now.pitcher == was.pitcher and now.date == was.date)
+      or not @throws.any(now => now.is_by(was.pitcher, was.date))
   })
 }
 
-// A ruling overrules only the reports that the official saw. A later one counts again, or pitches
+// One of an account's counts, which is all that a pitcher threw to the batter on one date.
+pub data CountId { pitcher: Id, date: Date }
+
+// A ruling overrules only the counts that the official saw. A new or changed one stands, or pitches
 // that were thrown after the ruling, as when a suspended game resumes, would be lost.
-pub data Report is Json { account: Account, overruled: Bool = false }
+pub data Report {
+  account: Account,
+  // Whether it's just as it was at the ruling. None of it stands then, not even `finished`.
+  overruled: Bool = false,
+  // If it has changed since the ruling, the counts that haven't. One that it left out was 0.
+  still_overruled: List<CountId> = [],
+}
+
+pub fn Report.is_overruled(self, pitcher: Str, date: Date) -> Bool {
+  claim result == is_set_aside(self, pitcher, date)
+
+  @overruled or @still_overruled.any(it => it.pitcher == pitcher and it.date == date)
+}
+
+// Its account, without the counts that are overruled.
+fn Report.standing(self) -> Account {
+  claim every pitcher: Text, date: Date {
+    pitches_in(result, pitcher, date) == reported(self, pitcher, date)
+  }
+
+  throws = @account.throws.filter(it => not @is_overruled(it.pitcher, it.date))
+  Account { ..@account, throws }
+}
+
+fn Report.disputes(self, ruled: Account) -> Bool {
+  claim result == any pitcher: Text, date: Date {
+    not is_set_aside(self, pitcher, date)
+      and pitches_in(@account, pitcher, date) != pitches_in(ruled, pitcher, date)
+  }
+
+  (@account.throws + ruled.throws).any(it => {
+    not @is_overruled(it.pitcher, it.date)
+      and @account.pitches(it.pitcher, it.date) != ruled.pitches(it.pitcher, it.date)
+  })
+}
+
+// Whether it says that the batter is finished, or has gone on to a count that stands for another
+// pitcher or date.
+fn Report.ends(self, pitcher: Str, date: Date) -> Bool {
+  claim result == is_ended_by(self, pitcher, date)
+
+  if @overruled { return false }
+  last = @account.throws.last_where(
+    it => it.is_by(pitcher, date) or not @is_overruled(it.pitcher, it.date)
+  )
+  @account.finished or (last is some(throws) and not throws.is_by(pitcher, date))
+}
 
 pub data Ruling is Json { account: Account, note: Note }
 
@@ -68,11 +119,11 @@ pub fn Batter.report_of(self, side: Side) -> Report? {
   }
 }
 
-// The accounts that decide the count.
+// The accounts that decide the charge, without their overruled counts.
 pub fn Batter.standing(self) -> List<Account> {
   var accounts = List<Account>()
-  if @home is some(report) and not report.overruled { accounts.push(report.account) }
-  if @away is some(report) and not report.overruled { accounts.push(report.account) }
+  if @home is some(report) and not report.overruled { accounts.push(report.standing()) }
+  if @away is some(report) and not report.overruled { accounts.push(report.standing()) }
   if @ruling is some(ruling) { accounts.push(ruling.account) }
   accounts
 }
@@ -100,10 +151,14 @@ pub fn Batter.agreement(self) -> Agreement {
   claim (result is :settled) == (not @is_in_dispute() and @ruling is not none)
   claim (result is :agreed) == (not @is_in_dispute() and @ruling is none and @is_in_both_books())
 
-  accounts = @standing()
-  if accounts.any(account => not account.has_same_counts(accounts[0])) { return :disputed }
-  if @ruling is not none { return :settled }
-  if accounts.size == 2 { :agreed } else { :one_sided }
+  if @ruling is some(ruling) {
+    if @home is some(report) and report.disputes(ruling.account) { return :disputed }
+    if @away is some(report) and report.disputes(ruling.account) { return :disputed }
+    return :settled
+  }
+
+  (some(home), some(away)) = (@home, @away) else return :one_sided
+  if home.account.has_same_counts(away.account) { :agreed } else { :disputed }
 }
 
 pub fn Batter.needs_ruling(self) -> Bool { @agreement() is :one_sided | :disputed }
@@ -122,17 +177,18 @@ pub fn Batter.has_throws_on(self, date: Date) -> Bool {
   @standing().any(account => account.throws.any(throws => throws.date == date))
 }
 
-// Whether every account that stands has this pitcher in the middle of the batter on that date.
+// Whether this pitcher is in the middle of the batter on that date, and nothing that stands says
+// otherwise.
 pub fn Batter.is_facing(self, pitcher: Str, date: Date) -> Bool {
   claim result == @is_left_open_by(pitcher, date)
 
-  accounts = @standing()
-  not accounts.is_empty() and accounts.all(account => {
-    not account.finished
-      and account.throws.last() is some(last)
-      and last.pitcher == pitcher
-      and last.date == date
-  })
+  if @home is some(report) and report.ends(pitcher, date) { return false }
+  if @away is some(report) and report.ends(pitcher, date) { return false }
+  if @ruling?.account is some(ruled) {
+    return not ruled.finished and ruled.throws.last() is some(last) and last.is_by(pitcher, date)
+  }
+
+  @standing().any(account => account.throws.any(throws => throws.is_by(pitcher, date)))
 }
 
 // Whether that report, or a withdrawal if `account` is none, would take back any of the side's
@@ -149,14 +205,37 @@ pub fn Batter.set_report(edit self, side: Side, account: Account?) {
   claim @report_of(side)?.account == account
   claim @ruling == old @ruling
   claim if side is :home { @away == old @away } else { @home == old @home }
+  claim if (old self).report_of(side) is some(last) and @report_of(side) is some(report) {
+    report == last or keeps_overruling(last, report, @ruling)
+  }
 
   // Sending the same report again doesn't reopen a dispute.
   if @report_of(side)?.account == account { return }
-  report = account.map(said => Report { account: said })
+  report =
+    account.map(said => Report { account: said, still_overruled: @still_overruled(side, said) })
   match side {
     :home => @home = report
     :away => @away = report
   }
+}
+
+// Returns the side's overruled counts that a new account leaves as they were.
+fn Batter.still_overruled(self, side: Side, account: Account) -> List<CountId> {
+  claim every pitcher: Text, date: Date {
+    (any it in result { it.pitcher == pitcher and it.date == date })
+      == (@report_of(side) is some(last)
+        and is_set_aside(last, pitcher, date)
+        and pitches_in(account, pitcher, date) == pitches_in(last.account, pitcher, date)
+        and (last.account.names(pitcher, date) or @ruling?.account.names(pitcher, date) == true))
+  }
+
+  last = @report_of(side) else return []
+  (last.account.throws + (@ruling?.account.throws else []))
+    .filter(it => {
+      last.is_overruled(it.pitcher, it.date)
+        and account.pitches(it.pitcher, it.date) == last.account.pitches(it.pitcher, it.date)
+    })
+    .map(it => CountId { pitcher: it.pitcher, date: it.date })
 }
 
 pub fn Batter.settle(edit self, take ruling: Ruling) {
@@ -164,9 +243,26 @@ pub fn Batter.settle(edit self, take ruling: Ruling) {
     highest_count(self, pitcher, date) == pitches_in((old ruling).account, pitcher, date)
   }
 
-  if edit @home is some(report) { report.overruled = true }
-  if edit @away is some(report) { report.overruled = true }
+  @home =
+    @home.map(report => Report { account: report.account, overruled: true, still_overruled: [] })
+  @away =
+    @away.map(report => Report { account: report.account, overruled: true, still_overruled: [] })
   @ruling = ruling
+}
+
+// Whether a side's new report has just those counts overruled that were, and that it didn't change.
+// `State.rules` asks this of every change.
+pub fn keeps_overruling(last: Report, report: Report, ruling: Ruling?) -> Bool {
+  report.still_overruled.all(it => stays_overruled(last, report, it.pitcher, it.date))
+    and (last.account.throws + (ruling?.account.throws else [])).all(it => {
+      report.is_overruled(it.pitcher, it.date)
+        or not stays_overruled(last, report, it.pitcher, it.date)
+    })
+}
+
+fn stays_overruled(last: Report, report: Report, pitcher: Str, date: Date) -> Bool {
+  last.is_overruled(pitcher, date)
+    and last.account.pitches(pitcher, date) == report.account.pitches(pitcher, date)
 }
 
 // ## The rules as the claims state them
@@ -179,15 +275,27 @@ spec fn pitches_in(account: Account, pitcher: Str, date: Date) -> Int {
   })
 }
 
-spec fn reported(report: Report?, pitcher: Str, date: Date) -> Int {
-  if report is some(it) and not it.overruled { pitches_in(it.account, pitcher, date) } else { 0 }
+spec fn is_set_aside(report: Report, pitcher: Str, date: Date) -> Bool {
+  report.overruled or any it in report.still_overruled { it.pitcher == pitcher and it.date == date }
 }
 
-// Whether that's true of any account that stands.
-spec fn Batter.any_account(self, test: fn(Account) -> Bool) -> Bool {
-  (@home is some(home) and not home.overruled and test(home.account))
-    or (@away is some(away) and not away.overruled and test(away.account))
-    or (@ruling is some(ruling) and test(ruling.account))
+spec fn reported(report: Report?, pitcher: Str, date: Date) -> Int {
+  if report is some(it) and not is_set_aside(it, pitcher, date) {
+    pitches_in(it.account, pitcher, date)
+  } else {
+    0
+  }
+}
+
+spec fn Batter.any_report(self, test: fn(Report) -> Bool) -> Bool {
+  (@home is some(home) and test(home)) or (@away is some(away) and test(away))
+}
+
+// Whether that's true of any entry that stands, in a report or the ruling.
+spec fn Batter.any_throws(self, test: fn(Throws) -> Bool) -> Bool {
+  @any_report(report => any throws in report.account.throws {
+    not is_set_aside(report, throws.pitcher, throws.date) and test(throws)
+  }) or (@ruling is some(ruling) and any throws in ruling.account.throws { test(throws) })
 }
 
 spec fn differ(one: Account, other: Account) -> Bool {
@@ -209,33 +317,64 @@ pub spec fn Batter.loses_by(self, side: Side, account: Account?) -> Bool {
     and not (account is some(later) and keeps_all_of(later, last.account))
 }
 
-pub spec fn Batter.is_finished(self) -> Bool { @any_account(account => account.finished) }
+pub spec fn Batter.is_finished(self) -> Bool {
+  @any_report(report => not report.overruled and report.account.finished)
+    or @ruling?.account.finished == true
+}
+
+// A report's count, or the ruling's if that stands in for it.
+spec fn Batter.count_in(self, report: Report, pitcher: Str, date: Date) -> Int {
+  if @ruling is some(ruling) and is_set_aside(report, pitcher, date) {
+    pitches_in(ruling.account, pitcher, date)
+  } else {
+    pitches_in(report.account, pitcher, date)
+  }
+}
 
 spec fn Batter.is_in_dispute(self) -> Bool {
-  @any_account(one => @any_account(other => differ(one, other)))
+  any pitcher: Text, date: Date {
+    @any_report(one => {
+      count = @count_in(one, pitcher, date)
+      @any_report(other => count != @count_in(other, pitcher, date))
+        or (@ruling is some(ruling) and count != pitches_in(ruling.account, pitcher, date))
+    })
+  }
 }
 
-spec fn Batter.is_in_both_books(self) -> Bool {
-  @home?.overruled == false and @away?.overruled == false
-}
+spec fn Batter.is_in_both_books(self) -> Bool { @home is not none and @away is not none }
 
 pub spec fn Account.names(self, pitcher: Str, date: Date) -> Bool {
   any throws in @throws { throws.pitcher == pitcher and throws.date == date }
 }
 
 pub spec fn Batter.names(self, pitcher: Str, date: Date) -> Bool {
-  @any_account(account => account.names(pitcher, date))
+  @any_throws(throws => throws.pitcher == pitcher and throws.date == date)
 }
 
-pub spec fn Batter.came_to_bat(self) -> Bool { @any_account(account => account.throws.size > 0) }
+pub spec fn Batter.came_to_bat(self) -> Bool { @any_throws(_ => true) }
 
 pub spec fn Batter.batted_on(self, date: Date) -> Bool {
-  @any_account(account => any throws in account.throws { throws.date == date })
+  @any_throws(throws => throws.date == date)
 }
 
 // Whether he pitched to this batter on that date, and no account that stands says that it's over.
 pub spec fn Batter.is_left_open_by(self, pitcher: Str, date: Date) -> Bool {
-  @names(pitcher, date) and not @any_account(account => is_over_for(account, pitcher, date))
+  @names(pitcher, date)
+    and not @any_report(report => is_ended_by(report, pitcher, date))
+    and not (@ruling is some(ruling) and is_over_for(ruling.account, pitcher, date))
+}
+
+// Whether a report that has changed since any ruling calls the batter finished, or has a count that
+// stands after the last of this pitcher's on that date.
+spec fn is_ended_by(report: Report, pitcher: Str, date: Date) -> Bool {
+  throws = report.account.throws
+  not report.overruled
+    and (report.account.finished or any at in 0..throws.size {
+      not is_set_aside(report, throws[at].pitcher, throws[at].date)
+        and every later in at..throws.size {
+          throws[later].pitcher != pitcher or throws[later].date != date
+        }
+    })
 }
 
 // Whether the batter was finished or voided, or went on to another pitcher or date.
@@ -271,17 +410,36 @@ pub proof fn no_scorer_hides_pitches(
   }
 }
 
-// A new report always counts, even if there has been a ruling.
-pub proof fn no_new_report_is_ignored(
+// A new or changed count is charged at once, and is disputed if a ruling has another.
+pub proof fn no_changed_count_is_hidden(
   batter: Batter,
   side: Side,
   account: Account,
   pitcher: Str,
   date: Date,
 ) {
-  claim if batter.report_of(side)?.account != account {
-    after_report(batter, side, account).charged(pitcher, date) >= pitches_in(account, pitcher, date)
+  spec count = pitches_in(account, pitcher, date)
+  spec after = after_report(batter, side, account)
+
+  require not (batter.report_of(side) is some(last)
+    and pitches_in(last.account, pitcher, date) == count)
+
+  claim after.charged(pitcher, date) >= count
+  claim if batter.ruling is some(ruling) and pitches_in(ruling.account, pitcher, date) != count {
+    after.agreement() is :disputed
   }
+}
+
+// A scorer who marks the batter finished ends him, whatever the ruling says.
+pub proof fn a_scorer_can_end_a_batter(
+  batter: Batter,
+  side: Side,
+  account: Account,
+  pitcher: Str,
+  date: Date,
+) {
+  require account.finished and batter.report_of(side)?.account != account
+  claim not after_report(batter, side, account).is_facing(pitcher, date)
 }
 
 // Whatever else a report changes, a count that it repeats is charged as before. If it repeats them
@@ -300,6 +458,20 @@ pub proof fn a_ruling_holds(batter: Batter, side: Side, last: Account, account: 
   claim if not differ(account, last)
       and every throws in account.throws { last.names(throws.pitcher, throws.date) } {
     batter.came_to_bat() or not after.came_to_bat()
+  }
+
+  if batter.report_of(side) is some(was)
+      and after.report_of(side) is some(now)
+      and not differ(account, last) {
+    prove every pitcher: Text, date: Date {
+      after.count_in(now, pitcher, date) == batter.count_in(was, pitcher, date)
+    }
+
+    prove after.is_in_dispute() == batter.is_in_dispute()
+    prove every throws in last.throws {
+      is_set_aside(now, throws.pitcher, throws.date)
+        == is_set_aside(was, throws.pitcher, throws.date)
+    }
   }
 }
 

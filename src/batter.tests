@@ -95,3 +95,31 @@ test "a report takes back what it lowers, drops or reopens, even if that was ove
   expect batter.would_take_back(:home, under_way(last.throws))
   expect batter.would_take_back(:home, none)
 }
+
+test "a count stays overruled only until its scorer changes it, even back again" {
+  var batter = settled()
+  batter.set_report(:away, done([threw("al", 3), threw("al", 4), threw("bo", 1)]))
+  expect batter.charged("al", monday) == 6 and batter.charged("bo", monday) == 1
+  batter.set_report(:away, under_way([threw("al", 7)]))
+  expect batter.charged("al", monday) == 6 and batter.agreement() == :settled
+
+  batter.set_report(:away, each<Account?>(none, done([threw("al", 8)])))
+  batter.set_report(:away, done([threw("al", 7)]))
+  expect batter.charged("al", monday) == 7 and batter.agreement() == :disputed
+}
+
+test "a ruling that names another pitcher stands in for the count that a book left out" {
+  var batter = reported_as(under_way([threw("al", 7)]), none)
+  batter.settle(Ruling { account: under_way([threw("bo", 7)]), note: "" })
+  finished = each(false, true)
+  batter.set_report(:home, Account { throws: [threw("al", 3), threw("al", 4)], finished })
+  expect batter.charged("al", monday) == 0 and batter.agreement() == :settled
+  expect batter.is_facing("bo", monday) == not finished
+}
+
+test "a reliever whose count was overruled is still facing the batter if an earlier one changes" {
+  var batter = reported_as(under_way([threw("al", 3), threw("bo", 2)]), none)
+  batter.settle(Ruling { account: under_way([threw("al", 3), threw("bo", 3)]), note: "" })
+  batter.set_report(:home, under_way([threw("al", 4), threw("bo", 2)]))
+  expect batter.is_facing("bo", monday) and not batter.is_facing("al", monday)
+}

@@ -60,6 +60,9 @@ pub type DayOfChange = Int where 1 <= it <= 5
 pub type Count = Int where 0 <= it <= 6
 
 pub data Part { pitcher: Pitcher, day: DayOfPlay, count: Count }
+
+fn Part.is_by(self, pitcher: Pitcher, day: Int) -> Bool { @pitcher == pitcher and @day == day }
+
 pub data Said { first: Part, second: Part?, finished: Bool }
 
 // If `said` is none, a scorer withdraws a report, or an official voids the batter.
@@ -76,12 +79,53 @@ pub fn Voice.parts(self) -> List<Part> {
 
 // Returns none if it doesn't name that pitcher on that day.
 fn Voice.count(self, pitcher: Pitcher, day: Int) -> Int? {
-  parts = @parts().filter(part => part.pitcher == pitcher and part.day == day)
+  parts = @parts().filter(part => part.is_by(pitcher, day))
   if parts.is_empty() { none } else { parts.sum(part => Int(part.count)) }
 }
 
 // `heard` is the last ruling, and each scorer's latest change since.
-data Line { books: Map<Author, Said?> = Map(), heard: List<Voice> = [] }
+data Line {
+  books: Map<Author, Said?> = Map(),
+  heard: List<Voice> = [],
+  overruled: Set<(Author, Pitcher, Int)> = Set(),
+}
+
+fn Line.book(self, author: Author) -> Voice { Voice { author, said: @books.get(author) else none } }
+fn Line.ruling(self) -> Voice? { @heard.first_where(voice => voice.author is :official) }
+
+fn Line.stands(self, author: Author, part: Part) -> Bool {
+  not @overruled.has((author, part.pitcher, part.day))
+}
+
+fn Line.standing(self, voice: Voice) -> List<Part> {
+  voice.parts().filter(part => @stands(voice.author, part))
+}
+
+fn Line.hear_ruling(edit self, ruling: Voice) {
+  @heard = [ruling]
+  for author in [Author.home, :away] {
+    if @book(author).said is none { continue }
+    for pitcher in Pitcher.all {
+      for day in 1..=last_day_of_play { @overruled.add((author, pitcher, day)) }
+    }
+  }
+}
+
+fn Line.hear_scorer(edit self, voice: Voice) {
+  last = @book(voice.author)
+  if last == voice { return }
+  ruling = @ruling()
+  @overruled.retain(((author, pitcher, day)) => {
+    // Even an entry of 0 is a new count, if neither the last report nor the ruling had one.
+    is_new = last.count(pitcher, day) is none and ruling?.count(pitcher, day) is none
+    is_same = (voice.count(pitcher, day) else 0) == (last.count(pitcher, day) else 0)
+    author != voice.author or (voice.said is not none and is_same and not is_new)
+  })
+
+  @books[voice.author] = voice.said
+  @heard.retain(other => other.author != voice.author)
+  if voice.said is not none { @heard.push(voice) }
+}
 
 pub type Season {
   lines: Map<(Contest, Place), Line> = Map(),
@@ -96,19 +140,32 @@ pub fn Season.set_limits(edit self, level: Level, from: Int, edition: Edition) {
 
 pub fn Season.hear(edit self, contest: Contest, place: Place, voice: Voice) {
   edit line = @lines.get_or_insert((contest, place), Line {})
-  if voice.author is :official {
-    line.heard = [voice]
-  } else if (line.books.get(voice.author) else none) != voice.said {
-    line.books[voice.author] = voice.said
-    line.heard.retain(other => other.author != voice.author)
-    if voice.said is not none { line.heard.push(voice) }
+  if voice.author is :official { line.hear_ruling(voice) } else { line.hear_scorer(voice) }
+}
+
+fn Season.line(self, contest: Contest, place: Place) -> Line {
+  @lines.get((contest, place)) else Line {}
+}
+
+// Returns the batter's status on the scoresheet.
+pub fn Season.agreement(self, contest: Contest, place: Place) -> Text {
+  line = @line(contest, place)
+  for pitcher in Pitcher.all {
+    for day in 1..=last_day_of_play {
+      counts = line.heard
+        .filter(voice => not line.overruled.has((voice.author, pitcher, day)))
+        .map(voice => voice.count(pitcher, day) else 0)
+      if counts.min() != counts.max() { return "disputed" }
+    }
   }
+
+  if line.ruling() is not none { return "settled" }
+  if line.heard.size == 2 { "agreed" } else { "one_sided" }
 }
 
 // Whether a scorer's write needs the batter's version.
 pub fn Season.takes_back(self, contest: Contest, place: Place, voice: Voice) -> Bool {
-  line = @lines.get((contest, place)) else return false
-  last = Voice { ..voice, said: line.books.get(voice.author) else none }
+  last = @line(contest, place).book(voice.author)
   (last.said?.finished == true and voice.said?.finished != true) or last.parts().any(part => {
     (voice.count(part.pitcher, part.day) else -1) < (last.count(part.pitcher, part.day) else 0)
   })
@@ -116,13 +173,13 @@ pub fn Season.takes_back(self, contest: Contest, place: Place, voice: Voice) -> 
 
 // Returns the HTTP status that's due. There has to be a batter to rule on, or a report to withdraw.
 pub fn Season.status_for(self, contest: Contest, place: Place, voice: Voice) -> Int {
-  line = @lines.get((contest, place)) else Line {}
+  line = @line(contest, place)
   if voice.author is :official {
     return if line.heard.is_empty() { 404 } else { 200 }
   }
 
   if voice.said is not none { return 200 }
-  if (line.books.get(voice.author) else none) is none { 404 } else { 204 }
+  if line.book(voice.author).said is none { 404 } else { 204 }
 }
 
 pub fn Season.edition_on(self, level: Level, day: Int) -> Edition {
@@ -133,24 +190,35 @@ pub fn Season.edition_on(self, level: Level, day: Int) -> Edition {
   first_edition(level)
 }
 
-fn Season.voices(self, contest: Contest, place: Place) -> List<Voice> {
-  @lines.get((contest, place))?.heard else []
+fn Line.has_part(self, is_wanted: fn(Part) -> Bool) -> Bool {
+  @heard.any(voice => @standing(voice).any(is_wanted))
 }
 
 fn Season.has_part(self, contest: Contest, is_wanted: fn(Part) -> Bool) -> Bool {
-  Place.all.any(place => @voices(contest, place).any(voice => voice.parts().any(is_wanted)))
+  Place.all.any(place => @line(contest, place).has_part(is_wanted))
 }
 
-fn Season.to_batter(self, contest: Contest, place: Place, pitcher: Pitcher, day: Int) -> Int {
-  @voices(contest, place).filter_map(voice => voice.count(pitcher, day)).max() else 0
+fn Line.charge(self, pitcher: Pitcher, day: Int) -> Int {
+  counts = @heard.map(voice => {
+    @standing(voice).filter(part => part.is_by(pitcher, day)).sum(part => Int(part.count))
+  })
+
+  counts.max() else 0
+}
+
+fn Line.is_open(self, pitcher: Pitcher, day: Int) -> Bool {
+  @has_part(part => part.is_by(pitcher, day)) and @heard.all(voice => {
+    last = voice.parts().last_where(part => part.is_by(pitcher, day) or @stands(voice.author, part))
+    voice.said?.finished == false and last?.is_by(pitcher, day) != false
+  })
 }
 
 pub data Day { total: Int = 0, editions: List<Edition> = [] }
 
 pub fn Season.day_of(self, pitcher: Pitcher, day: Int) -> Day {
   var found = Day {}
-  for (contest, place), _ in @lines {
-    count = @to_batter(contest, place, pitcher, day)
+  for (contest, place), line in @lines {
+    count = line.charge(pitcher, day)
     found.total += count
     if count > 0 {
       found.editions.push(@edition_on(contest.in_field(place).level, day))
@@ -176,17 +244,12 @@ fn Season.has_moved_on(self, contest: Contest, pitcher: Pitcher, day: Int) -> Bo
 
 pub fn Season.to_open_batter(self, pitcher: Pitcher, team: Team, day: Int) -> Int? {
   for contest in Contest.all {
-    place = Place.all.last_where(
-      place => @voices(contest, place).any(voice => voice.said is not none)
-    ) else continue
-    is_open = @voices(contest, place).all(voice => {
-      said = voice.said else return false
-      last = said.second else said.first
-      not said.finished and last.pitcher == pitcher and last.day == day
-    })
-
-    if is_open and contest.in_field(place) == team and not @has_moved_on(contest, pitcher, day) {
-      return @to_batter(contest, place, pitcher, day)
+    place = Place.all.last_where(place => @line(contest, place).has_part(_ => true)) else continue
+    line = @line(contest, place)
+    if line.is_open(pitcher, day)
+        and contest.in_field(place) == team
+        and not @has_moved_on(contest, pitcher, day) {
+      return line.charge(pitcher, day)
     }
   }
 

@@ -4,7 +4,7 @@ import time { Date }
 import server/http { Request, SignedIn }
 import server/verbs { Verbs }
 import ./access
-import ./batter { Agreement, Batter, Report, Ruling, Side }
+import ./batter { Account, Agreement, Batter, Report, Ruling, Side, Throws }
 import ./cell { Cell }
 import ./names { Id }
 import ./state { database, Entry }
@@ -13,13 +13,26 @@ pub fn add_routes(edit router: http.Router<Text>) {
   router.read("GET /games/:game/batters", show_scoresheet)
 }
 
+// `account` is what the scorer sent. `overruled` says whether all of its entries are.
+pub data ReportView is Json { account: Account, overruled: Bool, overruled_throws: List<Throws> }
+
+fn report_view(report: Report) -> ReportView {
+  throws = report.account.throws
+  overruled_throws = throws.filter(it => report.is_overruled(it.pitcher, it.date))
+  ReportView {
+    account: report.account,
+    overruled: overruled_throws.size == throws.size,
+    overruled_throws,
+  }
+}
+
 pub data BatterView is Json {
   game: Text,
   batter: Cell,
   status: Agreement,
   version: Text,
-  home: Report?,
-  away: Report?,
+  home: ReportView?,
+  away: ReportView?,
   ruling: Ruling?,
 }
 
@@ -29,8 +42,8 @@ pub fn view(game: Str, cell: Cell, entry: Entry) -> BatterView {
     batter: cell,
     status: entry.batter.agreement(),
     version: entry.version,
-    home: entry.batter.home,
-    away: entry.batter.away,
+    home: entry.batter.home.map(report_view),
+    away: entry.batter.away.map(report_view),
     ruling: entry.batter.ruling,
   }
 }

@@ -58,3 +58,25 @@ test "scorers end a dispute by correcting their books" with scenarios {
     expect it.chief.get("/games/opener/batters").int_at("pitchers.size") == 1
   })
 }
+
+test "the scoresheet shows what each scorer sent, and which counts are overruled" with scenarios {
+  with_server(() => {
+    it = league()
+    (al, bo) = (scenes.throws("al", 7), scenes.throws("bo", 2))
+    first = it.away("top-1-1-1", scenes.account([al], false))
+    expect first.json_at("away.overruled") == "false"
+      and first.json_at("away.overruled_throws") == "[]"
+    expect scenes.rule_on(it.chief, "top-1-1-1", first.text_at("version"), threw("al", 6)).status()
+      == 200
+
+    for size in 1..=2 {
+      sent = scenes.account([al, bo][..size], true)
+      _ = it.away("top-1-1-1", sent)
+      sheet = it.coach.get("/games/opener/batters")
+      expect sheet.json_at("batters.0.away.account") == sent
+      expect sheet.json_at("batters.0.away.overruled") == "{size == 1}"
+      expect sheet.json_at("batters.0.away.overruled_throws") == "[{al}]"
+      expect sheet.int_at("pitchers.0.away") == 7 and sheet.int_at("pitchers.0.charged") == 6
+    }
+  })
+}

@@ -3,7 +3,7 @@ import json { Json }
 import time { Date }
 import server/saved_state { Tx }
 import server/store
-import ./batter { Account, Batter, Report, Side }
+import ./batter { Account, Batter, Report, Side, keeps_overruling }
 import ./cell { Cell }
 import ./game { Game }
 import ./limits { Limits }
@@ -278,13 +278,14 @@ pub State is saved_state.Stored {
     proved require kept_rulings
 
     kept_overruling = tx.keeps_rule(
-      "only a ruling overrules a report, and only a new account makes it count again",
+      "only a ruling overrules a count, and only a change to it makes it count again",
       batters.all_changes(before.batters, (_, was, now) => Side.all.all(side => {
         earlier = report_in(was, side)
         report = report_in(now, side) else return true
         if earlier == report { return true }
         if report.overruled { return is_official and now?.batter.ruling is not none }
-        earlier?.account != report.account
+        last = earlier else return report.still_overruled.is_empty()
+        last.account != report.account and keeps_overruling(last, report, was?.batter.ruling)
       })),
     )
     proved require kept_overruling

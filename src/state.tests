@@ -1,6 +1,6 @@
 // These tests break each rule in `State.rules` on purpose. The routes never do, so nothing else
 // would notice if a rule were weakened or removed.
-import ./batter { Ruling, Throws }
+import ./batter { CountId, Ruling, Throws }
 import ./game { Session }
 
 const opening_day: Date = Date { year: 2027, month: 3, day: 1 }
@@ -162,7 +162,7 @@ test "only an official settles a batter, and a ruling is never removed" {
   }))
 }
 
-test "only a ruling overrules a report, and only a new account makes it count again" {
+test "only a ruling overrules a count, and only a change to it makes it count again" {
   said = account_of("oak-ace", 5)
   expect not is_allowed("official", state => state.batters.put(("opener", leadoff), Entry {
     batter: Batter { home: Report { account: said, overruled: true } },
@@ -178,6 +178,21 @@ test "only a ruling overrules a report, and only a new account makes it count ag
       entry.batter.home = Report { account: said }
     })
   })
+
+  // A changed report has to keep just those overruled counts that it repeats.
+  (cell, pitches) =
+    each<(Cell, batter.Pitches)>((overruled_cell, 5), (overruled_cell, 6), (leadoff, 5))
+  is_kept = each(false, true)
+  changed = Report {
+    account: Account { ..account_of("oak-ace", pitches), finished: false },
+    still_overruled: if is_kept { [CountId { pitcher: "oak-ace", date: opening_day }] } else { [] },
+  }
+
+  is_accepted = is_allowed("oak-scorer", state => {
+    _ = state.batters.update(("opener", cell), entry => { entry.batter.home = changed })
+  })
+
+  expect is_accepted == (is_kept == (cell == overruled_cell and pitches == 5))
 }
 
 test "a book has at most 500 batters" {

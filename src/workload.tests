@@ -3,7 +3,7 @@ import server/saved_state
 import ./batter { Account, Ruling, Throws }
 import ./game { Session }
 import ./limits { RestStep }
-import ./model { Contest, Edition, Level, Pitcher, Place, Season, Step, Team, Voice }
+import ./model { Contest, Edition, Level, Part, Pitcher, Place, Said, Season, Step, Team, Voice }
 import ./state { Squad }
 import ./current_batter
 
@@ -102,5 +102,31 @@ test "clearances agree with a plain model" (steps: List<Step>) {
     for team in Team.all {
       for day in 1..=7 { compare(state, season, pitcher, team, day) }
     }
+  }
+}
+
+// Voices that are drawn freely seldom repeat a count, so these are made of just a few entries.
+type Pick = Int where 0 <= it <= 3
+data Remark { author: model.Author, picks: (Pick, Pick?)?, finished: Bool }
+
+test "one batter's reports and rulings agree with a plain model" (
+  parts: [Part; 4],
+  remarks: List<Remark>,
+) {
+  var state = new_league(), season = Season()
+  for remark in remarks {
+    said = remark.picks.map(((first, second)) => Said {
+      first: parts[first],
+      second: second.map(pick => parts[pick]),
+      finished: remark.finished,
+    })
+
+    record(edit state, :opener, :second_slot, Voice { author: remark.author, said })
+    season.hear(:opener, :second_slot, Voice { author: remark.author, said })
+    for entry in state.batters.all().values() {
+      expect entry.batter.agreement().name == season.agreement(:opener, :second_slot)
+    }
+
+    for part in parts { compare(state, season, part.pitcher, :oak, part.day) }
   }
 }
