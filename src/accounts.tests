@@ -105,3 +105,142 @@ test "a new chief replaces the old one, and can dismiss whom he appointed" with 
       and listed_again.text_at("officials.0.name") == "second"
   })
 }
+
+// ## Any order of starts, appointments and new passwords, against a plain model
+
+// The operator may spell a name in capitals, and it may be an address.
+table Person | login: Str          | setting: Str {
+  chief      | "chief"             | "chief"
+  second     | "second"            | "Second"
+  third      | "third@example.com" | "third@example.com"
+}
+
+type Rank = member | official | chief
+
+// A `bad_start` has a password that's too short, and so can't make a new account.
+type Event =
+  | start(Person?)
+  | bad_start(Person)
+  | log_in(Person)
+  | appoint(Person)
+  | new_password(Person)
+
+type Events = List<Event> where it.size <= 8
+
+data Known { id: Text, password: Text, rank: Rank }
+data Token { owner: Person, client: TestClient, is_ended: Bool = false }
+data Federation { known: Map<Person, Known> = Map(), tokens: List<Token> = [] }
+
+const first_password = "chief password"
+
+// Logs in, and returns the new token's client. Someone who has no account joins as a member.
+fn Federation.log_in(edit self, person: Person) -> TestClient {
+  password = copy @known.get(person)?.password else first_password
+  body = json.object().put("name", person.login).put("password", password).finish()
+  reply = scenarios.anonymous().post(if @known.has(person) { "/login" } else { "/join" }, body)
+  edit known = @known.get_or_insert(person, Known { id: "", password, rank: :member })
+  known.id = reply.text_at("id")
+  client = scenarios.as_user(person.name).with_login(reply)
+  @tokens.push(Token { owner: person, client })
+  client
+}
+
+fn Federation.end_tokens(edit self, person: Person) {
+  for edit token in @tokens {
+    if token.owner == person { token.is_ended = true }
+  }
+}
+
+fn Federation.add_chief(edit self, person: Person) {
+  @known[person] = Known { id: "", password: first_password, rank: :chief }
+  _ = @log_in(person)
+}
+
+fn Federation.start(edit self, named: Person?, password: Str) {
+  scenarios.start(["ADMIN_NAME={named?.setting else ""}", "ADMIN_PASSWORD={password}"])
+  person = named else return
+  if @known.has(person) or password != first_password { return }
+  for other in Person.all {
+    if edit @known.get(other) is some(known) and known.rank is :chief {
+      known.rank = :member
+      @end_tokens(other)
+    }
+  }
+
+  @add_chief(person)
+}
+
+fn Federation.chief(self) -> Person {
+  Person.all.first_where(person => @known.get(person)?.rank == :chief)
+    else panic("there's always one")
+}
+
+fn Federation.play(edit self, event: Event) {
+  match event {
+    :start(named) => @start(named, first_password)
+    :bad_start(named) => @start(named, "short")
+    :log_in(person) => _ = @log_in(person)
+    :appoint(person) => {
+      chief = @log_in(@chief())
+      edit known = @known.get(person) else return
+      if known.rank is :chief { return }
+      expect chief.put("/officials/{known.id}", "").status() == 204
+      known.rank = :official
+    }
+    :new_password(person) => {
+      @end_tokens(person)
+      client = @log_in(person)
+      edit known = @known.get(person) else panic("he has just logged in")
+      expect change_password(client, known.password, "{known.password}!").status() == 204
+      expect try_login(person.login, known.password).status() == 401
+      known.password += "!"
+    }
+  }
+}
+
+// What a route for officials and a route for the chief reply, when there's nobody to appoint.
+table replies_for(rank: Rank) -> (Int, Int) {
+  :member   => (403, 403)
+  :official => (200, 403)
+  :chief    => (200, 404)
+}
+
+test "there's always just one chief, and no token outlasts its password or its chief" (
+  events: Events,
+) with scenarios {
+  set_time_limit(120s)
+  with_server(() => {
+    var federation = Federation {}
+    federation.add_chief(:chief)
+    for event in events {
+      federation.play(event)
+      for token in federation.tokens {
+        known = federation.known.get(token.owner) else panic("accounts are never removed")
+        expect (
+          token.client.get("/disputes").status(),
+          token.client.put("/officials/nobody", "").status(),
+        ) == if token.is_ended { (401, 401) } else { replies_for(known.rank) }
+      }
+    }
+
+    chief = federation.log_in(federation.chief())
+    listed =
+      json.parse(chief.get("/officials").body).at("officials").items().map(it => it.at("id").text())
+    expect listed.sorted()
+      == federation.known.values().filter(it => it.rank is not :member).map(it => it.id).sorted()
+  })
+}
+
+test "whatever fails while a new chief is made, the next start has just the chief that it names"
+    with scenarios {
+  set_time_limit(120s)
+  with_server(() => {
+    old_chief = scenes.log_in("chief")
+    simulate(() => start_with_admin("second"))
+    scenarios.power_loss()
+    start_with_admin("second")
+    expect old_chief.get("/disputes").status() == 401
+    expect scenes.log_in("chief").get("/disputes").status() == 403
+    expect scenes.log_in("second").get("/officials").int_at("officials.size") == 1
+  })
+}
