@@ -17,9 +17,6 @@
 - **Can a player be charged for a game after he has left the squad?** Yes, so that late reports count.
   But the scorers in his old squad's games can then put him on rest for his new one. Dating each
   roster change would stop that.
-- **What if the chief's password is stolen?** Nothing shuts that account out. No route changes a
-  password, and a second chief, made with a new `ADMIN_NAME`, can't dismiss the first. Letting one
-  chief dismiss another would let the thief do so too, so the operator's setting would have to decide.
 - **Should a session's time be fixed once it has pitches?** It isn't, so that a wrong one can be
   corrected. But an official who moves it, instead of adding a session, reorders those pitches, and a
   pitcher at the limit may then get `finish_batter` for the wrong batter.
@@ -52,6 +49,7 @@
    the one that was asked about until then.
 9. A late report or withdrawal never lowers a count, or makes a finished batter unfinished.
 10. A ruling holds until a scorer changes a count, and never hides a changed one.
+11. No start leaves a federation that had a chief without one.
 
 ## Other rules
 
@@ -81,7 +79,9 @@
 - A game can only be scheduled once both squads' levels have limits. A squad's level is fixed once it
   has a game, and a game's squads are fixed once it has a batter.
 - A coach loses a player's history when the player leaves the roster.
-- Limits, squads, players, games and accounts are never deleted, and the chief can't be dismissed.
+- Limits, squads, players, games and accounts are never deleted, and no route dismisses the chief.
+- `POST /password` also refuses a new password that has a NUL in it, though `/join` doesn't.
+- A chief who is replaced keeps his account, and any job as a coach or a scorer.
 - Sizes: a limit is at most 999 pitches and a rest 30 days. A game has at most 20 sessions, 99 innings,
   99 trips through the order and 20 slots in it. A book has at most 500 batters, an account 8 entries
   of 99 pitches, and a history 366 days.

@@ -11,10 +11,16 @@ may pitch on a date. Where the two books disagree, the higher count decides unti
 
 | Setting | What it's for |
 |-|-|
-| `ADMIN_NAME`, `ADMIN_PASSWORD` | The chief official's account, which is made at the first start |
+| `ADMIN_NAME`, `ADMIN_PASSWORD` | The chief official. If the name is new, the account is made with that password |
 | `TZ` | The federation's time zone, which decides what today is. By default it's the machine's |
 | `HOST`, `PORT`, `HOSTS` | Where it listens (127.0.0.1:8080 by default), and the host names that it answers to |
 | `DATA` | The folder for its data, which is data/ by default |
+
+**The operator decides who is chief.** At a start where `ADMIN_NAME` names a chief, new or old, every
+other chief stops being a chief or an official, and their tokens stop working. What they entered stays.
+If it's unset, or names a member who isn't a chief, nobody's role changes, so a former chief's name can't
+be used again. If the chief's password is stolen, restart with a name that nobody has and a new password.
+Then look through `GET /officials`, and each squad's staff, for anyone whom the thief appointed.
 
 ## An example
 
@@ -64,6 +70,8 @@ they can. Lists marked † come in pages: pass a page's `next` as `?cursor=`, an
 | Route | Who | What |
 |-|-|-|
 | `POST /join`, `/login`, `/logout` | anyone | `{name, password}` gives an `id` and a bearer `token` |
+| `POST /password` | any member | `{password, new_password}` changes the caller's own, and gives 204. The token that sent it goes on working, and the account's others stop. A wrong password gets 403 |
+| `GET /officials` | the chief | `{officials: [{id, name}]}`, including the chief |
 | `PUT`, `DELETE /officials/:member` | the chief | Appoints or dismisses an official |
 | `PUT /levels/:level/limits/:from` | officials | `{daily_limit, rest: [{from_pitches, days}]}`, from that date on |
 | `GET /levels/:level/limits` | any member | The level's limits, by date |
@@ -183,6 +191,9 @@ keeps the squads and dates of its pitches, and a book stays within its quota.
   on one date and the schedule and the book are kept truly.
 - The list of disputes, the scoresheet's totals, the replies' JSON, who may read what, and who may
   appoint officials.
+- That a new password or a new chief ends the right tokens, and that every start leaves just one chief,
+  even after a crash. It's proved only that a start picks nobody to depose unless the member whom it found
+  for `ADMIN_NAME` is a chief, and never picks him.
 - That acknowledged reports, corrections, withdrawals and rulings survive crashes, power cuts, disk
   faults and people who write at once. The counts are checked before any retry, and again after it.
 - The largest game that's allowed, on the built server.

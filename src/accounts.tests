@@ -1,5 +1,8 @@
 import json
+import tasks
+import server/saved_state
 import server/scenarios { Reply, TestClient }
+import ./main
 import ./scenes { varsity_limits, with_server }
 
 const limits_path = "/levels/varsity/limits/2027-01-01"
@@ -33,6 +36,11 @@ fn try_login(name: Str, password: Str) -> Reply {
     .post("/login", json.object().put("name", name).put("password", password).finish())
 }
 
+fn try_join(name: Str, password: Str) -> Reply {
+  scenarios.anonymous()
+    .post("/join", json.object().put("name", name).put("password", password).finish())
+}
+
 fn change_password(client: TestClient, password: Str, new_password: Str) -> Reply {
   client.post(
     "/password",
@@ -64,6 +72,61 @@ test "a new password shuts out the old one, and the account's other tokens" with
       expect scorer.put("/games/opener/batters/top-1-1-1/reports/home", scenes.threw("al", 4))
           .status()
         == 200
+    }
+  })
+}
+
+test "a new password is refused just where /join would refuse it" with scenarios {
+  with_server(() => {
+    name = "Émile Zola"
+    password = each(
+      "Émile Zola",
+      "émile zola",
+      "E\u{301}MILE ZOLA",
+      " Émile Zola\t",
+      "Émile  Zola",
+      "Émile Ｚola",
+      "ÉmileZola",
+      "Emile Zola",
+      "Émile Zola!",
+      "Émile",
+      "iloveyou",
+      "        ",
+    )
+
+    joined = try_join(name, password)
+    (reply, old_password) = if joined.status() == 200 {
+      (copy joined, password)
+    } else {
+      (try_join(name, "a first password"), "a first password")
+    }
+
+    changed = change_password(scenarios.as_user("emile").with_login(reply), old_password, password)
+    expect changed.status() == if joined.status() == 200 { 204 } else { 400 }
+    expect try_login(name, old_password).status() == 200
+  })
+}
+
+test "a thief who uses the old password while it's being changed doesn't share the account"
+    with scenarios {
+  with_server(() => {
+    (owner, thief) = (scenes.sign_up("ann"), scenes.log_in("ann"))
+    (change, rival_change, login) = simulate(
+      only: [],
+      () => tasks.all(
+        () => change_password(owner, "ann password", "the owner's choice"),
+        () => change_password(thief, "ann password", "the thief's choice"),
+        () => try_login("ann", "ann password"),
+      ),
+    )
+
+    is_kept = change.status() == 204
+    expect (rival_change.status() == 204) == not is_kept
+    expect owner.get("/squads").status() == if is_kept { 200 } else { 401 }
+    expect thief.get("/squads").status() == if is_kept { 401 } else { 200 }
+    expect try_login("ann", "the thief's choice").status() == if is_kept { 401 } else { 200 }
+    if login.status() == 200 {
+      expect scenarios.as_user("late").with_login(login).get("/squads").status() == 401
     }
   })
 }
@@ -106,6 +169,38 @@ test "a new chief replaces the old one, and can dismiss whom he appointed" with 
   })
 }
 
+fn add_extra_chief() {
+  with saved_state.Store = database.open() {
+    members.add_admin_from_env("EXTRA_CHIEF", "ADMIN_PASSWORD", database, chief_role)
+  }
+}
+
+// An earlier release added a chief and deposed nobody. With EXTRA_CHIEF, this does so before it
+// starts.
+fn main_with_extra_chief() -> u8 {
+  add_extra_chief() catch _ { return 1 }
+  main.main()
+}
+
+test "of two chiefs, the one who is named remains, and both do if neither is" with scenarios {
+  scenarios.run(
+    main_with_extra_chief,
+    settings: ["ADMIN_NAME=chief", "ADMIN_PASSWORD=chief password"],
+    () => {
+      first = scenes.log_in("chief")
+      _ = scenes.sign_up("ann")
+      scenarios.start(["ADMIN_NAME=", "EXTRA_CHIEF=second", "ADMIN_PASSWORD=second password"])
+      second = scenes.log_in("second")
+
+      (name, statuses) =
+        each(("chief", (200, 401)), ("second", (401, 200)), ("ann", (200, 200)), ("", (200, 200)))
+      scenarios.start(["ADMIN_NAME={name}", "ADMIN_PASSWORD="])
+      expect (first.get("/officials").status(), second.get("/officials").status()) == statuses
+      expect scenes.log_in("ann").get("/disputes").status() == 403
+    },
+  )
+}
+
 // ## Any order of starts, appointments and new passwords, against a plain model
 
 // The operator may spell a name in capitals, and it may be an address.
@@ -136,8 +231,12 @@ const first_password = "chief password"
 // Logs in, and returns the new token's client. Someone who has no account joins as a member.
 fn Federation.log_in(edit self, person: Person) -> TestClient {
   password = copy @known.get(person)?.password else first_password
-  body = json.object().put("name", person.login).put("password", password).finish()
-  reply = scenarios.anonymous().post(if @known.has(person) { "/login" } else { "/join" }, body)
+  reply = if @known.has(person) {
+    try_login(person.login, password)
+  } else {
+    try_join(person.login, password)
+  }
+
   edit known = @known.get_or_insert(person, Known { id: "", password, rank: :member })
   known.id = reply.text_at("id")
   client = scenarios.as_user(person.name).with_login(reply)

@@ -20,7 +20,7 @@ import ./schedule
 import ./scoresheet
 import ./scoring
 import ./squads
-import ./state { chief_role, database, official_role }
+import ./state { database, official_role }
 
 fn add_routes(edit router: http.Router<Text>) {
   accounts.add_routes(edit router)
@@ -54,8 +54,9 @@ fn main() {
 
   // Check the settings first, since opening the data may upgrade it, and that can't be undone.
   http_config.validate(host)
-  with saved_state.Store = database.open(), settings.Given = settings.give(local_zone) {
-    members.add_admin_from_env("ADMIN_NAME", "ADMIN_PASSWORD", database, chief_role)
+  with saved_state.Store = database.open(saved_state.Options { members: accounts.member_options }),
+      settings.Given = settings.give(local_zone) {
+    accounts.install_chief()
     cores.each(config.core_count(port), _ => {
       http.serve(
         host,

@@ -210,6 +210,12 @@ fn set_up_school(name: Str) -> Customer {
 
   coach = appoint_new(chief, varsity, "coach")
   (home, away) = (appoint_new(chief, varsity, "scorer"), appoint_new(chief, junior, "scorer"))
+
+  // It's the same password, so that this still works when the search replays it.
+  password = "{varsity}-coach+password"
+  expect coach.post("/password", "password={password}&new_password={password}", :form).status()
+    == 204
+
   (spare, spare_id) = scenes.join("{name}-spare")
   expect chief.put("/squads/{varsity}/staff/{spare_id}", `{"roles":["coach","scorer"]}`).status()
     == 200
