@@ -2,35 +2,11 @@
 
 ## Open questions about the spec
 
-- **Is "the higher count" taken for each batter, or for the game?** For each batter. If one book has
-  5 and 3 and the other has 3 and 5, the pitcher is charged 10 until those are settled, though both
-  books add up to 8. That way, no choice between the books can show that he was cleared wrongly.
-- **Whose limits apply to a player who pitches at two levels on one date?** The strictest. His whole
-  count for the date is held against the daily limit and the rest table of each of those levels.
-- **Does one scorer's word count before the other has reported?** Yes, in full.
-- **Who settles a dispute?** An official does, by a ruling. It also ends if the scorers correct their
-  books so that they agree with each other, and with the ruling if there is one.
-- **What if a real batter comes up in a place that was voided?** He's `disputed` until an official rules
-  again, and a pitcher who reaches the limit on him gets `at_limit`. A report that's identical to the
-  voided one is taken for a repeat, and doesn't count unless the scorer withdraws the old one first.
-  Letting officials remove a ruling would free the place.
-- **Can a player be charged for a game after he has left the squad?** Yes, so that late reports count.
-  But the scorers in his old squad's games can then put him on rest for his new one. Dating each
-  roster change would stop that.
-- **Should a session's time be fixed once it has pitches?** It isn't, so that a wrong one can be
-  corrected. But an official who moves it, instead of adding a session, reorders those pitches, and a
-  pitcher at the limit may then get `finish_batter` for the wrong batter.
-- **Is a pitcher cleared again if the count that put him at the limit comes down?** Yes. After a
-  correction, a ruling or a raised limit, he hasn't reached it.
-- **What if the scorers put one batter in different places in their books?** The service doesn't
-  guess that they're the same. Both are `one_sided` and both count, until a scorer withdraws one or
-  an official voids it.
-- **May he finish a batter if two of his games took turns on one date?** No. If a game is resumed
-  after another, and he pitched in both, the books don't show which pitches came first. At the limit
-  he gets `at_limit` in both. Telling them apart would take a session in each report.
-- **Should a past date's `available_on` allow for what he has thrown since?** It doesn't. It's the
-  answer as of that date, so if he pitched again during his rest, only a later date's answer shows it.
-  Today's answer, and any later one, has every pitch that's been reported.
+- **Does sending an overruled finished report again end a batter whom the ruling left open?** No. It can't
+  be told from a late repeat, which mustn't undo a ruling. The report has to differ from the one that was
+  overruled, or the scorer has to withdraw that first.
+- **Should a new password end the token that set it too?** It doesn't, since only the account's other
+  tokens are to stop. So a copy of that very token works until its owner logs out with it.
 
 ## Rules that must always hold
 
@@ -56,26 +32,39 @@
 - Rest is whole calendar days, beginning the day after the pitches. So a pitcher may throw in both
   games of a doubleheader, up to the daily limit.
 - Rest periods that overlap run together, and aren't added.
+- A player who pitches at two levels on one date has his whole count for it held against the daily limit
+  and the rest table of each.
+- A pitcher is cleared again if a correction, a ruling or a raised limit puts him back under the limit.
 - Pitches are judged by the limits of their own date, at the level of the pitcher's squad. Replacing
   the limits that took effect on a date judges that period's pitches again.
 - Pitches over a limit or on a rest day are accepted and counted. No penalty is given.
+- The higher count is taken for each batter. If one book has 5 and 3 and the other has 3 and 5, the
+  pitcher is charged 10 until those are settled. One scorer's word counts in full before the other reports.
 - If the books name different pitchers or dates for a batter, each is charged until that's settled.
+- If the scorers put one batter in different places, both are `one_sided` and both count, until a scorer
+  withdraws one or an official voids it.
+- A dispute ends by an official's ruling, or when the scorers correct the counts that stand so that they
+  agree with each other, and with the ruling if there is one.
 - Leaving out an entry of 0 pitches drops a count like any other, so it needs the batter's `version`.
 - A ruling overrules both books' counts, including one that a book left out. A count that's changed and
   then changed back is no longer overruled. An entry of 0 that neither the last report nor the ruling
   had is a new count.
-- A finished report ends a batter whom the ruling left open only if it differs from the one that was
-  overruled. An identical one is taken for a repeat, so that scorer has to withdraw it first.
 - A ruling can be replaced, but not removed, and is refused if the batter has changed since its `version`.
+- A real batter in a voided place is `disputed` until an official rules again, and a pitcher who reaches
+  the limit on him gets `at_limit`.
 - The current batter is the last one reported, in playing order, in the pitcher's last game of the
   date. No standing account may call him finished, and only the squad in the field sees `finish_batter`.
   He's no longer current once either squad has a batter, on that date, in another game whose last
   session of the date begins at the same time or later. A pitcher's last game is the one whose sessions
-  on that date all come after those of his others.
-- Availability for a date goes by the pitches through that date, and ignores later ones. But a batter
-  is no longer current once his suspended game has gone on.
+  on that date all come after those of his others. So if two of his games took turns on one date, he gets
+  `at_limit` in both.
+- A session's time can be changed even once it has pitches. That reorders them, so an official who moves
+  it, instead of adding a session, may cause `finish_batter` for the wrong batter.
+- Availability for a date goes by the pitches through that date, and ignores later ones, even in a
+  past date's `available_on`. But a batter is no longer current once his suspended game has gone on.
 - A report is refused if its pitcher has never been on the fielding squad's roster, or its date isn't
   one of the game's or hasn't come yet. An official has to mend the roster or the schedule first.
+- A player who has left a squad can still be charged in its games, so that late reports count.
 - A game can only be scheduled once both squads' levels have limits. A squad's level is fixed once it
   has a game, and a game's squads are fixed once it has a batter.
 - A coach loses a player's history when the player leaves the roster.
