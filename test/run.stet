@@ -9,6 +9,7 @@ data Login is Json { name: Text, password: Text }
 data Session is Json { id: Text, token: Text }
 data Throws is Json { pitcher: Text, date: Text, pitches: Int }
 data Account is Json { throws: List<Throws>, finished: Bool }
+data Ruling is Json { version: Text, account: Account }
 data Start is Json { date: Text, time: Text }
 data Game is Json { home: Text, away: Text, sessions: List<Start> }
 
@@ -59,15 +60,19 @@ fn set_up_game(api: web.Client, chief: Str, pitcher: Str) {
   put(api, "/games/marathon", json.encode(Game { home: "oak", away: "elm", sessions }))
 }
 
-// The books have no batter in common, and every batter spans as many dates as it can.
-fn fill_books(api: web.Client, pitcher: Str) {
+// Returns an account that spans as many dates as it can.
+fn longest_account(pitcher: Str, first_day: Int, finished: Bool) -> Account {
   throws = List.filled_by(throws_in_account, at => Throws {
     pitcher,
-    date: march(at + 1),
+    date: march(first_day + at),
     pitches: most_pitches,
   })
 
-  account = Account { throws, finished: true }
+  Account { throws, finished }
+}
+
+// The books have no batter in common.
+fn fill_books(api: web.Client, account: Account) {
   _ = tasks.map_index(2 * batters_in_book, 16, at => {
     side = if at % 2 == 0 { "home" } else { "away" }
     put(
@@ -89,6 +94,21 @@ fn read_back(api: web.Client, path: Url) -> json.Doc {
   json.parse(reply.body)
 }
 
+// Moves every batter to other dates by a ruling, and then has his scorer finish the old report.
+fn overrule_books(api: web.Client, pitcher: Str) {
+  account = longest_account(pitcher, 1 + throws_in_account, finished: false)
+  sheet = json.parse(api.get("/games/marathon/batters").body)
+  lines = sheet.at("batters")
+    .items()
+    .map(it => (copy it.at("batter").text(), copy it.at("version").text()))
+  _ = tasks.map_index(lines.size, 16, at => {
+    (cell, version) = lines[at]
+    put(api, "/games/marathon/batters/{cell}/ruling", json.encode(Ruling { version, account }))
+  })
+
+  fill_books(api, longest_account(pitcher, 1, finished: true))
+}
+
 fn main() {
   url = settings.url("URL") else panic("URL isn't set")
   var api = web.Client { site: web.site(url) }, server = start()
@@ -96,7 +116,7 @@ fn main() {
   api.auth = web.bearer_from_secret(copy session.token, url)
   pitcher = "a".repeat(64)
   set_up_game(api, session.id, pitcher)
-  fill_books(api, pitcher)
+  fill_books(api, longest_account(pitcher, 1, finished: false))
 
   _ = exec.stop(server, :kill, 0s)
   server = start()
@@ -119,6 +139,13 @@ fn main() {
   if counts.any(count => count != each_date) { panic("pitches were lost") }
   if read_back(api, "/disputes?limit=200").at("batters").items().count() != 200 {
     panic("disputes were lost")
+  }
+
+  overrule_books(api, pitcher)
+  totals = read_back(api, "/games/marathon/batters")
+  charged = totals.at("pitchers").items().map(it => it.at("charged").int())
+  if charged != List.filled(throws_in_account, 0) + List.filled(throws_in_account, each_date) {
+    panic("a ruling was undone")
   }
 
   if exec.stop(server, :term, 10s) is not :exited(0) { panic("the server didn't stop cleanly") }
