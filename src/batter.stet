@@ -75,6 +75,7 @@ fn Report.standing(self) -> Account {
     pitches_in(result, pitcher, date) == reported(self, pitcher, date)
   }
 
+  if not @overruled and @still_overruled.is_empty() { return @account }
   throws = @account.throws.filter(it => not @is_overruled(it.pitcher, it.date))
   Account { ..@account, throws }
 }
