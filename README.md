@@ -189,11 +189,11 @@ keeps the squads and dates of its pitches, and a book stays within its quota.
   home and visiting pitchers, later innings and trips, doubleheaders, and limits that change.
 - That `finish_batter` is only for the batter on whom he really reached the limit, when games take turns
   on one date and the schedule and the book are kept truly.
-- The list of disputes, the scoresheet's totals, the replies' JSON, who may read what, and who may
-  appoint officials.
-- That a new password or a new chief ends the right tokens, and that every start leaves just one chief,
-  even after a crash. It's proved only that a start picks nobody to depose unless the member whom it found
-  for `ADMIN_NAME` is a chief, and never picks him.
+- The list of disputes, the scoresheet's totals and overruled entries, the replies' JSON, who may read
+  what, and who may list and appoint officials.
+- That a new password or a new chief ends the right tokens, and that a start which names a chief leaves
+  him the only one, even after a crash. It's proved only that a start picks nobody to depose unless the
+  member whom it found for `ADMIN_NAME` is a chief, and never picks him.
 - That acknowledged reports, corrections, withdrawals and rulings survive crashes, power cuts, disk
   faults and people who write at once. The counts are checked before any retry, and again after it.
 - The largest game that's allowed, on the built server.
