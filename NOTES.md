@@ -2,11 +2,13 @@
 
 ## Open questions about the spec
 
-- **Does sending an overruled finished report again end a batter whom the ruling left open?** No. It can't
-  be told from a late repeat, which mustn't undo a ruling. The report has to differ from the one that was
-  overruled, or the scorer has to withdraw that first.
-- **Should a new password end the token that set it too?** It doesn't, since only the account's other
-  tokens are to stop. So a copy of that very token works until its owner logs out with it.
+- **Is a game in which he has only entries of 0 pitches among a violation's `games`?** Yes, since a history
+  shows it. It makes no violation, and doesn't put one in that squad's list. But it's one of the facts, so
+  adding or removing such a game reopens a decision.
+- **What does repeating the dismissal of a `lapsed` violation get?** 404, since it's no longer listed.
+- **Does an old `version` work again once the facts and the decision are back as they were?** Yes. So if a
+  violation is upheld, dismissed, and upheld again with the same note, a late repeat of the dismissal is
+  accepted, unless it has its `Idempotency-Key`.
 
 ## Rules that must always hold
 
@@ -26,6 +28,12 @@
 9. A late report or withdrawal never lowers a count, or makes a finished batter unfinished.
 10. A ruling holds until a scorer changes a count, and never hides a changed one.
 11. No start leaves a federation that had a chief without one.
+12. Every pitch on a rest day, or to a batter begun at the limit, has its violation listed.
+13. No decision covers facts that its official didn't see.
+14. However the `disputed` and `one_sided` batters are settled, a `confirmed` violation stays `confirmed`.
+15. An upheld violation never leaves the officials' list unless an official dismisses it.
+16. Only officials decide violations. A decision that was acknowledged is never lost, and it changes no
+    count and nobody's availability.
 
 ## Other rules
 
@@ -37,7 +45,13 @@
 - A pitcher is cleared again if a correction, a ruling or a raised limit puts him back under the limit.
 - Pitches are judged by the limits of their own date, at the level of the pitcher's squad. Replacing
   the limits that took effect on a date judges that period's pitches again.
-- Pitches over a limit or on a rest day are accepted and counted. No penalty is given.
+- Pitches over a limit or on a rest day are accepted and counted. They're listed as violations, and the
+  service gives no penalty, even for one that's upheld.
+- A decision is a repeat if its outcome and note are those of the one in force, whatever its `version`.
+  The same outcome and note on other facts are a new decision, which makes earlier versions stale.
+- A `confirmed` violation's `pitches`, `daily_limit` and `rest_from` still go by every charged pitch, so
+  settling a batter can change them, and reopen its decision.
+- A cursor that can't be read gets the first page of violations, as in the other lists.
 - The higher count is taken for each batter. If one book has 5 and 3 and the other has 3 and 5, the
   pitcher is charged 10 until those are settled. One scorer's word counts in full before the other reports.
 - If the books name different pitchers or dates for a batter, each is charged until that's settled.
@@ -49,6 +63,9 @@
 - A ruling overrules both books' counts, including one that a book left out. A count that's changed and
   then changed back is no longer overruled. An entry of 0 that neither the last report nor the ruling
   had is a new count.
+- Sending an overruled finished report again doesn't end a batter whom the ruling left open, since it can't
+  be told from a late repeat. The report has to differ from the one that was overruled, or the scorer has
+  to withdraw that first.
 - A ruling can be replaced, but not removed, and is refused if the batter has changed since its `version`.
 - A real batter in a voided place is `disputed` until an official rules again, and a pitcher who reaches
   the limit on him gets `at_limit`.
@@ -70,6 +87,8 @@
 - A coach loses a player's history when the player leaves the roster.
 - Limits, squads, players, games and accounts are never deleted, and no route dismisses the chief.
 - `POST /password` also refuses a new password that has a NUL in it, though `/join` doesn't.
+- A new password doesn't end the token that set it, so a copy of that very token works until its owner
+  logs out with it.
 - A chief who is replaced keeps his account, and any job as a coach or a scorer.
 - Sizes: a limit is at most 999 pitches and a rest 30 days. A game has at most 20 sessions, 99 innings,
   99 trips through the order and 20 slots in it. A book has at most 500 batters, an account 8 entries
