@@ -103,7 +103,7 @@ fn may_follow(state: State, other: Str, game: Str, date: Date) -> Bool {
   other != game and stored_starts(state, other, date).last >= stored_starts(state, game, date).first
 }
 
-fn stored_starts(state: State, game: Str, date: Date) -> Starts {
+pub fn stored_starts(state: State, game: Str, date: Date) -> Starts {
   stored_game(state, game).starts_on(date) else panic("pitches are thrown on a game's dates")
 }
 

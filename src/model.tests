@@ -307,3 +307,65 @@ pub fn Season.answer(self, pitcher: Pitcher, team: Team, day: Int) -> Answer {
     available_on,
   }
 }
+
+// ## Violations
+
+// `games` has his count for each game and team that names him on that day.
+pub data Finding {
+  evidence: Text,
+  pitches: Int,
+  games: Map<(Text, Text), Int>,
+  rest_from: List<Int>? = none,
+  daily_limit: Int? = none,
+}
+
+// The season without its disputed and one-sided batters.
+fn Season.certain(self) -> Season {
+  var lines = copy @lines
+  lines.retain(((contest, place), _) => @agreement(contest, place) is "agreed" | "settled")
+  Season { ..self, lines }
+}
+
+fn Season.broken_rest(self, pitcher: Pitcher, day: Int) -> List<Int> {
+  if @day_of(pitcher, day).total == 0 { return [] }
+  List.filled_by(day - 1, at => at + 1).filter(from => from + @day_of(pitcher, from).rest() >= day)
+}
+
+// Whether he began his last batter at the limit, for each game that may have been his last.
+fn Season.endings(self, pitcher: Pitcher, day: Int) -> List<Bool> {
+  var to_last = Map<Contest, Int>()
+  for contest in Contest.all {
+    for place in Place.all {
+      count = @line(contest, place).charge(pitcher, day)
+      if count > 0 { to_last[contest] = count }
+    }
+  }
+
+  today = @day_of(pitcher, day)
+  latest = to_last.keys().map(contest => contest.hour(day)).max()
+  to_last.retain((contest, _) => contest.hour(day) == latest)
+  to_last.values().map(count => today.editions.any(it => today.total - count >= it.limit))
+}
+
+pub fn Season.finding(self, pitcher: Pitcher, day: Int, kind: Str) -> Finding? {
+  today = @day_of(pitcher, day)
+  var found = Finding { evidence: "provisional", pitches: today.total, games: Map() }
+  for (contest, place), line in @lines {
+    if not line.has_part(part => part.is_by(pitcher, day)) { continue }
+    key: (Text, Text) = (contest.name, contest.in_field(place).name)
+    found.games.get_or_insert(key, 0) += line.charge(pitcher, day)
+  }
+
+  if kind == "rest_day" {
+    if @broken_rest(pitcher, day).is_empty() { return none }
+    found.rest_from = @broken_rest(pitcher, day)
+    if not @certain().broken_rest(pitcher, day).is_empty() { found.evidence = "confirmed" }
+  } else {
+    if not @endings(pitcher, day).has(true) { return none }
+    found.daily_limit = today.editions.map(it => it.limit).min()
+    endings = @certain().endings(pitcher, day)
+    if endings.has(true) and not endings.has(false) { found.evidence = "confirmed" }
+  }
+
+  found
+}

@@ -15,7 +15,7 @@ part proofs/workload
 pub data Appearance { game: Text, squad: Text, pitches: Int }
 
 // Returns the batters for whom an account that stands names the player on that date.
-fn batters_faced(state: State, player: Str, date: Date) -> List<((Text, Cell), Entry)> {
+pub fn batters_faced(state: State, player: Str, date: Date) -> List<((Text, Cell), Entry)> {
   spec named = state.batters.entries().filter(row => row.1.batter.names(player, date))
   claim identical(result, named)
 
@@ -123,7 +123,7 @@ pub fn outings_on(state: State, player: Str, date: Date) -> List<Outing> {
   outings
 }
 
-fn squad_limits(state: State, id: Str, date: Date) -> Limits {
+pub fn squad_limits(state: State, id: Str, date: Date) -> Limits {
   claim every limits: Limits { (result == limits) == has_limits(state, id, date, limits) }
   claim has_limits(state, id, date, result)
 

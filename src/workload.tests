@@ -7,7 +7,7 @@ import ./model { Contest, Edition, Level, Part, Pitcher, Place, Said, Season, St
 import ./state { Squad }
 import ./current_batter
 
-fn march(day: Int) -> Date { Date.of(2027, 3, day) else panic("not a day in March") }
+pub fn march(day: Int) -> Date { Date.of(2027, 3, day) else panic("not a day in March") }
 
 fn limits_of(edition: Edition) -> Limits {
   Limits {
@@ -19,7 +19,7 @@ fn limits_of(edition: Edition) -> Limits {
   }
 }
 
-fn new_league() -> State {
+pub fn new_league() -> State {
   var state = State {}
   for level in Level.all {
     state.limits.put((level.name, march(1)), limits_of(model.first_edition(level)))
@@ -63,6 +63,19 @@ fn record(edit state: State, contest: Contest, place: Place, voice: Voice) {
   state.put_batter(edit tx, contest.name, cell, changed)
 }
 
+pub fn play(edit state: State, edit season: Season, step: Step) {
+  match step {
+    :batter(contest, place, voices) => for voice in voices {
+      record(edit state, contest, place, voice)
+      season.hear(contest, place, voice)
+    }
+    :limits(level, from, edition) => {
+      state.limits.put((level.name, march(from)), limits_of(edition))
+      season.set_limits(level, from, edition)
+    }
+  }
+}
+
 fn compare(state: State, season: Season, pitcher: Pitcher, team: Team, day: Int) {
   limits = limits_of(season.edition_on(team.level, day))
   expect state.limits_on(team.level.name, march(day)) == limits
@@ -85,18 +98,7 @@ fn compare(state: State, season: Season, pitcher: Pitcher, team: Team, day: Int)
 
 test "clearances agree with a plain model" (steps: List<Step>) {
   var state = new_league(), season = Season()
-  for step in steps {
-    match step {
-      :batter(contest, place, voices) => for voice in voices {
-        record(edit state, contest, place, voice)
-        season.hear(contest, place, voice)
-      }
-      :limits(level, from, edition) => {
-        state.limits.put((level.name, march(from)), limits_of(edition))
-        season.set_limits(level, from, edition)
-      }
-    }
-  }
+  for step in steps { play(edit state, edit season, step) }
 
   for pitcher in Pitcher.all {
     for team in Team.all {

@@ -1,0 +1,63 @@
+// Finds a player's violations. They aren't stored, so they go by the counts, limits and schedule as
+// those now stand.
+import json { Json }
+import time { Date }
+import ./state { State }
+import ./workday { Tally, Workday }
+import ./workload { Appearance }
+
+pub type Kind = over_limit | rest_day
+pub Kind is Json
+
+pub type Evidence = confirmed | provisional
+
+pub data Facts is Json {
+  evidence: Evidence,
+  pitches: Int,
+  games: List<Appearance>,
+  rest_from: List<Date>? = none,  // for a `rest_day`
+  daily_limit: Int? = none,       // for an `over_limit`
+}
+
+pub data Violation { player: Text, date: Date, kind: Kind, facts: Facts }
+
+// Returns the player's violations, in no particular order.
+pub fn listed_for(state: State, player: Str) -> List<Violation> {
+  days = workday.workdays(state, player)
+  days.flat_map(day => Kind.all.filter_map(kind => {
+    Violation { player, date: day.date, kind, facts: try facts_of(state, player, days, day, kind) }
+  }))
+}
+
+// Returns none unless that kind of violation holds on `day`, which is one of the player's `days`.
+fn facts_of(state: State, player: Str, days: [Workday], day: Workday, kind: Kind) -> Facts? {
+  Facts {
+    evidence: try evidence_of(days, day, kind),
+    pitches: day.charged.pitches,
+    games: workload.appearances_on(state, player, day.date),
+    rest_from: if kind is :rest_day { rest_from(days, day.date) } else { none },
+    daily_limit: if kind is :over_limit { day.charged.daily_limit } else { none },
+  }
+}
+
+fn evidence_of(days: [Workday], day: Workday, kind: Kind) -> Evidence? {
+  (holds, is_certain) = match kind {
+    :over_limit => (day.charged.may_be_over, day.certain?.must_be_over == true)
+    :rest_day => (
+      days.any(it => rest_covers(it.charged, it.date, day.date)),
+      day.certain is not none
+        and days.any(it => it.certain is some(tally) and rest_covers(tally, it.date, day.date)),
+    )
+  }
+
+  if not holds { return none }
+  if is_certain { :confirmed } else { :provisional }
+}
+
+fn rest_from(days: [Workday], date: Date) -> List<Date> {
+  days.filter(it => rest_covers(it.charged, it.date, date)).map(it => it.date)
+}
+
+fn rest_covers(tally: Tally, pitched: Date, date: Date) -> Bool {
+  1 <= time.days_between(pitched, date) <= tally.rest_days
+}
