@@ -5,7 +5,7 @@ import server/saved_state { Tx }
 import server/verbs
 import ./batter { Side }
 import ./game { Game }
-import ./state { chief_role, official_role, Role, Squad, State }
+import ./state { chief_role, official_role, Membership, Role, Squad, State }
 
 // A route that takes one of these two refuses everyone else with 403.
 pub type Official = http.Staff<Text>
@@ -66,9 +66,18 @@ pub fn Viewer.game_to_score(self, state: State, id: Str, side: Side) -> Game {
   game
 }
 
-// A history has the player's games for other squads too, so a coach loses it when he leaves.
 pub fn Viewer.permit_history(self, state: State, squad: Str, player: Str) {
   _ = @squad(state, squad, :see_history)
-  membership = error.found(state.rosters.get((squad, player)))
-  if membership is :left and not @is_official { fail error.not_found() }
+  if not @may_follow(error.found(state.rosters.get((squad, player)))) { fail error.not_found() }
 }
+
+// Returns the squad's players whose histories, and so whose violations, the viewer may see.
+pub fn Viewer.players_with_history(self, state: State, squad: Str) -> List<Text> {
+  _ = @squad(state, squad, :see_history)
+  state.rosters.all().under(squad).filter_map(row => {
+    if @may_follow(row.value()) { row.key().1 } else { none }
+  })
+}
+
+// A history has the player's games for other squads too, so a coach loses it when he leaves.
+fn Viewer.may_follow(self, membership: Membership) -> Bool { membership is :active or @is_official }

@@ -21,6 +21,7 @@ import ./scoresheet
 import ./scoring
 import ./squads
 import ./state { database, official_role }
+import ./violations
 
 fn add_routes(edit router: http.Router<Text>) {
   accounts.add_routes(edit router)
@@ -33,6 +34,7 @@ fn add_routes(edit router: http.Router<Text>) {
   disputes.add_routes(edit router)
   availability.add_routes(edit router)
   history.add_routes(edit router)
+  violations.add_routes(edit router)
   router.health("/healthz", () => true)
 }
 

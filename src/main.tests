@@ -198,7 +198,8 @@ test "a correction never takes back pitches that arrive at the same time" with s
   })
 }
 
-// A customer here is a school whose two squads have played each other, and have a dispute.
+// A customer here is a school whose two squads have played each other. It has a dispute and a
+// violation.
 fn set_up_school(name: Str) -> Customer {
   chief = scenes.chief_with_levels()
   (varsity, junior, player, game) =
@@ -232,6 +233,12 @@ fn set_up_school(name: Str) -> Customer {
   expect chief.put("{leadoff}/ruling", ruling).status() == 200
   expect home.put("{leadoff}/reports/home", threw(player, 6)).status() == 200
 
+  for slot in 2..=4 {
+    cell = "/games/{game}/batters/top-1-1-{slot}"
+    expect home.put("{cell}/reports/home", threw(player, 55)).status() == 200
+    expect away.put("{cell}/reports/away", threw(player, 55)).status() == 200
+  }
+
   Customer {
     people: [coach, home, away],
     staff: [chief],
@@ -239,6 +246,7 @@ fn set_up_school(name: Str) -> Customer {
       "/officials/*",
       "/players/*",
       "/disputes",
+      "/violations/*",
       "PUT /levels/*",
       "PUT DELETE /squads/*",
       "PUT /games/:game",

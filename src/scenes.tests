@@ -175,3 +175,64 @@ pub fn rule_on(
     `{"version":` + json.quote(version) + `,"account":` + account + "}",
   )
 }
+
+// ## Violations
+
+// Gives a level that daily limit from the start of 2026, with the varsity table of rest.
+pub fn League.set_limit(self, level: Str, limit: Int) {
+  body = varsity_limits.replace("110", "{limit}")
+  expect @chief.put("/levels/{level}/limits/2026-01-01", body).status() == 200
+}
+
+// The league in 2026, when the junior varsity's limit was 80, and Elm had one too. Each school's
+// scorer keeps both of its books. The opener is at 10:00 on 6 April.
+pub fn league_of_four() -> League {
+  it = league()
+  it.set_limit("varsity", 110)
+  it.set_limit("jv", 80)
+  add_squad(it.chief, "elm-jv", "jv")
+  for school in ["oak", "elm"] {
+    staff = json.parse(it.chief.get("/squads/{school}/staff").body)
+    for member in staff.at("staff").items() {
+      if member.at("name").text() != "{school}-scorer" { continue }
+      path = "/squads/{school}-jv/staff/{member.at("member").text()}"
+      expect it.chief.put(path, `{"roles":["scorer"]}`).status() == 200
+    }
+  }
+
+  it.host("opener", "oak", ["{april_6} 10:00"])
+  it
+}
+
+// Schedules a game in which one of Oak's squads hosts Elm's of the same level.
+pub fn League.host(self, game: Str, squad: Str, starts: [Str]) {
+  expect schedule(@chief, game, squad, squad.replace("oak", "elm"), starts).status() == 200
+}
+
+// Has both scorers report an inning, with a finished batter for each of `counts`.
+pub fn League.pitch(
+  self,
+  pitcher: Str,
+  counts: [Int],
+  date: Str = april_6,
+  game: Str = "opener",
+  inning: Int = 1,
+) {
+  for at, count in counts {
+    _ = @home("top-{inning}-1-{at + 1}", threw(pitcher, count, date), game)
+    _ = @away("top-{inning}-1-{at + 1}", threw(pitcher, count, date), game)
+  }
+}
+
+// Returns a line for each violation on a page, as in "al 04-06 over_limit confirmed 118".
+pub fn violations_in(page: Reply) -> List<Text> {
+  body = json.parse(page.body)
+  body.at("violations").items().map(it => {
+    "{it.at("player").text()} {it.at("date").text()[5..]} {it.at("kind").text()}"
+      + " {it.at("evidence").text()} {it.at("pitches").int()}"
+  })
+}
+
+pub fn League.violations(self, query: Str = "") -> List<Text> {
+  violations_in(@chief.get("/violations?{query}"))
+}

@@ -21,6 +21,10 @@ pub data Facts is Json {
 
 pub data Violation { player: Text, date: Date, kind: Kind, facts: Facts }
 
+pub fn Violation.has_pitch_for(self, squad: Str) -> Bool {
+  @facts.games.any(it => it.squad == squad and it.pitches > 0)
+}
+
 // Returns the player's violations, in no particular order.
 pub fn listed_for(state: State, player: Str) -> List<Violation> {
   days = workday.workdays(state, player)

@@ -1,0 +1,179 @@
+import server/scenarios
+import ./scenes {
+  account, add_player, appoint_new, april_6, april_7, april_9, league_of_four, rule_on, threw,
+  throws, violations_in, with_server,
+}
+
+test "a batter begun at the limit is a violation, which the second book confirms" with scenarios {
+  with_server(() => {
+    it = league_of_four()
+    it.pitch("al", [55, 54, 6, 0])
+    expect it.chief.get("/violations").body == `{"violations":[]}`
+
+    _ = it.home("top-1-1-5", threw("al", 3, april_6))
+    expect it.violations() == ["al 04-06 over_limit provisional 118"]
+    expect it.chief.get("/violations").int_at("violations.0.daily_limit") == 110
+
+    _ = it.away("top-1-1-5", threw("al", 3, april_6))
+    expect it.violations() == ["al 04-06 over_limit confirmed 118"]
+  })
+}
+
+test "a ruling ends or confirms a violation" with scenarios {
+  with_server(() => {
+    it = league_of_four()
+    it.pitch("bo", [55, 54, 4])
+    disputed = it.away("top-1-1-2", threw("bo", 55, april_6)).text_at("version")
+    expect it.violations() == ["bo 04-06 over_limit provisional 114"]
+
+    ruled = rule_on(it.chief, "top-1-1-2", disputed, threw("bo", 54, april_6)).text_at("version")
+    expect it.violations().is_empty()
+
+    expect rule_on(it.chief, "top-1-1-2", ruled, threw("bo", 55, april_6)).status() == 200
+    expect it.violations() == ["bo 04-06 over_limit confirmed 114"]
+  })
+}
+
+test "a violation is shown to the coaches of the squad that he pitched for, until he leaves"
+    with scenarios {
+  with_server(() => {
+    it = league_of_four()
+    add_player(it.chief, "cy", ["oak", "oak-jv"])
+    it.host("juniors", "oak-jv", ["{april_7} 10:00"])
+    it.pitch("cy", [24, 6])
+    disputed = it.away("top-1-1-2", threw("cy", 7, april_6)).text_at("version")
+    it.pitch("cy", [5], april_7, "juniors")
+    expect it.violations() == ["cy 04-07 rest_day provisional 5"]
+    expect it.chief.get("/violations").json_at("violations.0.rest_from") == `["2026-04-06"]`
+
+    expect rule_on(it.chief, "top-1-1-2", disputed, threw("cy", 7, april_6)).status() == 200
+    juniors = "/squads/oak-jv/violations"
+    coach = appoint_new(it.chief, "oak-jv", "coach")
+    expect violations_in(coach.get(juniors)) == ["cy 04-07 rest_day confirmed 5"]
+    expect violations_in(it.coach.get("/squads/oak/violations")).is_empty()
+    expect it.oak_scorer.get(juniors).status() == 403
+    expect appoint_new(it.chief, "elm-jv", "coach").get(juniors).status() == 404
+    expect coach.get("/violations").status() == 403
+    expect it.chief.get("/squads/ash/violations").status() == 404
+
+    expect it.chief.delete("/squads/oak-jv/roster/cy").status() == 204
+    expect violations_in(coach.get(juniors)).is_empty()
+    expect violations_in(it.chief.get(juniors)) == ["cy 04-07 rest_day confirmed 5"]
+  })
+}
+
+test "finishing a suspended batter on a rest day is a violation, and earns more rest"
+    with scenarios {
+  with_server(() => {
+    it = league_of_four()
+    add_player(it.chief, "di", ["oak", "oak-jv"])
+    it.host("opener", "oak", ["{april_6} 10:00", "2026-04-08 10:00"])
+    suspended = threw("di", 76, april_6, finished: false)
+    resumed = account([throws("di", 76, april_6), throws("di", 31, "2026-04-08")], true)
+    for said in [suspended, resumed] {
+      _ = it.home("top-1-1-1", said)
+      _ = it.away("top-1-1-1", said)
+    }
+
+    for date in [april_9, "2026-04-10"] {
+      it.host("on-{date}", "oak", ["{date} 10:00"])
+      it.pitch("di", [1], date, "on-{date}")
+    }
+
+    first = it.chief.get("/violations?limit=1")
+    expect violations_in(first) == ["di 04-09 rest_day confirmed 1"]
+    expect first.json_at("violations.0.rest_from") == `["2026-04-06","2026-04-08"]`
+
+    second = it.chief.get("/violations?limit=1&cursor={first.text_at("next")}")
+    expect violations_in(second) == ["di 04-08 rest_day confirmed 31"]
+    expect second.json_at("violations.0.rest_from") == `["2026-04-06"]`
+    expect not second.body.contains("next") and not second.body.contains("daily_limit")
+  })
+}
+
+test "the schedule says which of his games may have been last" with scenarios {
+  with_server(() => {
+    it = league_of_four()
+    add_player(it.chief, "ed", ["oak", "oak-jv"])
+    it.host("juniors", "oak-jv", ["{april_6} 14:00"])
+    it.pitch("ed", [50, 35])
+    it.pitch("ed", [4], game: "juniors")
+    for list in ["/violations", "/squads/oak/violations", "/squads/oak-jv/violations"] {
+      page = it.chief.get(list)
+      expect violations_in(page) == ["ed 04-06 over_limit confirmed 89"]
+      expect page.int_at("violations.0.daily_limit") == 80
+    }
+
+    it.host("opener", "oak", ["{april_6} 10:00", "{april_6} 16:00"])
+    expect it.violations() == ["ed 04-06 over_limit provisional 89"]
+    it.host("juniors", "oak-jv", ["{april_6} 16:00"])
+    expect it.violations() == ["ed 04-06 over_limit provisional 89"]
+    it.host("juniors", "oak-jv", ["{april_6} 09:00"])
+    expect it.violations().is_empty()
+  })
+}
+
+test "a game with no pitches is shown as in a history, and plays no other part" with scenarios {
+  with_server(() => {
+    it = league_of_four()
+    it.host("juniors", "oak-jv", ["{april_6} 14:00", "{april_7} 14:00"])
+    it.pitch("al", [0], april_6, "juniors")
+    it.pitch("al", [0], april_7, "juniors", inning: 2)
+    it.pitch("al", [55, 54, 6])
+    expect it.violations().is_empty()
+
+    it.pitch("al", [1], inning: 2)
+    expect it.violations() == ["al 04-06 over_limit confirmed 116"]
+    expect it.chief.get("/violations").json_at("violations.0.games")
+      == it.coach.get("/squads/oak/roster/al/days?through={april_6}").json_at("days.0.games")
+    expect violations_in(it.chief.get("/squads/oak-jv/violations")).is_empty()
+  })
+}
+
+test "the longest rest covers its last day, and no more" with scenarios {
+  with_server(() => {
+    it = league_of_four()
+    longest = `{"daily_limit":110,"rest":[{"from_pitches":2,"days":30}]}`
+    expect it.chief.put("/levels/varsity/limits/2026-01-01", longest).status() == 200
+    it.host("opener", "oak", ["{april_6} 10:00", "2026-05-06 10:00", "2026-05-07 10:00"])
+    it.pitch("al", [2])
+    it.pitch("al", [1], "2026-05-06", inning: 2)
+    it.pitch("al", [1], "2026-05-07", inning: 3)
+    expect it.violations() == ["al 05-06 rest_day confirmed 1"]
+  })
+}
+
+test "the pages have each violation once, by date, player and kind" with scenarios {
+  with_server(() => {
+    it = league_of_four()
+    add_player(it.chief, "al-2", ["oak"])
+    var expected = List<Text>()
+    for date in [april_7, april_6] {
+      for player in ["al", "al-2", "bo"] {
+        it.host("{player}-{date}", "oak", ["{date} 10:00"])
+        it.pitch(player, [55, 55, 1], date, "{player}-{date}")
+        expected.push("{player} {date[5..]} over_limit confirmed 111")
+        if date == april_7 { expected.push("{player} 04-07 rest_day confirmed 111") }
+      }
+    }
+
+    list = each("/violations", "/squads/oak/violations")
+    for limit in [1, 2, 9] {
+      var cursor: Text? = "nonsense"
+      for lines in expected.chunks(limit) {
+        page = it.chief.get("{list}?limit={limit}&cursor={cursor else panic("a page is missing")}")
+        expect violations_in(page) == lines
+        cursor = json.parse(page.body).at("next").opt_text()
+      }
+
+      expect cursor is none
+    }
+
+    expect it.chief.get("{list}?limit=201").status() == 400
+
+    // A cursor outlasts the violation that it comes after.
+    next = it.chief.get("{list}?limit=3").text_at("next")
+    it.set_limit("varsity", 120)
+    expect violations_in(it.chief.get("{list}?cursor={next}")) == [expected[3], expected[5]]
+  })
+}
