@@ -50,8 +50,10 @@ fn main() {
   http_config = http.Config {
     max_body: 65_536,
     staff_role: official_role,
-    // With these, the log says who changed which batter, roster or limit.
-    logged_params: ["level", "from", "squad", "member", "player", "game", "batter", "side"],
+    // With these, the log says who changed which batter, roster, limit or decision.
+    logged_params: [
+      "level", "from", "squad", "member", "player", "game", "batter", "side", "date", "kind",
+    ],
   }
 
   // Check the settings first, since opening the data may upgrade it, and that can't be undone.

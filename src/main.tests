@@ -225,6 +225,22 @@ fn set_up_school(name: Str) -> Customer {
   (_, umpire_id) = scenes.join("{name}-umpire")
   expect chief.put("/officials/{umpire_id}", "").status() == 204
 
+  for slot in 2..=4 {
+    cell = "/games/{game}/batters/top-1-1-{slot}"
+    expect home.put("{cell}/reports/home", threw(player, 55)).status() == 200
+    expect away.put("{cell}/reports/away", threw(player, 55)).status() == 200
+  }
+
+  seen = coach.get("/squads/{varsity}/violations").text_at("violations.0.version")
+  violation = "{player}/2027-03-01/over_limit"
+  expect scenes.send_decision(chief, seen, "upheld", "{name} forfeits", violation).status() == 204
+
+  for (scorer, side) in [(home, "home"), (away, "away")] {
+    mistake = scorer.put("/games/{game}/batters/top-1-1-5/reports/{side}", threw(player, 0))
+    expect mistake.status() == 200
+    expect scenes.withdraw(scorer, "top-1-1-5", side, game).status() == 204
+  }
+
   leadoff = "/games/{game}/batters/top-1-1-1"
   expect home.put("{leadoff}/reports/home", threw(player, 1, finished: false)).status() == 200
   expect home.put("{leadoff}/reports/home", threw(player, 4)).status() == 200
@@ -232,12 +248,6 @@ fn set_up_school(name: Str) -> Customer {
   ruling = `{"version":` + json.quote(version) + `,"account":` + threw(player, 5) + "}"
   expect chief.put("{leadoff}/ruling", ruling).status() == 200
   expect home.put("{leadoff}/reports/home", threw(player, 6)).status() == 200
-
-  for slot in 2..=4 {
-    cell = "/games/{game}/batters/top-1-1-{slot}"
-    expect home.put("{cell}/reports/home", threw(player, 55)).status() == 200
-    expect away.put("{cell}/reports/away", threw(player, 55)).status() == 200
-  }
 
   Customer {
     people: [coach, home, away],

@@ -224,15 +224,38 @@ pub fn League.pitch(
   }
 }
 
-// Returns a line for each violation on a page, as in "al 04-06 over_limit confirmed 118".
+// Returns a line for each violation on a page, as in "al 04-06 over_limit confirmed 118 open".
 pub fn violations_in(page: Reply) -> List<Text> {
   body = json.parse(page.body)
   body.at("violations").items().map(it => {
     "{it.at("player").text()} {it.at("date").text()[5..]} {it.at("kind").text()}"
-      + " {it.at("evidence").text()} {it.at("pitches").int()}"
+      + " {it.at("evidence").text()} {it.at("pitches").int()} {it.at("state").text()}"
   })
 }
 
 pub fn League.violations(self, query: Str = "") -> List<Text> {
   violations_in(@chief.get("/violations?{query}"))
+}
+
+// Returns the version of the first violation in the officials' list.
+pub fn League.violation_version(self) -> Text {
+  @chief.get("/violations").text_at("violations.0.version")
+}
+
+pub fn send_decision(
+  client: TestClient,
+  version: Str,
+  outcome: Str,
+  note: Str = "",
+  violation: Str = "al/2026-04-06/over_limit",
+) -> Reply {
+  body = json.object().put("version", version).put("outcome", outcome).put("note", note).finish()
+  client.put("/violations/{violation}/decision", body)
+}
+
+// A league in which both books have Al begin a batter at 115, and end on 118.
+pub fn league_with_violation() -> League {
+  it = league_of_four()
+  it.pitch("al", [55, 54, 6, 0, 3])
+  it
 }

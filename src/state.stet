@@ -8,6 +8,7 @@ import ./cell { Cell }
 import ./game { Game }
 import ./limits { Limits }
 import ./names { Id, Name }
+import ./violation { Decision }
 
 // An account with this role, or a higher one, is an official's.
 pub const official_role = 1
@@ -109,6 +110,8 @@ pub type State {
   pub games: store.Table<Text, Game, store.InMemory, GameIndexes> = store.Table(),
   // By game and cell.
   pub batters: store.Table<(Text, Cell), Entry, store.InMemory, EntryIndexes> = store.Table(),
+  // By a violation's player and date, and the name of its kind.
+  pub decisions: store.Table<(Text, Date, Text), Decision> = store.Table(),
 }
 
 pub State is store.Tables
@@ -193,7 +196,7 @@ pub State is saved_state.Stored {
 
   fn rules(before: State, after: State, edit tx: Tx) {
     // A new table won't compile until it's listed here.
-    State { limits, squads, appointments, players, rosters, games, batters } = after
+    State { limits, squads, appointments, players, rosters, games, batters, decisions } = after
     is_official = tx.role >= official_role
 
     kept_limits = tx.keeps_rule(
@@ -289,6 +292,20 @@ pub State is saved_state.Stored {
       })),
     )
     proved require kept_overruling
+
+    kept_decisions = tx.keeps_rule(
+      "only an official decides a violation, and a decision is never removed",
+      decisions.all_changes(before.decisions, (_, _, row) => is_official and row is not none),
+    )
+    proved require kept_decisions
+
+    kept_confirmed = tx.keeps_rule(
+      "only confirmed facts are upheld",
+      decisions.all_changes(before.decisions, (_, _, row) => {
+        row?.outcome != :upheld or row?.facts.evidence == :confirmed
+      }),
+    )
+    proved require kept_confirmed
 
     // Each side has its own quota, so that neither can shut the other out.
     tx.guard_rule(

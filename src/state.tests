@@ -2,6 +2,7 @@
 // would notice if a rule were weakened or removed.
 import ./batter { CountId, Ruling, Throws }
 import ./game { Session }
+import ./violation { Evidence, Facts, Outcome }
 
 const opening_day: Date = Date { year: 2027, month: 3, day: 1 }
 const lenient: Limits = Limits { daily_limit: 200, rest: [] }
@@ -34,6 +35,11 @@ fn put_ruling(edit state: State, cell: Cell) {
   state.batters.put(("opener", cell), Entry { batter: settled, version: "" })
 }
 
+fn put_decision(edit state: State, outcome: Outcome, evidence: Evidence, note: names.Note = "") {
+  facts = Facts { evidence, pitches: 120, games: [], daily_limit: 110 }
+  state.decisions.put(("oak-ace", opening_day, "over_limit"), Decision { outcome, note, facts })
+}
+
 fn sample() -> State {
   var state = State {}
   state.limits.put(("varsity", opening_day), Limits { daily_limit: 110, rest: [] })
@@ -50,6 +56,7 @@ fn sample() -> State {
   put_ruling(edit state, settled_cell)
   put_report(edit state, :home, account_of("oak-ace", 5), overruled_cell)
   put_ruling(edit state, overruled_cell)
+  put_decision(edit state, :upheld, :confirmed, "Forfeit")
   state
 }
 
@@ -193,6 +200,21 @@ test "only a ruling overrules a count, and only a change to it makes it count ag
   })
 
   expect is_accepted == (is_kept == (cell == overruled_cell and pitches == 5))
+}
+
+test "only an official decides a violation, and a decision is never removed" {
+  outcome = each(Outcome.all)
+  expect is_allowed("official", state => put_decision(edit state, outcome, :confirmed))
+  expect not is_allowed("oak-coach", state => put_decision(edit state, outcome, :confirmed))
+  expect not is_allowed("official", state => {
+    state.decisions.remove(("oak-ace", opening_day, "over_limit"))
+  })
+}
+
+test "only confirmed facts are upheld" {
+  evidence = Evidence.provisional
+  expect is_allowed("official", state => put_decision(edit state, :dismissed, evidence))
+  expect not is_allowed("official", state => put_decision(edit state, :upheld, evidence))
 }
 
 test "a book has at most 500 batters" {

@@ -1,7 +1,10 @@
 // Finds a player's violations. They aren't stored, so they go by the counts, limits and schedule as
-// those now stand.
+// those now stand. A decision is stored, with the facts that its official saw.
+import codec
 import json { Json }
+import sha256
 import time { Date }
+import ./names { Note }
 import ./state { State }
 import ./workday { Tally, Workday }
 import ./workload { Appearance }
@@ -19,7 +22,29 @@ pub data Facts is Json {
   daily_limit: Int? = none,       // for an `over_limit`
 }
 
-pub data Violation { player: Text, date: Date, kind: Kind, facts: Facts }
+pub type Outcome = upheld | dismissed
+pub Outcome is Json
+
+pub data Decision { outcome: Outcome, note: Note, facts: Facts }
+
+// `decision` is the latest, whether or not it's in force.
+pub data Violation { player: Text, date: Date, kind: Kind, facts: Facts, decision: Decision? }
+Violation is Json
+
+pub type ViolationState = open | upheld | dismissed
+pub ViolationState is Json
+
+pub fn Violation.state(self) -> ViolationState {
+  decision = @decision else return :open
+  if decision.facts != @facts { return :open }
+  match decision.outcome {
+    :upheld => :upheld
+    :dismissed => :dismissed
+  }
+}
+
+// It's a hash, since no write keeps track of the violations whose facts it changes.
+pub fn Violation.version(self) -> Text { codec.hex(sha256.sha256(json.encode(self))) }
 
 pub fn Violation.has_pitch_for(self, squad: Str) -> Bool {
   @facts.games.any(it => it.squad == squad and it.pitches > 0)
@@ -29,7 +54,9 @@ pub fn Violation.has_pitch_for(self, squad: Str) -> Bool {
 pub fn listed_for(state: State, player: Str) -> List<Violation> {
   days = workday.workdays(state, player)
   days.flat_map(day => Kind.all.filter_map(kind => {
-    Violation { player, date: day.date, kind, facts: try facts_of(state, player, days, day, kind) }
+    facts = try facts_of(state, player, days, day, kind)
+    decision = state.decisions.get((player, day.date, kind.name))
+    Violation { player, date: day.date, kind, facts, decision }
   }))
 }
 

@@ -1,29 +1,58 @@
-// The routes that list violations.
+// The routes that list violations, and by which officials decide them.
+import error
 import format { Flat }
 import json { Json }
 import time { Date }
-import server/http { Request, SignedIn }
+import server/http { Request, Response, SignedIn }
 import server/verbs { Verbs }
 import ./access { Official }
-import ./names { Id }
+import ./names { Id, Note }
 import ./paging { Paging }
 import ./state { database, State }
-import ./violation { Facts, Kind, Violation }
+import ./violation { Decision, Facts, Kind, Outcome, Violation, ViolationState }
 
 pub fn add_routes(edit router: http.Router<Text>) {
   router.read("GET /violations", list_all)
   router.read("GET /squads/:squad/violations", list_for_squad)
+  router.write("PUT /violations/:player/:date/:kind/decision", decide)
 }
 
-data ViolationView is Json { player: Text, date: Date, kind: Kind, facts: Flat<Facts> }
-data ViolationsView is Json { violations: List<ViolationView>, next: Text? }
+data DecisionView is Json { outcome: Outcome, note: Text }
+
+data ViolationView is Json {
+  player: Text,
+  date: Date,
+  kind: Kind,
+  state: ViolationState,
+  decision: DecisionView?,
+  version: Text,
+  facts: Flat<Facts>,
+}
 
 fn view(it: Violation) -> ViolationView {
-  ViolationView { player: it.player, date: it.date, kind: it.kind, facts: Flat(it.facts) }
+  ViolationView {
+    player: it.player,
+    date: it.date,
+    kind: it.kind,
+    state: it.state(),
+    decision: it.decision.map(latest => DecisionView {
+      outcome: latest.outcome,
+      note: latest.note,
+    }),
+    version: it.version(),
+    facts: Flat(it.facts),
+  }
 }
 
-fn list_all(_: Official, request: Request, paging: Paging) -> ViolationsView {
-  database.read(request, state => page_of(state, state.players.all().keys(), paging, _ => true))
+data ViolationsView is Json { violations: List<ViolationView>, next: Text? }
+data Filter is http.Query { state: ViolationState? }
+
+fn Filter.keeps(self, it: Violation) -> Bool { @state is none or @state == it.state() }
+
+fn list_all(_: Official, request: Request, paging: Paging, filter: Filter) -> ViolationsView {
+  database.read(request, state => {
+    page_of(state, state.players.all().keys(), paging, it => filter.keeps(it))
+  })
 }
 
 fn list_for_squad(
@@ -31,10 +60,11 @@ fn list_for_squad(
   request: Request,
   squad: Id,
   paging: Paging,
+  filter: Filter,
 ) -> ViolationsView {
   database.read(request, state => {
     players = access.viewer_for(caller).players_with_history(state, squad)
-    page_of(state, players, paging, it => it.has_pitch_for(squad))
+    page_of(state, players, paging, it => filter.keeps(it) and it.has_pitch_for(squad))
   })
 }
 
@@ -76,4 +106,40 @@ fn cursor_after(it: Violation) -> Text { "{it.date}.{it.player}.{it.kind.name}" 
 fn Position.read(cursor: Str) -> Position? {
   [date, player, kind] = cursor.split('.').list() else return none
   Position.of(try Date.parse(date), player, try Kind.from_name(kind))
+}
+
+// `version` is that of the violation as the official saw it.
+data NewDecision is Json { version: Text, outcome: Outcome, note: Note = "" }
+
+fn decide(
+  caller: Official,
+  request: Request,
+  player: Id,
+  date: Date,
+  kind: Kind,
+  new: NewDecision,
+) -> Response {
+  database.write(request, caller, (state, _) => {
+    listed = violation.listed_for(state, player)
+    found =
+      listed.first_where(it => it.date == date and it.kind == kind) else fail error.not_found()
+    state.decisions.put((player, date, kind.name), decision_on(found, new))
+    http.empty(204)
+  })
+}
+
+// Returns the decision to save, or refuses it.
+fn decision_on(it: Violation, new: NewDecision) -> Decision {
+  decision = Decision { outcome: new.outcome, note: new.note, facts: it.facts }
+
+  // A repeat of the decision in force has the version from before it, and changes nothing.
+  if new.version != it.version() and it.decision != decision {
+    fail error.conflict("the violation has changed since that version", code: "stale_version")
+  }
+
+  if new.outcome is :upheld and it.facts.evidence is not :confirmed {
+    fail error.conflict("only a confirmed violation can be upheld", code: "not_confirmed")
+  }
+
+  decision
 }
