@@ -212,7 +212,7 @@ test "only an official decides a violation, and a decision is never removed" {
 }
 
 test "only confirmed facts are upheld" {
-  evidence = Evidence.provisional
+  evidence = each(Evidence.provisional, :lapsed)
   expect is_allowed("official", state => put_decision(edit state, :dismissed, evidence))
   expect not is_allowed("official", state => put_decision(edit state, :upheld, evidence))
 }

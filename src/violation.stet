@@ -12,7 +12,7 @@ import ./workload { Appearance }
 pub type Kind = over_limit | rest_day
 pub Kind is Json
 
-pub type Evidence = confirmed | provisional
+pub type Evidence = confirmed | provisional | lapsed
 
 pub data Facts is Json {
   evidence: Evidence,
@@ -52,6 +52,24 @@ pub fn Violation.has_pitch_for(self, squad: Str) -> Bool {
 
 // Returns the player's violations, in no particular order.
 pub fn listed_for(state: State, player: Str) -> List<Violation> {
+  holding = holding_for(state, player)
+  lapsed = upheld_as_lapsed(state, player).filter(upheld => {
+    not holding.any(it => it.date == upheld.date and it.kind == upheld.kind)
+  })
+
+  holding + lapsed
+}
+
+// Returns each violation whose latest decision upheld it, as it's listed once it no longer holds.
+fn upheld_as_lapsed(state: State, player: Str) -> List<Violation> {
+  state.decisions.all().under(player).to_list().filter_map((((_, date, name), decision)) => {
+    if decision.outcome is not :upheld { return none }
+    kind = Kind.from_name(name) else panic("a decision is saved under its kind's name")
+    Violation { player, date, kind, facts: Facts { ..decision.facts, evidence: :lapsed }, decision }
+  })
+}
+
+fn holding_for(state: State, player: Str) -> List<Violation> {
   days = workday.workdays(state, player)
   days.flat_map(day => Kind.all.filter_map(kind => {
     facts = try facts_of(state, player, days, day, kind)

@@ -224,6 +224,56 @@ test "a decision is in force just while the facts are those that the official sa
   })
 }
 
+test "an upheld violation that no longer holds is listed until it's dismissed" with scenarios {
+  with_server(() => {
+    it = league_with_violation()
+    seen = it.violation_version()
+    expect send_decision(it.chief, seen, "upheld").status() == 204
+
+    it.set_limit("varsity", 120)
+    expect it.violations("state=open") == ["al 04-06 over_limit lapsed 118 open"]
+    expect it.chief.get("/violations").int_at("violations.0.daily_limit") == 110
+    lapsed = it.violation_version()
+    expect is_refused(it, seen, "upheld", "stale_version")
+    expect is_refused(it, lapsed, "upheld", "not_confirmed")
+
+    expect send_decision(it.chief, lapsed, "dismissed").status() == 204
+    expect it.violations().is_empty()
+    expect send_decision(it.chief, lapsed, "dismissed").status() == 404
+
+    it.set_limit("varsity", 110)
+    expect it.violations() == ["al 04-06 over_limit confirmed 118 open"]
+    expect it.chief.get("/violations").text_at("violations.0.decision.outcome") == "dismissed"
+  })
+}
+
+test "scorers can't remove an upheld violation by withdrawing every pitch" with scenarios {
+  with_server(() => {
+    it = league_of_four()
+    it.host("juniors", "oak-jv", ["{april_7} 10:00"])
+    it.pitch("al", [31])
+    it.pitch("al", [5], april_7, "juniors")
+    seen = it.violation_version()
+    expect send_decision(it.chief, seen, "upheld", "", "al/{april_7}/rest_day").status() == 204
+
+    // It lapses with the facts that were upheld, and not the last that held.
+    it.pitch("al", [9], april_7, "juniors")
+    expect scenes.withdraw(it.oak_scorer, "top-1-1-1", "home", "juniors").status() == 204
+    expect scenes.withdraw(it.elm_scorer, "top-1-1-1", "away", "juniors").status() == 204
+    it.host("juniors", "oak", ["{april_9} 10:00"])
+    expect it.chief.delete("/squads/oak-jv/roster/al").status() == 204
+    for list in ["/violations", "/squads/oak-jv/violations"] {
+      expect violations_in(it.chief.get(list)) == ["al 04-07 rest_day lapsed 5 open"]
+    }
+
+    expect violations_in(it.chief.get("/squads/oak/violations")).is_empty()
+
+    it.host("juniors", "oak-jv", ["{april_7} 10:00"])
+    it.pitch("al", [5], april_7, "juniors")
+    expect it.violations() == ["al 04-07 rest_day confirmed 5 upheld"]
+  })
+}
+
 test "a version is stale once the facts or the decision differ, and only then" with scenarios {
   with_server(() => {
     it = league_with_violation()
