@@ -72,18 +72,18 @@ fn upheld_as_lapsed(state: State, player: Str) -> List<Violation> {
 fn holding_for(state: State, player: Str) -> List<Violation> {
   days = workday.workdays(state, player)
   days.flat_map(day => Kind.all.filter_map(kind => {
-    facts = try facts_of(state, player, days, day, kind)
+    facts = try facts_of(days, day, kind)
     decision = state.decisions.get((player, day.date, kind.name))
     Violation { player, date: day.date, kind, facts, decision }
   }))
 }
 
 // Returns none unless that kind of violation holds on `day`, which is one of the player's `days`.
-fn facts_of(state: State, player: Str, days: [Workday], day: Workday, kind: Kind) -> Facts? {
+fn facts_of(days: [Workday], day: Workday, kind: Kind) -> Facts? {
   Facts {
     evidence: try evidence_of(days, day, kind),
     pitches: day.charged.pitches,
-    games: workload.appearances_on(state, player, day.date),
+    games: day.games(),
     rest_from: if kind is :rest_day { rest_from(days, day.date) } else { none },
     daily_limit: if kind is :over_limit { day.charged.daily_limit } else { none },
   }

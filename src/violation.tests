@@ -34,6 +34,7 @@ fn compare(state: State, season: Season, pitcher: Pitcher) {
   listed = listed_for(state, pitcher.name)
   expect listed.size == expected.size
   expect Map.of(listed, it => ((it.date, it.kind), finding_of(it.facts))) == expected
+  expect listed.all(it => it.facts.games == workload.appearances_on(state, it.player, it.date))
 }
 
 test "violations agree with a plain model" (moves: List<Move>) {

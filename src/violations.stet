@@ -76,6 +76,7 @@ fn page_of(
   is_wanted: fn(Violation) -> Bool,
 ) -> ViolationsView {
   after = Position.read(paging.cursor)
+  needed = paging.limit + 1  // One more shows that there's another page.
   var found = List<(Position, Violation)>()
   for player in players {
     for it in take violation.listed_for(state, player) {
@@ -83,13 +84,21 @@ fn page_of(
       if after is some(last) and position <= last { continue }
       if is_wanted(it) { found.push((position, it)) }
     }
+
+    // A wrong limit can make a violation of every outing, so don't hold them all.
+    if found.size > 2 * needed { keep_first(edit found, needed) }
   }
 
-  found.sort_with((a, b) => a.0 < b.0)
+  keep_first(edit found, needed)
   ViolationsView {
     violations: found.first_items(paging.limit).map(((_, it)) => view(it)),
     next: if found.size > paging.limit { cursor_after(found[paging.limit - 1].1) } else { none },
   }
+}
+
+fn keep_first(edit found: List<(Position, Violation)>, count: Int) {
+  found.sort_with((a, b) => a.0 < b.0)
+  found.truncate(count)
 }
 
 // A place in the lists. The fields are in this order so that it sorts as they do.

@@ -1,18 +1,18 @@
 // Adds up a player's pitches of one date, both as they're charged and as far as they're certain.
 import time { Date }
 import ./cell { Cell }
-import ./clearance { OutingPitches }
 import ./current_batter { stored_starts }
 import ./game { Starts }
 import ./limits { Limits }
 import ./state { State }
-import ./workload { batters_faced, squad_limits, stored_game }
+import ./workload { Appearance, batters_faced, squad_limits, stored_game }
 
-// A batter for whom a player is charged at least one pitch on the date.
+// A batter whom a player faced on the date, and what he's charged for that.
 data Faced {
   game: Text,
   cell: Cell,
-  pitches: OutingPitches,
+  squad: Text,
+  pitches: Int,
   is_certain: Bool,  // whether he's agreed or settled
   starts: Starts,    // the game's, on that date
   limits: Limits,    // those of the squad in the field
@@ -27,36 +27,75 @@ pub data Tally {
 }
 
 // `certain` counts only agreed and settled batters, and is none if he pitched to none of those.
-pub data Workday { date: Date, charged: Tally, certain: Tally? }
+pub type Workday {
+  pub readonly date: Date,
+  pub readonly charged: Tally,
+  pub readonly certain: Tally?,
+  batters: List<Faced>,
+}
+
+// Returns his count for each game, as a history shows it.
+pub fn Workday.games(self) -> List<Appearance> {
+  workload.added_by_game(@batters.map(it => Appearance {
+    game: it.game,
+    squad: it.squad,
+    pitches: it.pitches,
+  }))
+}
 
 // Returns one for each date on which he's charged a pitch, oldest first.
 pub fn workdays(state: State, player: Str) -> List<Workday> {
-  var dates = state.batters.all_by(it => it.pitcher).under(player).map(row => row.walk_key().1)
-  dates.dedup()
-  dates.filter_map(date => workday_on(state, player, date))
+  dates_named(state, player).filter_map(date => workday_on(state, player, date))
+}
+
+// Returns the dates on which an account that stands names him, reading just one batter of each.
+fn dates_named(state: State, player: Str) -> List<Date> {
+  var dates = List<Date>()
+  loop {
+    var later = state.batters.all_by(it => it.pitcher).under(player)
+    if dates.last() is some(last) { later = later.after((player, last)) }
+    dates.push((later.next() else return dates).walk_key().1)
+  }
 }
 
 fn workday_on(state: State, player: Str, date: Date) -> Workday? {
   batters = faced_on(state, player, date)
-  Workday { date, charged: try tally(batters), certain: tally(batters.filter(it => it.is_certain)) }
+  Workday {
+    date,
+    charged: try tally(batters.filter(it => it.pitches > 0)),
+    certain: tally(batters.filter(it => it.pitches > 0 and it.is_certain)),
+    batters,
+  }
 }
 
 fn faced_on(state: State, player: Str, date: Date) -> List<Faced> {
-  batters_faced(state, player, date).filter_map((((game, cell), entry)) => Faced {
-    game,
-    cell,
-    pitches: try OutingPitches.of(entry.batter.charged(player, date)),
-    is_certain: not entry.batter.needs_ruling(),
-    starts: stored_starts(state, game, date),
-    limits: squad_limits(state, stored_game(state, game).squad(cell.pitching_side()), date),
-  })
+  var batters = List<Faced>()
+  for ((game, cell), entry) in batters_faced(state, player, date) {
+    pitches = entry.batter.charged(player, date)
+    is_certain = not entry.batter.needs_ruling()
+
+    // The officials' list reads every batter of the season, so this saves most of its lookups.
+    if batters.last() is some(last)
+        and last.game == game
+        and last.cell.is_bottom == cell.is_bottom {
+      batters.push(Faced { ..last, cell, pitches, is_certain })
+      continue
+    }
+
+    squad: Text = stored_game(state, game).squad(cell.pitching_side())
+    starts = stored_starts(state, game, date)
+    limits = squad_limits(state, squad, date)
+    batters.push(Faced { game, cell, squad, pitches, is_certain, starts, limits })
+  }
+
+  batters
 }
 
 // Returns none if there are no batters.
 fn tally(batters: [Faced]) -> Tally? {
-  pitches = batters.sum(it => Int(it.pitches))
+  pitches = batters.sum(it => it.pitches)
   daily_limit = try batters.map(it => Int(it.limits.daily_limit)).min()
-  to_last = batters.filter(it => may_be_last(batters, it)).map(it => Int(it.pitches))
+  to_last = batters.filter(it => may_be_last(batters, it)).map(it => it.pitches)
   Tally {
     pitches,
     daily_limit,

@@ -57,7 +57,7 @@ fn charges_on(state: State, player: Str, date: Date) -> List<Appearance> {
 }
 
 // The squad is in the key because a player can be on both rosters.
-fn added_by_game(charges: [Appearance]) -> List<Appearance> {
+pub fn added_by_game(charges: [Appearance]) -> List<Appearance> {
   proved require every it in charges { it.pitches >= 0 }
   claim result.sum(it => it.pitches) == charges.sum(it => it.pitches)
   claim every it in result { it.pitches >= 0 }
