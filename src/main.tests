@@ -5,8 +5,8 @@ import server/access_test { Customer }
 import server/request_search
 import server/scenarios { Reply, TestClient }
 import ./scenes {
-  League, add_player, add_squad, appoint_new, league, rule_on, threw, version_of, with_server,
-  with_version,
+  League, add_player, add_squad, appoint_new, april_6, league, league_with_violation, rule_on,
+  send_decision, threw, version_of, with_server, with_version,
 }
 
 // Both scorers report two batters at once. Elm's has one more pitch for each.
@@ -198,6 +198,70 @@ test "a correction never takes back pitches that arrive at the same time" with s
   })
 }
 
+test "whatever fails, an acknowledged decision is kept, and can be sent again" with scenarios {
+  set_time_limit(120s)
+  with_server(() => {
+    it = league_with_violation()
+    seen = it.violation_version()
+    upheld = "al 04-06 over_limit confirmed 118 upheld"
+    is_acknowledged = simulate(() => send_decision(it.chief, seen, "upheld")).end is :status(204)
+    if is_acknowledged { cut_power() }
+    expect it.violations() == [upheld] or (not is_acknowledged and it.violation_version() == seen)
+
+    expect send_decision(it.chief, seen, "upheld").status() == 204
+    cut_power()
+    expect it.violations() == [upheld]
+  })
+}
+
+test "of two decisions at the same time, just one is accepted" with scenarios {
+  with_server(() => {
+    it = league_with_violation()
+    seen = it.violation_version()
+    (upholding, dismissal) = simulate(
+      only: [],
+      () => tasks.all(
+        () => send_decision(it.chief, seen, "upheld").status(),
+        () => send_decision(it.chief, seen, "dismissed").status(),
+      ),
+    )
+
+    expect (upholding, dismissal) is (204, 409) | (409, 204)
+    outcome = if upholding == 204 { "upheld" } else { "dismissed" }
+    expect it.violations() == ["al 04-06 over_limit confirmed 118 {outcome}"]
+  })
+}
+
+test "a decision never covers pitches that arrive at the same time" with scenarios {
+  with_server(() => {
+    it = league_with_violation()
+    seen = it.violation_version()
+    (dismissal, _) = simulate(
+      only: [],
+      () => tasks.all(
+        () => send_decision(it.chief, seen, "dismissed"),
+        () => it.home("top-1-1-6", threw("al", 2, april_6)),
+      ),
+    )
+
+    expect dismissal.status() == 204 or dismissal.text_at("error") == "stale_version"
+    expect it.violations() == ["al 04-06 over_limit confirmed 120 open"]
+  })
+}
+
+test "a late dismissal with its idempotency key doesn't undo a later decision" with scenarios {
+  with_server(() => {
+    it = league_with_violation()
+    expect send_decision(it.chief, it.violation_version(), "upheld").status() == 204
+    seen = it.violation_version()
+    keyed = it.chief.with_header("idempotency-key", "dismissed-on-appeal")
+    expect send_decision(keyed, seen, "dismissed").status() == 204
+    expect send_decision(it.chief, it.violation_version(), "upheld").status() == 204
+    expect send_decision(keyed, seen, "dismissed").status() == 204
+    expect it.violations() == ["al 04-06 over_limit confirmed 118 upheld"]
+  })
+}
+
 // A customer here is a school whose two squads have played each other. It has a dispute and a
 // violation.
 fn set_up_school(name: Str) -> Customer {
@@ -234,12 +298,6 @@ fn set_up_school(name: Str) -> Customer {
   seen = coach.get("/squads/{varsity}/violations").text_at("violations.0.version")
   violation = "{player}/2027-03-01/over_limit"
   expect scenes.send_decision(chief, seen, "upheld", "{name} forfeits", violation).status() == 204
-
-  for (scorer, side) in [(home, "home"), (away, "away")] {
-    mistake = scorer.put("/games/{game}/batters/top-1-1-5/reports/{side}", threw(player, 0))
-    expect mistake.status() == 200
-    expect scenes.withdraw(scorer, "top-1-1-5", side, game).status() == 204
-  }
 
   leadoff = "/games/{game}/batters/top-1-1-1"
   expect home.put("{leadoff}/reports/home", threw(player, 1, finished: false)).status() == 200

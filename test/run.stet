@@ -10,6 +10,7 @@ data Session is Json { id: Text, token: Text }
 data Throws is Json { pitcher: Text, date: Text, pitches: Int }
 data Account is Json { throws: List<Throws>, finished: Bool }
 data Ruling is Json { version: Text, account: Account }
+data Decision is Json { version: Text, outcome: Text, note: Text }
 data Start is Json { date: Text, time: Text }
 data Game is Json { home: Text, away: Text, sessions: List<Start> }
 
@@ -109,6 +110,31 @@ fn overrule_books(api: web.Client, pitcher: Str) {
   fill_books(api, longest_account(pitcher, 1, finished: true))
 }
 
+// Each of his dates is over the limit, and each but the first is a rest day.
+const violations_in_game = 2 * throws_in_account - 1
+
+fn count_violations(api: web.Client, path: Url, evidence: Str) -> Int {
+  page = read_back(api, path)
+  page.at("violations").items().filter(it => it.at("evidence").text() == evidence).size
+}
+
+fn uphold_violations(api: web.Client, pitcher: Str) {
+  page = read_back(api, "/violations?limit=200")
+  for it in page.at("violations").items() {
+    decision = Decision {
+      version: it.at("version").text(),
+      outcome: "upheld",
+      note: "x".repeat(500),
+    }
+
+    put(
+      api,
+      "/violations/{pitcher}/{it.at("date").text()}/{it.at("kind").text()}/decision",
+      json.encode(decision),
+    )
+  }
+}
+
 fn main() {
   url = settings.url("URL") else panic("URL isn't set")
   var api = web.Client { site: web.site(url) }, server = start()
@@ -141,11 +167,23 @@ fn main() {
     panic("disputes were lost")
   }
 
+  if count_violations(api, "/violations?limit=200", "provisional") != violations_in_game {
+    panic("violations were missed")
+  }
+
   overrule_books(api, pitcher)
   totals = read_back(api, "/games/marathon/batters")
   charged = totals.at("pitchers").items().map(it => it.at("charged").int())
   if charged != List.filled(throws_in_account, 0) + List.filled(throws_in_account, each_date) {
     panic("a ruling was undone")
+  }
+
+  uphold_violations(api, pitcher)
+  _ = exec.stop(server, :kill, 0s)
+  server = start()
+  if count_violations(api, "/squads/oak/violations?state=upheld", "confirmed")
+      != violations_in_game {
+    panic("decisions were lost")
   }
 
   if exec.stop(server, :term, 10s) is not :exited(0) { panic("the server didn't stop cleanly") }
