@@ -344,6 +344,11 @@ spec fn Batter.is_in_dispute(self) -> Bool {
 
 spec fn Batter.is_in_both_books(self) -> Bool { @home is not none and @away is not none }
 
+// Whether he's agreed or settled.
+pub spec fn Batter.is_certain(self) -> Bool {
+  not @is_in_dispute() and (@ruling is not none or @is_in_both_books())
+}
+
 pub spec fn Account.names(self, pitcher: Str, date: Date) -> Bool {
   any throws in @throws { throws.pitcher == pitcher and throws.date == date }
 }

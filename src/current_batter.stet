@@ -167,7 +167,7 @@ spec fn was_played_on(state: State, game: Str, date: Date) -> Bool {
 }
 
 // Whether all of the first game's sessions on that date are before all of the second's.
-spec fn is_wholly_before(state: State, first: Str, second: Str, date: Date) -> Bool {
+pub spec fn is_wholly_before(state: State, first: Str, second: Str, date: Date) -> Bool {
   ends_before(state, first, second, date)
     and state.games.row(first) is some(a)
     and state.games.row(second) is some(b)

@@ -6,8 +6,10 @@ import sha256
 import time { Date }
 import ./names { Note }
 import ./state { State }
-import ./workday { Tally, Workday }
+import ./workday { Tally, Workday, all_pitches, certain_pitches, earns_rest, has_pitched }
 import ./workload { Appearance }
+
+part proofs/violation
 
 pub type Kind = over_limit | rest_day
 pub Kind is Json
@@ -90,7 +92,7 @@ fn facts_of(days: [Workday], day: Workday, kind: Kind) -> Facts? {
 }
 
 fn evidence_of(days: [Workday], day: Workday, kind: Kind) -> Evidence? {
-  (holds, is_certain) = match kind {
+  (is_charged, is_certain) = match kind {
     :over_limit => (day.charged.may_be_over, day.certain?.must_be_over == true)
     :rest_day => (
       days.any(it => rest_covers(it.charged, it.date, day.date)),
@@ -99,14 +101,88 @@ fn evidence_of(days: [Workday], day: Workday, kind: Kind) -> Evidence? {
     )
   }
 
-  if not holds { return none }
+  if not is_charged { return none }
   if is_certain { :confirmed } else { :provisional }
 }
 
 fn rest_from(days: [Workday], date: Date) -> List<Date> {
+  claim every pitched: Date {
+    result.has(pitched) == any it in days {
+      it.date == pitched and rest_covers(it.charged, it.date, date)
+    }
+  }
+
   days.filter(it => rest_covers(it.charged, it.date, date)).map(it => it.date)
 }
 
 fn rest_covers(tally: Tally, pitched: Date, date: Date) -> Bool {
   1 <= time.days_between(pitched, date) <= tally.rest_days
+}
+
+// ## The rules as the claims state them
+
+spec fn holds(state: State, player: Str, date: Date, kind: Kind) -> Bool {
+  match kind {
+    :over_limit => workday.is_possibly_over(state, all_pitches(player, date))
+    :rest_day => has_pitched(state, all_pitches(player, date))
+      and any pitched: Date { requires_rest_on(state, all_pitches(player, pitched), date) }
+  }
+}
+
+spec fn is_confirmed(state: State, player: Str, date: Date, kind: Kind) -> Bool {
+  match kind {
+    :over_limit => workday.is_surely_over(state, certain_pitches(player, date))
+    :rest_day => has_pitched(state, certain_pitches(player, date)) and any pitched: Date {
+      requires_rest_on(state, certain_pitches(player, pitched), date)
+    }
+  }
+}
+
+spec fn requires_rest_on(state: State, pitches: workday.Counting, date: Date) -> Bool {
+  opaque
+  days = time.days_between(pitches.date, date)
+  days >= 1 and earns_rest(state, pitches, days)
+}
+
+// Given a workday for each date on which he pitched, the facts are those of the stored batters.
+pub proof fn the_facts_are_right(
+  state: State,
+  player: Str,
+  days: [Workday],
+  day: Workday,
+  kind: Kind,
+) {
+  require workday.is_workday(state, player, day)
+  require every it in days { workday.is_workday(state, player, it) }
+  require every date: Date {
+    if has_pitched(state, all_pitches(player, date)) {
+      any it in days { it.date == date }
+    }
+  }
+
+  spec today = all_pitches(player, day.date)
+  claim (facts_of(days, day, kind) is not none) == holds(state, player, day.date, kind)
+  claim if facts_of(days, day, kind) is some(facts) {
+    facts.evidence
+        == (if is_confirmed(state, player, day.date, kind) {
+          Evidence.confirmed
+        } else {
+          :provisional
+        })
+      and facts.pitches == workday.total_of(state, today)
+  }
+
+  claim if facts_of(days, day, :over_limit) is some(facts) {
+    facts.daily_limit is some(limit) and every count: Int {
+      (count >= limit) == workday.reaches_limit(state, today, count)
+    }
+  }
+
+  claim if facts_of(days, day, :rest_day) is some(facts) {
+    facts.rest_from is some(dates) and every date: Date {
+      dates.has(date) == requires_rest_on(state, all_pitches(player, date), day.date)
+    }
+  }
+
+  same_rest(state, player, days, day.date)
 }

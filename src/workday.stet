@@ -1,18 +1,21 @@
 // Adds up a player's pitches of one date, both as they're charged and as far as they're certain.
 import time { Date }
+import ./batter { Batter, highest_count }
 import ./cell { Cell }
-import ./current_batter { stored_starts }
+import ./current_batter { is_wholly_before, stored_starts }
 import ./game { Starts }
 import ./limits { Limits }
-import ./state { State }
-import ./workload { Appearance, batters_faced, squad_limits, stored_game }
+import ./state { Entry, State }
+import ./workload { Appearance, batters_faced, has_limits, is_in_field, squad_limits, stored_game }
+
+part proofs/workday
 
 // A batter whom a player faced on the date, and what he's charged for that.
 data Faced {
   game: Text,
   cell: Cell,
   squad: Text,
-  pitches: Int,
+  pitches: Size,
   is_certain: Bool,  // whether he's agreed or settled
   starts: Starts,    // the game's, on that date
   limits: Limits,    // those of the squad in the field
@@ -45,6 +48,13 @@ pub fn Workday.games(self) -> List<Appearance> {
 
 // Returns one for each date on which he's charged a pitch, oldest first.
 pub fn workdays(state: State, player: Str) -> List<Workday> {
+  claim every day in result { is_workday(state, player, day) }
+  claim every date in dates_named(state, player) {
+    if has_pitched(state, all_pitches(player, date)) {
+      any day in result { day.date == date }
+    }
+  }
+
   dates_named(state, player).filter_map(date => workday_on(state, player, date))
 }
 
@@ -59,18 +69,33 @@ fn dates_named(state: State, player: Str) -> List<Date> {
 }
 
 fn workday_on(state: State, player: Str, date: Date) -> Workday? {
+  claim (result is none) == not has_pitched(state, all_pitches(player, date))
+  claim if result is some(day) { day.date == date and is_workday(state, player, day) }
+
   batters = faced_on(state, player, date)
+  proof tally_is_of_the_rows(state, all_pitches(player, date), batters)
+  proof tally_is_of_the_rows(state, certain_pitches(player, date), batters)
   Workday {
     date,
-    charged: try tally(batters.filter(it => it.pitches > 0)),
-    certain: tally(batters.filter(it => it.pitches > 0 and it.is_certain)),
+    charged: try tally(counted_of(batters, false)),
+    certain: tally(counted_of(batters, true)),
     batters,
   }
 }
 
+fn counted_of(batters: [Faced], only_certain: Bool) -> List<Faced> {
+  batters.filter(it => it.pitches > 0 and (it.is_certain or not only_certain))
+}
+
 fn faced_on(state: State, player: Str, date: Date) -> List<Faced> {
+  claim are_faced(state, player, date, result)
+
+  rows = batters_faced(state, player, date)
   var batters = List<Faced>()
-  for ((game, cell), entry) in batters_faced(state, player, date) {
+  for done, ((game, cell), entry) in rows {
+    invariant batters.size == done
+    invariant every at in 0..done { describes(state, player, date, batters[at], rows[at]) }
+
     pitches = entry.batter.charged(player, date)
     is_certain = not entry.batter.needs_ruling()
 
@@ -93,7 +118,32 @@ fn faced_on(state: State, player: Str, date: Date) -> List<Faced> {
 
 // Returns none if there are no batters.
 fn tally(batters: [Faced]) -> Tally? {
-  pitches = batters.sum(it => it.pitches)
+  spec total = batters.sum(it => it.pitches)
+  claim (result is none) == (batters.size == 0)
+  claim if result is some(found) {
+    found.pitches == total
+      and (every it in batters { found.daily_limit <= it.limits.daily_limit })
+      and any it in batters { found.daily_limit == it.limits.daily_limit }
+  }
+
+  claim if result is some(found) {
+    every days: Int {
+      if days >= 1 {
+        (days <= found.rest_days) == any it in batters { needs_rest(it.limits, total, days) }
+      }
+    }
+  }
+
+  claim if result is some(found) {
+    found.may_be_over == (any it in batters {
+      is_last_of(batters, it) and total - it.pitches >= found.daily_limit
+    })
+      and found.must_be_over == every it in batters {
+        if is_last_of(batters, it) { total - it.pitches >= found.daily_limit }
+      }
+  }
+
+  pitches = batters.sum(it => Int(it.pitches))
   daily_limit = try batters.map(it => Int(it.limits.daily_limit)).min()
   to_last = batters.filter(it => may_be_last(batters, it)).map(it => it.pitches)
   Tally {
@@ -107,9 +157,117 @@ fn tally(batters: [Faced]) -> Tally? {
 
 // A game's batters are listed in playing order, so a search from the end soon finds a later one.
 fn may_be_last(batters: [Faced], batter: Faced) -> Bool {
+  claim result == is_last_of(batters, batter)
+
   batters.find_last_where(other => other.follows(batter)) is none
 }
 
 fn Faced.follows(self, other: Faced) -> Bool {
   if @game == other.game { @cell > other.cell } else { @starts.first > other.starts.last }
+}
+
+// ## The rules as the claims state them
+// These go through every stored batter, and use no index.
+
+type Row = ((Text, Cell), Entry)
+
+// Whose pitches are counted, and whether those to disputed and one-sided batters are left out.
+pub spec data Counting { player: Text, date: Date, only_certain: Bool }
+
+pub spec fn all_pitches(player: Str, date: Date) -> Counting {
+  Counting { player, date, only_certain: false }
+}
+
+pub spec fn certain_pitches(player: Str, date: Date) -> Counting {
+  Counting { player, date, only_certain: true }
+}
+
+spec fn count_in(batter: Batter, which: Counting) -> Int {
+  if which.only_certain and not batter.is_certain() { return 0 }
+  highest_count(batter, which.player, which.date)
+}
+
+pub spec fn total_of(state: State, which: Counting) -> Int {
+  state.batters.entries().sum(row => count_in(row.1.batter, which))
+}
+
+pub spec fn has_pitched(state: State, which: Counting) -> Bool {
+  any row in state.batters.entries() { count_in(row.1.batter, which) > 0 }
+}
+
+spec fn is_judged_by(state: State, which: Counting, limits: Limits) -> Bool {
+  any row in state.batters.entries() {
+    count_in(row.1.batter, which) > 0 and is_thrown_under(state, row.0, which.date, limits)
+  }
+}
+
+spec fn is_thrown_under(state: State, key: (Text, Cell), date: Date, limits: Limits) -> Bool {
+  any squad: Text {
+    is_in_field(state, squad, key) and has_limits(state, squad, date, limits)
+  }
+}
+
+pub spec fn reaches_limit(state: State, which: Counting, count: Int) -> Bool {
+  any limits: Limits {
+    is_judged_by(state, which, limits) and count >= limits.daily_limit
+  }
+}
+
+pub spec fn earns_rest(state: State, which: Counting, days: Int) -> Bool {
+  any limits: Limits {
+    is_judged_by(state, which, limits) and needs_rest(limits, total_of(state, which), days)
+  }
+}
+
+spec fn needs_rest(limits: Limits, pitches: Int, days: Int) -> Bool {
+  any step in limits.rest { step.from_pitches <= pitches and days <= step.days }
+}
+
+spec fn is_later(state: State, date: Date, key: (Text, Cell), other: (Text, Cell)) -> Bool {
+  if key.0 == other.0 {
+    key.1.is_after(other.1)
+  } else {
+    is_wholly_before(state, other.0, key.0, date)
+  }
+}
+
+spec fn may_have_been_last(state: State, which: Counting, row: Row) -> Bool {
+  count_in(row.1.batter, which) > 0 and every other in state.batters.entries() {
+    if count_in(other.1.batter, which) > 0 { not is_later(state, which.date, other.0, row.0) }
+  }
+}
+
+spec fn is_over_if_last(state: State, which: Counting, row: Row) -> Bool {
+  reaches_limit(state, which, total_of(state, which) - count_in(row.1.batter, which))
+}
+
+pub spec fn is_possibly_over(state: State, which: Counting) -> Bool {
+  any row in state.batters.entries() {
+    may_have_been_last(state, which, row) and is_over_if_last(state, which, row)
+  }
+}
+
+pub spec fn is_surely_over(state: State, which: Counting) -> Bool {
+  has_pitched(state, which) and every row in state.batters.entries() {
+    if may_have_been_last(state, which, row) { is_over_if_last(state, which, row) }
+  }
+}
+
+pub spec fn is_workday(state: State, player: Str, day: Workday) -> Bool {
+  is_tally_of(state, all_pitches(player, day.date), day.charged)
+    and is_tally_of(state, certain_pitches(player, day.date), day.certain)
+}
+
+spec fn is_tally_of(state: State, which: Counting, tallied: Tally?) -> Bool {
+  found = tallied else return not has_pitched(state, which)
+  has_pitched(state, which)
+    and found.pitches == total_of(state, which)
+    and (every count: Int {
+      (count >= found.daily_limit) == reaches_limit(state, which, count)
+    })
+    and (every days: Int {
+      if days >= 1 { (days <= found.rest_days) == earns_rest(state, which, days) }
+    })
+    and found.may_be_over == is_possibly_over(state, which)
+    and found.must_be_over == is_surely_over(state, which)
 }

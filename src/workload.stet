@@ -234,7 +234,7 @@ spec fn has_pitched_under(state: State, player: Str, date: Date, limits: Limits)
   }
 }
 
-spec fn has_limits(state: State, squad: Str, date: Date, limits: Limits) -> Bool {
+pub spec fn has_limits(state: State, squad: Str, date: Date, limits: Limits) -> Bool {
   state.squads.row(squad) is some(it) and state.are_in_force(it.level, date, limits)
 }
 

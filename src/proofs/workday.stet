@@ -1,0 +1,144 @@
+// Lemmas that connect a list of the batters that he faced to the stored ones.
+part of workday
+
+spec fn is_last_of(batters: [Faced], batter: Faced) -> Bool {
+  every other in batters { not other.follows(batter) }
+}
+
+spec fn describes(state: State, player: Str, date: Date, it: Faced, row: Row) -> Bool {
+  opaque
+  (it.game, it.cell) == row.0
+    and it.pitches == highest_count(row.1.batter, player, date)
+    and it.is_certain == row.1.batter.is_certain()
+    and is_in_field(state, it.squad, row.0)
+    and has_starts(state, it.game, date, it.starts)
+    and every limits: Limits {
+      (it.limits == limits) == has_limits(state, it.squad, date, limits)
+    }
+}
+
+spec fn has_starts(state: State, id: Str, date: Date, starts: Starts) -> Bool {
+  state.games.row(id) is some(game)
+    and (every it in game.sessions {
+      if it.date == date { starts.first <= it.time <= starts.last }
+    })
+    and (any it in game.sessions { it.date == date and it.time == starts.first })
+    and any it in game.sessions { it.date == date and it.time == starts.last }
+}
+
+spec fn rows_naming(state: State, player: Str, date: Date) -> [Row] {
+  state.batters.entries().filter(row => row.1.batter.names(player, date))
+}
+
+spec fn are_faced(state: State, player: Str, date: Date, batters: [Faced]) -> Bool {
+  rows = rows_naming(state, player, date)
+  batters.size == rows.size
+    and every at in 0..rows.size { describes(state, player, date, batters[at], rows[at]) }
+}
+
+// Whether the batters are just the stored ones that count.
+spec fn are_counted(state: State, which: Counting, batters: [Faced]) -> Bool {
+  batters.sum(it => it.pitches) == total_of(state, which)
+    and (every it in batters {
+      any row in state.batters.entries() { stands_for(state, which, it, row) }
+    })
+    and every row in state.batters.entries() {
+      if count_in(row.1.batter, which) > 0 {
+        any it in batters { stands_for(state, which, it, row) }
+      }
+    }
+}
+
+spec fn count_of(it: Faced, which: Counting) -> Int {
+  if it.is_certain or not which.only_certain { it.pitches } else { 0 }
+}
+
+spec fn stands_for(state: State, which: Counting, it: Faced, row: Row) -> Bool {
+  count_in(row.1.batter, which) > 0 and describes(state, which.player, which.date, it, row)
+}
+
+proof fn tally_is_of_the_rows(state: State, which: Counting, batters: [Faced]) {
+  require are_faced(state, which.player, which.date, batters), batters.size <= Size.max_items()
+  claim is_tally_of(state, which, tally(counted_of(batters, which.only_certain)))
+
+  the_same_are_counted(state, which, batters)
+  same_tally(state, which, counted_of(batters, which.only_certain))
+}
+
+proof fn the_same_are_counted(state: State, which: Counting, batters: [Faced]) {
+  require are_faced(state, which.player, which.date, batters), batters.size <= Size.max_items()
+  claim are_counted(state, which, counted_of(batters, which.only_certain))
+
+  rows = rows_naming(state, which.player, which.date)
+  counted = counted_of(batters, which.only_certain)
+  prove every at in 0..rows.size {
+    count_of(batters[at], which) == count_in(rows[at].1.batter, which)
+  }
+
+  prove counted.sum(it => it.pitches) == batters.sum(it => count_of(it, which))
+  prove batters.sum(it => count_of(it, which)) == rows.sum(row => count_in(row.1.batter, which))
+  prove rows.sum(row => count_in(row.1.batter, which)) == total_of(state, which)
+  prove every at in 0..rows.size { state.batters.entries().has(rows[at]) }
+  prove every it in counted {
+    any row in rows { stands_for(state, which, it, row) }
+  }
+
+  prove every row in rows {
+    if count_in(row.1.batter, which) > 0 {
+      any it in counted { stands_for(state, which, it, row) }
+    }
+  }
+}
+
+proof fn same_order(state: State, which: Counting, batters: [Faced]) {
+  require are_counted(state, which, batters)
+  claim every it in batters {
+    every other in batters {
+      other.follows(it) == is_later(state, which.date, (other.game, other.cell), (it.game, it.cell))
+    }
+  }
+}
+
+proof fn same_last(state: State, which: Counting, batters: [Faced]) {
+  require are_counted(state, which, batters)
+  claim every it in batters {
+    every row in state.batters.entries() {
+      if stands_for(state, which, it, row) {
+        is_last_of(batters, it) == may_have_been_last(state, which, row)
+      }
+    }
+  }
+
+  same_order(state, which, batters)
+}
+
+proof fn same_limits(state: State, which: Counting, batters: [Faced]) {
+  require are_counted(state, which, batters)
+  claim every limits: Limits {
+    is_judged_by(state, which, limits) == any it in batters { it.limits == limits }
+  }
+}
+
+proof fn same_endings(state: State, which: Counting, batters: [Faced], limit: Int) {
+  require are_counted(state, which, batters), batters.size > 0
+  require every count: Int { (count >= limit) == reaches_limit(state, which, count) }
+
+  spec total = total_of(state, which)
+  claim is_possibly_over(state, which)
+    == any it in batters { is_last_of(batters, it) and total - it.pitches >= limit }
+  claim is_surely_over(state, which) == every it in batters {
+    if is_last_of(batters, it) { total - it.pitches >= limit }
+  }
+
+  same_last(state, which, batters)
+}
+
+proof fn same_tally(state: State, which: Counting, batters: [Faced]) {
+  require are_counted(state, which, batters)
+  claim is_tally_of(state, which, tally(batters))
+
+  same_limits(state, which, batters)
+  if tally(batters) returns tallied and tallied is some(found) {
+    same_endings(state, which, batters, found.daily_limit)
+  }
+}
