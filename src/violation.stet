@@ -4,6 +4,7 @@ import codec
 import json { Json }
 import sha256
 import time { Date }
+import ./cell { Cell }
 import ./names { Note }
 import ./state { State }
 import ./workday { Tally, Workday, all_pitches, certain_pitches, earns_rest, has_pitched }
@@ -37,6 +38,10 @@ pub type ViolationState = open | upheld | dismissed
 pub ViolationState is Json
 
 pub fn Violation.state(self) -> ViolationState {
+  spec is_in_force = @decision?.facts == @facts
+  claim (result is :upheld) == (is_in_force and @decision?.outcome == :upheld)
+  claim (result is :dismissed) == (is_in_force and @decision?.outcome == :dismissed)
+
   decision = @decision else return :open
   if decision.facts != @facts { return :open }
   match decision.outcome {
@@ -54,6 +59,12 @@ pub fn Violation.has_pitch_for(self, squad: Str) -> Bool {
 
 // Returns the player's violations, in no particular order.
 pub fn listed_for(state: State, player: Str) -> List<Violation> {
+  claim every date: Date, kind: Kind {
+    if is_upheld(state, player, date, kind) {
+      any it in result { it.date == date and it.kind == kind }
+    }
+  }
+
   holding = holding_for(state, player)
   lapsed = upheld_as_lapsed(state, player).filter(upheld => {
     not holding.any(it => it.date == upheld.date and it.kind == upheld.kind)
@@ -64,6 +75,12 @@ pub fn listed_for(state: State, player: Str) -> List<Violation> {
 
 // Returns each violation whose latest decision upheld it, as it's listed once it no longer holds.
 fn upheld_as_lapsed(state: State, player: Str) -> List<Violation> {
+  claim every date: Date, kind: Kind {
+    if is_upheld(state, player, date, kind) {
+      any it in result { it.date == date and it.kind == kind }
+    }
+  }
+
   state.decisions.all().under(player).to_list().filter_map((((_, date, name), decision)) => {
     if decision.outcome is not :upheld { return none }
     kind = Kind.from_name(name) else panic("a decision is saved under its kind's name")
@@ -120,6 +137,10 @@ fn rest_covers(tally: Tally, pitched: Date, date: Date) -> Bool {
 }
 
 // ## The rules as the claims state them
+
+spec fn is_upheld(state: State, player: Str, date: Date, kind: Kind) -> Bool {
+  state.decisions.row((player, date, kind.name))?.outcome == :upheld
+}
 
 spec fn holds(state: State, player: Str, date: Date, kind: Kind) -> Bool {
   match kind {
@@ -185,4 +206,35 @@ pub proof fn the_facts_are_right(
   }
 
   same_rest(state, player, days, day.date)
+}
+
+// ## The harm that must never happen
+
+// Nothing that's done to a disputed or one-sided batter, and no new one, undoes a confirmed
+// violation.
+pub proof fn confirmed_stays_confirmed(
+  before: State,
+  after: State,
+  key: (Text, Cell),
+  player: Str,
+  date: Date,
+  kind: Kind,
+) {
+  require workday.differs_in_uncertain_batter(before, after, key)
+  require is_confirmed(before, player, date, kind)
+  claim is_confirmed(after, player, date, kind)
+  claim holds(after, player, date, kind)
+
+  prove every day: Date {
+    workday.is_no_better(before, certain_pitches(player, day), after, certain_pitches(player, day))
+      and workday.is_no_better(
+        before,
+        certain_pitches(player, day),
+        after,
+        all_pitches(player, day),
+      )
+  } by {
+    workday.certain_pitches_stay(before, after, key, certain_pitches(player, day))
+    workday.certain_pitches_stay(before, after, key, all_pitches(player, day))
+  }
 }

@@ -139,6 +139,20 @@ fn decide(
 
 // Returns the decision to save, or refuses it.
 fn decision_on(it: Violation, new: NewDecision) -> Decision {
+  spec is_repeat = it.decision is some(last)
+    and last.facts == it.facts
+    and last.outcome == new.outcome
+    and last.note == new.note
+  claim succeeds
+    == ((is_repeat or new.version == it.version())
+      and (new.outcome is :dismissed or it.facts.evidence is :confirmed))
+  claim if succeeds {
+    result.facts == it.facts and result.outcome == new.outcome and result.note == new.note
+  }
+
+  // Without the current version, nothing is decided that wasn't already.
+  claim if succeeds and new.version != it.version() { it.decision == result }
+
   decision = Decision { outcome: new.outcome, note: new.note, facts: it.facts }
 
   // A repeat of the decision in force has the version from before it, and changes nothing.

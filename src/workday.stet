@@ -271,3 +271,10 @@ spec fn is_tally_of(state: State, which: Counting, tallied: Tally?) -> Bool {
     and found.may_be_over == is_possibly_over(state, which)
     and found.must_be_over == is_surely_over(state, which)
 }
+
+// Whether they differ only in one batter, who was disputed or one-sided, or hadn't been reported.
+pub spec fn differs_in_uncertain_batter(before: State, after: State, key: (Text, Cell)) -> Bool {
+  identical(after, State { ..before, batters: after.batters })
+    and after.batters.differs_only_at(before.batters, key)
+    and not (before.batters.row(key) is some(entry) and entry.batter.is_certain())
+}
