@@ -3,6 +3,7 @@
 An HTTP service that meters high school pitchers' throws against daily limits and required rest.
 Officials enter each level's limits, both teams' scorers report batter by batter, and coaches see who
 may pitch on a date. Where the two books disagree, the higher count decides until that's settled.
+Pitches on a rest day or past the limit are listed as violations, which officials uphold or dismiss.
 
 ## Running it
 
@@ -89,6 +90,9 @@ they can. Lists marked † come in pages: pass a page's `next` as `?cursor=`, an
 | `PUT /games/:game/batters/:batter/ruling` | officials | `{version, account, note}`, with the `version` that the official saw |
 | `GET /squads/:squad/availability?date=` | its staff | Who may pitch, today by default |
 | `GET /squads/:squad/roster/:player/days?from=&through=` | its coaches | His pitches and rest, for every squad |
+| `GET /violations?state=` † | officials | Every violation, or those in one state |
+| `GET /squads/:squad/violations?state=` † | its coaches | Those with a pitch for that squad. A coach sees only its current players' |
+| `PUT /violations/:player/:date/:kind/decision` | officials | `{version, outcome, note}`, with the `version` that the official saw. It gives 204 |
 | `GET /healthz` | anyone | |
 
 **A game's sessions** put a date's pitches in order. If a game resumes on the date that it was suspended,
@@ -137,6 +141,32 @@ reopened. To stop that for a day, send one batter's writes in order, each with i
 | `pitches_before_more_rest` | How many of those he can throw without needing another day of rest |
 | `available_on` | The first date, from that one on, when he can face a new batter, going by his pitches through that date |
 
+**Violations** go by the charged counts, limits and schedule as they now stand, and entries of 0 pitches
+play no part. The newest date comes first, then they go by player id, with `over_limit` before `rest_day`.
+
+| Field | Meaning |
+|-|-|
+| `player`, `date`, `kind` | `rest_day` if he pitched on a day of required rest. `over_limit` if his count, less that date's pitches to his last batter, is at least the limit |
+| `evidence` | `confirmed` if it also holds counting only `agreed` and `settled` batters, and otherwise `provisional`. `lapsed` if it was upheld and no longer holds |
+| `pitches`, `games` | That date's, as a history shows them |
+| `rest_from` | For a `rest_day`, the dates whose rest covers it, oldest first |
+| `daily_limit` | For an `over_limit`, the lowest of the levels that he pitched at that date |
+| `decision` | The latest `{outcome, note}`, which is left out if there's none |
+| `state` | `upheld` or `dismissed` while that decision is in force, and otherwise `open` |
+| `version` | What a decision has to give. It changes with the facts or the decision |
+
+**The schedule can't always tell which game was his last.** Any of his games may have been, unless another
+of them has all its sessions of that date later. An `over_limit` is listed if it holds for any possible last
+game, and `confirmed` only if it holds for them all. So when his games begin together or take turns, one
+can be listed though he began no batter at the limit, and a real one can stay `provisional`, and so can't be
+upheld, though every batter is agreed.
+
+**A decision** is in force just while the facts are those that the official saw. They're `evidence`,
+`pitches`, `games`, and `rest_from` or `daily_limit`. It gets 404 if the violation isn't listed, then 409
+`stale_version`, and then 409 `not_confirmed` for upholding one that isn't `confirmed`. Repeating the one in
+force gets 204. An upheld violation that no longer holds stays listed, `open` and `lapsed`, with the facts
+that were upheld, until it's dismissed or holds again. No decision changes a count or anyone's availability.
+
 ## What's proved, and what's tested
 
 **Proved,** for every input and whatever is stored:
@@ -170,15 +200,23 @@ reopened. To stop that for a day, send one batter's writes in order, each with i
   the limit.
 - He's cleared on `available_on`, unless he has pitches after the date that was asked about. He's not
   cleared on any date from that one until then.
-- No route lets anyone but an official change limits, squads, staff, players, rosters, games or
-  rulings, or anyone but a team's own scorers change the accounts in its book. This trusts the server
+- Given the dates on which a player pitched, each kind of violation is found on one exactly when it holds,
+  with the right `evidence`, `pitches` and `daily_limit`, and the right dates in `rest_from`.
+- A violation that's confirmed still holds, and is still confirmed, after any change to a `disputed` or
+  `one_sided` batter, and after any new batter.
+- A violation whose latest decision is `upheld` is always among its player's.
+- A violation is `upheld` or `dismissed` exactly when that's its latest decision, and that was saved with the
+  present facts. A decision on a listed violation is accepted exactly when it has the current version or
+  repeats the one in force, and doesn't uphold what isn't confirmed. No route removes a decision.
+- No route lets anyone but an official change limits, squads, staff, players, rosters, games, rulings
+  or decisions, or anyone but a team's own scorers change the accounts in its book. This trusts the server
   library's sign-in and store.
 - No route overrules a count except for an official, on a batter who then has a ruling. None makes an
   overruled count stand again unless its scorer changes that count, or withdraws the report.
 
 The proofs about availability run from the stored rows to one player's answer, given the asking squad's
-limits. They trust the store's lookups and indexes, and are about calls that return: they don't rule
-out a request that fails with 500.
+limits. They and those about violations trust the store's lookups and indexes, and are about calls that
+return: they don't rule out a request that fails with 500.
 
 **Checked at every write:** pitches belong to a game's dates and to the squad in the field, a game
 keeps the squads and dates of its pitches, and a book stays within its quota.
@@ -189,14 +227,22 @@ keeps the squads and dates of its pitches, and a book stays within its quota.
   home and visiting pitchers, later innings and trips, doubleheaders, and limits that change.
 - That `finish_batter` is only for the batter on whom he really reached the limit, when games take turns
   on one date and the schedule and the book are kept truly.
+- Finding the dates on which a player pitched, and gathering his violations from them with their `games`,
+  which is compared with the plain model. That any batter begun at the limit has his violation listed, even
+  when games take turns.
+- The lists of violations, with their order, pages and filters, and a `lapsed` one's facts. That a decision is
+  saved on the violation that it names and changes no availability, and that a `version`, which is a hash,
+  changes with the facts and the decision.
 - The list of disputes, the scoresheet's totals and overruled entries, the replies' JSON, who may read
   what, and who may list and appoint officials.
 - That a new password or a new chief ends the right tokens, and that a start which names a chief leaves
   him the only one, even after a crash. It's proved only that a start picks nobody to depose unless the
   member whom it found for `ADMIN_NAME` is a chief, and never picks him.
-- That acknowledged reports, corrections, withdrawals and rulings survive crashes, power cuts, disk
-  faults and people who write at once. The counts are checked before any retry, and again after it.
+- That acknowledged reports, corrections, withdrawals, rulings and decisions survive crashes, power cuts,
+  disk faults and people who write at once. The counts are checked before any retry, and again after it.
 - The largest game that's allowed, on the built server.
 
 A season of 300 squads and 250,000 batters took under 100 MB of memory when it was measured by hand,
-and a squad's availability took about 3 ms.
+and a squad's availability took about 3 ms. A page of a squad's violations took about 2 ms. A page of the
+officials' took about 0.25 s, or 0.6 s with a new pitcher for every two batters and every outing a violation.
+That list reads every stored batter, so its time grows with each season that's kept.
