@@ -75,10 +75,7 @@ proof fn the_same_are_counted(state: State, which: Counting, batters: [Faced]) {
     count_of(batters[at], which) == count_in(rows[at].1.batter, which)
   }
 
-  prove counted.sum(it => it.pitches) == batters.sum(it => count_of(it, which))
   prove batters.sum(it => count_of(it, which)) == rows.sum(row => count_in(row.1.batter, which))
-  prove rows.sum(row => count_in(row.1.batter, which)) == total_of(state, which)
-  prove every at in 0..rows.size { state.batters.entries().has(rows[at]) }
   prove every it in counted {
     any row in rows { stands_for(state, which, it, row) }
   }
@@ -91,7 +88,7 @@ proof fn the_same_are_counted(state: State, which: Counting, batters: [Faced]) {
 }
 
 proof fn same_order(state: State, which: Counting, batters: [Faced]) {
-  require are_counted(state, which, batters)
+  require every it in batters { has_starts(state, it.game, which.date, it.starts) }
   claim every it in batters {
     every other in batters {
       other.follows(it) == is_later(state, which.date, (other.game, other.cell), (it.game, it.cell))
@@ -145,6 +142,7 @@ proof fn same_tally(state: State, which: Counting, batters: [Faced]) {
 
 // ## Counting more pitches
 
+// Whether the second count keeps every batter of the first, so that any other comes on top of them.
 spec fn counts_no_less(before: State, few: Counting, after: State, more: Counting) -> Bool {
   identical(after, State { ..before, batters: after.batters })
     and few.date == more.date
@@ -161,6 +159,7 @@ spec fn counts_no_less(before: State, few: Counting, after: State, more: Countin
     }
 }
 
+// Whether all that the first count shows against him is shown by the second.
 pub spec fn is_no_better(before: State, few: Counting, after: State, more: Counting) -> Bool {
   (has_pitched(after, more) or not has_pitched(before, few))
     and (every days: Int {
