@@ -2,13 +2,17 @@
 
 ## Open questions about the spec
 
-- **Is a game in which he has only entries of 0 pitches among a violation's `games`?** Yes, since a history
-  shows it. It makes no violation, and doesn't put one in that squad's list. But it's one of the facts, so
-  adding or removing such a game reopens a decision.
-- **What does repeating the dismissal of a `lapsed` violation get?** 404, since it's no longer listed.
-- **Does an old `version` work again once the facts and the decision are back as they were?** Yes. So if a
-  violation is upheld, dismissed, and upheld again with the same note, a late repeat of the dismissal is
-  accepted, unless it has its `Idempotency-Key`.
+- **What if her own book has changed since the `version` of her adoption?** The ticket makes only the other
+  book's changes stale. But then a late adoption, or a repeat of one, would withdraw or lower what she has
+  reported since, against rules 7 and 9. So it also gets 409 `stale_version` if it would take something back
+  from a batter who has changed since that version, by her book or by a ruling. Other changes to her book
+  don't matter.
+- **What does an adoption do to a batter who has a ruling?** Just what reporting the other book's account
+  would. The ruling stays, and the pitcher is never charged less (rule 2). A count that the adoption changes
+  stands, even if it's overruled in the other book, and reopens the dispute if the ruling differs (rule 10).
+  So such a batter can be left `disputed`, even one who was voided, though the ticket says that none is.
+- **Does a scoresheet that's read with `?unsettled=true` have the same `version`?** Yes, and it stands for
+  the whole scoresheet. So an adoption with it also copies the accounts of batters whom that list left out.
 
 ## Rules that must always hold
 
@@ -25,7 +29,7 @@
    comes after a correction downward needs its `Idempotency-Key` for that.
 8. Unless he pitches again, a pitcher is cleared on his `available_on`. He's cleared on no date from
    the one that was asked about until then.
-9. A late report or withdrawal never lowers a count, or makes a finished batter unfinished.
+9. A late report, withdrawal or adoption never lowers a count, or makes a finished batter unfinished.
 10. A ruling holds until a scorer changes a count, and never hides a changed one.
 11. No start leaves a federation that had a chief without one.
 12. Every pitch on a rest day, or to a batter begun at the limit, has its violation listed.
@@ -34,6 +38,8 @@
 15. An upheld violation never leaves the officials' list unless an official dismisses it.
 16. Only officials decide violations. A decision that was acknowledged is never lost, and it changes no
     count and nobody's availability.
+17. An adoption is saved whole or not at all, even in a crash.
+18. A scorer never adopts an account that wasn't on the scoresheet that she saw.
 
 ## Other rules
 
@@ -51,6 +57,12 @@
   The same outcome and note on other facts are a new decision, which makes earlier versions stale.
 - A `confirmed` violation's `pitches`, `daily_limit` and `rest_from` still go by every charged pitch, so
   settling a batter can change them, and reopen its decision.
+- A game in which he has only entries of 0 pitches is among a violation's `games`, as in a history. It makes
+  no violation, and doesn't put one in that squad's list. But adding or removing it reopens a decision.
+- Repeating the dismissal of a `lapsed` violation gets 404, since it's no longer listed.
+- A violation's old `version` works again once the facts and the decision are back as they were. So if it's
+  upheld, dismissed, and upheld again with the same note, a late repeat of the dismissal is accepted, unless
+  it has its `Idempotency-Key`.
 - A cursor that can't be read gets the first page of violations, as in the other lists.
 - The higher count is taken for each batter. If one book has 5 and 3 and the other has 3 and 5, the
   pitcher is charged 10 until those are settled. One scorer's word counts in full before the other reports.
@@ -81,6 +93,10 @@
   past date's `available_on`. But a batter is no longer current once his suspended game has gone on.
 - A report is refused if its pitcher has never been on the fielding squad's roster, or its date isn't
   one of the game's or hasn't come yet. An official has to mend the roster or the schedule first.
+- An adoption is refused whole if a report of an account that it would change would be, or if her book would
+  end with more than 500 batters.
+- For an adoption, the other book has changed once any of its accounts has, even outside the `half`, and even
+  if it was changed back. A ruling, or a report that's sent again, doesn't change it.
 - A player who has left a squad can still be charged in its games, so that late reports count.
 - A game can only be scheduled once both squads' levels have limits. A squad's level is fixed once it
   has a game, and a game's squads are fixed once it has a batter.
