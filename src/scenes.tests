@@ -157,6 +157,10 @@ pub fn version_of(client: TestClient, cell: Str, game: Str = "opener") -> Text? 
   none
 }
 
+pub fn League.sheet_version(self, game: Str = "opener") -> Text {
+  @coach.get("/games/{game}/batters").text_at("version")
+}
+
 // Withdraws a report, with the batter's current version.
 pub fn withdraw(client: TestClient, cell: Str, side: Str, game: Str = "opener") -> Reply {
   version = version_of(client, cell, game) else ""

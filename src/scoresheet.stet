@@ -7,7 +7,8 @@ import ./access
 import ./batter { Account, Agreement, Batter, Report, Ruling, Side, Throws }
 import ./cell { Cell }
 import ./names { Id }
-import ./state { database, Entry }
+import ./sheet_version { SheetVersion }
+import ./state { database, Entry, State }
 
 pub fn add_routes(edit router: http.Router<Text>) {
   router.read("GET /games/:game/batters", show_scoresheet)
@@ -76,7 +77,11 @@ fn in_book(batter: Batter, side: Side, pitcher: Str, date: Date) -> Int {
   report.account.pitches(pitcher, date)
 }
 
-data Scoresheet is Json { pitchers: List<PitcherTotal>, batters: List<BatterView> }
+data Scoresheet is Json {
+  version: SheetVersion,
+  pitchers: List<PitcherTotal>,
+  batters: List<BatterView>,
+}
 
 // `?unsettled=true` lists only the batters that the books don't agree on.
 data Filter is http.Query { unsettled: Bool = false }
@@ -91,6 +96,7 @@ fn show_scoresheet(
     _ = access.viewer_for(caller).game(state, game)
     rows = state.batters.all().under(game).to_list()
     Scoresheet {
+      version: SheetVersion.of(state, game),
       pitchers: totals(rows.map(((_, entry)) => entry.batter)),
       batters: rows.filter_map((((_, cell), entry)) => {
         if filter.unsettled and not entry.batter.needs_ruling() { return none }

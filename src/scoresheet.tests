@@ -80,3 +80,27 @@ test "the scoresheet shows what each scorer sent, and which counts are overruled
     }
   })
 }
+
+test "the scoresheet's version is new after each change to it, and only then" with scenarios {
+  with_server(() => {
+    it = league()
+    expect scenes.schedule(it.chief, "rematch", "oak", "elm", ["2027-03-01 13:00"]).status() == 200
+    var versions: List<Text> = [it.sheet_version("rematch"), it.sheet_version()]
+    first = it.home("top-1-1-1", threw("al", 4)).text_at("version")
+    versions.push(it.sheet_version())
+    expect scenes.rule_on(it.chief, "top-1-1-1", first, threw("al", 5)).status() == 200
+    versions.push(it.sheet_version())
+    _ = it.away("top-1-1-2", threw("al", 3))
+    versions.push(it.sheet_version())
+    expect scenes.withdraw(it.elm_scorer, "top-1-1-2", "away").status() == 204
+    last = it.sheet_version()
+    expect Set.of(versions + [last]).size == 6
+
+    _ = it.home("top-1-1-1", threw("al", 4))
+    _ = it.home("top-1-1-1", threw("al", 9), "rematch")
+    scenarios.power_loss()
+    scenarios.start([])
+    expect it.sheet_version() == last
+    expect it.coach.get("/games/opener/batters?unsettled=true").text_at("version") == last
+  })
+}

@@ -110,6 +110,8 @@ pub type State {
   pub games: store.Table<Text, Game, store.InMemory, GameIndexes> = store.Table(),
   // By game and cell.
   pub batters: store.Table<(Text, Cell), Entry, store.InMemory, EntryIndexes> = store.Table(),
+  // By game, and the name of a side. It's new whenever one of that book's accounts changes.
+  pub book_versions: store.Table<(Text, Text), Text> = store.Table(),
   // By a violation's player and date, and the name of its kind.
   pub decisions: store.Table<(Text, Date, Text), Decision> = store.Table(),
 }
@@ -175,6 +177,11 @@ pub fn State.keeps_pitches(self, id: Str, was: Game, changed: Game) -> Bool {
   })
 }
 
+// It's empty for a book that hasn't changed since these were first kept.
+pub fn State.book_version(self, game: Str, side: Side) -> Text {
+  @book_versions.get((game, side.name)) else ""
+}
+
 pub fn State.put_batter(edit self, edit tx: Tx, game: Str, cell: Cell, batter: Batter) {
   claim (@batters.row((game, cell))?.batter else Batter {}) == batter
   claim @batters.differs_only_at(old @batters, (game, cell))
@@ -184,9 +191,16 @@ pub fn State.put_batter(edit self, edit tx: Tx, game: Str, cell: Cell, batter: B
     @batters.row((game, cell)) == (old @batters).row((game, cell))
   }
 
+  was = @batters.get((game, cell))
+  for side in Side.all {
+    if report_in(was, side)?.account != batter.report_of(side)?.account {
+      @book_versions.put((game, side.name), tx.new_id())
+    }
+  }
+
   if batter == Batter {} {
     @batters.remove((game, cell))
-  } else if @batters.get((game, cell))?.batter != batter {
+  } else if was?.batter != batter {
     @batters.put((game, cell), Entry { batter, version: tx.new_id() })
   }
 }
@@ -196,7 +210,18 @@ pub State is saved_state.Stored {
 
   fn rules(before: State, after: State, edit tx: Tx) {
     // A new table won't compile until it's listed here.
-    State { limits, squads, appointments, players, rosters, games, batters, decisions } = after
+    State {
+      limits,
+      squads,
+      appointments,
+      players,
+      rosters,
+      games,
+      batters,
+      book_versions,
+      decisions,
+    } = after
+
     is_official = tx.role >= official_role
 
     kept_limits = tx.keeps_rule(
@@ -266,6 +291,19 @@ pub State is saved_state.Stored {
       })),
     )
     proved require kept_own_book
+
+    // Otherwise a scorer could adopt an account that she hasn't seen.
+    tx.guard_rule(
+      "a book gets a later version whenever one of its accounts changes",
+      book_versions.all_changes(
+        before.book_versions,
+        (_, was, now) => (now else "") > (was else ""),
+      )
+        and batters.all_changes(before.batters, ((id, _), was, now) => Side.all.all(side => {
+          report_in(was, side)?.account == report_in(now, side)?.account
+            or after.book_version(id, side) != before.book_version(id, side)
+        })),
+    )
 
     kept_rulings = tx.keeps_rule(
       "only an official settles a batter, and a ruling is never removed",

@@ -57,14 +57,21 @@ fn sample() -> State {
   put_report(edit state, :home, account_of("oak-ace", 5), overruled_cell)
   put_ruling(edit state, overruled_cell)
   put_decision(edit state, :upheld, :confirmed, "Forfeit")
+  set_book_versions(edit state, "1")
   state
 }
 
-// Returns whether the rules let this user edit the sample. "official" is the only official.
+fn set_book_versions(edit state: State, version: Str) {
+  for side in Side.all { state.book_versions.put(("opener", side.name), version) }
+}
+
+// Returns whether the rules let this user edit the sample. "official" is the only official. The
+// books get new versions first, so that an edit isn't refused just for the lack of one.
 fn is_allowed(user_id: Str, make_edit: fn(edit State)) -> Bool {
   before = sample()
   role = if user_id == "official" { official_role } else { 0 }
   var after = copy before, tx = saved_state.fake_tx(user_id, Moment.epoch(), role)
+  set_book_versions(edit after, "2")
   make_edit(edit after)
   saved_state.run_rules(before, after, edit tx)
   tx.broken_rule is none
@@ -152,6 +159,23 @@ test "only a team's own scorer writes in its book" {
   other = each("elm-scorer", "oak-coach", "official")
   expect not is_allowed(other, state => put_report(edit state, :home, lower))
   expect not is_allowed(other, state => state.batters.remove(("opener", leadoff)))
+}
+
+test "a book gets a later version whenever one of its accounts changes" {
+  (side, version) = (each(Side.all), each("0", "1", "2"))
+  withdraws = each(false, true)
+  is_accepted = is_allowed("oak-scorer", state => {
+    if withdraws {
+      state.batters.remove(("opener", leadoff))
+    } else {
+      put_report(edit state, :home, account_of("oak-ace", 6))
+    }
+
+    state.book_versions.put(("opener", side.name), version)
+  })
+
+  expect is_accepted == (version == "2" or (version == "1" and side is :away))
+  expect not is_allowed("official", state => state.book_versions.remove(("opener", side.name)))
 }
 
 test "only an official settles a batter, and a ruling is never removed" {
