@@ -6,6 +6,10 @@ import ./names { Id, Note }
 pub type Side = home | away
 pub Side is Json
 
+pub fn Side.other(self) -> Side {
+  if self is :home { :away } else { :home }
+}
+
 pub type Pitches = Int where 0 <= it <= 99
 
 // Pitches that one pitcher threw to the batter on one date.

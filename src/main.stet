@@ -11,6 +11,7 @@ import server/http
 import server/members
 import server/saved_state
 import ./accounts
+import ./adoption
 import ./availability
 import ./disputes
 import ./history
@@ -30,6 +31,7 @@ fn add_routes(edit router: http.Router<Text>) {
   players.add_routes(edit router)
   schedule.add_routes(edit router)
   scoring.add_routes(edit router)
+  adoption.add_routes(edit router)
   scoresheet.add_routes(edit router)
   disputes.add_routes(edit router)
   availability.add_routes(edit router)

@@ -295,6 +295,11 @@ fn set_up_school(name: Str) -> Customer {
     expect away.put("{cell}/reports/away", threw(player, 55)).status() == 200
   }
 
+  missed = "/games/{game}/batters/bottom-1-1-1"
+  expect home.put("{missed}/reports/home", threw(player, 2)).status() == 200
+  sheet = away.get("/games/{game}/batters").text_at("version")
+  expect scenes.send_adoption(away, "away", sheet, "bottom", game).status() == 200
+
   seen = coach.get("/squads/{varsity}/violations").text_at("violations.0.version")
   violation = "{player}/2027-03-01/over_limit"
   expect scenes.send_decision(chief, seen, "upheld", "{name} forfeits", violation).status() == 204
@@ -320,7 +325,7 @@ fn set_up_school(name: Str) -> Customer {
       "PUT /games/:game",
       "/games/:game/batters/:batter/ruling",
     ],
-    refused: [(coach, "PUT DELETE /games/*")],
+    refused: [(coach, "POST PUT DELETE /games/*")],
     leavers: [(spare, chief.new_request("DELETE", "/squads/{varsity}/staff/{spare_id}", ""))],
   }
 }

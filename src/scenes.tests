@@ -2,6 +2,7 @@
 // clock, which starts on Monday 2027-03-01 at 09:00 UTC.
 import json
 import server/scenarios { Reply, TestClient, anonymous, as_user }
+import ./batter { Side }
 import ./main
 
 pub fn with_server(scene: fn()) {
@@ -178,6 +179,28 @@ pub fn rule_on(
     "/games/{game}/batters/{cell}/ruling",
     `{"version":` + json.quote(version) + `,"account":` + account + "}",
   )
+}
+
+pub fn send_adoption(
+  client: TestClient,
+  side: Str,
+  version: Str,
+  half: Text? = none,
+  game: Str = "opener",
+) -> Reply {
+  body = json.object().put("version", version)
+  client.post(
+    "/games/{game}/books/{side}/adopt",
+    if half is some(name) { body.put("half", name).finish() } else { body.finish() },
+  )
+}
+
+// Has that side's scorer read the scoresheet, and adopt the other book.
+pub fn League.adopt(self, side: Side, half: Text? = none) -> Reply {
+  scorer = if side is :home { @oak_scorer } else { @elm_scorer }
+  reply = send_adoption(scorer, side.name, @sheet_version(), half)
+  expect reply.status() == 200
+  reply
 }
 
 // ## Violations

@@ -50,7 +50,7 @@ pub fn view(game: Str, cell: Cell, entry: Entry) -> BatterView {
 }
 
 // One pitcher's total on one date, as each book has it and as it counts toward his rest.
-data PitcherTotal is Json {
+pub data PitcherTotal is Json {
   pitcher: Text,
   date: Date,
   home: Int = 0,
@@ -77,10 +77,22 @@ fn in_book(batter: Batter, side: Side, pitcher: Str, date: Date) -> Int {
   report.account.pitches(pitcher, date)
 }
 
-data Scoresheet is Json {
+pub data Scoresheet is Json {
   version: SheetVersion,
   pitchers: List<PitcherTotal>,
   batters: List<BatterView>,
+}
+
+pub fn sheet_of(state: State, game: Str, only_unsettled: Bool = false) -> Scoresheet {
+  rows = state.batters.all().under(game).to_list()
+  Scoresheet {
+    version: SheetVersion.of(state, game),
+    pitchers: totals(rows.map(((_, entry)) => entry.batter)),
+    batters: rows.filter_map((((_, cell), entry)) => {
+      if only_unsettled and not entry.batter.needs_ruling() { return none }
+      view(game, cell, entry)
+    }),
+  }
 }
 
 // `?unsettled=true` lists only the batters that the books don't agree on.
@@ -94,14 +106,6 @@ fn show_scoresheet(
 ) -> Scoresheet {
   database.read(request, state => {
     _ = access.viewer_for(caller).game(state, game)
-    rows = state.batters.all().under(game).to_list()
-    Scoresheet {
-      version: SheetVersion.of(state, game),
-      pitchers: totals(rows.map(((_, entry)) => entry.batter)),
-      batters: rows.filter_map((((_, cell), entry)) => {
-        if filter.unsettled and not entry.batter.needs_ruling() { return none }
-        view(game, cell, entry)
-      }),
-    }
+    sheet_of(state, game, filter.unsettled)
   })
 }

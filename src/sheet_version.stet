@@ -1,4 +1,5 @@
 // The version of a whole scoresheet. It's in parts, so that it shows what has changed since.
+import ./batter { Side }
 import ./state { State }
 
 // `home` and `away` are the books' versions, and `latest` is the last of the batters'. The game is
@@ -23,4 +24,9 @@ pub fn SheetVersion.of(state: State, game: Str) -> SheetVersion {
     away: state.book_version(game, :away),
     game,
   }
+}
+
+// Whether this is a version of that game's scoresheet, since which the side's book hasn't changed.
+pub fn SheetVersion.has_current_book(self, state: State, game: Str, side: Side) -> Bool {
+  @game == game and state.book_version(game, side) == if side is :home { @home } else { @away }
 }

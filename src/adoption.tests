@@ -1,0 +1,229 @@
+import server/scenarios
+import ./scenes { april_6, april_7, april_9, rule_on, send_adoption, threw, with_server, League }
+
+// Has one side's scorer report Al's finished batters, in order from the leadoff.
+fn keep_book(it: League, side: Side, counts: [Int]) {
+  for at, count in counts {
+    (cell, account) = ("top-1-1-{at + 1}", threw("al", count, april_6))
+    _ = if side is :home { it.home(cell, account) } else { it.away(cell, account) }
+  }
+}
+
+// Cy pitches in the bottom.
+fn league_with_books(home: [Int], away: [Int]) -> League {
+  it = scenes.league_in_april()
+  keep_book(it, :home, home)
+  keep_book(it, :away, away)
+  it
+}
+
+fn sheet(it: League) -> Text { it.coach.get("/games/opener/batters").body }
+
+// Returns each batter's status, and then what each pitcher is charged, as in "agreed al 6".
+fn summary(it: League) -> Text {
+  body = json.parse(sheet(it))
+  statuses = body.at("batters").items().map(line => copy line.at("status").text())
+  charges = body.at("pitchers")
+    .items()
+    .map(total => "{total.at("pitcher").text()} {total.at("charged").int()}")
+  (statuses + charges).join(" ")
+}
+
+// Whether Elm's scorer gets 409 with that code, and nothing changes.
+fn is_refused(it: League, version: Str, code: Str, half: Text? = none) -> Bool {
+  before = sheet(it)
+  reply = send_adoption(it.elm_scorer, "away", version, half)
+  reply.status() == 409 and reply.text_at("error") == code and sheet(it) == before
+}
+
+test "a scorer who fell a slot behind mends her book in one call, and can send it again"
+    with scenarios {
+  with_server(() => {
+    it = league_with_books([9, 2, 9, 2, 8], [9, 9, 2, 8])
+    expect it.al_on(april_6) == "cleared 43" and it.al_on(april_7) == "resting 0"
+    seen = it.sheet_version()
+    reply = send_adoption(it.elm_scorer, "away", seen)
+    expect reply.status() == 200
+    expect reply.json_at("pitchers")
+      == `[{"pitcher":"al","date":"2026-04-06","home":30,"away":30,"charged":30}]`
+
+    if each(false, true) {
+      scenarios.power_loss()
+      scenarios.start([])
+    }
+
+    expect sheet(it) == reply.body and summary(it) == "agreed ".repeat(5) + "al 30"
+    expect it.al_on(april_7) == "cleared 0"
+    expect it.chief.get("/disputes").int_at("batters.size") == 0
+    again = send_adoption(it.elm_scorer, "away", each(seen, "any version"))
+    expect again.status() == 200 and again.body == reply.body
+  })
+}
+
+test "a batter whom the other book lacks is withdrawn, and one who's the same keeps his version"
+    with scenarios {
+  with_server(() => {
+    it = league_with_books([5, 4], [5])
+    _ = it.away("top-1-1-3", threw("al", 4, april_6))
+    expect it.al_on(april_6) == "cleared 13"
+    first = scenes.version_of(it.coach, "top-1-1-1")
+    expect it.adopt(:away).text_at("batters.0.version") == first
+    expect summary(it) == "agreed agreed al 9"
+  })
+}
+
+test "a half limits the copy, in every inning" with scenarios {
+  with_server(() => {
+    it = league_with_books([6], [7])
+    inning = each(1, 9)
+    _ = it.home("bottom-{inning}-1-1", threw("cy", 3, april_6))
+    _ = it.away("bottom-{inning}-1-1", threw("cy", 5, april_6))
+    if each("top", "bottom") == "top" {
+      expect it.adopt(:away, "top").int_at("batters.size") == 2
+      expect summary(it) == "agreed disputed al 6 cy 5"
+      _ = it.adopt(:home)
+      expect summary(it) == "agreed agreed al 6 cy 5"
+    } else {
+      _ = it.adopt(:away, "bottom")
+      expect summary(it) == "disputed agreed al 7 cy 3"
+    }
+  })
+}
+
+test "a version is stale once the other book has another batter" with scenarios {
+  with_server(() => {
+    it = league_with_books([4], [6])
+    seen = it.sheet_version()
+    _ = it.home("top-1-1-2", threw("al", 3, april_6))
+    expect is_refused(it, seen, "stale_version") and it.al_on(april_6) == "cleared 9"
+    _ = it.adopt(:away)
+    expect it.al_on(april_6) == "cleared 7"
+  })
+}
+
+type Change = withdrawal | finish | other_half | there_and_back
+
+test "any change to the other book makes a version stale" with scenarios {
+  with_server(() => {
+    it = league_with_books([4], [6])
+    _ = it.home("top-1-1-2", threw("al", 3, april_6, finished: false))
+    seen = it.sheet_version()
+    match each(Change.all) {
+      :withdrawal => expect scenes.withdraw(it.oak_scorer, "top-1-1-2", "home").status() == 204
+      :finish => _ = it.home("top-1-1-2", threw("al", 3, april_6))
+      :other_half => _ = it.home("bottom-1-1-1", threw("cy", 3, april_6))
+      :there_and_back => {
+        _ = it.home("top-1-1-3", threw("al", 1, april_6))
+        expect scenes.withdraw(it.oak_scorer, "top-1-1-3", "home").status() == 204
+      }
+    }
+
+    expect is_refused(it, seen, "stale_version", "top")
+  })
+}
+
+test "a version has to be one of that game's scoresheet" with scenarios {
+  with_server(() => {
+    it = league_with_books([4], [6])
+    it.host("rematch", "oak", ["{april_7} 16:00"])
+    of_batter = scenes.version_of(it.coach, "top-1-1-1") else panic("he was reported")
+    for version in [
+      "",
+      "...opener",
+      of_batter,
+      it.sheet_version("rematch"),
+      it.sheet_version() + "x",
+    ] {
+      expect is_refused(it, version, "stale_version")
+    }
+  })
+}
+
+test "an empty book isn't copied, whatever the version" with scenarios {
+  with_server(() => {
+    it = scenes.league_in_april()
+    expect is_refused(it, it.sheet_version(), "empty_book")
+    keep_book(it, :away, [6])
+    seen = it.sheet_version()
+    expect is_refused(it, seen, "empty_book")
+    _ = it.home("bottom-1-1-1", threw("cy", 3, april_6))
+    expect is_refused(it, each(seen, it.sheet_version()), "empty_book", "top")
+    expect it.al_on(april_6) == "cleared 6"
+  })
+}
+
+test "an adoption confirms a violation, and later reports go into one book" with scenarios {
+  with_server(() => {
+    it = league_with_books([55, 55, 3], [])
+    expect it.violations() == ["al 04-06 over_limit provisional 113 open"]
+    _ = it.adopt(:away)
+    expect it.violations() == ["al 04-06 over_limit confirmed 113 open"]
+    expect it.home("top-1-1-4", threw("al", 2, april_6)).text_at("status") == "one_sided"
+  })
+}
+
+test "whether a batter is finished is copied too" with scenarios {
+  with_server(() => {
+    it = league_with_books([55, 54], [55, 54, 3])
+    _ = it.home("top-1-1-3", threw("al", 3, april_6, finished: false))
+    expect it.al_on(april_6) == "at_limit 112"
+    _ = it.adopt(:away)
+    expect it.al_on(april_6) == "finish_batter 112"
+  })
+}
+
+test "only a team's own scorer adopts, and only with a request that makes sense" with scenarios {
+  with_server(() => {
+    it = league_with_books([4], [6])
+    seen = it.sheet_version()
+    for other in [it.oak_scorer, scenes.appoint_new(it.chief, "elm", "coach"), it.chief] {
+      reply = send_adoption(other, "away", seen)
+      expect reply.status() == 403 and reply.text_at("error") == "not_scorer"
+    }
+
+    expect send_adoption(scenes.sign_up("ann"), "away", seen).status() == 404
+    expect it.elm_scorer.post("/games/opener/books/away/adopt", `{}`).status() == 400
+    expect send_adoption(it.elm_scorer, "away", seen, "middle").status() == 400
+    expect it.sheet_version() == seen and it.al_on(april_6) == "cleared 6"
+  })
+}
+
+// ## Rulings
+
+fn rule(it: League, cell: Str, account: Str) {
+  version = scenes.version_of(it.chief, cell) else panic("there's no such batter")
+  expect rule_on(it.chief, cell, version, account).status() == 200
+}
+
+test "a ruling outlasts an adoption, and hides no count that it changes" with scenarios {
+  with_server(() => {
+    (home, away, expected) = each<(List<Int>, List<Int>, Str)>(
+      ([1, 4], [1, 5], "agreed disputed al 7"),
+      ([1, 8], [1, 5], "agreed disputed al 9"),
+      ([1, 6], [1, 5], "agreed settled al 7"),
+      ([1, 8], [2, 8], "agreed settled al 7"),
+      ([1], [1, 8], "agreed settled al 7"),
+    )
+
+    it = league_with_books(home, away)
+    rule(it, "top-1-1-2", threw("al", 6, april_6))
+    reply = it.adopt(:away)
+    expect summary(it) == expected
+    expect reply.int_at("pitchers.0.away") == home.sum()
+    expect reply.json_at("batters.1.ruling.account") == threw("al", 6, april_6)
+  })
+}
+
+test "an overruled account isn't copied if its date has left the schedule" with scenarios {
+  with_server(() => {
+    it = league_with_books([4], [6])
+    _ = it.home("top-1-1-2", threw("al", 3, april_9))
+    rule(it, "top-1-1-2", scenes.account([], true))
+    it.host("opener", "oak", ["{april_6} 16:00"])
+    expect is_refused(it, it.sheet_version(), "no_session")
+
+    expect scenes.withdraw(it.oak_scorer, "top-1-1-2", "home").status() == 204
+    _ = it.adopt(:away)
+    expect summary(it) == "agreed settled al 4"
+  })
+}
