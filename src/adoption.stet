@@ -75,6 +75,14 @@ fn batters_to_change(
 
   seen = SheetVersion.read(adoption.version) else fail stale_version()
   if not seen.has_current_book(state, game, side.other()) { fail stale_version() }
+
+  // A late repeat looks just like a new adoption, so as with a report, it takes nothing back from a
+  // batter who has changed since.
+  takes_back_unseen = changes.any(((_, entry)) => {
+    seen.is_before(entry) and entry.batter.would_take_back(side, to_copy(entry.batter, side))
+  })
+
+  if takes_back_unseen { fail stale_version() }
   changes
 }
 

@@ -188,6 +188,57 @@ test "only a team's own scorer adopts, and only with a request that makes sense"
   })
 }
 
+// ## Late adoptions
+
+test "a late adoption takes back nothing that she has reported since" with scenarios {
+  with_server(() => {
+    it = league_with_books([4], [6])
+    _ = it.home("top-1-1-2", threw("al", 3, april_6, finished: false))
+    seen = it.sheet_version()
+    is_repeat = each(false, true)
+    if is_repeat { _ = it.adopt(:away) }
+
+    // The last puts back just what she had when she read the scoresheet, if it's a repeat.
+    (cell, pitches) =
+      each(("top-1-1-3", 2), ("top-1-1-2", 3), ("top-1-1-1", if is_repeat { 6 } else { 7 }))
+    _ = it.away(cell, threw("al", pitches, april_6))
+    scenarios.power_loss()
+    scenarios.start([])
+    expect is_refused(it, seen, "stale_version")
+
+    _ = it.adopt(:away)
+    expect summary(it) == "agreed agreed al 7"
+  })
+}
+
+test "her own reports since that version don't matter if the adoption takes none of them back"
+    with scenarios {
+  with_server(() => {
+    it = league_with_books([4, 5, 3], [6])
+    seen = it.sheet_version()
+    _ = it.away("top-1-1-2", threw("al", 2, april_6, finished: false))
+    _ = it.away("top-1-1-3", threw("al", 3, april_6))
+    _ = it.away("bottom-1-1-1", threw("cy", 7, april_6))
+    expect send_adoption(it.elm_scorer, "away", seen, "top").status() == 200
+    expect summary(it) == "agreed agreed agreed one_sided al 12 cy 7"
+  })
+}
+
+test "a late repeat with its idempotency key doesn't undo a correction downward" with scenarios {
+  with_server(() => {
+    it = league_with_books([4], [6])
+    seen = it.sheet_version()
+    keyed = it.elm_scorer.with_header("idempotency-key", "adopted-after-the-first")
+    adopted = send_adoption(keyed, "away", seen)
+    _ = it.away(
+      "top-1-1-1",
+      scenes.with_version(threw("al", 3, april_6), adopted.text_at("batters.0.version")),
+    )
+    expect send_adoption(keyed, "away", seen).body == adopted.body
+    expect summary(it) == "disputed al 4"
+  })
+}
+
 // ## Rulings
 
 fn rule(it: League, cell: Str, account: Str) {
@@ -211,6 +262,22 @@ test "a ruling outlasts an adoption, and hides no count that it changes" with sc
     expect summary(it) == expected
     expect reply.int_at("pitchers.0.away") == home.sum()
     expect reply.json_at("batters.1.ruling.account") == threw("al", 6, april_6)
+  })
+}
+
+test "a ruling since that version matters only if the adoption takes something back from its batter"
+    with scenarios {
+  with_server(() => {
+    it = league_with_books([4, 5], [6, 5])
+    seen = it.sheet_version()
+    if each("top-1-1-1", "top-1-1-2") == "top-1-1-1" {
+      rule(it, "top-1-1-1", threw("al", 5, april_6))
+      expect is_refused(it, seen, "stale_version")
+    } else {
+      rule(it, "top-1-1-2", threw("al", 3, april_6))
+      expect send_adoption(it.elm_scorer, "away", seen).status() == 200
+      expect summary(it) == "agreed settled al 7"
+    }
   })
 }
 

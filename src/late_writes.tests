@@ -15,7 +15,8 @@ data Said { parts: Parts, finished: Bool }
 
 // If `said` is none, it's a withdrawal.
 data Write { side: Side, said: Said? }
-type Event = write(Write) | ruling(Said)
+type Event = write(Write) | ruling(Said) | adoption(Side)
+type Sent = write(Write, Text?) | adoption(Side, Text)
 type Events = List<Event> where it.size <= 6
 
 fn Said.body(self) -> Text {
@@ -27,7 +28,7 @@ fn Said.body(self) -> Text {
 }
 
 fn send(it: League, write: Write, version: Text?) -> Reply {
-  scorer = if write.side is :home { it.oak_scorer } else { it.elm_scorer }
+  scorer = it.scorer(write.side)
   path = "/games/opener/batters/{leadoff}/reports/{write.side.name}"
   match (write.said, version) {
     (some(said), some(seen)) => scorer.put(path, scenes.with_version(said.body(), seen))
@@ -63,27 +64,37 @@ test "however late a write comes again, it lowers no count and reopens no finish
   set_time_limit(120s)
   with_server(() => {
     it = scenes.league_in_april()
-    var sent = List<(Write, Text?)>()
+    var sent = List<Sent>()
     for event in events {
       version = scenes.version_of(it.coach, leadoff)
       match event {
         :ruling(said) => if version is some(seen) {
           expect scenes.rule_on(it.chief, leadoff, seen, said.body()).status() == 200
         }
+        :adoption(side) => {
+          seen = it.sheet_version()
+          sent.push(:adoption(side, seen))
+          reply = scenes.send_adoption(it.scorer(side), side.name, seen)
+          expect reply.status() == 200 or reply.text_at("error") == "empty_book"
+        }
         :write(write) => {
           // The scorer means it, and so gives the version when asked for one.
-          sent.push((write, none))
+          sent.push(:write(write, none))
           if send(it, write, none).status() == 409 {
-            sent.push((write, version))
+            sent.push(:write(write, version))
             expect send(it, write, version).status() == if write.said is none { 204 } else { 200 }
           }
         }
       }
     }
 
-    for (write, version) in sent {
+    for request in sent {
       before = look(it)
-      _ = send(it, write, version)
+      _ = match request {
+        :write(write, version) => send(it, write, version)
+        :adoption(side, version) => scenes.send_adoption(it.scorer(side), side.name, version)
+      }
+
       after = look(it)
       for name, number in before { expect (after.get(name) else 0) >= number }
     }

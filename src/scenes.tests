@@ -195,10 +195,13 @@ pub fn send_adoption(
   )
 }
 
+pub fn League.scorer(self, side: Side) -> TestClient {
+  if side is :home { @oak_scorer } else { @elm_scorer }
+}
+
 // Has that side's scorer read the scoresheet, and adopt the other book.
 pub fn League.adopt(self, side: Side, half: Text? = none) -> Reply {
-  scorer = if side is :home { @oak_scorer } else { @elm_scorer }
-  reply = send_adoption(scorer, side.name, @sheet_version(), half)
+  reply = send_adoption(@scorer(side), side.name, @sheet_version(), half)
   expect reply.status() == 200
   reply
 }

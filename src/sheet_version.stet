@@ -1,6 +1,6 @@
 // The version of a whole scoresheet. It's in parts, so that it shows what has changed since.
 import ./batter { Side }
-import ./state { State }
+import ./state { Entry, State }
 
 // `home` and `away` are the books' versions, and `latest` is the last of the batters'. The game is
 // named too, since books that are older than their versions all have the same one.
@@ -30,3 +30,6 @@ pub fn SheetVersion.of(state: State, game: Str) -> SheetVersion {
 pub fn SheetVersion.has_current_book(self, state: State, game: Str, side: Side) -> Bool {
   @game == game and state.book_version(game, side) == if side is :home { @home } else { @away }
 }
+
+// Whether the batter has changed since this version. A later id from the store always sorts later.
+pub fn SheetVersion.is_before(self, entry: Entry) -> Bool { @latest < entry.version }
