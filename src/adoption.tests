@@ -1,4 +1,7 @@
+import server/saved_state
 import server/scenarios
+import ./model { Author, Pitcher, Place, Said, Season, Voice }
+import ./workload
 import ./scenes { april_6, april_7, april_9, rule_on, send_adoption, threw, with_server, League }
 
 // Has one side's scorer report Al's finished batters, in order from the leadoff.
@@ -293,4 +296,70 @@ test "an overruled account isn't copied if its date has left the schedule" with 
     _ = it.adopt(:away)
     expect summary(it) == "agreed settled al 4"
   })
+}
+
+// ## Against the plain model
+
+// Voices that are drawn freely seldom meet, so these have just a few places and accounts.
+const places = [Place.second_slot, :home_half, :next_inning]
+type Pick = Int where 0 <= it <= 2
+
+// An adoption's version is from `age` moves ago.
+type Age = Int where 0 <= it <= 4
+
+type Move =
+  | write(place: Pick, author: Author, said: Pick?)
+  | adoption(side: Side, half: Half?, age: Age)
+
+// Returns the code of a refusal.
+fn try_adoption(edit state: State, edit tx: Tx, side: Side, adoption: Adoption) -> Text? {
+  changes = batters_to_change(state, "opener", side, adoption) catch e { return e.code }
+  copy_accounts(edit state, edit tx, "opener", side, changes)
+  none
+}
+
+fn compare(state: State, season: Season) {
+  for place in places {
+    cell = Cell.read(place.cell) else panic("not a cell")
+    entry = state.batters.get(("opener", cell)) else continue
+    expect entry.batter.agreement().name == season.agreement(:opener, place)
+  }
+
+  batters = state.batters.all().values().map(entry => entry.batter)
+  for pitcher in Pitcher.all {
+    for day in 1..=model.last_day_of_play {
+      expect batters.sum(it => it.charged(pitcher.name, workload.march(day)))
+        == season.day_of(pitcher, day).total
+    }
+  }
+}
+
+test "adoptions agree with a plain model, however late they are" (
+  accounts: [Said; 3],
+  moves: List<Move>,
+) {
+  var state = workload.new_league(), season = Season()
+  var tx = saved_state.fake_tx("", Moment.epoch())
+  var versions = List<Text>(), seasons = List<Season>()
+  for at, move in moves {
+    versions.push("{SheetVersion.of(state, "opener")}")
+    seasons.push(season)
+    match move {
+      :write(place, author, said) => {
+        voice = Voice { author, said: said.map(pick => accounts[pick]) }
+        workload.record(edit state, edit tx, :opener, places[place], voice)
+        season.hear(:opener, places[place], voice)
+      }
+      :adoption(side, half, age) => {
+        read_at = max(at - age, 0)
+        author: Author = if side is :home { :home } else { :away }
+        expect try_adoption(edit state, edit tx, side, Adoption {
+          version: versions[read_at],
+          half,
+        }) == season.adopt(:opener, author, half.map(it => it is :top), seasons[read_at..])
+      }
+    }
+
+    compare(state, season)
+  }
 }

@@ -308,6 +308,43 @@ pub fn Season.answer(self, pitcher: Pitcher, team: Team, day: Int) -> Answer {
   }
 }
 
+// ## Adoptions
+
+// Has a scorer adopt the other book, or just its top or bottom halves. Returns the code of a
+// refusal. `since` is the season as she read it, and after each later write.
+pub fn Season.adopt(
+  edit self,
+  contest: Contest,
+  author: Author,
+  is_top: Bool?,
+  since: [Season],
+) -> Text? {
+  other: Author = if author is :home { :away } else { :home }
+  copies = Place.all
+    .filter(place => is_top is none or is_top == place.is_home_pitching)
+    .map(place => (place, Voice { author, said: @line(contest, place).book(other).said }))
+  if copies.all(((_, voice)) => voice.said is none) { return "empty_book" }
+  if copies.all(((place, voice)) => @line(contest, place).book(author) == voice) { return none }
+
+  for earlier in since {
+    for place in Place.all {
+      if earlier.line(contest, place).book(other) != @line(contest, place).book(other) {
+        return "stale_version"
+      }
+    }
+
+    for (place, voice) in copies {
+      if @takes_back(contest, place, voice)
+          and earlier.line(contest, place) != @line(contest, place) {
+        return "stale_version"
+      }
+    }
+  }
+
+  for (place, voice) in copies { @hear(contest, place, voice) }
+  none
+}
+
 // ## Violations
 
 // `games` has his count for each game and team that names him on that day.

@@ -45,7 +45,13 @@ pub fn new_league() -> State {
   state
 }
 
-fn record(edit state: State, contest: Contest, place: Place, voice: Voice) {
+pub fn record(
+  edit state: State,
+  edit tx: saved_state.Tx,
+  contest: Contest,
+  place: Place,
+  voice: Voice,
+) {
   cell = Cell.read(place.cell) else panic("not a cell")
   throws = voice.parts()
     .map(part => Throws { pitcher: part.pitcher.name, date: march(part.day), pitches: part.count })
@@ -59,14 +65,14 @@ fn record(edit state: State, contest: Contest, place: Place, voice: Voice) {
     :official => changed.settle(Ruling { account, note: "" })
   }
 
-  var tx = saved_state.fake_tx("", Moment.epoch())
   state.put_batter(edit tx, contest.name, cell, changed)
 }
 
 pub fn play(edit state: State, edit season: Season, step: Step) {
+  var tx = saved_state.fake_tx("", Moment.epoch())
   match step {
     :batter(contest, place, voices) => for voice in voices {
-      record(edit state, contest, place, voice)
+      record(edit state, edit tx, contest, place, voice)
       season.hear(contest, place, voice)
     }
     :limits(level, from, edition) => {
@@ -115,7 +121,7 @@ test "one batter's reports and rulings agree with a plain model" (
   parts: [Part; 4],
   remarks: List<Remark>,
 ) {
-  var state = new_league(), season = Season()
+  var state = new_league(), season = Season(), tx = saved_state.fake_tx("", Moment.epoch())
   for remark in remarks {
     said = remark.picks.map(((first, second)) => Said {
       first: parts[first],
@@ -123,7 +129,7 @@ test "one batter's reports and rulings agree with a plain model" (
       finished: remark.finished,
     })
 
-    record(edit state, :opener, :second_slot, Voice { author: remark.author, said })
+    record(edit state, edit tx, :opener, :second_slot, Voice { author: remark.author, said })
     season.hear(:opener, :second_slot, Voice { author: remark.author, said })
     for entry in state.batters.all().values() {
       expect entry.batter.agreement().name == season.agreement(:opener, :second_slot)
