@@ -6,7 +6,7 @@ import server/request_search
 import server/scenarios { Reply, TestClient }
 import ./scenes {
   League, add_player, add_squad, appoint_new, april_6, league, league_with_violation, rule_on,
-  send_decision, threw, version_of, with_server, with_version,
+  send_adoption, send_decision, threw, version_of, with_server, with_version,
 }
 
 // Both scorers report two batters at once. Elm's has one more pitch for each.
@@ -195,6 +195,87 @@ test "a correction never takes back pitches that arrive at the same time" with s
 
     expect correction.status() == write.status or correction.text_at("error") == "stale_version"
     expect look(it).pitches == 17
+  })
+}
+
+// Elm's adoption lowers the first batter, adds the next two, and withdraws the fourth. That takes
+// Al from 21 to 13, and no part of it does.
+fn league_to_adopt_in() -> League {
+  it = league()
+  for (slot, pitches) in [(1, 4), (2, 3), (3, 6)] {
+    _ = it.home("top-1-1-{slot}", threw("al", pitches))
+  }
+
+  for (slot, pitches) in [(1, 7), (4, 5)] { _ = it.away("top-1-1-{slot}", threw("al", pitches)) }
+  it
+}
+
+test "whatever fails, an adoption is saved whole or not at all, and can be sent again"
+    with scenarios {
+  set_time_limit(120s)
+  with_server(() => {
+    it = league_to_adopt_in()
+    (before, seen) = (look(it), it.sheet_version())
+    reply = simulate(() => send_adoption(it.elm_scorer, "away", seen))
+    is_acknowledged = reply.end is :status(200)
+    if is_acknowledged { cut_power() }
+
+    after = look(it)
+    is_saved = after.pitches == 13 and after.disputes == 0
+    expect if is_acknowledged {
+      is_saved and after.sheet == reply.body
+    } else {
+      is_saved or after == before
+    }
+
+    again = send_adoption(it.elm_scorer, "away", seen)
+    expect again.status() == 200 and (again.body == after.sheet) == is_saved
+    cut_power()
+    expect look(it) == Seen { sheet: again.body, pitches: 13, disputes: 0 }
+  })
+}
+
+test "an adoption never copies or takes back a report that arrives at the same time"
+    with scenarios {
+  with_server(() => {
+    it = league_to_adopt_in()
+    seen = it.sheet_version()
+    side = each("home", "away")
+    (adoption, _) = simulate(
+      only: [],
+      () => tasks.all(
+        () => send_adoption(it.elm_scorer, "away", seen),
+        () => if side == "home" {
+          it.home("top-1-1-5", threw("al", 2))
+        } else {
+          it.away("top-1-1-5", threw("al", 2))
+        },
+      ),
+    )
+
+    is_adopted = adoption.status() == 200
+    expect is_adopted or adoption.text_at("error") == "stale_version"
+    after = look(it)
+    expect (after.pitches, after.disputes) == if is_adopted { (15, 1) } else { (23, 5) }
+  })
+}
+
+test "scorers who adopt at the same time don't swap books" with scenarios {
+  with_server(() => {
+    it = league_to_adopt_in()
+    seen = it.sheet_version()
+    replies = simulate(
+      only: [],
+      () => tasks.all(
+        () => send_adoption(it.oak_scorer, "home", seen),
+        () => send_adoption(it.elm_scorer, "away", seen),
+      ),
+    )
+
+    // The second finds nothing to change.
+    after = look(it)
+    expect replies.0.body == after.sheet and replies.1.body == after.sheet
+    expect after.pitches is 12 | 13 and after.disputes == 0
   })
 }
 

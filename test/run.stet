@@ -11,6 +11,7 @@ data Throws is Json { pitcher: Text, date: Text, pitches: Int }
 data Account is Json { throws: List<Throws>, finished: Bool }
 data Ruling is Json { version: Text, account: Account }
 data Decision is Json { version: Text, outcome: Text, note: Text }
+data Adoption is Json { version: Text, half: Text }
 data Start is Json { date: Text, time: Text }
 data Game is Json { home: Text, away: Text, sessions: List<Start> }
 
@@ -56,7 +57,7 @@ fn set_up_game(api: web.Client, chief: Str, pitcher: Str) {
   }
 
   put(api, "/players/{pitcher}", `{"name":"Iron Arm"}`)
-  put(api, "/squads/oak/roster/{pitcher}", "\{}")
+  for squad in ["oak", "elm"] { put(api, "/squads/{squad}/roster/{pitcher}", "\{}") }
   sessions = List.filled_by(20, at => Start { date: march(at + 1), time: "16:00" })
   put(api, "/games/marathon", json.encode(Game { home: "oak", away: "elm", sessions }))
 }
@@ -135,6 +136,36 @@ fn uphold_violations(api: web.Client, pitcher: Str) {
   }
 }
 
+fn charges(api: web.Client) -> List<Int> {
+  sheet = read_back(api, "/games/marathon/batters")
+  sheet.at("pitchers").items().map(it => it.at("charged").int())
+}
+
+// Has away adopt the top halves of home's book, and returns the status.
+fn adopt(api: web.Client) -> u16? {
+  sheet = json.parse(api.get("/games/marathon/batters").body)
+  body = json.encode(Adoption { version: sheet.at("version").text(), half: "top" })
+  began = Clock.monotonic()
+  reply =
+    api.send("/games/marathon/books/away/adopt", web.Request { method: "POST", body: :json(body) })
+  Console.print("an adoption in {Clock.monotonic() - began}")
+  reply.status()
+}
+
+// Away trades a batter in the top for one in the bottom, which leaves no room to copy him back.
+fn adopt_into_full_book(api: web.Client, pitcher: Str) {
+  sheet = json.parse(api.get("/games/marathon/batters").body)
+  version = sheet.at("batters").item(0).at("version").text()
+  _ = api.request("/games/marathon/batters/top-1-1-1/reports/away?version={version}", web.Request {
+    method: "DELETE",
+  })
+
+  account = longest_account(pitcher, 1, finished: true)
+  put(api, "/games/marathon/batters/bottom-1-1-1/reports/away", json.encode(account))
+  before = charges(api)
+  if adopt(api) != 409 or charges(api) != before { panic("a full book did not refuse an adoption") }
+}
+
 fn main() {
   url = settings.url("URL") else panic("URL isn't set")
   var api = web.Client { site: web.site(url) }, server = start()
@@ -172,11 +203,8 @@ fn main() {
   }
 
   overrule_books(api, pitcher)
-  totals = read_back(api, "/games/marathon/batters")
-  charged = totals.at("pitchers").items().map(it => it.at("charged").int())
-  if charged != List.filled(throws_in_account, 0) + List.filled(throws_in_account, each_date) {
-    panic("a ruling was undone")
-  }
+  ruled = List.filled(throws_in_account, each_date)
+  if charges(api) != List.filled(throws_in_account, 0) + ruled { panic("a ruling was undone") }
 
   uphold_violations(api, pitcher)
   _ = exec.stop(server, :kill, 0s)
@@ -186,5 +214,14 @@ fn main() {
     panic("decisions were lost")
   }
 
+  // It changes every batter. Home's counts are new in away's book, so they aren't overruled there.
+  if adopt(api) != 200 { panic("the largest adoption was refused") }
+  _ = exec.stop(server, :kill, 0s)
+  server = start()
+  if charges(api) != List.filled(throws_in_account, batters_in_book * most_pitches) + ruled {
+    panic("an adoption was lost")
+  }
+
+  adopt_into_full_book(api, pitcher)
   if exec.stop(server, :term, 10s) is not :exited(0) { panic("the server didn't stop cleanly") }
 }
