@@ -1,15 +1,17 @@
 // The route by which a scorer makes her book a copy of the other team's.
 import error
 import json { Json }
+import time { Date }
 import server/http { Request, Response, SignedIn }
 import server/saved_state { Tx }
 import server/verbs { Verbs }
 import ./access
-import ./batter { Account, Batter, Side }
+import ./batter { Side, highest_count }
 import ./cell { Cell }
+import ./game { Game }
 import ./names { Id }
 import ./scoresheet
-import ./scoring
+import ./scoring { stored }
 import ./sheet_version { SheetVersion }
 import ./state { database, Entry, State }
 
@@ -35,21 +37,65 @@ fn adopt(
 ) -> Response {
   database.write(request, caller, (state, tx) => {
     found = access.writer_for(tx).game_to_score(state, game, side)
-    changes = batters_to_change(state, game, side, adoption)
-
-    // An account that was overruled may have a date that the game has since lost.
-    for (cell, entry) in changes {
-      account = to_copy(entry.batter, side) else continue
-      scoring.check_account(state, found, cell, account, tx.now)
-    }
-
-    copy_accounts(edit state, edit tx, game, side, changes)
+    copy_book(edit state, edit tx, game, found, side, adoption)
     http.json_of(200, scoresheet.sheet_of(state, game))
   })
 }
 
-// Returns the other book's account, or none if her report is to be withdrawn.
-fn to_copy(batter: Batter, side: Side) -> Account? { batter.report_of(side.other())?.account }
+// If it fails partway, the store discards what it had copied.
+fn copy_book(edit state: State, edit tx: Tx, id: Str, game: Game, side: Side, adoption: Adoption) {
+  claim if is_empty(old state, id, side, adoption) or is_stale(old state, id, side, adoption) {
+    fails
+  }
+
+  claim if succeeds {
+    every other: Text, cell: Cell {
+      if other == id and is_to_change(old state, id, cell, adoption) {
+        stored(state, other, cell) == stored(old state, other, cell).adopted_by(side)
+      } else {
+        state.batters.row((other, cell)) == (old state).batters.row((other, cell))
+      }
+    }
+  }
+
+  // The harm that a late adoption must never do.
+  claim if succeeds {
+    every cell: Cell, pitcher: Text, date: Date {
+      if has_changed_since(old state, id, cell, adoption) {
+        highest_count(stored(state, id, cell), pitcher, date)
+          >= highest_count(stored(old state, id, cell), pitcher, date)
+      }
+    }
+  }
+
+  claim if succeeds {
+    every cell: Cell {
+      if has_changed_since(old state, id, cell, adoption)
+          and stored(old state, id, cell).is_finished() {
+        stored(state, id, cell).is_finished()
+      }
+    }
+  }
+
+  spec before = state
+  changes = batters_to_change(state, id, side, adoption)
+  for done, (cell, entry) in changes {
+    invariant every other: Text, place: Cell {
+      if other == id and any at in 0..done { changes[at].0 == place } {
+        stored(state, other, place) == stored(before, other, place).adopted_by(side)
+      } else {
+        state.batters.row((other, place)) == before.batters.row((other, place))
+      }
+    }
+
+    // An account that was overruled may have a date that the game has since lost.
+    if entry.batter.account_of(side.other()) is some(account) {
+      scoring.check_account(state, game, cell, account, tx.now)
+    }
+
+    state.put_batter(edit tx, id, cell, entry.batter.adopted_by(side))
+  }
+}
 
 // Returns the batters whose accounts the adoption would change, or refuses it.
 fn batters_to_change(
@@ -58,16 +104,28 @@ fn batters_to_change(
   side: Side,
   adoption: Adoption,
 ) -> List<(Cell, Entry)> {
-  covered = state.batters.all().under(game).to_list().filter_map((((_, cell), entry)) => {
-    if adoption.covers(cell) { (cell, entry) } else { none }
-  })
+  claim fails == (is_empty(state, game, side, adoption) or is_stale(state, game, side, adoption))
+  claim if succeeds {
+    every it in result {
+      state.batters.row((game, it.0)) == it.1 and is_to_change(state, game, it.0, adoption)
+    }
+  }
 
-  if covered.all(((_, entry)) => to_copy(entry.batter, side) is none) {
+  claim if succeeds {
+    every cell: Cell {
+      if is_to_change(state, game, cell, adoption) {
+        any it in result { it.0 == cell }
+      }
+    }
+  }
+
+  covered = batters_of(state, game).filter(((cell, _)) => adoption.covers(cell))
+  if covered.all(((_, entry)) => entry.batter.account_of(side.other()) is none) {
     fail error.conflict("the other book has no batters to copy", code: "empty_book")
   }
 
   changes = covered.filter(((_, entry)) => {
-    entry.batter.report_of(side)?.account != to_copy(entry.batter, side)
+    entry.batter.account_of(:home) != entry.batter.account_of(:away)
   })
 
   // A repeat has the version from before it, and changes nothing.
@@ -79,23 +137,83 @@ fn batters_to_change(
   // A late repeat looks just like a new adoption, so as with a report, it takes nothing back from a
   // batter who has changed since.
   takes_back_unseen = changes.any(((_, entry)) => {
-    seen.is_before(entry) and entry.batter.would_take_back(side, to_copy(entry.batter, side))
+    seen.is_before(entry)
+      and entry.batter.would_take_back(side, entry.batter.account_of(side.other()))
   })
+
+  prove every it in changes {
+    state.batters.row((game, it.0)) == it.1 and is_to_change(state, game, it.0, adoption)
+  }
+
+  prove every it in changes {
+    allows(state, game, it.0, side, adoption)
+      == not (seen.is_before(it.1)
+        and it.1.batter.would_take_back(side, it.1.batter.account_of(side.other())))
+  }
 
   if takes_back_unseen { fail stale_version() }
   changes
+}
+
+fn batters_of(state: State, game: Str) -> List<(Cell, Entry)> {
+  claim every it in result { state.batters.row((game, it.0)) == it.1 }
+  claim every cell: Cell {
+    if state.batters.row((game, cell)) is not none {
+      any it in result { it.0 == cell }
+    }
+  }
+
+  state.batters.all().under(game).to_list().map((((_, cell), entry)) => (cell, entry))
 }
 
 fn stale_version() -> error.Error {
   error.conflict("the scoresheet has changed since that version", code: "stale_version")
 }
 
-// Each is saved as her own report would be, so a ruling neither goes nor hides a count that
-// changes.
-fn copy_accounts(edit state: State, edit tx: Tx, game: Str, side: Side, changes: [(Cell, Entry)]) {
-  for (cell, entry) in changes {
-    var adopted = copy entry.batter
-    adopted.set_report(side, to_copy(entry.batter, side))
-    state.put_batter(edit tx, game, cell, adopted)
+// ## The rules as the claims state them
+
+spec fn is_covered(cell: Cell, adoption: Adoption) -> Bool {
+  match adoption.half {
+    none => true
+    some(:top) => not cell.is_bottom
+    some(:bottom) => cell.is_bottom
   }
+}
+
+spec fn is_to_change(state: State, game: Str, cell: Cell, adoption: Adoption) -> Bool {
+  batter = stored(state, game, cell)
+  is_covered(cell, adoption) and batter.home?.account != batter.away?.account
+}
+
+spec fn is_empty(state: State, game: Str, side: Side, adoption: Adoption) -> Bool {
+  every cell: Cell {
+    if is_covered(cell, adoption) { stored(state, game, cell).report_against(side) is none }
+  }
+}
+
+spec fn is_stale(state: State, game: Str, side: Side, adoption: Adoption) -> Bool {
+  any cell: Cell {
+    is_to_change(state, game, cell, adoption) and not allows(state, game, cell, side, adoption)
+  }
+}
+
+// Whether the version names the other book as it is, and is recent enough for what this batter
+// loses.
+spec fn allows(state: State, game: Str, cell: Cell, side: Side, adoption: Adoption) -> Bool {
+  seen = SheetVersion.read(adoption.version) else return false
+  entry = state.batters.row((game, cell)) else return false
+  is_same_book = match side {
+    :home => seen.away == (state.book_versions.row((game, "away")) else "")
+    :away => seen.home == (state.book_versions.row((game, "home")) else "")
+  }
+
+  seen.game == game
+    and is_same_book
+    and (entry.version <= seen.latest
+      or not entry.batter.loses_by(side, entry.batter.report_against(side)?.account))
+}
+
+spec fn has_changed_since(state: State, game: Str, cell: Cell, adoption: Adoption) -> Bool {
+  seen = SheetVersion.read(adoption.version) else return true
+  state.batters.row((game, cell)) is some(entry) and entry.version > seen.latest
 }

@@ -1,3 +1,5 @@
+import settings
+import zone
 import server/saved_state
 import server/scenarios
 import ./model { Author, Pitcher, Place, Said, Season, Voice }
@@ -313,8 +315,11 @@ type Move =
 
 // Returns the code of a refusal.
 fn try_adoption(edit state: State, edit tx: Tx, side: Side, adoption: Adoption) -> Text? {
-  changes = batters_to_change(state, "opener", side, adoption) catch e { return e.code }
-  copy_accounts(edit state, edit tx, "opener", side, changes)
+  game = state.games.get("opener") else panic("it's scheduled")
+  with settings.Given = settings.give(zone.Zone.new_utc()) {
+    copy_book(edit state, edit tx, "opener", game, side, adoption) catch e { return e.code }
+  }
+
   none
 }
 
@@ -339,7 +344,14 @@ test "adoptions agree with a plain model, however late they are" (
   moves: List<Move>,
 ) {
   var state = workload.new_league(), season = Season()
-  var tx = saved_state.fake_tx("", Moment.epoch())
+  var tx = saved_state.fake_tx(
+    "",
+    workload.march(31).at(time.TimeOfDay.of(0, 0, 0) else panic("it's midnight")),
+  )
+  for pitcher in Pitcher.all {
+    for squad in ["oak", "elm"] { state.rosters.put((squad, pitcher.name), :active) }
+  }
+
   var versions = List<Text>(), seasons = List<Season>()
   for at, move in moves {
     versions.push("{SheetVersion.of(state, "opener")}")

@@ -124,6 +124,8 @@ pub fn Batter.report_of(self, side: Side) -> Report? {
   }
 }
 
+pub fn Batter.account_of(self, side: Side) -> Account? { @report_of(side)?.account }
+
 // The accounts that decide the charge, without their overruled counts.
 pub fn Batter.standing(self) -> List<Account> {
   var accounts = List<Account>()
@@ -224,6 +226,23 @@ pub fn Batter.set_report(edit self, side: Side, account: Account?) {
   }
 }
 
+// Returns the batter once that side has copied the other book. It's just as if its scorer had sent
+// that account, so a ruling stays, and hides no count that changes.
+pub fn Batter.adopted_by(take self, side: Side) -> Batter {
+  claim result == after_report(old self, side, (old self).report_against(side)?.account)
+  claim result.ruling == old @ruling
+    and result.report_against(side) == (old self).report_against(side)
+  claim if result.report_of(side) is some(report) and (old self).report_of(side) != report {
+    not report.overruled and match (old self).report_of(side) {
+      some(last) => last.account != report.account and keeps_overruling(last, report, old @ruling)
+      none => report.still_overruled.is_empty()
+    }
+  }
+
+  @set_report(side, @account_of(side.other()))
+  self
+}
+
 // Returns the side's overruled counts that a new account leaves as they were.
 fn Batter.still_overruled(self, side: Side, account: Account) -> List<CountId> {
   claim every pitcher: Text, date: Date {
@@ -314,6 +333,11 @@ spec fn keeps_all_of(later: Account, earlier: Account) -> Bool {
     pitches_in(later, pitcher, date) >= pitches_in(earlier, pitcher, date)
       and (later.names(pitcher, date) or not earlier.names(pitcher, date))
   }
+}
+
+// The report in the book that isn't that side's.
+pub spec fn Batter.report_against(self, side: Side) -> Report? {
+  if side is :home { @away } else { @home }
 }
 
 // Whether the side's book would lose something, if its report were replaced or withdrawn.
@@ -497,6 +521,24 @@ pub proof fn a_repeat_changes_nothing(
   claim after_report(sent, side, account) == sent
   claim after_ruling(after_ruling(batter, ruling), ruling) == after_ruling(batter, ruling)
   claim after_report(after_ruling(sent, ruling), side, account) == after_ruling(sent, ruling)
+}
+
+// After an adoption both books have the other's account, and no ruling is lowered. If no official
+// has had a hand in the batter, he's agreed or gone, and charged just what that book has.
+pub proof fn an_adoption_ends_a_dispute(batter: Batter, side: Side, pitcher: Str, date: Date) {
+  spec other = batter.report_against(side)
+  spec after = batter.adopted_by(side)
+  claim after.report_against(side) == other and after.home?.account == after.away?.account
+  claim after.ruling == batter.ruling
+  claim if batter.ruling is some(ruling) {
+    after.charged(pitcher, date) >= pitches_in(ruling.account, pitcher, date)
+  }
+
+  claim if batter.ruling is none
+      and not batter.any_report(it => it.overruled or it.still_overruled.size > 0) {
+    after.charged(pitcher, date) == reported(other, pitcher, date)
+      and if other is none { after == Batter {} } else { after.agreement() is :agreed }
+  }
 }
 
 fn after_report(take batter: Batter, side: Side, account: Account?) -> Batter {

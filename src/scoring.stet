@@ -99,7 +99,7 @@ fn write_in_book(
   state.put_batter(edit tx, game, cell, reported)
 }
 
-spec fn stored(state: State, game: Str, cell: Cell) -> Batter {
+pub spec fn stored(state: State, game: Str, cell: Cell) -> Batter {
   state.batters.row((game, cell))?.batter else Batter {}
 }
 
