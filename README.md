@@ -85,7 +85,8 @@ they can. Lists marked † come in pages: pass a page's `next` as `?cursor=`, an
 | `PUT /games/:game` | officials | `{home, away, sessions: [{date, time}]}`. To resume a suspended game, send it again with another session, even on the same date |
 | `GET /games/:game` | both staffs | The game and both rosters |
 | `PUT`, `DELETE /games/:game/batters/:batter/reports/:side` | that side's scorers | An account of the batter. The side is `home` or `away`. Taking anything back needs a `version` |
-| `GET /games/:game/batters?unsettled=` | both staffs | Both books side by side, and each pitcher's totals |
+| `GET /games/:game/batters?unsettled=` | both staffs | Both books side by side, each pitcher's totals, and the scoresheet's `version` |
+| `POST /games/:game/books/:side/adopt` | that side's scorers | `{version, half}` makes that book a copy of the other, and gives the whole scoresheet |
 | `GET /disputes` † | officials | Every batter that's `disputed` or `one_sided` |
 | `PUT /games/:game/batters/:batter/ruling` | officials | `{version, account, note}`, with the `version` that the official saw |
 | `GET /squads/:squad/availability?date=` | its staff | Who may pitch, today by default |
@@ -124,6 +125,24 @@ withdrawal always takes something back. A report does if, against that side's la
 drops a pitcher's count for a date, or turns finished into unfinished. With no version such a write
 gets 409 `needs_version`, with any other 409 `stale_version`, and nothing changes. Other reports are
 accepted whatever version they have.
+
+**An adoption** gives her the other book's account of each batter, and withdraws her reports of batters that
+it doesn't have. An optional `half`, `top` or `bottom`, limits that to those batters, in every inning. It's
+a copy made once, and a batter whose account was already the same keeps his `version`. Send the `version` of
+the scoresheet that she saw. The first of these that applies is the answer, and a refusal changes nothing:
+
+| If | She gets |
+|-|-|
+| The other book has no batters to copy | 409 `empty_book` |
+| There's nothing to change | 200, whatever the version |
+| The other book has changed since that version | 409 `stale_version` |
+| It would take something back from a batter who has changed since, by her own book or a ruling | 409 `stale_version` |
+| A report of one of the accounts would be refused, or her book would have over 500 batters | That 409 |
+
+Each account is saved as her own report would be. So a batter with no ruling ends up `agreed` or gone. **A ruling
+stays, and a count that she adopts reopens its dispute if it differs from the ruling,** even if that count is
+overruled in the other book. It's charged if it's higher. To keep a voided batter void, the other scorer should
+withdraw him first.
 
 **A write that gets no answer** can be sent again, and counts once. A withdrawal that had already been
 saved then gets 404. However late a repeat comes, it can't lower a count or reopen a finished batter.
@@ -185,6 +204,14 @@ that were upheld, until it's dismissed or holds again. No decision changes a cou
 - Without the batter's current version, a report or a withdrawal is refused exactly when it takes
   something back, and the batter is then unchanged. One that's accepted without it lowers nobody's
   charge, and leaves a finished batter finished. That both routes make this check is only tested.
+- An adoption does to each batter of its game and `half` just what her report of the other book's account, or
+  her withdrawal, would. A batter whose accounts were the same keeps his version, and no other batter changes.
+  No pitcher is charged less than a ruling. A batter with no ruling and nothing overruled ends up `agreed` or
+  gone, and is charged what the other book has.
+- An adoption is refused as empty or stale exactly when the other book has nothing to copy, or there's something
+  to change and its version doesn't allow that. It has to name the other book's present version, and nothing may
+  be taken back from a batter whose version is later than it. No such batter's charge is lowered, and he stays
+  finished if he was. Which code a refusal has, and that later changes get later versions, are only tested.
 - A player's count for a date is what he's charged on that date for every stored batter, in any game,
   inning or squad. It's judged by the limits in force on that date, at the level of each squad that he
   threw a pitch for.
@@ -219,7 +246,8 @@ limits. They and those about violations trust the store's lookups and indexes, a
 return: they don't rule out a request that fails with 500.
 
 **Checked at every write:** pitches belong to a game's dates and to the squad in the field, a game
-keeps the squads and dates of its pitches, and a book stays within its quota.
+keeps the squads and dates of its pitches, a book stays within its quota, and a book gets a later version
+whenever one of its accounts changes.
 
 **Only tested:**
 - That a route saves the account that was sent, and that availability and history ask about the right
@@ -233,6 +261,8 @@ keeps the squads and dates of its pitches, and a book stays within its quota.
 - The lists of violations, with their order, pages and filters, and a `lapsed` one's facts. That a decision is
   saved on the violation that it names and changes no availability, and that a `version`, which is a hash,
   changes with the facts and the decision.
+- That a scoresheet carries its books' present versions, so that a scorer adopts only accounts that were on it.
+  Adoptions of any lateness are compared with the plain model.
 - The list of disputes, the scoresheet's totals and overruled entries, the replies' JSON, who may read
   what, and who may list and appoint officials.
 - That a new password or a new chief ends the right tokens, and that a start which names a chief leaves
@@ -240,9 +270,11 @@ keeps the squads and dates of its pitches, and a book stays within its quota.
   member whom it found for `ADMIN_NAME` is a chief, and never picks him.
 - That acknowledged reports, corrections, withdrawals, rulings and decisions survive crashes, power cuts,
   disk faults and people who write at once. The counts are checked before any retry, and again after it.
+  The same goes for an adoption, and that it's saved whole or not at all.
 - The largest game that's allowed, on the built server.
 
 A season of 300 squads and 250,000 batters took under 100 MB of memory when it was measured by hand,
 and a squad's availability took about 3 ms. A page of a squad's violations took about 2 ms. A page of the
 officials' took about 0.25 s, or 0.6 s with a new pitcher for every two batters and every outing a violation.
 That list reads every stored batter, so its time grows with each season that's kept.
+The largest adoption, which changes 1,000 batters, took 0.1 to 0.2 s.
