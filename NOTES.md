@@ -93,8 +93,6 @@
   past date's `available_on`. But a batter is no longer current once his suspended game has gone on.
 - A report is refused if its pitcher has never been on the fielding squad's roster, or its date isn't
   one of the game's or hasn't come yet. An official has to mend the roster or the schedule first.
-- An adoption is refused whole if a report of an account that it would change would be, or if her book would
-  end with more than 500 batters.
 - For an adoption, the other book has changed once any of its accounts has, even outside the `half`, and even
   if it was changed back. A ruling, or a report that's sent again, doesn't change it.
 - A player who has left a squad can still be charged in its games, so that late reports count.
