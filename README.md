@@ -188,62 +188,73 @@ that were upheld, until it's dismissed or holds again. No decision changes a cou
 
 ## What's proved, and what's tested
 
-**Proved,** for every input and whatever is stored:
+**Proved,** for every input and whatever is stored. Only the rules under "Who may write" cover whole routes.
+For the others, it's only tested that a route passes on what was sent, applies the rule and shows the answer.
+The proofs trust the store and the server library's sign-in, and don't rule out a request that fails with 500.
+
+*Counts and disputes*
 - A batter is charged at the highest count among the two reports and the ruling, leaving out counts
-  that are overruled. A ruling sets the count. No scorer's report takes it below the other book's
-  standing count or the ruling's.
-- A count that a report repeats is charged as before. A report that repeats them all keeps the batter's
-  status, and if it adds no entry for another pitcher or date, a voided batter stays void. A new or changed
-  count is charged at once, and is disputed if the ruling differs. A changed report that calls the batter
-  finished ends him.
+  that are overruled. A ruling sets the count. No scorer's report takes it below the ruling's, or below
+  a count in the other book that isn't overruled.
+- A count that's the same as in that side's last report is charged as before. If they all are, the batter
+  keeps his status, and a voided one stays void unless the report names another pitcher or date.
+- A new or changed count is charged at once, and is disputed if the ruling differs. A changed report that
+  calls the batter finished ends him.
 - A batter is `disputed` exactly when two of the books and the ruling differ on some pitcher's count for
   some date, with the ruling's count standing in for an overruled one. Otherwise he's `settled` if he has a
   ruling, `agreed` if he's in both books, and `one_sided` if not.
 - Repeating the last report, withdrawal or ruling leaves a batter as it was, and so does repeating a
   report that has just been overruled. Saving a batter changes no other.
-- Without the batter's current version, a report or a withdrawal is refused exactly when it takes
-  something back, and the batter is then unchanged. One that's accepted without it lowers nobody's
-  charge, and leaves a finished batter finished. That both routes make this check is only tested.
-- An adoption does to each batter of its game and `half` just what her report of the other book's account, or
-  her withdrawal, would. A batter whose accounts were the same keeps his version, and no other batter changes.
-  No pitcher is charged less than a ruling. A batter with no ruling and nothing overruled ends up `agreed` or
-  gone, and is charged what the other book has.
-- An adoption is refused as empty or stale exactly when the other book has nothing to copy, or there's something
-  to change and its version doesn't allow that. It has to name the other book's present version, and nothing may
-  be taken back from a batter whose version is later than it. No such batter's charge is lowered, and he stays
-  finished if he was. Which code a refusal has, and that later changes get later versions, are only tested.
+- A report or a withdrawal that takes something back needs the batter's current version, and changes nothing
+  without it. Other reports need none. A report that's accepted without it lowers nobody's charge, and leaves
+  a finished batter finished.
+
+*Adoptions*
+- An adoption does to each batter of its game and `half` just what her own report of the other book's account,
+  or her withdrawal, would. A batter whose accounts were the same keeps his version, and no other batter changes.
+- An adopted batter who has never had a ruling ends up `agreed` or gone, and is charged what the other book has.
+  One with a ruling is never charged less than it. He can be charged more, even by a count that it overruled.
+- An adoption is refused if the other book has nothing to copy. One that would change something is refused if
+  the other book has changed since its version, or if it would take something back from a batter who has
+  changed since. Nothing else makes it empty or stale. That it's otherwise accepted, and which code a refusal
+  has, are only tested.
+- A late adoption never lowers the charge for a batter who has changed since its version, or makes him unfinished.
+
+  In these last two, "changed since" goes by versions. It's only tested that a scoresheet's version is written
+  and read back rightly, and that a batter who changes gets a later one.
+
+*Availability*
 - A player's count for a date is what he's charged on that date for every stored batter, in any game,
   inning or squad. It's judged by the limits in force on that date, at the level of each squad that he
   threw a pitch for.
 - He's cleared exactly when it's not a rest day and his count is under every limit that applies.
-  Given two lists of outings under the same limits, the one with higher counts never clears someone
-  whom the other wouldn't.
+  Under the same limits, higher counts never clear someone whom lower ones wouldn't.
 - He gets `finish_batter` exactly when he's at the limit, isn't resting, and began the current batter
-  under it, for the squad that asks. That's the last batter, in playing order, of his last game of the
-  date, if neither the ruling nor what stands of a report says that it's over for him, and neither
-  squad has a batter on that date in a game that last began or resumed at the same time or later. The
-  order of games is the schedule's.
-- Throwing the number that's shown before more rest adds no rest day, and one more does, or goes over
-  the limit.
-- He's cleared on `available_on`, unless he has pitches after the date that was asked about. He's not
-  cleared on any date from that one until then.
+  under it, for the squad that asks. The current batter is the last one, in playing order, of his last game
+  of the date, going by the schedule. There's none once the ruling, or a report that isn't overruled, says that
+  he's done with that batter. Nor is there once either squad has a batter on that date in another game that
+  last began or resumed at the same time or later.
+- If he's cleared, throwing `pitches_before_more_rest` for that squad adds no rest day. One more pitch does, or
+  goes over the limit.
+- He's cleared on `available_on`, unless he has pitches after the date that was asked about. He isn't cleared
+  on any earlier date, back to the one that was asked about.
+
+*Violations*
 - Given the dates on which a player pitched, each kind of violation is found on one exactly when it holds,
   with the right `evidence`, `pitches` and `daily_limit`, and the right dates in `rest_from`.
-- A violation that's confirmed still holds, and is still confirmed, after any change to a `disputed` or
-  `one_sided` batter, and after any new batter.
-- A violation whose latest decision is `upheld` is always among its player's.
+- A confirmed violation stays confirmed after any new batter, and after any change to a `disputed` or
+  `one_sided` one. A change to an `agreed` or `settled` batter can undo it, even if just one scorer makes it.
+- A violation whose latest decision is `upheld` is always found for its player, even once it no longer holds.
 - A violation is `upheld` or `dismissed` exactly when that's its latest decision, and that was saved with the
   present facts. A decision on a listed violation is accepted exactly when it has the current version or
-  repeats the one in force, and doesn't uphold what isn't confirmed. No route removes a decision.
-- No route lets anyone but an official change limits, squads, staff, players, rosters, games, rulings
-  or decisions, or anyone but a team's own scorers change the accounts in its book. This trusts the server
-  library's sign-in and store.
-- No route overrules a count except for an official, on a batter who then has a ruling. None makes an
-  overruled count stand again unless its scorer changes that count, or withdraws the report.
+  repeats the one in force, and doesn't uphold what isn't confirmed.
 
-The proofs about availability run from the stored rows to one player's answer, given the asking squad's
-limits. They and those about violations trust the store's lookups and indexes, and are about calls that
-return: they don't rule out a request that fails with 500.
+*Who may write*
+- No route lets anyone but an official change limits, squads, staff, players, rosters, games, rulings
+  or decisions, or anyone but a team's own scorers change the accounts in its book. None removes a decision.
+- Only an official can overrule a count, and the batter then has a ruling. The count stays overruled in that
+  book until its scorer changes it or withdraws the report. If the other scorer changes her own count to
+  the same number, as an adoption can, hers is charged.
 
 **Checked at every write:** pitches belong to a game's dates and to the squad in the field, a game
 keeps the squads and dates of its pitches, a book stays within its quota, and a book gets a later version
@@ -261,8 +272,9 @@ whenever one of its accounts changes.
 - The lists of violations, with their order, pages and filters, and a `lapsed` one's facts. That a decision is
   saved on the violation that it names and changes no availability, and that a `version`, which is a hash,
   changes with the facts and the decision.
-- That a scoresheet carries its books' present versions, so that a scorer adopts only accounts that were on it.
-  Adoptions of any lateness are compared with the plain model.
+- That a scorer who read the whole scoresheet adopts only accounts that were on it. **That isn't so if she read
+  it with `?unsettled=true`:** she then also adopts accounts that it left out (see REVIEWS.md). Adoptions of any
+  lateness are compared with the plain model.
 - The list of disputes, the scoresheet's totals and overruled entries, the replies' JSON, who may read
   what, and who may list and appoint officials.
 - That a new password or a new chief ends the right tokens, and that a start which names a chief leaves
