@@ -60,3 +60,55 @@ adoptions.
    batter of 5 in that place. She gets 200, but Al stays at 28 and is `cleared` on 7 April, and that batter
    isn't among the disputes.
 7. **Changing a password doesn't end the token that was used for it,** so a thief's copy of it still works.
+
+## 8 January 2027, a second look, at deb43d1
+
+The code hasn't changed since the review above, so its bug and gaps stand. This one looked where that one didn't,
+on the built server:
+- `finish_batter`, histories and violations against what really happened on the field, over 27,000 pitches that
+  were sent one by one. There were relievers, doubleheaders, suspensions in the middle of a batter, players at two
+  levels, and one scorer who lagged. Nobody was wrongly cleared or let finish, and no violation was missed.
+- Data from the builds at 4ad37b2 and 34a934a. It opens unchanged, and those builds refuse the newer data.
+- Misspelt and far-off time zones, and starts with a respelt, empty, taken or former `ADMIN_NAME`, or a bad password.
+- 80 dismissals of a scorer or an official who was writing, a stop while busy, and a data file that can't grow.
+- Idempotency keys across a new login, a new password, a kill and a dismissal. One scorer's thousands of keyed
+  adoptions, with 280 KB replies and 512 MB of memory, didn't shut out another.
+- Moving a game's pitches to another date, odd values of `half`, and a coach's list among 1,500 squads.
+
+The cases below are written as those above are. Both books have each batter unless it says otherwise.
+
+### Bug: a book that's merely behind stops a pitcher from finishing his batter
+
+It's rare, and it errs on the safe side.
+
+**Input.** Al throws 54 and 54 in a game at 10:00. In a game at 16:00, both books have an unfinished 2 by Cy at
+`top-1-1-1`. Al relieves him, and home reports Cy 2 and Al 2, unfinished. Away hasn't sent anything more yet.
+
+**Right answer.** `finish_batter`, with 110. He began that batter at 108, and SPEC.md lets him finish. README.md
+ends the batter only once a report or the ruling "says that he's done", and away's doesn't. NOTES.md says that one
+scorer's word counts in full before the other reports.
+
+**What it did.** `at_limit`, until away caught up. With no report from away at all, it gave `finish_batter`.
+
+The same happens when the 16:00 game is resumed from 4 April, and the earlier 2 are Al's own on that date. And if
+an official has ruled on the earlier 2, leaving the batter unfinished, he stays `at_limit` even once both books have
+Al's new pitches.
+
+### More gaps that could hurt, for the owner to decide
+
+Each happened when it was tried. README.md or NOTES.md names the last three, but not the first.
+
+8. **Batting out of order can hide a violation, or confirm a false one.** The slots are taken for the order of
+   play. Al throws 55 and 50, and then the fourth slot bats before the third. With 5 and then 4, he began a batter
+   at 110 and nothing is listed, against rule 12. With 2 and then 6, he began his last at 107 and has a `confirmed`
+   `over_limit`. Scorers could avoid it by numbering batters as they came up, but nothing tells them to.
+9. **An official's slip in the schedule can give `finish_batter` wrongly.** Al has 55, 54 and an unfinished 3 at
+   10:00, and the game is suspended. If its 17:00 session is added at once, he still has `finish_batter` while Oak
+   plays another game at 13:00. Moving a session is worse. Al has 50, 50 and an unfinished 5 at 10:00, and then 5
+   and 3 in a game at 13:00. The first game's time is changed to 17:00, so he goes from `at_limit` to
+   `finish_batter`, and his `confirmed` `over_limit`, which nobody had yet upheld, leaves the list.
+10. **A batter whom both books call finished can stay open.** After 55 and 54, home has 3 and away has 4, and the
+    ruling is an unfinished 3. Both scorers send their finished reports again and get 200. Al keeps `finish_batter`.
+11. **One report in a game with the wrong squads fixes them for good, if it's voided.** Even after the scorer has
+    withdrawn it, swapping home and away gets 409 `has_pitches`. The official has to make another game, and the
+    wrong one stays in both squads' lists.
