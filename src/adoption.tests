@@ -95,6 +95,36 @@ test "a half limits the copy, in every inning" with scenarios {
   })
 }
 
+test "with no half, one that only she has kept is left alone" with scenarios {
+  with_server(() => {
+    it = league_with_books([5], [6])
+    kept = it.away("bottom-1-1-1", threw("cy", 80, april_6)).text_at("version")
+    expect it.adopt(:away).text_at("batters.1.version") == kept
+    expect summary(it) == "agreed one_sided al 5 cy 80"
+    next_day = it.chief.get("/squads/elm/availability?date={april_7}")
+    expect next_day.text_at("players.0.status") == "resting"
+    expect next_day.text_at("players.0.available_on") == "2026-04-10"
+
+    _ = it.adopt(:home)
+    expect summary(it) == "agreed agreed al 5 cy 80"
+  })
+}
+
+test "a half in the URL is refused" with scenarios {
+  with_server(() => {
+    it = league_with_books([5], [6])
+    _ = it.away("bottom-1-1-1", threw("cy", 80, april_6))
+    query = each("half=top", "half=middle", "half=", "half", "half=top&half=bottom", "x=1&half=top")
+    body = json.object().put("version", it.sheet_version())
+    reply = it.elm_scorer.post(
+      "/games/opener/books/away/adopt?{query}",
+      if each(false, true) { body.put("half", "top").finish() } else { body.finish() },
+    )
+
+    expect reply.status() == 400 and summary(it) == "disputed one_sided al 6 cy 80"
+  })
+}
+
 test "a version is stale once the other book has another batter" with scenarios {
   with_server(() => {
     it = league_with_books([4], [6])
