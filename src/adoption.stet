@@ -58,6 +58,13 @@ fn copy_book(edit state: State, edit tx: Tx, id: Str, game: Game, side: Side, ad
     }
   }
 
+  // However it's asked for, it never leaves her with nothing of a half that she had kept.
+  claim if succeeds {
+    every is_bottom: Bool {
+      if has_kept(old state, id, side, is_bottom) { has_kept(state, id, side, is_bottom) }
+    }
+  }
+
   // The harm that a late adoption must never do.
   claim if succeeds {
     every cell: Cell, pitcher: Text, date: Date {
@@ -211,6 +218,12 @@ spec fn allows(state: State, game: Str, cell: Cell, side: Side, adoption: Adopti
     and is_same_book
     and (entry.version <= seen.latest
       or not entry.batter.loses_by(side, entry.batter.report_against(side)?.account))
+}
+
+spec fn has_kept(state: State, game: Str, side: Side, is_bottom: Bool) -> Bool {
+  any cell: Cell {
+    cell.is_bottom == is_bottom and stored(state, game, cell).report_of(side) is not none
+  }
 }
 
 spec fn has_changed_since(state: State, game: Str, cell: Cell, adoption: Adoption) -> Bool {
