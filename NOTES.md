@@ -40,6 +40,7 @@
     count and nobody's availability.
 17. An adoption is saved whole or not at all, even in a crash.
 18. A scorer never adopts an account that wasn't on the scoresheet that she saw.
+19. An adoption never leaves her book with nothing of a half that it had.
 
 ## Other rules
 

@@ -127,13 +127,15 @@ gets 409 `needs_version`, with any other 409 `stale_version`, and nothing change
 accepted whatever version they have.
 
 **An adoption** gives her the other book's account of each batter, and withdraws her reports of batters that
-it doesn't have. An optional `half`, `top` or `bottom`, limits that to those batters, in every inning. It's
-a copy made once, and a batter whose account was already the same keeps his `version`. Send the `version` of
-the scoresheet that she saw. The first of these that applies is the answer, and a refusal changes nothing:
+it doesn't have. An optional `half`, `top` or `bottom`, limits that to those batters, in every inning. It goes
+in the body, and gets 400 in the URL. With no `half`, one in which the other book has no batters to copy is left
+alone. It's a copy made once, and a batter whose account was already the same keeps his `version`. Send the
+`version` of the scoresheet that she saw. The first of these that applies is the answer, and a refusal changes
+nothing:
 
 | If | She gets |
 |-|-|
-| The other book has no batters to copy | 409 `empty_book` |
+| The other book has no batters to copy in her `half`, or in either if she gave none | 409 `empty_book` |
 | There's nothing to change | 200, whatever the version |
 | The other book has changed since that version | 409 `stale_version` |
 | It would take something back from a batter who has changed since, by her own book or a ruling | 409 `stale_version` |

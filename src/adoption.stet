@@ -21,20 +21,29 @@ pub fn add_routes(edit router: http.Router<Text>) {
 
 type Half = top | bottom
 
+fn half_of(cell: Cell) -> Half {
+  if cell.is_bottom { :bottom } else { :top }
+}
+
 // `version` is that of the scoresheet as the scorer saw it.
 data Adoption is Json { version: Text, half: Half? }
 
-fn Adoption.covers(self, cell: Cell) -> Bool {
-  @half is none or (@half == :bottom) == cell.is_bottom
-}
+// Unknown names in a URL are ignored, and ignoring this one would copy more than she asked for.
+// It's none only if it's left out, and not if it's empty.
+data InUrl is http.Query { half: Text?? }
 
 fn adopt(
   caller: SignedIn<Text>,
   request: Request,
   game: Id,
   side: Side,
+  in_url: InUrl,
   adoption: Adoption,
 ) -> Response {
+  if in_url.half is not none {
+    fail error.bad_request("half goes in the body, and not in the URL")
+  }
+
   database.write(request, caller, (state, tx) => {
     found = access.writer_for(tx).game_to_score(state, game, side)
     copy_book(edit state, edit tx, game, found, side, adoption)
@@ -50,7 +59,7 @@ fn copy_book(edit state: State, edit tx: Tx, id: Str, game: Game, side: Side, ad
 
   claim if succeeds {
     every other: Text, cell: Cell {
-      if other == id and is_to_change(old state, id, cell, adoption) {
+      if other == id and is_to_change(old state, id, cell, side, adoption) {
         stored(state, other, cell) == stored(old state, other, cell).adopted_by(side)
       } else {
         state.batters.row((other, cell)) == (old state).batters.row((other, cell))
@@ -114,25 +123,31 @@ fn batters_to_change(
   claim fails == (is_empty(state, game, side, adoption) or is_stale(state, game, side, adoption))
   claim if succeeds {
     every it in result {
-      state.batters.row((game, it.0)) == it.1 and is_to_change(state, game, it.0, adoption)
+      state.batters.row((game, it.0)) == it.1 and is_to_change(state, game, it.0, side, adoption)
     }
   }
 
   claim if succeeds {
     every cell: Cell {
-      if is_to_change(state, game, cell, adoption) {
+      if is_to_change(state, game, cell, side, adoption) {
         any it in result { it.0 == cell }
       }
     }
   }
 
-  covered = batters_of(state, game).filter(((cell, _)) => adoption.covers(cell))
-  if covered.all(((_, entry)) => entry.batter.account_of(side.other()) is none) {
+  batters = batters_of(state, game)
+  halves = Half.all.filter(half => {
+    (adoption.half is none or adoption.half == half) and batters.any(((cell, entry)) => {
+      half_of(cell) == half and entry.batter.account_of(side.other()) is not none
+    })
+  })
+
+  if halves.is_empty() {
     fail error.conflict("the other book has no batters to copy", code: "empty_book")
   }
 
-  changes = covered.filter(((_, entry)) => {
-    entry.batter.account_of(:home) != entry.batter.account_of(:away)
+  changes = batters.filter(((cell, entry)) => {
+    halves.has(half_of(cell)) and entry.batter.account_of(:home) != entry.batter.account_of(:away)
   })
 
   // A repeat has the version from before it, and changes nothing.
@@ -149,7 +164,7 @@ fn batters_to_change(
   })
 
   prove every it in changes {
-    state.batters.row((game, it.0)) == it.1 and is_to_change(state, game, it.0, adoption)
+    state.batters.row((game, it.0)) == it.1 and is_to_change(state, game, it.0, side, adoption)
   }
 
   prove every it in changes {
@@ -179,7 +194,7 @@ fn stale_version() -> error.Error {
 
 // ## The rules as the claims state them
 
-spec fn is_covered(cell: Cell, adoption: Adoption) -> Bool {
+spec fn is_asked_for(cell: Cell, adoption: Adoption) -> Bool {
   match adoption.half {
     none => true
     some(:top) => not cell.is_bottom
@@ -187,20 +202,29 @@ spec fn is_covered(cell: Cell, adoption: Adoption) -> Bool {
   }
 }
 
-spec fn is_to_change(state: State, game: Str, cell: Cell, adoption: Adoption) -> Bool {
+spec fn has_batter_to_copy(state: State, game: Str, side: Side, is_bottom: Bool) -> Bool {
+  any cell: Cell {
+    cell.is_bottom == is_bottom and stored(state, game, cell).report_against(side) is not none
+  }
+}
+
+spec fn is_to_change(state: State, game: Str, cell: Cell, side: Side, adoption: Adoption) -> Bool {
   batter = stored(state, game, cell)
-  is_covered(cell, adoption) and batter.home?.account != batter.away?.account
+  is_asked_for(cell, adoption)
+    and has_batter_to_copy(state, game, side, cell.is_bottom)
+    and batter.home?.account != batter.away?.account
 }
 
 spec fn is_empty(state: State, game: Str, side: Side, adoption: Adoption) -> Bool {
   every cell: Cell {
-    if is_covered(cell, adoption) { stored(state, game, cell).report_against(side) is none }
+    if is_asked_for(cell, adoption) { stored(state, game, cell).report_against(side) is none }
   }
 }
 
 spec fn is_stale(state: State, game: Str, side: Side, adoption: Adoption) -> Bool {
   any cell: Cell {
-    is_to_change(state, game, cell, adoption) and not allows(state, game, cell, side, adoption)
+    is_to_change(state, game, cell, side, adoption)
+      and not allows(state, game, cell, side, adoption)
   }
 }
 

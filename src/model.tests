@@ -320,10 +320,17 @@ pub fn Season.adopt(
   since: [Season],
 ) -> Text? {
   other: Author = if author is :home { :away } else { :home }
-  copies = Place.all
-    .filter(place => is_top is none or is_top == place.is_home_pitching)
-    .map(place => (place, Voice { author, said: @line(contest, place).book(other).said }))
-  if copies.all(((_, voice)) => voice.said is none) { return "empty_book" }
+  var copies = List<(Place, Voice)>()
+  for in_top in [true, false] {
+    half = Place.all
+      .filter(place => place.is_home_pitching == in_top)
+      .map(place => (place, Voice { author, said: @line(contest, place).book(other).said }))
+    if (is_top else in_top) == in_top and half.any(((_, voice)) => voice.said is not none) {
+      copies.append(half)
+    }
+  }
+
+  if copies.is_empty() { return "empty_book" }
   if copies.all(((place, voice)) => @line(contest, place).book(author) == voice) { return none }
 
   for earlier in since {
