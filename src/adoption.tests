@@ -207,6 +207,25 @@ test "whether a batter is finished is copied too" with scenarios {
   })
 }
 
+test "the list of unsettled batters has no version, so she reads the whole scoresheet to adopt"
+    with scenarios {
+  with_server(() => {
+    it = league_with_books([55, 54], [55, 53, 3])
+    _ = it.home("top-1-1-3", threw("al", 3, april_6, finished: false))
+    expect it.al_on(april_6) == "at_limit 112"
+    unsettled = it.elm_scorer.get("/games/opener/batters?unsettled=true")
+    expect unsettled.int_at("batters.size") == 1
+    expect unsettled.text_at("batters.0.version") == scenes.version_of(it.coach, "top-1-1-2")
+    expect json.parse(unsettled.body).root().entries().map(field => copy field.name)
+      == ["pitchers", "batters"]
+
+    of_batter = unsettled.text_at("batters.0.version")
+    expect is_refused(it, of_batter, "stale_version")
+    _ = it.adopt(:away)
+    expect it.al_on(april_6) == "finish_batter 112"
+  })
+}
+
 test "only a team's own scorer adopts, and only with a request that makes sense" with scenarios {
   with_server(() => {
     it = league_with_books([4], [6])
