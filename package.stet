@@ -6,3 +6,5 @@ limits src/main.stet
   may read $BACKUP_SENT, /etc/localtime, /usr/share/zoneinfo
   // `including` lets an operator link a subfolder to another disk, which they name in MORE_DATA.
   may edit ($DATA or data) including $MORE_DATA
+  // A scoresheet's version is only given out beside every account that it stands for.
+  only src/scoresheet may use src/sheet_version.SheetVersion.of

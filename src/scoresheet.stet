@@ -78,12 +78,23 @@ fn in_book(batter: Batter, side: Side, pitcher: Str, date: Date) -> Int {
 }
 
 pub data Scoresheet is Json {
-  version: SheetVersion,
+  version: SheetVersion?,
   pitchers: List<PitcherTotal>,
   batters: List<BatterView>,
 }
 
 pub fn sheet_of(state: State, game: Str, only_unsettled: Bool = false) -> Scoresheet {
+  // A version lets a scorer adopt any of the game's accounts, so it comes only with all of them.
+  claim result.version is none or every cell: Cell {
+    if state.batters.row((game, cell)) is some(entry) {
+      any line in result.batters {
+        line.batter == cell
+          and line.home?.account == entry.batter.home?.account
+          and line.away?.account == entry.batter.away?.account
+      }
+    }
+  }
+
   rows = state.batters.all().under(game).to_list()
   Scoresheet {
     version: SheetVersion.of(state, game),
