@@ -11,8 +11,6 @@
   would. The ruling stays, and the pitcher is never charged less (rule 2). A count that the adoption changes
   stands, even if it's overruled in the other book, and reopens the dispute if the ruling differs (rule 10).
   So such a batter can be left `disputed`, even one who was voided, though the ticket says that none is.
-- **Does a scoresheet that's read with `?unsettled=true` have the same `version`?** Yes, and it stands for
-  the whole scoresheet. So an adoption with it also copies the accounts of batters whom that list left out.
 
 ## Rules that must always hold
 

@@ -85,7 +85,7 @@ they can. Lists marked † come in pages: pass a page's `next` as `?cursor=`, an
 | `PUT /games/:game` | officials | `{home, away, sessions: [{date, time}]}`. To resume a suspended game, send it again with another session, even on the same date |
 | `GET /games/:game` | both staffs | The game and both rosters |
 | `PUT`, `DELETE /games/:game/batters/:batter/reports/:side` | that side's scorers | An account of the batter. The side is `home` or `away`. Taking anything back needs a `version` |
-| `GET /games/:game/batters?unsettled=` | both staffs | Both books side by side, each pitcher's totals, and the scoresheet's `version` |
+| `GET /games/:game/batters?unsettled=` | both staffs | Both books side by side, each pitcher's totals, and the scoresheet's `version`. `unsettled=true` lists only `disputed` and `one_sided` batters, and has no `version` but theirs |
 | `POST /games/:game/books/:side/adopt` | that side's scorers | `{version, half}` makes that book a copy of the other, and gives the whole scoresheet |
 | `GET /disputes` † | officials | Every batter that's `disputed` or `one_sided` |
 | `PUT /games/:game/batters/:batter/ruling` | officials | `{version, account, note}`, with the `version` that the official saw |
@@ -130,7 +130,7 @@ accepted whatever version they have.
 it doesn't have. An optional `half`, `top` or `bottom`, limits that to those batters, in every inning. It goes
 in the body, and gets 400 in the URL. With no `half`, one in which the other book has no batters to copy is left
 alone. It's a copy made once, and a batter whose account was already the same keeps his `version`. Send the
-`version` of the scoresheet that she saw. The first of these that applies is the answer, and a refusal changes
+`version` of the whole scoresheet that she saw. The first of these that applies is the answer, and a refusal changes
 nothing:
 
 | If | She gets |
@@ -274,9 +274,8 @@ whenever one of its accounts changes.
 - The lists of violations, with their order, pages and filters, and a `lapsed` one's facts. That a decision is
   saved on the violation that it names and changes no availability, and that a `version`, which is a hash,
   changes with the facts and the decision.
-- That a scorer who read the whole scoresheet adopts only accounts that were on it. **That isn't so if she read
-  it with `?unsettled=true`:** she then also adopts accounts that it left out (see REVIEWS.md). Adoptions of any
-  lateness are compared with the plain model.
+- That a scorer adopts only accounts that were on the scoresheet that she saw. Adoptions of any lateness are
+  compared with the plain model.
 - The list of disputes, the scoresheet's totals and overruled entries, the replies' JSON, who may read
   what, and who may list and appoint officials.
 - That a new password or a new chief ends the right tokens, and that a start which names a chief leaves

@@ -97,7 +97,7 @@ pub fn sheet_of(state: State, game: Str, only_unsettled: Bool = false) -> Scores
 
   rows = state.batters.all().under(game).to_list()
   Scoresheet {
-    version: SheetVersion.of(state, game),
+    version: if only_unsettled { none } else { SheetVersion.of(state, game) },
     pitchers: totals(rows.map(((_, entry)) => entry.batter)),
     batters: rows.filter_map((((_, cell), entry)) => {
       if only_unsettled and not entry.batter.needs_ruling() { return none }

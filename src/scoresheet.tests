@@ -101,6 +101,6 @@ test "the scoresheet's version is new after each change to it, and only then" wi
     scenarios.power_loss()
     scenarios.start([])
     expect it.sheet_version() == last
-    expect it.coach.get("/games/opener/batters?unsettled=true").text_at("version") == last
+    expect it.coach.get("/games/opener/batters?unsettled=false").text_at("version") == last
   })
 }
