@@ -300,6 +300,63 @@ fn rule(it: League, cell: Str, account: Str) {
   expect rule_on(it.chief, cell, version, account).status() == 200
 }
 
+test "a batter with a ruling is left alone, even if it came after she read the scoresheet"
+    with scenarios {
+  with_server(() => {
+    it = league_with_books([20, 7, 4], [20, 5, 3])
+    before_ruling = it.sheet_version()
+    rule(it, "top-1-1-2", threw("al", 6, april_6))
+    ruled = it.coach.get("/games/opener/batters").json_at("batters.1")
+    seen = each(before_ruling, it.sheet_version())
+    reply = send_adoption(it.elm_scorer, "away", seen)
+    expect reply.status() == 200 and summary(it) == "agreed settled agreed al 30"
+    expect reply.json_at("batters.1") == ruled
+    expect reply.json_at("batters.1.away.account") == threw("al", 5, april_6)
+    expect reply.json_at("batters.1.away.overruled") == "true"
+
+    if each(false, true) {
+      scenarios.power_loss()
+      scenarios.start([])
+    }
+
+    expect it.al_on(april_6) == "cleared 30" and it.al_on(april_7) == "cleared 0"
+    again = send_adoption(it.elm_scorer, "away", seen)
+    expect again.status() == 200 and again.body == reply.body
+  })
+}
+
+test "a voided batter stays void, and isn't one to copy" with scenarios {
+  with_server(() => {
+    it = league_with_books([28, 5], [27])
+    _ = it.home("bottom-1-1-1", threw("cy", 3, april_6))
+    _ = it.away("bottom-1-1-2", threw("cy", 80, april_6))
+    for cell in ["top-1-1-2", "bottom-1-1-1"] { rule(it, cell, scenes.account([], true)) }
+    expect is_refused(it, it.sheet_version(), "empty_book", "bottom")
+
+    lines = json.parse(it.adopt(:away).body)
+    expect summary(it) == "agreed settled settled one_sided al 28 cy 80"
+    for at in 1..=2 {
+      expect lines.at("batters").item(at).at("away").at("overruled").opt_bool() is none
+    }
+
+    rule(it, "top-1-1-1", threw("al", 28, april_6))
+    expect is_refused(it, it.sheet_version(), "empty_book")
+  })
+}
+
+test "a batter who's disputed since his ruling is left for her to correct by hand" with scenarios {
+  with_server(() => {
+    it = league_with_books([24, 7], [24, 5])
+    rule(it, "top-1-1-2", threw("al", 6, april_6))
+    version = it.away("top-1-1-2", threw("al", 8, april_6)).text_at("version")
+    before = sheet(it)
+    expect it.adopt(:away).body == before and summary(it) == "agreed disputed al 32"
+
+    _ = it.away("top-1-1-2", scenes.with_version(threw("al", 6, april_6), version))
+    expect summary(it) == "agreed settled al 30"
+  })
+}
+
 test "a ruling outlasts an adoption, and hides no count that it changes" with scenarios {
   with_server(() => {
     (home, away, expected) = each<(List<Int>, List<Int>, Str)>(
