@@ -67,6 +67,15 @@ fn copy_book(edit state: State, edit tx: Tx, id: Str, game: Game, side: Side, ad
     }
   }
 
+  // An official's work is never undone, even in part.
+  claim if succeeds {
+    every cell: Cell {
+      if stored(old state, id, cell).ruling is not none {
+        state.batters.row((id, cell)) == (old state).batters.row((id, cell))
+      }
+    }
+  }
+
   // However it's asked for, it never leaves her with nothing of a half that she had kept.
   claim if succeeds {
     every is_bottom: Bool {
