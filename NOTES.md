@@ -2,15 +2,7 @@
 
 ## Open questions about the spec
 
-- **What if her own book has changed since the `version` of her adoption?** The ticket makes only the other
-  book's changes stale. But then a late adoption, or a repeat of one, would withdraw or lower what she has
-  reported since, against rules 7 and 9. So it also gets 409 `stale_version` if it would take something back
-  from a batter who has changed since that version, by her book or by a ruling. Other changes to her book
-  don't matter.
-- **What does an adoption do to a batter who has a ruling?** Just what reporting the other book's account
-  would. The ruling stays, and the pitcher is never charged less (rule 2). A count that the adoption changes
-  stands, even if it's overruled in the other book, and reopens the dispute if the ruling differs (rule 10).
-  So such a batter can be left `disputed`, even one who was voided, though the ticket says that none is.
+There are none.
 
 ## Rules that must always hold
 
@@ -39,6 +31,7 @@
 17. An adoption is saved whole or not at all, even in a crash.
 18. A scorer never adopts an account that wasn't on the scoresheet that she saw.
 19. An adoption never leaves her book with nothing of a half that it had.
+20. An adoption never changes a batter who has a ruling.
 
 ## Other rules
 
@@ -92,8 +85,11 @@
   past date's `available_on`. But a batter is no longer current once his suspended game has gone on.
 - A report is refused if its pitcher has never been on the fielding squad's roster, or its date isn't
   one of the game's or hasn't come yet. An official has to mend the roster or the schedule first.
-- For an adoption, the other book has changed once any of its accounts has, even outside the `half`, and even
-  if it was changed back. A ruling, or a report that's sent again, doesn't change it.
+- For an adoption, the other book has changed once any of its accounts has, even outside the `half` or for a
+  batter with a ruling, and even if it was changed back. A ruling, or a report that's sent again, doesn't change it.
+- An adoption is stale if it would take back what she has reported since its version. That's anything of a batter
+  whose report she has changed since. Other changes to her book don't matter.
+- A repeat of an adoption gets `empty_book` if every batter that it copied has since had a ruling.
 - A player who has left a squad can still be charged in its games, so that late reports count.
 - A game can only be scheduled once both squads' levels have limits. A squad's level is fixed once it
   has a game, and a game's squads are fixed once it has a batter.

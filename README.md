@@ -138,13 +138,12 @@ nothing:
 | The other book has no batters to copy in her `half`, or in either if she gave none | 409 `empty_book` |
 | There's nothing to change | 200, whatever the version |
 | The other book has changed since that version | 409 `stale_version` |
-| It would take something back from a batter who has changed since, by her own book or a ruling | 409 `stale_version` |
+| It would take something back from a batter whose report she has changed since | 409 `stale_version` |
 | A report of one of the accounts would be refused, or her book would have over 500 batters | That 409 |
 
-Each account is saved as her own report would be. So a batter with no ruling ends up `agreed` or gone. **A ruling
-stays, and a count that she adopts reopens its dispute if it differs from the ruling,** even if that count is
-overruled in the other book. It's charged if it's higher. To keep a voided batter void, the other scorer should
-withdraw him first.
+Each account is saved as her own report would be, so its batter ends up `agreed` or gone. **A batter who has a
+ruling is left alone,** even if he's `disputed`, or was ruled on after she read the scoresheet. His reports and
+`version` stay as they are, and he isn't a batter to copy. She can still report or withdraw him by hand.
 
 **A write that gets no answer** can be sent again, and counts once. A withdrawal that had already been
 saved then gets 404. However late a repeat comes, it can't lower a count or reopen a finished batter.
@@ -212,10 +211,12 @@ The proofs trust the store and the server library's sign-in, and don't rule out 
   a finished batter finished.
 
 *Adoptions*
-- An adoption does to each batter of its game and `half` just what her own report of the other book's account,
-  or her withdrawal, would. A batter whose accounts were the same keeps his version, and no other batter changes.
-- An adopted batter who has never had a ruling ends up `agreed` or gone, and is charged what the other book has.
-  One with a ruling is never charged less than it. He can be charged more, even by a count that it overruled.
+- In each half that it copies, an adoption does to each batter with no ruling just what her own report of the other
+  book's account, or her withdrawal, would. A batter whose accounts were the same keeps his version, and no other
+  batter changes. The halves are those that she asked for, in which the other book has a batter to copy.
+- An adopted batter ends up `agreed` or gone, and is charged what the other book has.
+- An adoption never changes a batter who has a ruling, or leaves her book with nothing of a half that it had.
+- A scoresheet that has a `version` shows both books' accounts of every batter in the game.
 - An adoption is refused if the other book has nothing to copy. One that would change something is refused if
   the other book has changed since its version, or if it would take something back from a batter who has
   changed since. Nothing else makes it empty or stale. That it's otherwise accepted, and which code a refusal
@@ -256,7 +257,7 @@ The proofs trust the store and the server library's sign-in, and don't rule out 
   or decisions, or anyone but a team's own scorers change the accounts in its book. None removes a decision.
 - Only an official can overrule a count, and the batter then has a ruling. The count stays overruled in that
   book until its scorer changes it or withdraws the report. If the other scorer changes her own count to
-  the same number, as an adoption can, hers is charged.
+  the same number, hers is charged.
 
 **Checked at every write:** pitches belong to a game's dates and to the squad in the field, a game
 keeps the squads and dates of its pitches, a book stays within its quota, and a book gets a later version

@@ -6,7 +6,7 @@ import server/http { Request, Response, SignedIn }
 import server/saved_state { Tx }
 import server/verbs { Verbs }
 import ./access
-import ./batter { Side, highest_count }
+import ./batter { Batter, Side, highest_count }
 import ./cell { Cell }
 import ./game { Game }
 import ./names { Id }
@@ -113,7 +113,7 @@ fn copy_book(edit state: State, edit tx: Tx, id: Str, game: Game, side: Side, ad
       }
     }
 
-    // An account that was overruled may have a date that the game has since lost.
+    // Its date may not have come yet, if the time zone has changed.
     if entry.batter.account_of(side.other()) is some(account) {
       scoring.check_account(state, game, cell, account, tx.now)
     }
@@ -144,7 +144,7 @@ fn batters_to_change(
     }
   }
 
-  batters = batters_of(state, game)
+  batters = batters_of(state, game).filter(((_, entry)) => entry.batter.ruling is none)
   halves = Half.all.filter(half => {
     (adoption.half is none or adoption.half == half) and batters.any(((cell, entry)) => {
       half_of(cell) == half and entry.batter.account_of(side.other()) is not none
@@ -211,9 +211,13 @@ spec fn is_asked_for(cell: Cell, adoption: Adoption) -> Bool {
   }
 }
 
+spec fn is_to_copy(batter: Batter, side: Side) -> Bool {
+  batter.ruling is none and batter.report_against(side) is not none
+}
+
 spec fn has_batter_to_copy(state: State, game: Str, side: Side, is_bottom: Bool) -> Bool {
   any cell: Cell {
-    cell.is_bottom == is_bottom and stored(state, game, cell).report_against(side) is not none
+    cell.is_bottom == is_bottom and is_to_copy(stored(state, game, cell), side)
   }
 }
 
@@ -221,12 +225,13 @@ spec fn is_to_change(state: State, game: Str, cell: Cell, side: Side, adoption: 
   batter = stored(state, game, cell)
   is_asked_for(cell, adoption)
     and has_batter_to_copy(state, game, side, cell.is_bottom)
+    and batter.ruling is none
     and batter.home?.account != batter.away?.account
 }
 
 spec fn is_empty(state: State, game: Str, side: Side, adoption: Adoption) -> Bool {
   every cell: Cell {
-    if is_asked_for(cell, adoption) { stored(state, game, cell).report_against(side) is none }
+    if is_asked_for(cell, adoption) { not is_to_copy(stored(state, game, cell), side) }
   }
 }
 

@@ -242,6 +242,17 @@ test "only a team's own scorer adopts, and only with a request that makes sense"
   })
 }
 
+test "an account that she couldn't report refuses the whole adoption" with scenarios {
+  with_server(() => {
+    it = league_with_books([4], [6])
+    it.host("opener", "oak", ["{april_6} 16:00", "2027-03-01 08:00"])
+    _ = it.home("top-1-1-2", threw("al", 3))
+    scenarios.kill()
+    scenarios.start(["TZ=HST10"])  // where it's still February
+    expect is_refused(it, it.sheet_version(), "future_date")
+  })
+}
+
 // ## Late adoptions
 
 test "a late adoption takes back nothing that she has reported since" with scenarios {
@@ -333,11 +344,9 @@ test "a voided batter stays void, and isn't one to copy" with scenarios {
     for cell in ["top-1-1-2", "bottom-1-1-1"] { rule(it, cell, scenes.account([], true)) }
     expect is_refused(it, it.sheet_version(), "empty_book", "bottom")
 
-    lines = json.parse(it.adopt(:away).body)
+    reply = it.adopt(:away)
     expect summary(it) == "agreed settled settled one_sided al 28 cy 80"
-    for at in 1..=2 {
-      expect lines.at("batters").item(at).at("away").at("overruled").opt_bool() is none
-    }
+    for at in 1..=2 { expect not reply.json_at("batters.{at}").contains(`"away"`) }
 
     rule(it, "top-1-1-1", threw("al", 28, april_6))
     expect is_refused(it, it.sheet_version(), "empty_book")
@@ -357,38 +366,37 @@ test "a batter who's disputed since his ruling is left for her to correct by han
   })
 }
 
-test "a ruling outlasts an adoption, and hides no count that it changes" with scenarios {
+test "a ruling outlasts an adoption, whatever the books have for its batter" with scenarios {
   with_server(() => {
-    (home, away, expected) = each<(List<Int>, List<Int>, Str)>(
-      ([1, 4], [1, 5], "agreed disputed al 7"),
-      ([1, 8], [1, 5], "agreed disputed al 9"),
-      ([1, 6], [1, 5], "agreed settled al 7"),
-      ([1, 8], [2, 8], "agreed settled al 7"),
-      ([1], [1, 8], "agreed settled al 7"),
+    (home, away) = each<(List<Int>, List<Int>)>(
+      ([1, 4], [1, 5]),
+      ([1, 8], [1, 5]),
+      ([1, 6], [1, 5]),
+      ([1, 8], [2, 8]),
+      ([1], [1, 8]),
     )
 
     it = league_with_books(home, away)
     rule(it, "top-1-1-2", threw("al", 6, april_6))
     reply = it.adopt(:away)
-    expect summary(it) == expected
-    expect reply.int_at("pitchers.0.away") == home.sum()
+    expect summary(it) == "agreed settled al 7"
+    expect reply.int_at("pitchers.0.away") == home[0] + away[1]
     expect reply.json_at("batters.1.ruling.account") == threw("al", 6, april_6)
   })
 }
 
-test "a ruling since that version matters only if the adoption takes something back from its batter"
-    with scenarios {
+test "a ruling makes no adoption stale" with scenarios {
   with_server(() => {
-    it = league_with_books([4, 5], [6, 5])
+    it = league_with_books([4, 5, 1], [6, 5, 2])
     seen = it.sheet_version()
-    if each("top-1-1-1", "top-1-1-2") == "top-1-1-1" {
-      rule(it, "top-1-1-1", threw("al", 5, april_6))
-      expect is_refused(it, seen, "stale_version")
-    } else {
-      rule(it, "top-1-1-2", threw("al", 3, april_6))
-      expect send_adoption(it.elm_scorer, "away", seen).status() == 200
-      expect summary(it) == "agreed settled al 7"
-    }
+    (cell, pitches, expected) = each(
+      ("top-1-1-1", 5, "settled agreed agreed al 11"),
+      ("top-1-1-2", 3, "agreed settled agreed al 8"),
+    )
+
+    rule(it, cell, threw("al", pitches, april_6))
+    expect send_adoption(it.elm_scorer, "away", seen).status() == 200
+    expect summary(it) == expected
   })
 }
 
@@ -398,11 +406,8 @@ test "an overruled account isn't copied if its date has left the schedule" with 
     _ = it.home("top-1-1-2", threw("al", 3, april_9))
     rule(it, "top-1-1-2", scenes.account([], true))
     it.host("opener", "oak", ["{april_6} 16:00"])
-    expect is_refused(it, it.sheet_version(), "no_session")
-
-    expect scenes.withdraw(it.oak_scorer, "top-1-1-2", "home").status() == 204
-    _ = it.adopt(:away)
-    expect summary(it) == "agreed settled al 4"
+    expect not it.adopt(:away).json_at("batters.1").contains(`"away"`)
+    expect summary(it) == "agreed settled al 4 al 0"
   })
 }
 

@@ -226,8 +226,8 @@ pub fn Batter.set_report(edit self, side: Side, account: Account?) {
   }
 }
 
-// Returns the batter once that side has copied the other book. It's just as if its scorer had sent
-// that account, so a ruling stays, and hides no count that changes.
+// Returns the batter once that side has copied the other book, just as if its scorer had sent that
+// account.
 pub fn Batter.adopted_by(take self, side: Side) -> Batter {
   claim result == after_report(old self, side, (old self).report_against(side)?.account)
   claim result.ruling == old @ruling
@@ -523,19 +523,16 @@ pub proof fn a_repeat_changes_nothing(
   claim after_report(after_ruling(sent, ruling), side, account) == after_ruling(sent, ruling)
 }
 
-// After an adoption both books have the other's account, and no ruling is lowered. If no official
-// has had a hand in the batter, he's agreed or gone, and charged just what that book has.
+// Once a batter is adopted, both books have the other's account. He's agreed or gone, and charged
+// just what that book has.
 pub proof fn an_adoption_ends_a_dispute(batter: Batter, side: Side, pitcher: Str, date: Date) {
+  require batter.ruling is none
+
   spec other = batter.report_against(side)
   spec after = batter.adopted_by(side)
   claim after.report_against(side) == other and after.home?.account == after.away?.account
-  claim after.ruling == batter.ruling
-  claim if batter.ruling is some(ruling) {
-    after.charged(pitcher, date) >= pitches_in(ruling.account, pitcher, date)
-  }
-
-  claim if batter.ruling is none
-      and not batter.any_report(it => it.overruled or it.still_overruled.size > 0) {
+  claim after.ruling is none
+  claim if not batter.any_report(it => it.overruled or it.still_overruled.size > 0) {
     after.charged(pitcher, date) == reported(other, pitcher, date)
       and if other is none { after == Batter {} } else { after.agreement() is :agreed }
   }

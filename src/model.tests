@@ -323,7 +323,7 @@ pub fn Season.adopt(
   var copies = List<(Place, Voice)>()
   for in_top in [true, false] {
     half = Place.all
-      .filter(place => place.is_home_pitching == in_top)
+      .filter(place => place.is_home_pitching == in_top and @line(contest, place).ruling() is none)
       .map(place => (place, Voice { author, said: @line(contest, place).book(other).said }))
     if (is_top else in_top) == in_top and half.any(((_, voice)) => voice.said is not none) {
       copies.append(half)

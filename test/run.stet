@@ -45,7 +45,7 @@ fn put(api: web.Client, path: Url, body: json.Whole) {
 fn march(day: Int) -> Text { "2024-03-{day.zero_pad(2)}" }
 
 // The chief also scores for both squads.
-fn set_up_game(api: web.Client, chief: Str, pitcher: Str) {
+fn set_up_games(api: web.Client, chief: Str, pitcher: Str) {
   put(
     api,
     "/levels/varsity/limits/2024-01-01",
@@ -59,7 +59,9 @@ fn set_up_game(api: web.Client, chief: Str, pitcher: Str) {
   put(api, "/players/{pitcher}", `{"name":"Iron Arm"}`)
   for squad in ["oak", "elm"] { put(api, "/squads/{squad}/roster/{pitcher}", "\{}") }
   sessions = List.filled_by(20, at => Start { date: march(at + 1), time: "16:00" })
-  put(api, "/games/marathon", json.encode(Game { home: "oak", away: "elm", sessions }))
+  for game in ["marathon", "rematch"] {
+    put(api, "/games/{game}", json.encode(Game { home: "oak", away: "elm", sessions }))
+  }
 }
 
 // Returns an account that spans as many dates as it can.
@@ -74,18 +76,18 @@ fn longest_account(pitcher: Str, first_day: Int, finished: Bool) -> Account {
 }
 
 // The books have no batter in common.
-fn fill_books(api: web.Client, account: Account) {
+fn fill_books(api: web.Client, game: Str, account: Account) {
   _ = tasks.map_index(2 * batters_in_book, 16, at => {
     side = if at % 2 == 0 { "home" } else { "away" }
     put(
       api,
-      "/games/marathon/batters/top-{1 + at / 20}-1-{1 + at % 20}/reports/{side}",
+      "/games/{game}/batters/top-{1 + at / 20}-1-{1 + at % 20}/reports/{side}",
       json.encode(account),
     )
   })
 
   one_more = web.Request { method: "PUT", body: :json(json.encode(account)) }
-  status = api.send("/games/marathon/batters/top-99-1-1/reports/home", one_more).status()
+  status = api.send("/games/{game}/batters/top-99-1-1/reports/home", one_more).status()
   if status != 409 { panic("a full book did not refuse another batter") }
 }
 
@@ -108,7 +110,7 @@ fn overrule_books(api: web.Client, pitcher: Str) {
     put(api, "/games/marathon/batters/{cell}/ruling", json.encode(Ruling { version, account }))
   })
 
-  fill_books(api, longest_account(pitcher, 1, finished: true))
+  fill_books(api, "marathon", longest_account(pitcher, 1, finished: true))
 }
 
 // Each of his dates is over the limit, and each but the first is a rest day.
@@ -136,34 +138,36 @@ fn uphold_violations(api: web.Client, pitcher: Str) {
   }
 }
 
-fn charges(api: web.Client) -> List<Int> {
-  sheet = read_back(api, "/games/marathon/batters")
+fn charges(api: web.Client, game: Str) -> List<Int> {
+  sheet = read_back(api, "/games/{game}/batters")
   sheet.at("pitchers").items().map(it => it.at("charged").int())
 }
 
 // Has away adopt the top halves of home's book, and returns the status.
-fn adopt(api: web.Client) -> u16? {
-  sheet = json.parse(api.get("/games/marathon/batters").body)
+fn adopt(api: web.Client, game: Str) -> u16? {
+  sheet = json.parse(api.get("/games/{game}/batters").body)
   body = json.encode(Adoption { version: sheet.at("version").text(), half: "top" })
   began = Clock.monotonic()
   reply =
-    api.send("/games/marathon/books/away/adopt", web.Request { method: "POST", body: :json(body) })
+    api.send("/games/{game}/books/away/adopt", web.Request { method: "POST", body: :json(body) })
   Console.print("an adoption in {Clock.monotonic() - began}")
   reply.status()
 }
 
 // Away trades a batter in the top for one in the bottom, which leaves no room to copy him back.
-fn adopt_into_full_book(api: web.Client, pitcher: Str) {
-  sheet = json.parse(api.get("/games/marathon/batters").body)
+fn adopt_into_full_book(api: web.Client, game: Str, pitcher: Str) {
+  sheet = json.parse(api.get("/games/{game}/batters").body)
   version = sheet.at("batters").item(0).at("version").text()
-  _ = api.request("/games/marathon/batters/top-1-1-1/reports/away?version={version}", web.Request {
+  _ = api.request("/games/{game}/batters/top-1-1-1/reports/away?version={version}", web.Request {
     method: "DELETE",
   })
 
   account = longest_account(pitcher, 1, finished: true)
-  put(api, "/games/marathon/batters/bottom-1-1-1/reports/away", json.encode(account))
-  before = charges(api)
-  if adopt(api) != 409 or charges(api) != before { panic("a full book did not refuse an adoption") }
+  put(api, "/games/{game}/batters/bottom-1-1-1/reports/away", json.encode(account))
+  before = charges(api, game)
+  if adopt(api, game) != 409 or charges(api, game) != before {
+    panic("a full book did not refuse an adoption")
+  }
 }
 
 fn main() {
@@ -172,8 +176,8 @@ fn main() {
   session = api.post_json<Session>("/login", json.encode(admin))
   api.auth = web.bearer_from_secret(copy session.token, url)
   pitcher = "a".repeat(64)
-  set_up_game(api, session.id, pitcher)
-  fill_books(api, longest_account(pitcher, 1, finished: false))
+  set_up_games(api, session.id, pitcher)
+  fill_books(api, "marathon", longest_account(pitcher, 1, finished: false))
 
   _ = exec.stop(server, :kill, 0s)
   server = start()
@@ -203,8 +207,8 @@ fn main() {
   }
 
   overrule_books(api, pitcher)
-  ruled = List.filled(throws_in_account, each_date)
-  if charges(api) != List.filled(throws_in_account, 0) + ruled { panic("a ruling was undone") }
+  ruled = List.filled(throws_in_account, 0) + List.filled(throws_in_account, each_date)
+  if charges(api, "marathon") != ruled { panic("a ruling was undone") }
 
   uphold_violations(api, pitcher)
   _ = exec.stop(server, :kill, 0s)
@@ -214,14 +218,19 @@ fn main() {
     panic("decisions were lost")
   }
 
-  // It changes every batter. Home's counts are new in away's book, so they aren't overruled there.
-  if adopt(api) != 200 { panic("the largest adoption was refused") }
+  if adopt(api, "marathon") != 409 or charges(api, "marathon") != ruled {
+    panic("a batter with a ruling was adopted")
+  }
+
+  // It changes every batter.
+  fill_books(api, "rematch", longest_account(pitcher, 1, finished: true))
+  if adopt(api, "rematch") != 200 { panic("the largest adoption was refused") }
   _ = exec.stop(server, :kill, 0s)
   server = start()
-  if charges(api) != List.filled(throws_in_account, batters_in_book * most_pitches) + ruled {
+  if charges(api, "rematch") != List.filled(throws_in_account, batters_in_book * most_pitches) {
     panic("an adoption was lost")
   }
 
-  adopt_into_full_book(api, pitcher)
+  adopt_into_full_book(api, "rematch", pitcher)
   if exec.stop(server, :term, 10s) is not :exited(0) { panic("the server didn't stop cleanly") }
 }
