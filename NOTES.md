@@ -22,7 +22,8 @@ There are none.
 9. A late report, withdrawal or adoption never lowers a count, or makes a finished batter unfinished.
 10. A ruling holds until a scorer changes a count, and never hides a changed one.
 11. No start leaves a federation that had a chief without one.
-12. Every pitch on a rest day, or to a batter begun at the limit, has its violation listed.
+12. Every pitch on a rest day, or to a batter begun at the limit, has its violation listed. The order of
+    a game's places is its order of play, for this and for rule 3.
 13. No decision covers facts that its official didn't see.
 14. However the `disputed` and `one_sided` batters are settled, a `confirmed` violation stays `confirmed`.
 15. An upheld violation never leaves the officials' list unless an official dismisses it.

@@ -104,6 +104,11 @@ is in the top of the third, on the second trip through the batting order, in the
 batter whom one scorer misses doesn't shift the rest. He's `agreed`, `disputed`, `one_sided` (in only
 one book) or `settled`.
 
+**Scorers should number batters as they came up, even out of turn.** If the fourth in the lineup bats before
+the third, he goes in slot 3, and the third in slot 4. Reports can't show who batted first, so the order of places
+is taken as the order of play, and **`over_limit` and `finish_batter` depend on it.** Batters who are written in
+their lineup slots instead can hide a violation, confirm a false one, or give `finish_batter` for the wrong batter.
+
 **An account** is `{throws: [{pitcher, date, pitches}], finished}`. `throws` has a second entry if the
 pitcher changes, or the game is suspended, in the middle of the batter. A new report replaces that
 side's last one, so a scorer can send it pitch by pitch with `"finished": false`, or to correct it.

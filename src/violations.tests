@@ -29,6 +29,15 @@ test "a batter begun at the limit is a violation, which the second book confirms
   })
 }
 
+test "batters who bat out of turn show a violation, if they're numbered as they came up"
+    with scenarios {
+  with_server(() => {
+    it = league_of_four()
+    it.pitch("al", [55, 50, 5, 4])  // The fourth in the lineup saw the 5.
+    expect it.violations() == ["al 04-06 over_limit confirmed 114 open"]
+  })
+}
+
 test "a ruling ends or confirms a violation" with scenarios {
   with_server(() => {
     it = league_of_four()
