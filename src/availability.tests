@@ -1,6 +1,6 @@
 import server/scenarios { Reply, TestClient, day, move_clock }
 import ./model { Contest, Edition, Level, Pitcher, Place, Season, Step, Team, Voice }
-import ./scenes { appoint_new, league, rule_on, schedule, threw, with_server, League }
+import ./scenes { appoint_new, april_6, league, rule_on, schedule, threw, with_server, League }
 
 fn on_day(it: League, day_of_march: Int, squad: Str = "oak") -> Reply {
   it.chief.get("/squads/{squad}/availability?date=2027-03-{day_of_march.zero_pad(2)}")
@@ -78,6 +78,54 @@ test "a pitcher at the limit finishes the batter, and is never cleared for anoth
     _ = it.home("top-1-1-4", threw("al", 2, finished: false))
     expect al_on(it, 1) == "at_limit" and on_day(it, 1).int_at("players.0.pitches") == 115
     expect on_day(it, 1).text_at("players.0.available_on") == "2027-03-05"
+  })
+}
+
+// A league in which both books have Al two pitches short of the limit on 6 April.
+fn league_at_108() -> League {
+  it = scenes.league_of_four()
+  it.pitch("al", [54, 54])
+  it
+}
+
+test "a book or a ruling that's merely behind doesn't stop him from finishing a batter he took over"
+    with scenarios {
+  with_server(() => {
+    it = league_at_108()
+    it.host("nightcap", "oak", ["2026-04-04 16:00", "{april_6} 16:00"])
+    earlier = each(scenes.throws("bo", 2, april_6), scenes.throws("al", 2, "2026-04-04"))
+    behind = scenes.account([earlier], false)
+    _ = it.home("top-1-1-1", behind, "nightcap")
+    version = it.away("top-1-1-1", behind, "nightcap").text_at("version")
+    if each(false, true) {
+      expect rule_on(it.chief, "top-1-1-1", version, behind, "nightcap").status() == 200
+    }
+
+    taken_over = scenes.account([earlier, scenes.throws("al", 2, april_6)], false)
+    _ = it.home("top-1-1-1", taken_over, "nightcap")
+    expect it.al_on(april_6) == "finish_batter 110"
+
+    (next, status) =
+      each((scenes.account([earlier], true), "at_limit"), (taken_over, "finish_batter"))
+    _ = it.away("top-1-1-1", next, "nightcap")
+    expect it.al_on(april_6) == "{status} 110"
+  })
+}
+
+test "a book that has another pitcher in his place, or after him, ends his batter" with scenarios {
+  with_server(() => {
+    it = league_at_108()
+    by_al = threw("al", 2, april_6, finished: false)
+    _ = it.home("top-1-1-3", by_al)
+    mistake = it.away("top-1-1-3", threw("bo", 2, april_6, finished: false))
+    expect it.al_on(april_6) == "at_limit 110"
+
+    _ = it.away("top-1-1-3", scenes.with_version(by_al, mistake.text_at("version")))
+    expect it.al_on(april_6) == "finish_batter 110"
+
+    relieved = [scenes.throws("al", 2, april_6), scenes.throws("bo", 1, april_6)]
+    _ = it.home("top-1-1-3", scenes.account(relieved, false))
+    expect it.al_on(april_6) == "at_limit 110"
   })
 }
 
