@@ -123,3 +123,44 @@ test "a reliever whose count was overruled is still facing the batter if an earl
   batter.set_report(:home, under_way([threw("al", 4), threw("bo", 2)]))
   expect batter.is_facing("bo", monday) and not batter.is_facing("al", monday)
 }
+
+// ## Against what really happened
+
+// A new pitcher, a new date or both begin with one pitch. A scorer or an official gives the truth
+// so far, so an account lags until its author speaks again.
+type Event = pitch | relief | resumption | both | finish | report(Side) | ruling
+type Events = List<Event> where it.size <= 30
+
+fn Account.play(edit self, event: Event) {
+  if @finished { return }
+  at = @throws.size - 1
+  (last, reliever) = (@throws[at], "reliever-{at}")
+  next_date = last.date.plus_days(1) else panic("it's in March")
+  match event {
+    :pitch => @throws[at].pitches += 1
+    :relief if at < 7 => @throws.push(threw(reliever, 1, last.date))
+    :resumption if at < 7 => @throws.push(threw(last.pitcher, 1, next_date))
+    :both if at < 7 => @throws.push(threw(reliever, 1, next_date))
+    :finish => @finished = true
+    else => {}
+  }
+}
+
+test "however true accounts lag, an open batter is faced by whoever threw the last pitch in any" (
+  events: Events,
+) {
+  var truth = under_way([threw("al", 1)]), told = under_way([]), batter = Batter {}
+  for event in events {
+    match event {
+      :report(side) => batter.set_report(side, truth)
+      :ruling => batter.settle(Ruling { account: truth, note: "" })
+      else => truth.play(event)
+    }
+
+    if event is :report(_) | :ruling { told = truth }
+    for at, it in truth.throws {
+      expect batter.is_facing(it.pitcher, it.date)
+        == (not told.finished and at == told.throws.size - 1)
+    }
+  }
+}
