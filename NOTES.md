@@ -2,7 +2,11 @@
 
 ## Open questions about the spec
 
-There are none.
+- **What if a pitcher leaves a batter and comes back to him, on one date?** Say that home has Al, Cy and Al. Away's
+  unfinished Al and Cy doesn't lack his entry, so by the ticket's words it isn't merely behind, and he's `at_limit`
+  until she catches up. If she has only Cy, that is merely behind, since it comes before his last entry.
+- **Must one account show that all of a lagging one's entries come before his?** Yes, and that includes entries of
+  the lagging one that are overruled. Otherwise it ends his batter, which is the safer answer.
 
 ## Rules that must always hold
 

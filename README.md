@@ -166,6 +166,11 @@ reopened. To stop that for a day, send one batter's writes in order, each with i
 | `pitches_before_more_rest` | How many of those he can throw without needing another day of rest |
 | `available_on` | The first date, from that one on, when he can face a new batter, going by his pitches through that date |
 
+**An account that's merely behind doesn't end his batter,** as when he has relieved someone or resumed a suspended
+game, and the other book hasn't caught up. That's an unfinished report or ruling that lacks his entry for the date,
+and whose entries, by pitcher and date, all come before his in an account where his count stands. A void always
+ends the batter.
+
 **Violations** go by the charged counts, limits and schedule as they now stand, and entries of 0 pitches
 play no part. The newest date comes first, then they go by player id, with `over_limit` before `rest_day`.
 
@@ -239,9 +244,10 @@ The proofs trust the store and the server library's sign-in, and don't rule out 
   Under the same limits, higher counts never clear someone whom lower ones wouldn't.
 - He gets `finish_batter` exactly when he's at the limit, isn't resting, and began the current batter
   under it, for the squad that asks. The current batter is the last one, in playing order, of his last game
-  of the date, going by the schedule. There's none once the ruling, or a report that isn't overruled, says that
-  he's done with that batter. Nor is there once either squad has a batter on that date in another game that
-  last began or resumed at the same time or later.
+  of the date, going by the schedule. There's none if that batter is voided, or if the ruling, or a report that
+  isn't overruled, calls him finished. Nor is there if one of those has a count that stands for another pitcher or
+  date with no entry of his after it, unless it's merely behind. Nor is there once either squad has a batter on that
+  date in another game that last began or resumed at the same time or later.
 - If he's cleared, throwing `pitches_before_more_rest` for that squad adds no rest day. One more pitch does, or
   goes over the limit.
 - He's cleared on `available_on`, unless he has pitches after the date that was asked about. He isn't cleared
@@ -273,7 +279,8 @@ whenever one of its accounts changes.
   players, date and limits, and show the answer. The whole server is compared with a plain model, with
   home and visiting pitchers, later innings and trips, doubleheaders, and limits that change.
 - That `finish_batter` is only for the batter on whom he really reached the limit, when games take turns
-  on one date and the schedule and the book are kept truly.
+  on one date and the schedule and the book are kept truly. That true accounts which lag never stop a reliever
+  who's new to the batter, or a pitcher who resumes one on a later date.
 - Finding the dates on which a player pitched, and gathering his violations from them with their `games`,
   which is compared with the plain model. That any batter begun at the limit has his violation listed, even
   when games take turns.

@@ -54,6 +54,15 @@ fn Account.takes_back(self, earlier: Account) -> Bool {
   })
 }
 
+// Whether each of the other account's entries, by pitcher and date, comes before that pitcher's
+// last in this one.
+fn Account.leads(self, other: Account, pitcher: Str, date: Date) -> Bool {
+  claim result == has_him_after(self, other, pitcher, date)
+
+  his = @throws.find_last_where(it => it.is_by(pitcher, date)) else return false
+  other.throws.all(earlier => @throws[..his].any(it => it.is_by(earlier.pitcher, earlier.date)))
+}
+
 // One of an account's counts, which is all that a pitcher threw to the batter on one date.
 pub data CountId { pitcher: Id, date: Date }
 
@@ -189,13 +198,32 @@ pub fn Batter.has_throws_on(self, date: Date) -> Bool {
 pub fn Batter.is_facing(self, pitcher: Str, date: Date) -> Bool {
   claim result == @is_left_open_by(pitcher, date)
 
-  if @home is some(report) and report.ends(pitcher, date) { return false }
-  if @away is some(report) and report.ends(pitcher, date) { return false }
-  if @ruling?.account is some(ruled) {
+  if @is_ended_in(:home, pitcher, date) or @is_ended_in(:away, pitcher, date) { return false }
+  if @ruling?.account is some(ruled) and not @is_behind(ruled, pitcher, date) {
     return not ruled.finished and ruled.throws.last() is some(last) and last.is_by(pitcher, date)
   }
 
   @standing().any(account => account.throws.any(throws => throws.is_by(pitcher, date)))
+}
+
+fn Batter.is_ended_in(self, side: Side, pitcher: Str, date: Date) -> Bool {
+  report = @report_of(side) else return false
+  report.ends(pitcher, date) and not @is_behind(report.account, pitcher, date)
+}
+
+// Whether the account just hasn't got as far as that pitcher and date. An empty one is a void.
+fn Batter.is_behind(self, account: Account, pitcher: Str, date: Date) -> Bool {
+  claim result == @is_merely_behind(account, pitcher, date)
+
+  if account.finished or account.throws.is_empty() { return false }
+  if account.throws.any(it => it.is_by(pitcher, date)) { return false }
+
+  // Only his own count has to stand, since an overruled one still shows who came before him.
+  @ruling?.account.leads(account, pitcher, date) == true or Side.all.any(side => {
+    @report_of(side) is some(report)
+      and not report.is_overruled(pitcher, date)
+      and report.account.leads(account, pitcher, date)
+  })
 }
 
 // Whether that report, or a withdrawal if `account` is none, would take back any of the side's
@@ -391,11 +419,38 @@ pub spec fn Batter.batted_on(self, date: Date) -> Bool {
   @any_throws(throws => throws.date == date)
 }
 
-// Whether he pitched to this batter on that date, and no account that stands says that it's over.
+// Whether he pitched to this batter on that date, and no account that stands says that it's over,
+// unless that's merely behind.
 pub spec fn Batter.is_left_open_by(self, pitcher: Str, date: Date) -> Bool {
   @names(pitcher, date)
-    and not @any_report(report => is_ended_by(report, pitcher, date))
-    and not (@ruling is some(ruling) and is_over_for(ruling.account, pitcher, date))
+    and not @any_report(report => {
+      is_ended_by(report, pitcher, date) and not @is_merely_behind(report.account, pitcher, date)
+    })
+    and not (@ruling is some(ruling)
+      and is_over_for(ruling.account, pitcher, date)
+      and not @is_merely_behind(ruling.account, pitcher, date))
+}
+
+spec fn Batter.is_merely_behind(self, account: Account, pitcher: Str, date: Date) -> Bool {
+  not account.finished
+    and account.throws.size > 0
+    and not account.names(pitcher, date)
+    and (@any_report(report => {
+      not is_set_aside(report, pitcher, date)
+        and has_him_after(report.account, account, pitcher, date)
+    }) or (@ruling is some(ruling) and has_him_after(ruling.account, account, pitcher, date)))
+}
+
+// Whether `ahead` has an entry of his that comes after one for each pitcher and date in `behind`.
+spec fn has_him_after(ahead: Account, behind: Account, pitcher: Str, date: Date) -> Bool {
+  throws = ahead.throws
+  any his in 0..throws.size {
+    throws[his].pitcher == pitcher and throws[his].date == date and every it in behind.throws {
+      any at in 0..his {
+        throws[at].pitcher == it.pitcher and throws[at].date == it.date
+      }
+    }
+  }
 }
 
 // Whether a report that has changed since any ruling calls the batter finished, or has a count that
@@ -474,6 +529,12 @@ pub proof fn a_scorer_can_end_a_batter(
 ) {
   require account.finished and batter.report_of(side)?.account != account
   claim not after_report(batter, side, account).is_facing(pitcher, date)
+}
+
+// Whatever the other accounts have, nobody goes on pitching to a batter who's finished or voided.
+pub proof fn no_ended_batter_is_faced(batter: Batter, pitcher: Str, date: Date) {
+  require batter.is_finished() or batter.ruling?.account.throws.size == 0
+  claim not batter.is_facing(pitcher, date)
 }
 
 // Whatever else a report changes, a count that it repeats is charged as before. If it repeats them

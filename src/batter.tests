@@ -124,6 +124,45 @@ test "a reliever whose count was overruled is still facing the batter if an earl
   expect batter.is_facing("bo", monday) and not batter.is_facing("al", monday)
 }
 
+test "an account is merely behind only if it lacks him, and all that it has comes before him" {
+  (al, bo, cy, di) = (threw("al", 2), threw("bo", 2), threw("cy", 1), threw("di", 1))
+  (ahead, behind, is_facing) = each<(ThrowsInOrder, ThrowsInOrder, Bool)>(
+    ([bo, cy, al], [bo], true),
+    ([bo, cy, al], [cy, threw("bo", 9)], true),
+    ([al, bo, al], [bo], true),
+    ([bo, cy, al], [bo, di], false),
+    ([bo, al], [threw("bo", 2, tuesday)], false),
+    ([bo, al, cy], [bo], false),
+    ([al, bo, al], [al, bo], false),
+  )
+
+  for batter in [
+    reported_as(under_way(ahead), under_way(behind)),
+    reported_as(under_way(behind), under_way(ahead)),
+  ] {
+    expect batter.is_facing("al", monday) == is_facing
+  }
+
+  expect not reported_as(under_way(ahead), done(behind)).is_facing("al", monday)
+}
+
+test "an account isn't behind one in which his count is overruled" {
+  var batter = reported_as(under_way([threw("bo", 2), threw("al", 2)]), none)
+  batter.settle(Ruling { account: under_way([threw("al", 4)]), note: "" })
+  batter.set_report(:away, under_way([threw("bo", 3)]))
+  expect not batter.is_facing("al", monday)
+
+  batter.set_report(:home, under_way([threw("bo", 2), threw("al", 3)]))
+  expect batter.is_facing("al", monday)
+}
+
+test "a void isn't merely behind, even if it's unfinished" {
+  var batter = reported_as(under_way([threw("bo", 2)]), none)
+  batter.settle(Ruling { account: Account { throws: [], finished: each(false, true) }, note: "" })
+  batter.set_report(:home, under_way([threw("bo", 2), threw("al", 2)]))
+  expect batter.charged("al", monday) == 2 and not batter.is_facing("al", monday)
+}
+
 // ## Against what really happened
 
 // A new pitcher, a new date or both begin with one pitch. A scorer or an official gives the truth

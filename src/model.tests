@@ -206,10 +206,21 @@ fn Line.charge(self, pitcher: Pitcher, day: Int) -> Int {
   counts.max() else 0
 }
 
+fn Line.is_behind(self, voice: Voice, pitcher: Pitcher, day: Int) -> Bool {
+  voice.count(pitcher, day) is none and @heard.any(other => {
+    // An account here has at most two entries.
+    [first, second] = other.parts() else return false
+    second.is_by(pitcher, day)
+      and @stands(other.author, second)
+      and voice.parts().all(part => part.is_by(first.pitcher, first.day))
+  })
+}
+
 fn Line.is_open(self, pitcher: Pitcher, day: Int) -> Bool {
   @has_part(part => part.is_by(pitcher, day)) and @heard.all(voice => {
     last = voice.parts().last_where(part => part.is_by(pitcher, day) or @stands(voice.author, part))
-    voice.said?.finished == false and last?.is_by(pitcher, day) != false
+    voice.said?.finished == false
+      and (last?.is_by(pitcher, day) != false or @is_behind(voice, pitcher, day))
   })
 }
 
