@@ -14,6 +14,7 @@ import ./scoresheet
 import ./scoring { stored }
 import ./sheet_version { SheetVersion }
 import ./state { database, Entry, State }
+import ./violation { keeps_confirmed }
 
 pub fn add_routes(edit router: http.Router<Text>) {
   router.write("POST /games/:game/books/:side/adopt", adopt)
@@ -75,6 +76,9 @@ fn copy_book(edit state: State, edit tx: Tx, id: Str, game: Game, side: Side, ad
       }
     }
   }
+
+  // It changes an agreed batter only in ways that leave his counts as they were.
+  claim if succeeds { keeps_confirmed(old state, state) }
 
   // However it's asked for, it never leaves her with nothing of a half that she had kept.
   claim if succeeds {

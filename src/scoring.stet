@@ -13,6 +13,7 @@ import ./game { Game }
 import ./names { Id }
 import ./scoresheet
 import ./state { database, Entry, State }
+import ./violation { keeps_confirmed }
 
 pub fn add_routes(edit router: http.Router<Text>) {
   router.write("PUT /games/:game/batters/:batter/reports/:side", report)
@@ -84,6 +85,8 @@ fn write_in_book(
   }
 
   claim is_current or stored(state, game, cell).is_finished() or not was.is_finished()
+
+  claim was.is_certain() or keeps_confirmed(old state, state)
 
   entry = state.batters.get((game, cell))
   var reported = copy entry?.batter else Batter {}

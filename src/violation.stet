@@ -159,6 +159,17 @@ spec fn is_confirmed(state: State, player: Str, date: Date, kind: Kind) -> Bool 
   }
 }
 
+spec fn has_confirmed(state: State, player: Str, date: Date, kind: Kind) -> Bool {
+  opaque
+  holds(state, player, date, kind) and is_confirmed(state, player, date, kind)
+}
+
+pub spec fn keeps_confirmed(before: State, after: State) -> Bool {
+  every player: Text, date: Date, kind: Kind {
+    if has_confirmed(before, player, date, kind) { has_confirmed(after, player, date, kind) }
+  }
+}
+
 spec fn requires_rest_on(state: State, pitches: workday.Counting, date: Date) -> Bool {
   opaque
   days = time.days_between(pitches.date, date)
