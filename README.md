@@ -256,8 +256,9 @@ The proofs trust the store and the server library's sign-in, and don't rule out 
 *Violations*
 - Given the dates on which a player pitched, each kind of violation is found on one exactly when it holds,
   with the right `evidence`, `pitches` and `daily_limit`, and the right dates in `rest_from`.
-- A confirmed violation stays confirmed after any new batter, and after any change to a `disputed` or
-  `one_sided` one. A change to an `agreed` or `settled` batter can undo it, even if just one scorer makes it.
+- A confirmed violation stays confirmed after any adoption, and after any report, withdrawal or ruling on a new,
+  `disputed` or `one_sided` batter. One on an `agreed` or `settled` batter can undo it, even if just one scorer
+  sends it, unless he's left `agreed` or `settled` with the same counts.
 - A violation whose latest decision is `upheld` is always found for its player, even once it no longer holds.
 - A violation is `upheld` or `dismissed` exactly when that's its latest decision, and that was saved with the
   present facts. A decision on a listed violation is accepted exactly when it has the current version or

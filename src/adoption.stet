@@ -16,15 +16,13 @@ import ./sheet_version { SheetVersion }
 import ./state { database, Entry, State }
 import ./violation { keeps_confirmed }
 
+part proofs/adoption
+
 pub fn add_routes(edit router: http.Router<Text>) {
   router.write("POST /games/:game/books/:side/adopt", adopt)
 }
 
 type Half = top | bottom
-
-fn half_of(cell: Cell) -> Half {
-  if cell.is_bottom { :bottom } else { :top }
-}
 
 // `version` is that of the scoresheet as the scorer saw it.
 data Adoption is Json { version: Text, half: Half? }
@@ -58,15 +56,7 @@ fn copy_book(edit state: State, edit tx: Tx, id: Str, game: Game, side: Side, ad
     fails
   }
 
-  claim if succeeds {
-    every other: Text, cell: Cell {
-      if other == id and is_to_change(old state, id, cell, side, adoption) {
-        stored(state, other, cell) == stored(old state, other, cell).adopted_by(side)
-      } else {
-        state.batters.row((other, cell)) == (old state).batters.row((other, cell))
-      }
-    }
-  }
+  claim if succeeds { is_adopted(old state, state, id, side, adoption) }
 
   // An official's work is never undone, even in part.
   claim if succeeds {
@@ -117,13 +107,24 @@ fn copy_book(edit state: State, edit tx: Tx, id: Str, game: Game, side: Side, ad
       }
     }
 
+    invariant keeps_confirmed(before, state)
+
     // Its date may not have come yet, if the time zone has changed.
     if entry.batter.account_of(side.other()) is some(account) {
       scoring.check_account(state, game, cell, account, tx.now)
     }
 
+    proof batter.an_adoption_keeps_certain_counts(entry.batter, side)
+    prove stored(state, id, cell) == entry.batter
+      or stored(state, id, cell) == entry.batter.adopted_by(side)
+    spec earlier = state
     state.put_batter(edit tx, id, cell, entry.batter.adopted_by(side))
+    prove keeps_confirmed(earlier, state)
   }
+
+  prove is_adopted(before, state, id, side, adoption)
+  proof each_half_is_kept(before, state, id, side, adoption)
+  proof no_change_is_lowered(before, state, id, side, adoption)
 }
 
 // Returns the batters whose accounts the adoption would change, or refuses it.
@@ -134,34 +135,9 @@ fn batters_to_change(
   adoption: Adoption,
 ) -> List<(Cell, Entry)> {
   claim fails == (is_empty(state, game, side, adoption) or is_stale(state, game, side, adoption))
-  claim if succeeds {
-    every it in result {
-      state.batters.row((game, it.0)) == it.1 and is_to_change(state, game, it.0, side, adoption)
-    }
-  }
+  claim if succeeds { are_to_change(state, game, side, adoption, result) }
 
-  claim if succeeds {
-    every cell: Cell {
-      if is_to_change(state, game, cell, side, adoption) {
-        any it in result { it.0 == cell }
-      }
-    }
-  }
-
-  batters = batters_of(state, game).filter(((_, entry)) => entry.batter.ruling is none)
-  halves = Half.all.filter(half => {
-    (adoption.half is none or adoption.half == half) and batters.any(((cell, entry)) => {
-      half_of(cell) == half and entry.batter.account_of(side.other()) is not none
-    })
-  })
-
-  if halves.is_empty() {
-    fail error.conflict("the other book has no batters to copy", code: "empty_book")
-  }
-
-  changes = batters.filter(((cell, entry)) => {
-    halves.has(half_of(cell)) and entry.batter.account_of(:home) != entry.batter.account_of(:away)
-  })
+  changes = differing_batters(state, game, side, adoption)
 
   // A repeat has the version from before it, and changes nothing.
   if changes.is_empty() { return changes }
@@ -177,10 +153,6 @@ fn batters_to_change(
   })
 
   prove every it in changes {
-    state.batters.row((game, it.0)) == it.1 and is_to_change(state, game, it.0, side, adoption)
-  }
-
-  prove every it in changes {
     allows(state, game, it.0, side, adoption)
       == not (seen.is_before(it.1)
         and it.1.batter.would_take_back(side, it.1.batter.account_of(side.other())))
@@ -188,6 +160,39 @@ fn batters_to_change(
 
   if takes_back_unseen { fail stale_version() }
   changes
+}
+
+// Returns those with no ruling on whom the books differ, in each half that has a batter to copy.
+fn differing_batters(
+  state: State,
+  game: Str,
+  side: Side,
+  adoption: Adoption,
+) -> List<(Cell, Entry)> {
+  claim fails == is_empty(state, game, side, adoption)
+  claim if succeeds { are_to_change(state, game, side, adoption, result) }
+
+  copies_top = adoption.half != :bottom and can_copy(state, game, side, is_bottom: false)
+  copies_bottom = adoption.half != :top and can_copy(state, game, side, is_bottom: true)
+  if not copies_top and not copies_bottom {
+    fail error.conflict("the other book has no batters to copy", code: "empty_book")
+  }
+
+  batters_of(state, game).filter(((cell, entry)) => {
+    (if cell.is_bottom { copies_bottom } else { copies_top })
+      and entry.batter.ruling is none
+      and entry.batter.account_of(:home) != entry.batter.account_of(:away)
+  })
+}
+
+fn can_copy(state: State, game: Str, side: Side, is_bottom: Bool) -> Bool {
+  claim result == has_batter_to_copy(state, game, side, is_bottom)
+
+  batters_of(state, game).any(((cell, entry)) => {
+    cell.is_bottom == is_bottom
+      and entry.batter.ruling is none
+      and entry.batter.account_of(side.other()) is not none
+  })
 }
 
 fn batters_of(state: State, game: Str) -> List<(Cell, Entry)> {
@@ -231,6 +236,34 @@ spec fn is_to_change(state: State, game: Str, cell: Cell, side: Side, adoption: 
     and has_batter_to_copy(state, game, side, cell.is_bottom)
     and batter.ruling is none
     and batter.home?.account != batter.away?.account
+}
+
+spec fn are_to_change(
+  state: State,
+  game: Str,
+  side: Side,
+  adoption: Adoption,
+  listed: [(Cell, Entry)],
+) -> Bool {
+  (every it in listed {
+    state.batters.row((game, it.0)) == it.1 and is_to_change(state, game, it.0, side, adoption)
+  })
+    and every cell: Cell {
+      if is_to_change(state, game, cell, side, adoption) {
+        any it in listed { it.0 == cell }
+      }
+    }
+}
+
+// Whether just the batters that are to change have changed, each as her own write would leave him.
+spec fn is_adopted(before: State, after: State, game: Str, side: Side, adoption: Adoption) -> Bool {
+  every other: Text, cell: Cell {
+    if other == game and is_to_change(before, game, cell, side, adoption) {
+      stored(after, other, cell) == stored(before, other, cell).adopted_by(side)
+    } else {
+      after.batters.row((other, cell)) == before.batters.row((other, cell))
+    }
+  }
 }
 
 spec fn is_empty(state: State, game: Str, side: Side, adoption: Adoption) -> Bool {

@@ -405,6 +405,14 @@ pub spec fn Batter.is_certain(self) -> Bool {
   not @is_in_dispute() and (@ruling is not none or @is_in_both_books())
 }
 
+// Whether he's still agreed or settled, with the same counts, if he was before.
+pub spec fn Batter.keeps_certain_counts(self, was: Batter) -> Bool {
+  not was.is_certain()
+    or (@is_certain() and every pitcher: Text, date: Date {
+      highest_count(self, pitcher, date) == highest_count(was, pitcher, date)
+    })
+}
+
 pub spec fn Account.names(self, pitcher: Str, date: Date) -> Bool {
   any throws in @throws { throws.pitcher == pitcher and throws.date == date }
 }
@@ -596,6 +604,16 @@ pub proof fn an_adoption_ends_a_dispute(batter: Batter, side: Side, pitcher: Str
   claim if not batter.any_report(it => it.overruled or it.still_overruled.size > 0) {
     after.charged(pitcher, date) == reported(other, pitcher, date)
       and if other is none { after == Batter {} } else { after.agreement() is :agreed }
+  }
+}
+
+// Adopting an agreed batter can change only his entries' order or split, and whether he's finished.
+pub proof fn an_adoption_keeps_certain_counts(batter: Batter, side: Side) {
+  require batter.ruling is none
+  claim batter.adopted_by(side).keeps_certain_counts(batter)
+
+  if batter.report_of(side) is some(last) and batter.report_against(side) is some(other) {
+    a_ruling_holds(batter, side, last.account, other.account)
   }
 }
 

@@ -8,7 +8,7 @@ import ./cell { Cell }
 import ./game { Game }
 import ./limits { Limits }
 import ./names { Id, Name }
-import ./violation { Decision }
+import ./violation { Decision, keeps_confirmed }
 
 // An account with this role, or a higher one, is an official's.
 pub const official_role = 1
@@ -189,6 +189,13 @@ pub fn State.put_batter(edit self, edit tx: Tx, game: Str, cell: Cell, batter: B
   // A repeat keeps the version, so it doesn't make an official's ruling stale.
   claim if batter != Batter {} and (old @batters).row((game, cell))?.batter == batter {
     @batters.row((game, cell)) == (old @batters).row((game, cell))
+  }
+
+  // Every report, withdrawal, ruling and adoption is saved here.
+  claim if batter.keeps_certain_counts((old @batters).row((game, cell))?.batter else Batter {}) {
+    keeps_confirmed(old self, self)
+  } by {
+    violation.confirmed_stays_confirmed(old self, self, (game, cell))
   }
 
   was = @batters.get((game, cell))

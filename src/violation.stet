@@ -222,30 +222,14 @@ pub proof fn the_facts_are_right(
 // ## The harm that must never happen
 
 // Nothing that's done to a disputed or one-sided batter, and no new one, undoes a confirmed
-// violation.
-pub proof fn confirmed_stays_confirmed(
-  before: State,
-  after: State,
-  key: (Text, Cell),
-  player: Str,
-  date: Date,
-  kind: Kind,
-) {
-  require workday.differs_in_uncertain_batter(before, after, key)
-  require is_confirmed(before, player, date, kind)
-  claim is_confirmed(after, player, date, kind)
-  claim holds(after, player, date, kind)
+// violation. Nor does a change that leaves a batter agreed or settled, with the same counts.
+pub proof fn confirmed_stays_confirmed(before: State, after: State, key: (Text, Cell)) {
+  require workday.keeps_certain_batters(before, after, key)
+  claim keeps_confirmed(before, after)
 
-  prove every day: Date {
-    workday.is_no_better(before, certain_pitches(player, day), after, certain_pitches(player, day))
-      and workday.is_no_better(
-        before,
-        certain_pitches(player, day),
-        after,
-        all_pitches(player, day),
-      )
+  prove every player: Text, date: Date, kind: Kind {
+    if is_confirmed(before, player, date, kind) { has_confirmed(after, player, date, kind) }
   } by {
-    workday.certain_pitches_stay(before, after, key, certain_pitches(player, day))
-    workday.certain_pitches_stay(before, after, key, all_pitches(player, day))
+    one_stays_confirmed(before, after, key, player, date, kind)
   }
 }

@@ -272,9 +272,19 @@ spec fn is_tally_of(state: State, which: Counting, tallied: Tally?) -> Bool {
     and found.must_be_over == is_surely_over(state, which)
 }
 
-// Whether they differ only in one batter, who was disputed or one-sided, or hadn't been reported.
-pub spec fn differs_in_uncertain_batter(before: State, after: State, key: (Text, Cell)) -> Bool {
-  identical(after, State { ..before, batters: after.batters })
+// Whether they have the same limits, squads and games, which is all else that a tally goes by.
+spec fn has_same_league(before: State, after: State) -> Bool {
+  identical(after.limits, before.limits)
+    and identical(after.squads, before.squads)
+    and identical(after.games, before.games)
+}
+
+// Whether they differ only in one batter. If he was agreed or settled, he still is, with the same
+// counts.
+pub spec fn keeps_certain_batters(before: State, after: State, key: (Text, Cell)) -> Bool {
+  has_same_league(before, after)
     and after.batters.differs_only_at(before.batters, key)
-    and not (before.batters.row(key) is some(entry) and entry.batter.is_certain())
+    and (after.batters.row(key)?.batter else Batter {}).keeps_certain_counts(
+      before.batters.row(key)?.batter else Batter {}
+    )
 }

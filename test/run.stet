@@ -60,7 +60,11 @@ fn set_up_games(api: web.Client, chief: Str, pitcher: Str) {
   for squad in ["oak", "elm"] { put(api, "/squads/{squad}/roster/{pitcher}", "\{}") }
   sessions = List.filled_by(20, at => Start { date: march(at + 1), time: "16:00" })
   for game in ["marathon", "rematch"] {
-    put(api, "/games/{game}", json.encode(Game { home: "oak", away: "elm", sessions }))
+    put(api, "/games/{game}", json.encode(Game {
+      home: "oak",
+      away: "elm",
+      sessions: copy sessions,
+    }))
   }
 }
 

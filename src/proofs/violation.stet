@@ -20,3 +20,30 @@ proof fn same_rest(state: State, player: Str, days: [Workday], date: Date) {
     }
   }
 }
+
+proof fn one_stays_confirmed(
+  before: State,
+  after: State,
+  key: (Text, Cell),
+  player: Str,
+  date: Date,
+  kind: Kind,
+) {
+  require workday.keeps_certain_batters(before, after, key)
+  require is_confirmed(before, player, date, kind)
+  claim is_confirmed(after, player, date, kind)
+  claim holds(after, player, date, kind)
+
+  prove every day: Date {
+    workday.is_no_better(before, certain_pitches(player, day), after, certain_pitches(player, day))
+      and workday.is_no_better(
+        before,
+        certain_pitches(player, day),
+        after,
+        all_pitches(player, day),
+      )
+  } by {
+    workday.certain_pitches_stay(before, after, key, certain_pitches(player, day))
+    workday.certain_pitches_stay(before, after, key, all_pitches(player, day))
+  }
+}

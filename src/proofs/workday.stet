@@ -144,19 +144,22 @@ proof fn same_tally(state: State, which: Counting, batters: [Faced]) {
 
 // Whether the second count keeps every batter of the first, so that any other comes on top of them.
 spec fn counts_no_less(before: State, few: Counting, after: State, more: Counting) -> Bool {
-  identical(after, State { ..before, batters: after.batters })
+  has_same_league(before, after)
     and few.date == more.date
     and (every row in before.batters.entries() {
       if count_in(row.1.batter, few) > 0 {
-        after.batters.entries().has(row)
-          and count_in(row.1.batter, more) == count_in(row.1.batter, few)
+        count_at(after, row.0, more) == count_in(row.1.batter, few)
       }
     })
     and total_of(after, more) >= total_of(before, few)
     and every row in after.batters.entries() {
-      (before.batters.entries().has(row) and count_in(row.1.batter, few) > 0)
+      count_at(before, row.0, few) > 0
         or total_of(after, more) - count_in(row.1.batter, more) >= total_of(before, few)
     }
+}
+
+spec fn count_at(state: State, key: (Text, Cell), which: Counting) -> Int {
+  if state.batters.row(key) is some(entry) { count_in(entry.batter, which) } else { 0 }
 }
 
 // Whether all that the first count shows against him is shown by the second.
@@ -171,7 +174,7 @@ pub spec fn is_no_better(before: State, few: Counting, after: State, more: Count
 }
 
 pub proof fn certain_pitches_stay(before: State, after: State, key: (Text, Cell), more: Counting) {
-  require differs_in_uncertain_batter(before, after, key)
+  require keeps_certain_batters(before, after, key)
 
   spec few = certain_pitches(more.player, more.date)
   claim is_no_better(before, few, after, more)
@@ -181,7 +184,7 @@ pub proof fn certain_pitches_stay(before: State, after: State, key: (Text, Cell)
 }
 
 proof fn certain_counts_stay(before: State, after: State, key: (Text, Cell), more: Counting) {
-  require differs_in_uncertain_batter(before, after, key)
+  require keeps_certain_batters(before, after, key)
 
   spec few = certain_pitches(more.player, more.date)
   claim counts_no_less(before, few, after, more)
@@ -195,8 +198,15 @@ proof fn certain_counts_stay(before: State, after: State, key: (Text, Cell), mor
   the_rest_are_sorted(before, key)
   the_rest_are_sorted(after, key)
   same_members_sorted(kept, others, (a, b) => a.0 < b.0)
-  prove total_of(before, few) == kept.sum(row => count_in(row.1.batter, few))
-  the_rest_add_up(after.batters.entries(), key, more)
+  one_is_apart(before, key, few)
+  one_is_apart(after, key, more)
+  the_rest_add_up(others, more)
+}
+
+proof fn one_is_apart(state: State, key: (Text, Cell), which: Counting) {
+  claim total_of(state, which)
+    == state.batters.entries().filter(row => row.0 != key).sum(row => count_in(row.1.batter, which))
+      + count_at(state, key, which)
 }
 
 proof fn the_rest_are_sorted(state: State, key: (Text, Cell)) {
@@ -205,16 +215,16 @@ proof fn the_rest_are_sorted(state: State, key: (Text, Cell)) {
   prove state.batters.entries().strictly_sorted((a, b) => a.0 < b.0)
 }
 
-proof fn the_rest_add_up(rows: [Row], key: (Text, Cell), more: Counting) {
+proof fn the_rest_add_up(rows: [Row], more: Counting) {
   spec few = certain_pitches(more.player, more.date)
-  spec added = rows.sum(row => count_in(row.1.batter, more))
-    - rows.filter(row => row.0 != key).sum(row => count_in(row.1.batter, few))
+  spec added =
+    rows.sum(row => count_in(row.1.batter, more)) - rows.sum(row => count_in(row.1.batter, few))
   claim added >= 0
   claim every row in rows {
-    if row.0 == key or count_in(row.1.batter, few) == 0 { added >= count_in(row.1.batter, more) }
+    if count_in(row.1.batter, few) == 0 { added >= count_in(row.1.batter, more) }
   }
 
-  if rows.size > 0 { the_rest_add_up(rows[..rows.size - 1], key, more) }
+  if rows.size > 0 { the_rest_add_up(rows[..rows.size - 1], more) }
 }
 
 proof fn more_is_no_better(before: State, few: Counting, after: State, more: Counting) {
@@ -230,8 +240,10 @@ proof fn more_is_no_better(before: State, few: Counting, after: State, more: Cou
     someone_was_last(after, more)
     prove reaches_limit(before, few, total_of(before, few))
     prove every row in after.batters.entries() {
-      if may_have_been_last(after, more, row) and count_in(row.1.batter, few) > 0 {
-        may_have_been_last(before, few, row)
+      if may_have_been_last(after, more, row)
+          and before.batters.row(row.0) is some(entry)
+          and count_in(entry.batter, few) > 0 {
+        may_have_been_last(before, few, (row.0, entry))
       }
     }
 
