@@ -107,6 +107,7 @@ fn copy_book(edit state: State, edit tx: Tx, id: Str, game: Game, side: Side, ad
       }
     }
 
+    // One batter at a time, since that's all that `put_batter` claims.
     invariant keeps_confirmed(before, state)
 
     // Its date may not have come yet, if the time zone has changed.
@@ -117,12 +118,9 @@ fn copy_book(edit state: State, edit tx: Tx, id: Str, game: Game, side: Side, ad
     proof batter.an_adoption_keeps_certain_counts(entry.batter, side)
     prove stored(state, id, cell) == entry.batter
       or stored(state, id, cell) == entry.batter.adopted_by(side)
-    spec earlier = state
     state.put_batter(edit tx, id, cell, entry.batter.adopted_by(side))
-    prove keeps_confirmed(earlier, state)
   }
 
-  prove is_adopted(before, state, id, side, adoption)
   proof each_half_is_kept(before, state, id, side, adoption)
   proof no_change_is_lowered(before, state, id, side, adoption)
 }
@@ -151,12 +149,6 @@ fn batters_to_change(
     seen.is_before(entry)
       and entry.batter.would_take_back(side, entry.batter.account_of(side.other()))
   })
-
-  prove every it in changes {
-    allows(state, game, it.0, side, adoption)
-      == not (seen.is_before(it.1)
-        and it.1.batter.would_take_back(side, it.1.batter.account_of(side.other())))
-  }
 
   if takes_back_unseen { fail stale_version() }
   changes

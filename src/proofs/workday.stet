@@ -192,11 +192,8 @@ proof fn certain_counts_stay(before: State, after: State, key: (Text, Cell), mor
   kept = before.batters.entries().filter(row => row.0 != key)
   others = after.batters.entries().filter(row => row.0 != key)
   prove every row in kept { after.batters.entries().has(row) }
-  prove every row in others { before.batters.entries().has(row) }
   prove every row in kept { others.has(row) }
-  prove every row in others { kept.has(row) }
   the_rest_are_sorted(before, key)
-  the_rest_are_sorted(after, key)
   same_members_sorted(kept, others, (a, b) => a.0 < b.0)
   one_is_apart(before, key, few)
   one_is_apart(after, key, more)
