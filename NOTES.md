@@ -85,7 +85,8 @@
   on that date all come after those of his others. So if two of his games took turns on one date, he gets
   `at_limit` in both.
 - A session's time can be changed even once it has pitches. That reorders them, so an official who moves
-  it, instead of adding a session, may cause `finish_batter` for the wrong batter.
+  it, instead of adding a session, may cause `finish_batter` for the wrong batter, or remove a violation that isn't
+  yet upheld. A session that's added before play resumes can give `finish_batter` while another game is played.
 - Availability for a date goes by the pitches through that date, and ignores later ones, even in a
   past date's `available_on`. But a batter is no longer current once his suspended game has gone on.
 - A report is refused if its pitcher has never been on the fielding squad's roster, or its date isn't
@@ -94,10 +95,10 @@
   batter with a ruling, and even if it was changed back. A ruling, or a report that's sent again, doesn't change it.
 - An adoption is stale if it would take back what she has reported since its version. That's anything of a batter
   whose report she has changed since. Other changes to her book don't matter.
-- A repeat of an adoption gets `empty_book` if every batter that it copied has since had a ruling.
+- A repeat of an adoption gets `empty_book` if rulings have since left no batter to copy.
 - A player who has left a squad can still be charged in its games, so that late reports count.
 - A game can only be scheduled once both squads' levels have limits. A squad's level is fixed once it
-  has a game, and a game's squads are fixed once it has a batter.
+  has a game, and a game's squads are fixed once it has a batter, even a voided one.
 - A coach loses a player's history when the player leaves the roster.
 - Limits, squads, players, games and accounts are never deleted, and no route dismisses the chief.
 - `POST /password` also refuses a new password that has a NUL in it, though `/join` doesn't.

@@ -243,11 +243,11 @@ The proofs trust the store and the server library's sign-in, and don't rule out 
 - He's cleared exactly when it's not a rest day and his count is under every limit that applies.
   Under the same limits, higher counts never clear someone whom lower ones wouldn't.
 - He gets `finish_batter` exactly when he's at the limit, isn't resting, and began the current batter
-  under it, for the squad that asks. The current batter is the last one, in playing order, of his last game
-  of the date, going by the schedule. There's none if that batter is voided, or if the ruling, or a report that
-  isn't overruled, calls him finished. Nor is there if one of those has a count that stands for another pitcher or
-  date with no entry of his after it, unless it's merely behind. Nor is there once either squad has a batter on that
-  date in another game that last began or resumed at the same time or later.
+  under it, for the squad that asks. The current batter is the last one who isn't void, in playing order, of his
+  last game of the date, going by the schedule. There's none if that batter's ruling has no throws, or if the ruling,
+  or a report that isn't overruled, calls him finished. Nor is there if one of those has a count that stands for
+  another pitcher or date with no entry of his after it, unless it's merely behind. Nor is there once either squad
+  has a batter on that date in another game that last began or resumed at the same time or later.
 - If he's cleared, throwing `pitches_before_more_rest` for that squad adds no rest day. One more pitch does, or
   goes over the limit.
 - He's cleared on `available_on`, unless he has pitches after the date that was asked about. He isn't cleared
@@ -288,8 +288,8 @@ whenever one of its accounts changes.
 - The lists of violations, with their order, pages and filters, and a `lapsed` one's facts. That a decision is
   saved on the violation that it names and changes no availability, and that a `version`, which is a hash,
   changes with the facts and the decision.
-- That a scorer adopts only accounts that were on the scoresheet that she saw. Adoptions of any lateness are
-  compared with the plain model.
+- That a scorer adopts only accounts that were on the scoresheet that she saw, and that a `half` in the URL is
+  refused. Adoptions of any lateness are compared with the plain model.
 - The list of disputes, the scoresheet's totals and overruled entries, the replies' JSON, who may read
   what, and who may list and appoint officials.
 - That a new password or a new chief ends the right tokens, and that a start which names a chief leaves

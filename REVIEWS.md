@@ -1,5 +1,8 @@
 # Reviews
 
+Both bugs below have since been mended, and so have gaps 1 and 2. For gap 8, README.md tells scorers how to number
+batters. The owner keeps the other gaps as limits, which README.md and NOTES.md name.
+
 ## 8 January 2027, at e0d3ed1
 
 All of this was tried on the built server:
