@@ -1,12 +1,6 @@
 # Notes
 
-## Open questions about the spec
-
-- **What if a pitcher leaves a batter and comes back to him, on one date?** Say that home has Al, Cy and Al. Away's
-  unfinished Al and Cy doesn't lack his entry, so by the ticket's words it isn't merely behind, and he's `at_limit`
-  until she catches up. If she has only Cy, that is merely behind, since it comes before his last entry.
-- **Must one account show that all of a lagging one's entries come before his?** Yes, and that includes entries of
-  the lagging one that are overruled. Otherwise it ends his batter, which is the safer answer.
+There are no open questions about the spec.
 
 ## Rules that must always hold
 
@@ -84,6 +78,11 @@
   session of the date begins at the same time or later. A pitcher's last game is the one whose sessions
   on that date all come after those of his others. So if two of his games took turns on one date, he gets
   `at_limit` in both.
+- An account that has an entry of his for the date is never merely behind, even if he left the batter and came
+  back. So if home has Al, Cy and Al, away's unfinished Al and Cy makes him `at_limit` until she catches up. If she has
+  only Cy, that is merely behind, since it comes before his last entry.
+- An account is merely behind only if a single other one has all of its entries before his, including those that
+  are overruled.
 - A session's time can be changed even once it has pitches. That reorders them, so an official who moves
   it, instead of adding a session, may cause `finish_batter` for the wrong batter, or remove a violation that isn't
   yet upheld. A session that's added before play resumes can give `finish_batter` while another game is played.
