@@ -26,8 +26,8 @@ test "only the chief appoints and dismisses officials" with scenarios {
 
 test "the chief can't be dismissed" with scenarios {
   with_server(() => {
-    login = scenarios.anonymous().post("/login", "name=chief&password=chief+password", :form)
-    expect scenes.log_in("chief").delete("/officials/{login.text_at("id")}").status() == 403
+    (chief, id) = scenes.log_in_with_id("chief")
+    expect chief.delete("/officials/{id}").status() == 403
   })
 }
 

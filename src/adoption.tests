@@ -4,21 +4,13 @@ import server/saved_state
 import server/scenarios
 import ./model { Author, Pitcher, Place, Said, Season, Voice }
 import ./workload
-import ./scenes { april_6, april_7, april_9, rule_on, send_adoption, threw, with_server, League }
-
-// Has one side's scorer report Al's finished batters, in order from the leadoff.
-fn keep_book(it: League, side: Side, counts: [Int]) {
-  for at, count in counts {
-    (cell, account) = ("top-1-1-{at + 1}", threw("al", count, april_6))
-    _ = if side is :home { it.home(cell, account) } else { it.away(cell, account) }
-  }
-}
+import ./scenes { april_6, april_7, april_9, send_adoption, threw, with_server, League }
 
 // Cy pitches in the bottom.
 fn league_with_books(home: [Int], away: [Int]) -> League {
   it = scenes.league_in_april()
-  keep_book(it, :home, home)
-  keep_book(it, :away, away)
+  it.keep_book(:home, "al", home)
+  it.keep_book(:away, "al", away)
   it
 }
 
@@ -52,10 +44,7 @@ test "a scorer who fell a slot behind mends her book in one call, and can send i
     expect reply.json_at("pitchers")
       == `[{"pitcher":"al","date":"2026-04-06","home":30,"away":30,"charged":30}]`
 
-    if each(false, true) {
-      scenarios.power_loss()
-      scenarios.start([])
-    }
+    if each(false, true) { scenes.cut_power() }
 
     expect sheet(it) == reply.body and summary(it) == "agreed ".repeat(5) + "al 30"
     expect it.al_on(april_7) == "cleared 0"
@@ -178,7 +167,7 @@ test "an empty book isn't copied, whatever the version" with scenarios {
   with_server(() => {
     it = scenes.league_in_april()
     expect is_refused(it, it.sheet_version(), "empty_book")
-    keep_book(it, :away, [6])
+    it.keep_book(:away, "al", [6])
     seen = it.sheet_version()
     expect is_refused(it, seen, "empty_book")
     _ = it.home("bottom-1-1-1", threw("cy", 3, april_6))
@@ -267,8 +256,7 @@ test "a late adoption takes back nothing that she has reported since" with scena
     (cell, pitches) =
       each(("top-1-1-3", 2), ("top-1-1-2", 3), ("top-1-1-1", if is_repeat { 6 } else { 7 }))
     _ = it.away(cell, threw("al", pitches, april_6))
-    scenarios.power_loss()
-    scenarios.start([])
+    scenes.cut_power()
     expect is_refused(it, seen, "stale_version")
 
     _ = it.adopt(:away)
@@ -306,17 +294,12 @@ test "a late repeat with its idempotency key doesn't undo a correction downward"
 
 // ## Rulings
 
-fn rule(it: League, cell: Str, account: Str) {
-  version = scenes.version_of(it.chief, cell) else panic("there's no such batter")
-  expect rule_on(it.chief, cell, version, account).status() == 200
-}
-
 test "a batter with a ruling is left alone, even if it came after she read the scoresheet"
     with scenarios {
   with_server(() => {
     it = league_with_books([20, 7, 4], [20, 5, 3])
     before_ruling = it.sheet_version()
-    rule(it, "top-1-1-2", threw("al", 6, april_6))
+    it.rule("top-1-1-2", threw("al", 6, april_6))
     ruled = it.coach.get("/games/opener/batters").json_at("batters.1")
     seen = each(before_ruling, it.sheet_version())
     reply = send_adoption(it.elm_scorer, "away", seen)
@@ -325,10 +308,7 @@ test "a batter with a ruling is left alone, even if it came after she read the s
     expect reply.json_at("batters.1.away.account") == threw("al", 5, april_6)
     expect reply.json_at("batters.1.away.overruled") == "true"
 
-    if each(false, true) {
-      scenarios.power_loss()
-      scenarios.start([])
-    }
+    if each(false, true) { scenes.cut_power() }
 
     expect it.al_on(april_6) == "cleared 30" and it.al_on(april_7) == "cleared 0"
     again = send_adoption(it.elm_scorer, "away", seen)
@@ -341,14 +321,14 @@ test "a voided batter stays void, and isn't one to copy" with scenarios {
     it = league_with_books([28, 5], [27])
     _ = it.home("bottom-1-1-1", threw("cy", 3, april_6))
     _ = it.away("bottom-1-1-2", threw("cy", 80, april_6))
-    for cell in ["top-1-1-2", "bottom-1-1-1"] { rule(it, cell, scenes.account([], true)) }
+    for cell in ["top-1-1-2", "bottom-1-1-1"] { it.rule(cell, scenes.void) }
     expect is_refused(it, it.sheet_version(), "empty_book", "bottom")
 
     reply = it.adopt(:away)
     expect summary(it) == "agreed settled settled one_sided al 28 cy 80"
     for at in 1..=2 { expect not reply.json_at("batters.{at}").contains(`"away"`) }
 
-    rule(it, "top-1-1-1", threw("al", 28, april_6))
+    it.rule("top-1-1-1", threw("al", 28, april_6))
     expect is_refused(it, it.sheet_version(), "empty_book")
   })
 }
@@ -356,7 +336,7 @@ test "a voided batter stays void, and isn't one to copy" with scenarios {
 test "a batter who's disputed since his ruling is left for her to correct by hand" with scenarios {
   with_server(() => {
     it = league_with_books([24, 7], [24, 5])
-    rule(it, "top-1-1-2", threw("al", 6, april_6))
+    it.rule("top-1-1-2", threw("al", 6, april_6))
     version = it.away("top-1-1-2", threw("al", 8, april_6)).text_at("version")
     before = sheet(it)
     expect it.adopt(:away).body == before and summary(it) == "agreed disputed al 32"
@@ -377,7 +357,7 @@ test "a ruling outlasts an adoption, whatever the books have for its batter" wit
     )
 
     it = league_with_books(home, away)
-    rule(it, "top-1-1-2", threw("al", 6, april_6))
+    it.rule("top-1-1-2", threw("al", 6, april_6))
     reply = it.adopt(:away)
     expect summary(it) == "agreed settled al 7"
     expect reply.int_at("pitchers.0.away") == home[0] + away[1]
@@ -394,7 +374,7 @@ test "a ruling makes no adoption stale" with scenarios {
       ("top-1-1-2", 3, "agreed settled agreed al 8"),
     )
 
-    rule(it, cell, threw("al", pitches, april_6))
+    it.rule(cell, threw("al", pitches, april_6))
     expect send_adoption(it.elm_scorer, "away", seen).status() == 200
     expect summary(it) == expected
   })
@@ -404,7 +384,7 @@ test "an overruled account isn't copied if its date has left the schedule" with 
   with_server(() => {
     it = league_with_books([4], [6])
     _ = it.home("top-1-1-2", threw("al", 3, april_9))
-    rule(it, "top-1-1-2", scenes.account([], true))
+    it.rule("top-1-1-2", scenes.void)
     it.host("opener", "oak", ["{april_6} 16:00"])
     expect not it.adopt(:away).json_at("batters.1").contains(`"away"`)
     expect summary(it) == "agreed settled al 4 al 0"

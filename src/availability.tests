@@ -136,8 +136,7 @@ test "a batter who was left unfinished isn't the current one once play has moved
     _ = it.home("top-1-1-3", threw("al", 3, finished: false))
     version = it.away("bottom-1-1-1", threw("cy", 1)).text_at("version")
     expect al_on(it, 1) == "at_limit"
-    expect rule_on(it.chief, "bottom-1-1-1", version, `{"throws":[],"finished":true}`).status()
-      == 200
+    expect rule_on(it.chief, "bottom-1-1-1", version, scenes.void).status() == 200
     expect al_on(it, 1) == "finish_batter"
 
     // Nor is it once he has pitched in the second game of a doubleheader.
@@ -301,16 +300,10 @@ fn put_limits(chief: TestClient, level: Level, from: Int, edition: Edition) {
 // Returns the chief, who also scores for every squad.
 fn set_up_model_league() -> TestClient {
   move_clock(day * model.last_day_of_play)
-  login = scenarios.anonymous().post("/login", "name=chief&password=chief+password", :form)
-  chief = scenarios.as_user("chief").with_login(login)
+  chief = scenes.log_in("chief")
   for level in Level.all { put_limits(chief, level, 1, model.first_edition(level)) }
-
-  for team in Team.all {
-    scenes.add_squad(chief, team.name, team.level.name)
-    staff = "/squads/{team.name}/staff/{login.text_at("id")}"
-    expect chief.put(staff, `{"roles":["scorer"]}`).status() == 200
-  }
-
+  for team in Team.all { scenes.add_squad(chief, team.name, team.level.name) }
+  scenes.let_chief_score(Team.all.map(it => it.name))
   for pitcher in Pitcher.all {
     scenes.add_player(chief, pitcher.name, Team.all.map(it => it.name))
   }
@@ -423,10 +416,7 @@ test "the server agrees with a plain model, even after a power cut" (
       }
     }
 
-    if loses_power {
-      scenarios.power_loss()
-      scenarios.start([])
-    }
+    if loses_power { scenes.cut_power() }
 
     for pitcher in Pitcher.all { compare_history(chief, season, pitcher) }
 

@@ -41,17 +41,12 @@ fn starts_of(plays: [Play], game: Fixture) -> List<Text> {
 
 // Returns the chief, who also scores for both home squads.
 fn set_up_league() -> TestClient {
-  login = scenarios.anonymous().post("/login", "name=chief&password=chief+password", :form)
-  chief = scenarios.as_user("chief").with_login(login)
+  chief = scenes.log_in("chief")
   limits = "\{\"daily_limit\":{daily_limit},\"rest\":[]}"
   expect chief.put("/levels/varsity/limits/2027-01-01", limits).status() == 200
   for squad in ["oak", "oak-jv", "elm", "ash"] { scenes.add_squad(chief, squad, "varsity") }
   for pitcher in Pitcher.all { scenes.add_player(chief, pitcher.name, ["oak", "oak-jv"]) }
-  for squad in ["oak", "oak-jv"] {
-    staff = "/squads/{squad}/staff/{login.text_at("id")}"
-    expect chief.put(staff, `{"roles":["scorer"]}`).status() == 200
-  }
-
+  scenes.let_chief_score(["oak", "oak-jv"])
   chief
 }
 

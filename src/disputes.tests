@@ -62,7 +62,7 @@ test "a ruling can void a batter, and is checked as a report is" with scenarios 
     expect rule_on(it.chief, "top-1-1-2", version, threw("al", 9)).status() == 404
     expect rule_on(it.chief, "top-1-1-1", version, threw("cy", 9)).text_at("error")
       == "not_on_roster"
-    expect rule_on(it.chief, "top-1-1-1", version, `{"throws":[],"finished":true}`).status() == 200
+    expect rule_on(it.chief, "top-1-1-1", version, scenes.void).status() == 200
     expect charged(it) == 0
   })
 }
@@ -105,15 +105,11 @@ const ruled_cell = "top-1-1-9"
 // and an official rules that it was 6. `finished` is what home and the official say.
 fn league_with_ruling(agreed: [Int], finished: Bool) -> League {
   it = scenes.league_in_april()
-  for at, pitches in agreed {
-    _ = it.home("top-1-1-{at + 1}", threw("al", pitches, april_6))
-    _ = it.away("top-1-1-{at + 1}", threw("al", pitches, april_6))
-  }
-
+  it.pitch("al", agreed)
   six = threw("al", 6, april_6, finished)
   _ = it.home(ruled_cell, six)
-  version = it.away(ruled_cell, threw("al", 7, april_6, finished: false)).text_at("version")
-  expect rule_on(it.chief, ruled_cell, version, six).status() == 200
+  _ = it.away(ruled_cell, threw("al", 7, april_6, finished: false))
+  it.rule(ruled_cell, six)
   it
 }
 
@@ -156,7 +152,7 @@ test "a voided batter stays void until a count changes, or the report is withdra
     it = league_with_ruling([52, 53], finished: false)
     next = "top-1-1-10"
     version = it.away(next, threw("bo", 2, april_6, finished: false)).text_at("version")
-    expect rule_on(it.chief, next, version, scenes.account([], true)).status() == 200
+    expect rule_on(it.chief, next, version, scenes.void).status() == 200
     marked = it.away(next, threw("bo", 2, april_6))
     expect it.al_on(april_6) == "finish_batter 111" and marked.text_at("status") == "settled"
 

@@ -5,8 +5,8 @@ import server/access_test { Customer }
 import server/request_search
 import server/scenarios { Reply, TestClient }
 import ./scenes {
-  League, add_player, add_squad, appoint_new, april_6, league, league_with_violation, rule_on,
-  send_adoption, send_decision, threw, version_of, with_server, with_version,
+  League, add_player, add_squad, appoint_new, april_6, cut_power, league, league_with_violation,
+  rule_on, send_adoption, send_decision, threw, version_of, with_server, with_version,
 }
 
 // Both scorers report two batters at once. Elm's has one more pitch for each.
@@ -99,7 +99,7 @@ fn send(it: League, versions: Versions, write: Write) -> Reply {
     :withdrawal => it.elm_scorer.delete("{book}/top-1-1-1/reports/away?version={first}")
     :last_withdrawal => it.oak_scorer.delete("{book}/top-1-1-2/reports/home?version={second}")
     :ruling => rule_on(it.chief, "top-1-1-1", first, threw("al", 5))
-    :voiding => rule_on(it.chief, "top-1-1-1", first, `{"throws":[],"finished":true}`)
+    :voiding => rule_on(it.chief, "top-1-1-1", first, scenes.void)
     :reopening => it.oak_scorer.put("{book}/top-1-1-3/reports/home", threw("al", 10))
   }
 }
@@ -115,11 +115,6 @@ fn look(it: League) -> Seen {
 
 fn Seen.has_just(self, writes: [Write]) -> Bool {
   @pitches == 16 + writes.sum(it => it.pitches) and @disputes == 2 + writes.sum(it => it.disputes)
-}
-
-fn cut_power() {
-  scenarios.power_loss()
-  scenarios.start([])
 }
 
 test "whatever fails, an acknowledged correction, withdrawal or ruling is kept, and counts once"

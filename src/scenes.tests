@@ -9,6 +9,12 @@ pub fn with_server(scene: fn()) {
   scenarios.run(main.main, settings: ["ADMIN_NAME=chief", "ADMIN_PASSWORD=chief password"], scene)
 }
 
+// Loses whatever wasn't synced, and starts the server again.
+pub fn cut_power() {
+  scenarios.power_loss()
+  scenarios.start([])
+}
+
 fn credentials(name: Str) -> Text { "name={name}&password={name}+password" }
 
 // Returns the new member's client and id.
@@ -19,9 +25,13 @@ pub fn join(name: Str) -> (TestClient, Text) {
 
 pub fn sign_up(name: Str) -> TestClient { join(name).0 }
 
-pub fn log_in(name: Str) -> TestClient {
-  as_user(name).with_login(anonymous().post("/login", credentials(name), :form))
+// Returns a client with a new token, and the member's id.
+pub fn log_in_with_id(name: Str) -> (TestClient, Text) {
+  reply = anonymous().post("/login", credentials(name), :form)
+  (as_user(name).with_login(reply), reply.text_at("id"))
 }
+
+pub fn log_in(name: Str) -> TestClient { log_in_with_id(name).0 }
 
 pub const varsity_limits = """
   \{"daily_limit":110,"rest":[\{"from_pitches":31,"days":1},\{"from_pitches":51,"days":2},
@@ -50,6 +60,14 @@ pub fn appoint_new(chief: TestClient, squad: Str, role: Str) -> TestClient {
   body = json.object().put("roles", [role]).finish()
   expect chief.put("/squads/{squad}/staff/{id}", body).status() == 200
   client
+}
+
+// Makes the chief a scorer too, so that one client can keep all of those squads' books.
+pub fn let_chief_score(squads: [Str]) {
+  (chief, id) = log_in_with_id("chief")
+  for squad in squads {
+    expect chief.put("/squads/{squad}/staff/{id}", `{"roles":["scorer"]}`).status() == 200
+  }
 }
 
 pub fn add_player(chief: TestClient, player: Str, squads: [Str]) {
@@ -129,6 +147,9 @@ pub fn threw(pitcher: Str, pitches: Int, date: Str = "2027-03-01", finished: Boo
   account([throws(pitcher, pitches, date)], finished)
 }
 
+// The account of a ruling that there was no such batter.
+pub const void = `{"throws":[],"finished":true}`
+
 // Adds a batter's version to the body of a report.
 pub fn with_version(account: Str, version: Str) -> Text {
   `{"version":` + json.quote(version) + "," + account[1..]
@@ -146,6 +167,34 @@ pub fn League.away(self, cell: Str, account: Str, game: Str = "opener") -> Reply
   reply = @elm_scorer.put("/games/{game}/batters/{cell}/reports/away", account)
   expect reply.status() == 200
   reply
+}
+
+// Has one side's scorer report the top of an inning, with a finished batter for each of `counts`.
+pub fn League.keep_book(
+  self,
+  side: Side,
+  pitcher: Str,
+  counts: [Int],
+  date: Str = april_6,
+  game: Str = "opener",
+  inning: Int = 1,
+) {
+  for at, count in counts {
+    (cell, said) = ("top-{inning}-1-{at + 1}", threw(pitcher, count, date))
+    _ = if side is :home { @home(cell, said, game) } else { @away(cell, said, game) }
+  }
+}
+
+// The same, in both books.
+pub fn League.pitch(
+  self,
+  pitcher: Str,
+  counts: [Int],
+  date: Str = april_6,
+  game: Str = "opener",
+  inning: Int = 1,
+) {
+  for side in Side.all { @keep_book(side, pitcher, counts, date, game, inning) }
 }
 
 // Returns none if the game has no such batter.
@@ -179,6 +228,12 @@ pub fn rule_on(
     "/games/{game}/batters/{cell}/ruling",
     `{"version":` + json.quote(version) + `,"account":` + account + "}",
   )
+}
+
+// Has the chief rule on one of the opener's batters, with its current version.
+pub fn League.rule(self, cell: Str, account: Str) {
+  version = version_of(@chief, cell) else panic("there's no such batter")
+  expect rule_on(@chief, cell, version, account).status() == 200
 }
 
 pub fn send_adoption(
@@ -237,21 +292,6 @@ pub fn league_of_four() -> League {
 // Schedules a game in which one of Oak's squads hosts Elm's of the same level.
 pub fn League.host(self, game: Str, squad: Str, starts: [Str]) {
   expect schedule(@chief, game, squad, squad.replace("oak", "elm"), starts).status() == 200
-}
-
-// Has both scorers report an inning, with a finished batter for each of `counts`.
-pub fn League.pitch(
-  self,
-  pitcher: Str,
-  counts: [Int],
-  date: Str = april_6,
-  game: Str = "opener",
-  inning: Int = 1,
-) {
-  for at, count in counts {
-    _ = @home("top-{inning}-1-{at + 1}", threw(pitcher, count, date), game)
-    _ = @away("top-{inning}-1-{at + 1}", threw(pitcher, count, date), game)
-  }
 }
 
 // Returns a line for each violation on a page, as in "al 04-06 over_limit confirmed 118 open".

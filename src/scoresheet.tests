@@ -98,8 +98,7 @@ test "the scoresheet's version is new after each change to it, and only then" wi
 
     _ = it.home("top-1-1-1", threw("al", 4))
     _ = it.home("top-1-1-1", threw("al", 9), "rematch")
-    scenarios.power_loss()
-    scenarios.start([])
+    scenes.cut_power()
     expect it.sheet_version() == last
     expect it.coach.get("/games/opener/batters?unsettled=false").text_at("version") == last
   })

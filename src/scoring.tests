@@ -30,7 +30,7 @@ test "the pitcher has to be on the team in the field, or to have been" with scen
     expect it.chief.delete("/squads/oak/roster/al").status() == 204
     expect it.oak_scorer.put(home_book, threw("al", 4)).status() == 200
     expect it.oak_scorer.put(home_book, threw("al", -1)).status() == 400
-    expect it.oak_scorer.put(home_book, `{"throws":[],"finished":true}`).status() == 400
+    expect it.oak_scorer.put(home_book, scenes.void).status() == 400
   })
 }
 

@@ -227,8 +227,7 @@ test "a decision is in force just while the facts are those that the official sa
 
     expect scenes.withdraw(it.oak_scorer, "top-1-1-6", "home").status() == 204
     expect it.chief.get("/violations").body == upheld
-    scenarios.power_loss()
-    scenarios.start([])
+    scenes.cut_power()
     expect it.chief.get("/violations").body == upheld
   })
 }
