@@ -2,8 +2,9 @@ import settings
 import zone
 import server/saved_state
 import server/scenarios
+import ./dates { march }
 import ./model { Author, Pitcher, Place, Said, Season, Voice }
-import ./workload
+import ./model_state
 import ./scenes { april_6, april_7, april_9, send_adoption, threw, with_server, League }
 
 // Cy pitches in the bottom.
@@ -424,7 +425,7 @@ fn compare(state: State, season: Season) {
   batters = state.batters.all().values().map(entry => entry.batter)
   for pitcher in Pitcher.all {
     for day in 1..=model.last_day_of_play {
-      expect batters.sum(it => it.charged(pitcher.name, workload.march(day)))
+      expect batters.sum(it => it.charged(pitcher.name, march(day)))
         == season.day_of(pitcher, day).total
     }
   }
@@ -434,11 +435,9 @@ test "adoptions agree with a plain model, however late they are" (
   accounts: [Said; 3],
   moves: List<Move>,
 ) {
-  var state = workload.new_league(), season = Season()
-  var tx = saved_state.fake_tx(
-    "",
-    workload.march(31).at(time.TimeOfDay.of(0, 0, 0) else panic("it's midnight")),
-  )
+  var state = model_state.new_league(), season = Season()
+  var tx =
+    saved_state.fake_tx("", march(31).at(time.TimeOfDay.of(0, 0, 0) else panic("it's midnight")))
   for pitcher in Pitcher.all {
     for squad in ["oak", "elm"] { state.rosters.put((squad, pitcher.name), :active) }
   }
@@ -450,7 +449,7 @@ test "adoptions agree with a plain model, however late they are" (
     match move {
       :write(place, author, said) => {
         voice = Voice { author, said: said.map(pick => accounts[pick]) }
-        workload.record(edit state, edit tx, :opener, places[place], voice)
+        model_state.record(edit state, edit tx, :opener, places[place], voice)
         season.hear(:opener, places[place], voice)
       }
       :adoption(side, half, age) => {

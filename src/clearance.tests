@@ -1,3 +1,4 @@
+import ./dates { march }
 import ./limits { RestStep }
 
 const varsity: Limits = Limits {
@@ -13,8 +14,6 @@ const junior: Limits = Limits {
   daily_limit: 85,
   rest: [RestStep { from_pitches: 21, days: 1 }, RestStep { from_pitches: 66, days: 4 }],
 }
-
-fn march(day: Int) -> Date { Date.of(2027, 3, day) else panic("not a day in March") }
 
 fn threw(day: Int, pitches: OutingPitches, limits: Limits = varsity) -> Outing {
   Outing { date: march(day), pitches, limits }

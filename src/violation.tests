@@ -1,10 +1,11 @@
 // Compares the violations that are found in stored reports with the model in model.tests.
 import ./batter { Account, Throws }
 import ./cell { Cell }
+import ./dates { march }
 import ./game { Game, Session }
 import ./model { Contest, Finding, Pitcher, Place, Said, Season, Step, Voice }
+import ./model_state { new_league, play }
 import ./state { Entry }
-import ./workload { march, new_league, play }
 
 // Voices that are drawn freely seldom agree, so some batters are the same in both books.
 type Move = agreed(Contest, Place, Said) | other(Step)

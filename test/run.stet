@@ -42,7 +42,7 @@ fn put(api: web.Client, path: Url, body: json.Whole) {
   _ = api.request(path, web.Request { method: "PUT", body: :json(body) })
 }
 
-fn march(day: Int) -> Text { "2024-03-{day.zero_pad(2)}" }
+fn session_date(day: Int) -> Text { "2024-03-{day.zero_pad(2)}" }
 
 // The chief also scores for both squads.
 fn set_up_games(api: web.Client, chief: Str, pitcher: Str) {
@@ -58,7 +58,7 @@ fn set_up_games(api: web.Client, chief: Str, pitcher: Str) {
 
   put(api, "/players/{pitcher}", `{"name":"Iron Arm"}`)
   for squad in ["oak", "elm"] { put(api, "/squads/{squad}/roster/{pitcher}", "\{}") }
-  sessions = List.filled_by(20, at => Start { date: march(at + 1), time: "16:00" })
+  sessions = List.filled_by(20, at => Start { date: session_date(at + 1), time: "16:00" })
   for game in ["marathon", "rematch"] {
     put(api, "/games/{game}", json.encode(Game {
       home: "oak",
@@ -72,7 +72,7 @@ fn set_up_games(api: web.Client, chief: Str, pitcher: Str) {
 fn longest_account(pitcher: Str, first_day: Int, finished: Bool) -> Account {
   throws = List.filled_by(throws_in_account, at => Throws {
     pitcher,
-    date: march(first_day + at),
+    date: session_date(first_day + at),
     pitches: most_pitches,
   })
 
@@ -186,7 +186,7 @@ fn main() {
   _ = exec.stop(server, :kill, 0s)
   server = start()
   each_date = 2 * batters_in_book * most_pitches
-  last_date = march(throws_in_account)
+  last_date = session_date(throws_in_account)
   counts = [
     read_back(api, "/games/marathon/batters").at("pitchers").item(0).at("charged").int(),
     read_back(api, "/squads/oak/availability?date={last_date}")
