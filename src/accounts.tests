@@ -50,7 +50,7 @@ fn change_password(client: TestClient, password: Str, new_password: Str) -> Repl
 
 test "a new password shuts out the old one, and the account's other tokens" with scenarios {
   with_server(() => {
-    first = scenes.league().oak_scorer
+    first = scenes.league_on_1_march_2027().oak_scorer
     second = scenes.log_in("oak-scorer")
     (old_password, new_password) = ("oak-scorer password", "a fresh start")
     expect change_password(first, "a wrong guess", new_password).status() == 403
@@ -138,7 +138,7 @@ fn start_with_admin(name: Str) {
 
 test "a new chief replaces the old one, and can dismiss whom he appointed" with scenarios {
   with_server(() => {
-    it = scenes.league()
+    it = scenes.league_on_1_march_2027()
     (bea, bea_id) = scenes.join("bea")
     expect it.chief.put("/officials/{bea_id}", "").status() == 204
     for at, official in [it.chief, bea] {
@@ -159,7 +159,7 @@ test "a new chief replaces the old one, and can dismiss whom he appointed" with 
     expect bea.get("/officials").status() == 403
     expect second.delete("/officials/{bea_id}").status() == 204
     expect bea.get("/disputes").status() == 403
-    expect it.al_on("2027-03-01") == "cleared 10"
+    expect it.al_on(scenes.march_1) == "cleared 10"
 
     start_with_admin("chief")
     expect scenes.log_in("chief").get("/disputes").status() == 403

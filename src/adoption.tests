@@ -9,7 +9,7 @@ import ./scenes { april_6, april_7, april_9, send_adoption, threw, with_server, 
 
 // Cy pitches in the bottom.
 fn league_with_books(home: [Int], away: [Int]) -> League {
-  it = scenes.league_in_april()
+  it = scenes.league_on_6_and_9_april_2026()
   it.keep_book(:home, "al", home)
   it.keep_book(:away, "al", away)
   it
@@ -166,7 +166,7 @@ test "a version has to be one of that game's scoresheet" with scenarios {
 
 test "an empty book isn't copied, whatever the version" with scenarios {
   with_server(() => {
-    it = scenes.league_in_april()
+    it = scenes.league_on_6_and_9_april_2026()
     expect is_refused(it, it.sheet_version(), "empty_book")
     it.keep_book(:away, "al", [6])
     seen = it.sheet_version()

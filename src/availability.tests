@@ -1,19 +1,13 @@
 import server/scenarios { Reply, TestClient, day, move_clock }
-import ./dates { march }
-import ./scenes { april_6, league, rule_on, schedule, threw, with_server, League }
-
-fn on_day(it: League, day_of_march: Int, squad: Str = "oak") -> Reply {
-  it.chief.get("/squads/{squad}/availability?date={march(day_of_march)}")
+import ./scenes {
+  april_6, league_on_1_march_2027, march_1, march_2, rule_on, schedule, threw, with_server, League,
 }
 
-// Al is first on both of his rosters.
-fn al_on(it: League, day_of_march: Int, squad: Str = "oak") -> Text {
-  on_day(it, day_of_march, squad).text_at("players.0.status")
-}
+fn on_day(it: League, date: Str) -> Reply { it.chief.get("/squads/oak/availability?date={date}") }
 
 // A league in which Al is one pitch short of the limit.
 fn league_at_109() -> League {
-  it = league()
+  it = league_on_1_march_2027()
   _ = it.home("top-1-1-1", threw("al", 99))
   _ = it.home("top-1-1-2", threw("al", 10))
   it
@@ -21,15 +15,15 @@ fn league_at_109() -> League {
 
 test "a coach sees who may pitch today, and how many throws remain" with scenarios {
   with_server(() => {
-    it = league()
+    it = league_on_1_march_2027()
     _ = it.home("top-1-1-1", threw("al", 45))
     today = it.coach.get("/squads/oak/availability")
     expect today.json_at("players.0")
       == `{"id":"al","name":"al","status":"cleared","pitches":45,`
         + `"daily_limit":110,"pitches_left":65,"pitches_before_more_rest":5,"available_on":"2027-03-01"}`
     expect today.int_at("players.1.pitches_before_more_rest") == 30
-    expect al_on(it, 2) == "resting"
-      and on_day(it, 2).text_at("players.0.available_on") == "2027-03-03"
+    expect it.al_on(march_2) == "resting 0"
+      and on_day(it, march_2).text_at("players.0.available_on") == "2027-03-03"
 
     expect it.elm_scorer.get("/squads/oak/availability").status() == 404
     expect it.coach.get("/squads/oak/availability?date=9999-12-31").status() == 200
@@ -39,7 +33,7 @@ test "a coach sees who may pitch today, and how many throws remain" with scenari
 
 test "today is the federation's date, even when it's tomorrow in UTC" with scenarios {
   with_server(() => {
-    it = league()
+    it = league_on_1_march_2027()
     _ = it.home("top-1-1-1", threw("al", 25))
     scenarios.kill()
     scenarios.start(["TZ=CST6"])
@@ -56,34 +50,35 @@ test "today is the federation's date, even when it's tomorrow in UTC" with scena
 
 test "the higher count decides rest until the dispute is settled" with scenarios {
   with_server(() => {
-    it = league()
+    it = league_on_1_march_2027()
     _ = it.home("top-1-1-1", threw("al", 30))
     version = it.away("top-1-1-1", threw("al", 31)).text_at("version")
-    expect al_on(it, 2) == "resting"
+    expect it.al_on(march_2) == "resting 0"
     expect rule_on(it.chief, "top-1-1-1", version, threw("al", 30)).status() == 200
-    expect al_on(it, 2) == "cleared"
+    expect it.al_on(march_2) == "cleared 0"
   })
 }
 
 test "a pitcher at the limit finishes the batter, and is never cleared for another" with scenarios {
   with_server(() => {
     it = league_at_109()
-    expect al_on(it, 1) == "cleared"
+    expect it.al_on(march_1) == "cleared 109"
     _ = it.home("top-1-1-3", threw("al", 3, finished: false))
-    expect al_on(it, 1) == "finish_batter" and al_on(it, 1, "oak-jv") == "at_limit"
+    expect it.al_on(march_1) == "finish_batter 112"
+      and it.al_on(march_1, "oak-jv") == "at_limit 112"
     _ = it.away("top-1-1-3", threw("al", 4))
-    expect al_on(it, 1) == "at_limit"
+    expect it.al_on(march_1) == "at_limit 113"
 
     // If he faces another anyway, those pitches count too.
     _ = it.home("top-1-1-4", threw("al", 2, finished: false))
-    expect al_on(it, 1) == "at_limit" and on_day(it, 1).int_at("players.0.pitches") == 115
-    expect on_day(it, 1).text_at("players.0.available_on") == "2027-03-05"
+    expect it.al_on(march_1) == "at_limit 115"
+    expect on_day(it, march_1).text_at("players.0.available_on") == "2027-03-05"
   })
 }
 
 // A league in which both books have Al two pitches short of the limit on 6 April.
 fn league_at_108() -> League {
-  it = scenes.league_of_four()
+  it = scenes.league_on_6_april_2026()
   it.pitch("al", [54, 54])
   it
 }
@@ -135,15 +130,15 @@ test "a batter who was left unfinished isn't the current one once play has moved
     it = league_at_109()
     _ = it.home("top-1-1-3", threw("al", 3, finished: false))
     version = it.away("bottom-1-1-1", threw("cy", 1)).text_at("version")
-    expect al_on(it, 1) == "at_limit"
+    expect it.al_on(march_1) == "at_limit 112"
     expect rule_on(it.chief, "bottom-1-1-1", version, scenes.void).status() == 200
-    expect al_on(it, 1) == "finish_batter"
+    expect it.al_on(march_1) == "finish_batter 112"
 
     // Nor is it once he has pitched in the second game of a doubleheader.
     start = each("2027-03-01 08:00", "2027-03-01 08:30")
     expect schedule(it.chief, "nightcap", "oak", "elm", [start]).status() == 200
     _ = it.home("top-1-1-1", threw("al", 1), "nightcap")
-    expect al_on(it, 1) == "at_limit"
+    expect it.al_on(march_1) == "at_limit 113"
   })
 }
 
@@ -157,7 +152,7 @@ fn left_unfinished_before(home: Str, away: Str, starts: [Str]) -> (League, TestC
   expect schedule(it.chief, "other", home, away, starts).status() == 200
   (scorer, id) = scenes.join("other-scorer")
   expect it.chief.put("/squads/{home}/staff/{id}", `{"roles":["scorer"]}`).status() == 200
-  expect al_on(it, 1) == "finish_batter"
+  expect it.al_on(march_1) == "finish_batter 111"
   (it, scorer)
 }
 
@@ -177,9 +172,9 @@ test "play has moved on once either squad has begun a later game, whoever pitche
 
     (it, scorer) = left_unfinished_before(home, away, ["2027-03-01 {start}"])
     expect scorer.put(other_leadoff, threw(pitcher, 1)).status() == 200
-    expect al_on(it, 1) == status
+    expect it.al_on(march_1) == "{status} 111"
     expect scenes.withdraw(scorer, "top-1-1-1", "home", "other").status() == 204
-    expect al_on(it, 1) == "finish_batter"
+    expect it.al_on(march_1) == "finish_batter 111"
   })
 }
 
@@ -187,12 +182,12 @@ test "a suspended game hasn't resumed until it has a batter on that date" with s
   with_server(() => {
     (it, scorer) = left_unfinished_before("oak", "elm", ["2027-02-27 16:00", "2027-03-01 14:00"])
     expect scorer.put(other_leadoff, threw("bo", 1, "2027-02-27")).status() == 200
-    expect al_on(it, 1) == "finish_batter"
+    expect it.al_on(march_1) == "finish_batter 111"
 
     // An intentional walk takes no pitches, but it's still play.
     resumed = scenes.account([scenes.throws("bo", 1, "2027-02-27"), scenes.throws("bo", 0)], true)
     expect scorer.put(other_leadoff, resumed).status() == 200
-    expect al_on(it, 1) == "at_limit"
+    expect it.al_on(march_1) == "at_limit 111"
   })
 }
 
@@ -206,7 +201,7 @@ fn resume_opener_after_nightcap(it: League) {
 test "a game that resumes on the same date gives a pitcher at the limit no other batter"
     with scenarios {
   with_server(() => {
-    it = league()
+    it = league_on_1_march_2027()
     expect schedule(it.chief, "nightcap", "oak", "elm", ["2027-03-01 13:00"]).status() == 200
 
     // Al leaves a batter unfinished in one game, and later reaches the limit in the other.
@@ -222,7 +217,7 @@ test "a game that resumes on the same date gives a pitcher at the limit no other
       _ = it.home("top-1-1-2", threw("al", 6))
     }
 
-    expect al_on(it, 1) == "at_limit"
+    expect it.al_on(march_1) == "at_limit 110"
   })
 }
 
@@ -234,26 +229,26 @@ test "a pitcher who reaches the limit in a game that has resumed may finish the 
     _ = it.home("top-1-1-1", threw("bo", 4), "nightcap")
     resume_opener_after_nightcap(it)
     _ = it.home("top-1-1-3", threw("al", 2, finished: false))
-    expect al_on(it, 1) == "finish_batter"
+    expect it.al_on(march_1) == "finish_batter 111"
   })
 }
 
 test "pitches for two squads on one date add up, under the stricter limits" with scenarios {
   with_server(() => {
-    it = league()
+    it = league_on_1_march_2027()
     expect schedule(it.chief, "jv", "oak-jv", "elm", ["2027-03-01 06:00"]).status() == 200
     _ = it.away("top-1-1-1", threw("al", 40), "jv")
     _ = it.home("top-1-1-1", threw("al", 30))
     expect it.chief.delete("/squads/oak-jv/roster/al").status() == 204
-    expect on_day(it, 1).int_at("players.0.pitches_left") == 15
-    expect al_on(it, 5) == "resting" and al_on(it, 6) == "cleared"
+    expect on_day(it, march_1).int_at("players.0.pitches_left") == 15
+    expect it.al_on("2027-03-05") == "resting 0" and it.al_on("2027-03-06") == "cleared 0"
   })
 }
 
 test "a game that's suspended in the middle of a batter counts each pitch on its own date"
     with scenarios {
   with_server(() => {
-    it = league()
+    it = league_on_1_march_2027()
     version = it.home("top-1-1-1", threw("al", 31, finished: false)).text_at("version")
     ruled = rule_on(it.chief, "top-1-1-1", version, threw("al", 30, finished: false))
     expect ruled.status() == 200
@@ -264,22 +259,21 @@ test "a game that's suspended in the middle of a batter counts each pitch on its
     both = scenes.account([scenes.throws("al", 30), scenes.throws("al", 2, "2027-03-02")], true)
     _ = it.home("top-1-1-1", scenes.with_version(both, ruled.text_at("version")))
 
-    expect on_day(it, 1).int_at("players.0.pitches") == 30
-    expect on_day(it, 2).int_at("players.0.pitches") == 2
-    expect al_on(it, 2) == "cleared" and al_on(it, 3) == "cleared"
+    expect on_day(it, march_1).int_at("players.0.pitches") == 30
+    expect it.al_on(march_2) == "cleared 2" and it.al_on("2027-03-03") == "cleared 0"
   })
 }
 
 test "the longest rest is served in full, even if later limits are looser" with scenarios {
   with_server(() => {
-    it = league()
+    it = league_on_1_march_2027()
     strict = `{"daily_limit":50,"rest":[{"from_pitches":1,"days":30}]}`
     expect it.chief.put("/levels/varsity/limits/2027-03-01", strict).status() == 200
     expect it.chief.put("/levels/varsity/limits/2027-03-02", `{"daily_limit":200,"rest":[]}`)
         .status()
       == 200
     _ = it.home("top-1-1-1", threw("al", 1))
-    expect al_on(it, 31) == "resting"
-    expect on_day(it, 31).text_at("players.0.available_on") == "2027-04-01"
+    expect it.al_on("2027-03-31") == "resting 0"
+    expect on_day(it, "2027-03-31").text_at("players.0.available_on") == "2027-04-01"
   })
 }

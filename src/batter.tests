@@ -1,7 +1,7 @@
 const monday: Date = Date { year: 2027, month: 3, day: 1 }
 const tuesday: Date = Date { year: 2027, month: 3, day: 2 }
 
-fn threw(pitcher: Id, pitches: Pitches, date: Date = monday) -> Throws {
+fn entry(pitcher: Id, pitches: Pitches, date: Date = monday) -> Throws {
   Throws { pitcher, date, pitches }
 }
 
@@ -17,40 +17,40 @@ fn reported_as(home: Account?, away: Account?) -> Batter {
 
 // The books say 5 and 7, and an official has ruled that it was 6.
 fn settled() -> Batter {
-  var batter = reported_as(done([threw("al", 5)]), done([threw("al", 7)]))
-  batter.settle(Ruling { account: done([threw("al", 6)]), note: "" })
+  var batter = reported_as(done([entry("al", 5)]), done([entry("al", 7)]))
+  batter.settle(Ruling { account: done([entry("al", 6)]), note: "" })
   batter
 }
 
 test "the higher count is charged, whichever book has it" {
   (home, away, agreement) =
     each<(Pitches, Pitches, Agreement)>((7, 7, :agreed), (5, 7, :disputed), (7, 0, :disputed))
-  batter = reported_as(done([threw("al", home)]), done([threw("al", away)]))
+  batter = reported_as(done([entry("al", home)]), done([entry("al", away)]))
   expect batter.charged("al", monday) == 7 and batter.agreement() == agreement
   expect batter.charged("al", tuesday) == 0 and batter.charged("bo", monday) == 0
 }
 
 test "a batter in only one book counts in full" {
   batter =
-    each(reported_as(done([threw("al", 4)]), none), reported_as(none, done([threw("al", 4)])))
+    each(reported_as(done([entry("al", 4)]), none), reported_as(none, done([entry("al", 4)])))
   expect batter.charged("al", monday) == 4 and batter.agreement() == :one_sided
 }
 
 test "if the books name different pitchers or dates, each is charged" {
-  batter = reported_as(done([threw("al", 6)]), done([threw("al", 2), threw("bo", 4, tuesday)]))
+  batter = reported_as(done([entry("al", 6)]), done([entry("al", 2), entry("bo", 4, tuesday)]))
   expect batter.agreement() == :disputed
   expect batter.charged("al", monday) == 6 and batter.charged("bo", tuesday) == 4
 }
 
 test "books agree if their counts do, however they're split" {
   batter =
-    reported_as(done([threw("al", 6)]), under_way([threw("al", 2), threw("al", 4), threw("bo", 0)]))
+    reported_as(done([entry("al", 6)]), under_way([entry("al", 2), entry("al", 4), entry("bo", 0)]))
   expect batter.agreement() == :agreed and not batter.needs_ruling()
 }
 
 test "a ruling decides the count, and repeating an overruled report changes nothing" {
   var batter = settled()
-  batter.set_report(:away, done([threw("al", 7)]))
+  batter.set_report(:away, done([entry("al", 7)]))
   expect batter == settled()
   expect batter.charged("al", monday) == 6 and batter.agreement() == :settled
 }
@@ -59,7 +59,7 @@ test "a different report after a ruling reopens the dispute, unless it has the r
   (pitches, charged, agreement) =
     each<(Pitches, Int, Agreement)>((2, 6, :disputed), (6, 6, :settled), (9, 9, :disputed))
   var batter = settled()
-  batter.set_report(:home, done([threw("al", pitches)]))
+  batter.set_report(:home, done([entry("al", pitches)]))
   expect batter.charged("al", monday) == charged and batter.agreement() == agreement
 }
 
@@ -71,67 +71,67 @@ test "a ruling outlasts the reports" {
 }
 
 test "a pitcher is facing a batter only if no book says otherwise" {
-  open = under_way([threw("al", 2)])
+  open = under_way([entry("al", 2)])
   expect reported_as(open, none).is_facing("al", monday)
-  expect reported_as(open, under_way([threw("al", 3)])).is_facing("al", monday)
+  expect reported_as(open, under_way([entry("al", 3)])).is_facing("al", monday)
   expect not reported_as(open, none).is_facing("al", tuesday)
-  expect not reported_as(open, done([threw("al", 2)])).is_facing("al", monday)
-  expect not reported_as(open, under_way([threw("al", 2), threw("bo", 1)])).is_facing("al", monday)
+  expect not reported_as(open, done([entry("al", 2)])).is_facing("al", monday)
+  expect not reported_as(open, under_way([entry("al", 2), entry("bo", 1)])).is_facing("al", monday)
   expect not reported_as(none, none).is_facing("al", monday)
 }
 
 test "a report takes back what it lowers, drops or reopens, even if that was overruled" {
-  last = done([threw("al", 5), threw("bo", 0)])
-  var batter = reported_as(last, done([threw("al", 9)]))
+  last = done([entry("al", 5), entry("bo", 0)])
+  var batter = reported_as(last, done([entry("al", 9)]))
   if each(false, true) {
-    batter.settle(Ruling { account: done([threw("al", 2)]), note: "" })
+    batter.settle(Ruling { account: done([entry("al", 2)]), note: "" })
   }
 
   expect not batter.would_take_back(:home, last)
-  expect not batter.would_take_back(:home, done([threw("bo", 1), threw("al", 2), threw("al", 3)]))
-  expect batter.would_take_back(:home, done([threw("al", 4), threw("bo", 9)]))
-  expect batter.would_take_back(:home, done([threw("al", 5, tuesday), threw("bo", 0)]))
-  expect batter.would_take_back(:home, done([threw("al", 5)]))
+  expect not batter.would_take_back(:home, done([entry("bo", 1), entry("al", 2), entry("al", 3)]))
+  expect batter.would_take_back(:home, done([entry("al", 4), entry("bo", 9)]))
+  expect batter.would_take_back(:home, done([entry("al", 5, tuesday), entry("bo", 0)]))
+  expect batter.would_take_back(:home, done([entry("al", 5)]))
   expect batter.would_take_back(:home, under_way(last.throws))
   expect batter.would_take_back(:home, none)
 }
 
 test "a count stays overruled only until its scorer changes it, even back again" {
   var batter = settled()
-  batter.set_report(:away, done([threw("al", 3), threw("al", 4), threw("bo", 1)]))
+  batter.set_report(:away, done([entry("al", 3), entry("al", 4), entry("bo", 1)]))
   expect batter.charged("al", monday) == 6 and batter.charged("bo", monday) == 1
-  batter.set_report(:away, under_way([threw("al", 7)]))
+  batter.set_report(:away, under_way([entry("al", 7)]))
   expect batter.charged("al", monday) == 6 and batter.agreement() == :settled
 
-  batter.set_report(:away, each<Account?>(none, done([threw("al", 8)])))
-  batter.set_report(:away, done([threw("al", 7)]))
+  batter.set_report(:away, each<Account?>(none, done([entry("al", 8)])))
+  batter.set_report(:away, done([entry("al", 7)]))
   expect batter.charged("al", monday) == 7 and batter.agreement() == :disputed
 }
 
 test "a ruling that names another pitcher stands in for the count that a book left out" {
-  var batter = reported_as(under_way([threw("al", 7)]), none)
-  batter.settle(Ruling { account: under_way([threw("bo", 7)]), note: "" })
+  var batter = reported_as(under_way([entry("al", 7)]), none)
+  batter.settle(Ruling { account: under_way([entry("bo", 7)]), note: "" })
   finished = each(false, true)
-  batter.set_report(:home, Account { throws: [threw("al", 3), threw("al", 4)], finished })
+  batter.set_report(:home, Account { throws: [entry("al", 3), entry("al", 4)], finished })
   expect batter.charged("al", monday) == 0 and batter.agreement() == :settled
   expect batter.is_facing("bo", monday) == not finished
 }
 
 test "a reliever whose count was overruled is still facing the batter if an earlier one changes" {
-  var batter = reported_as(under_way([threw("al", 3), threw("bo", 2)]), none)
-  batter.settle(Ruling { account: under_way([threw("al", 3), threw("bo", 3)]), note: "" })
-  batter.set_report(:home, under_way([threw("al", 4), threw("bo", 2)]))
+  var batter = reported_as(under_way([entry("al", 3), entry("bo", 2)]), none)
+  batter.settle(Ruling { account: under_way([entry("al", 3), entry("bo", 3)]), note: "" })
+  batter.set_report(:home, under_way([entry("al", 4), entry("bo", 2)]))
   expect batter.is_facing("bo", monday) and not batter.is_facing("al", monday)
 }
 
 test "an account is merely behind only if it lacks him, and all that it has comes before him" {
-  (al, bo, cy, di) = (threw("al", 2), threw("bo", 2), threw("cy", 1), threw("di", 1))
+  (al, bo, cy, di) = (entry("al", 2), entry("bo", 2), entry("cy", 1), entry("di", 1))
   (ahead, behind, is_facing) = each<(ThrowsInOrder, ThrowsInOrder, Bool)>(
     ([bo, cy, al], [bo], true),
-    ([bo, cy, al], [cy, threw("bo", 9)], true),
+    ([bo, cy, al], [cy, entry("bo", 9)], true),
     ([al, bo, al], [bo], true),
     ([bo, cy, al], [bo, di], false),
-    ([bo, al], [threw("bo", 2, tuesday)], false),
+    ([bo, al], [entry("bo", 2, tuesday)], false),
     ([bo, al, cy], [bo], false),
     ([al, bo, al], [al, bo], false),
   )
@@ -147,19 +147,19 @@ test "an account is merely behind only if it lacks him, and all that it has come
 }
 
 test "an account isn't behind one in which his count is overruled" {
-  var batter = reported_as(under_way([threw("bo", 2), threw("al", 2)]), none)
-  batter.settle(Ruling { account: under_way([threw("al", 4)]), note: "" })
-  batter.set_report(:away, under_way([threw("bo", 3)]))
+  var batter = reported_as(under_way([entry("bo", 2), entry("al", 2)]), none)
+  batter.settle(Ruling { account: under_way([entry("al", 4)]), note: "" })
+  batter.set_report(:away, under_way([entry("bo", 3)]))
   expect not batter.is_facing("al", monday)
 
-  batter.set_report(:home, under_way([threw("bo", 2), threw("al", 3)]))
+  batter.set_report(:home, under_way([entry("bo", 2), entry("al", 3)]))
   expect batter.is_facing("al", monday)
 }
 
 test "a void isn't merely behind, even if it's unfinished" {
-  var batter = reported_as(under_way([threw("bo", 2)]), none)
+  var batter = reported_as(under_way([entry("bo", 2)]), none)
   batter.settle(Ruling { account: Account { throws: [], finished: each(false, true) }, note: "" })
-  batter.set_report(:home, under_way([threw("bo", 2), threw("al", 2)]))
+  batter.set_report(:home, under_way([entry("bo", 2), entry("al", 2)]))
   expect batter.charged("al", monday) == 2 and not batter.is_facing("al", monday)
 }
 
@@ -177,9 +177,9 @@ fn Account.play(edit self, event: Event) {
   next_date = last.date.plus_days(1) else panic("it's in March")
   match event {
     :pitch => @throws[at].pitches += 1
-    :relief if at < 7 => @throws.push(threw(reliever, 1, last.date))
-    :resumption if at < 7 => @throws.push(threw(last.pitcher, 1, next_date))
-    :both if at < 7 => @throws.push(threw(reliever, 1, next_date))
+    :relief if at < 7 => @throws.push(entry(reliever, 1, last.date))
+    :resumption if at < 7 => @throws.push(entry(last.pitcher, 1, next_date))
+    :both if at < 7 => @throws.push(entry(reliever, 1, next_date))
     :finish => @finished = true
     else => {}
   }
@@ -188,7 +188,7 @@ fn Account.play(edit self, event: Event) {
 test "however true accounts lag, an open batter is faced by whoever threw the last pitch in any" (
   events: Events,
 ) {
-  var truth = under_way([threw("al", 1)]), told = under_way([]), batter = Batter {}
+  var truth = under_way([entry("al", 1)]), told = under_way([]), batter = Batter {}
   for event in events {
     match event {
       :report(side) => batter.set_report(side, truth)

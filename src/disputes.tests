@@ -1,7 +1,9 @@
 import json
 import tasks
 import server/scenarios
-import ./scenes { april_6, april_7, april_9, league, rule_on, threw, with_server, League }
+import ./scenes {
+  april_6, april_7, april_9, league_on_1_march_2027, rule_on, threw, with_server, League,
+}
 
 fn charged(it: League) -> Int {
   it.chief.get("/games/opener/batters").int_at("pitchers.0.charged")
@@ -9,7 +11,7 @@ fn charged(it: League) -> Int {
 
 test "an official finds a dispute and settles it" with scenarios {
   with_server(() => {
-    it = league()
+    it = league_on_1_march_2027()
     _ = it.home("top-1-1-1", threw("al", 1))
     _ = it.home("top-1-1-2", threw("al", 4))
     version = it.away("top-1-1-2", threw("al", 9)).text_at("version")
@@ -31,7 +33,7 @@ test "an official finds a dispute and settles it" with scenarios {
 
 test "the pages of disputes have each unsettled batter once, from every game" with scenarios {
   with_server(() => {
-    it = league()
+    it = league_on_1_march_2027()
     expect scenes.schedule(it.chief, "rematch", "oak", "elm", ["2027-03-01 13:00"]).status() == 200
     for game in ["opener", "rematch"] {
       for slot in 1..=3 { _ = it.home("top-1-1-{slot}", threw("al", 4), game) }
@@ -57,7 +59,7 @@ test "the pages of disputes have each unsettled batter once, from every game" wi
 
 test "a ruling can void a batter, and is checked as a report is" with scenarios {
   with_server(() => {
-    it = league()
+    it = league_on_1_march_2027()
     version = it.away("top-1-1-1", threw("al", 9)).text_at("version")
     expect rule_on(it.chief, "top-1-1-2", version, threw("al", 9)).status() == 404
     expect rule_on(it.chief, "top-1-1-1", version, threw("cy", 9)).text_at("error")
@@ -69,7 +71,7 @@ test "a ruling can void a batter, and is checked as a report is" with scenarios 
 
 test "a scorer can reopen a settled batter, but can't lower it" with scenarios {
   with_server(() => {
-    it = league()
+    it = league_on_1_march_2027()
     version = it.home("top-1-1-1", threw("al", 3)).text_at("version")
     expect rule_on(it.chief, "top-1-1-1", version, threw("al", 6)).status() == 200
     repeat = it.home("top-1-1-1", threw("al", 3))
@@ -84,7 +86,7 @@ test "a scorer can reopen a settled batter, but can't lower it" with scenarios {
 
 test "a ruling never overrules a report that arrives at the same time" with scenarios {
   with_server(() => {
-    it = league()
+    it = league_on_1_march_2027()
     version = it.home("top-1-1-1", threw("al", 3)).text_at("version")
     (ruling, _) = simulate(
       only: [],
@@ -104,7 +106,7 @@ const ruled_cell = "top-1-1-9"
 // Both books give Al those finished batters. For the next, home has 6 and away has 7, unfinished,
 // and an official rules that it was 6. `finished` is what home and the official say.
 fn league_with_ruling(agreed: [Int], finished: Bool) -> League {
-  it = scenes.league_in_april()
+  it = scenes.league_on_6_and_9_april_2026()
   it.pitch("al", agreed)
   six = threw("al", 6, april_6, finished)
   _ = it.home(ruled_cell, six)

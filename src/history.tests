@@ -1,11 +1,11 @@
 import server/scenarios
-import ./scenes { league, schedule, threw, with_server }
+import ./scenes { league_on_1_march_2027, schedule, threw, with_server }
 
 const days = "/squads/oak/roster/al/days"
 
 test "a coach sees each date that a player pitched on, for any squad" with scenarios {
   with_server(() => {
-    it = league()
+    it = league_on_1_march_2027()
     expect schedule(it.chief, "jv", "oak-jv", "elm", ["2027-01-29 16:00", "2027-03-01 06:00"])
         .status()
       == 200
@@ -26,7 +26,7 @@ test "a coach sees each date that a player pitched on, for any squad" with scena
 
 test "only officials and a player's current coaches see his history" with scenarios {
   with_server(() => {
-    it = league()
+    it = league_on_1_march_2027()
     expect it.oak_scorer.get(days).status() == 403
     expect it.elm_scorer.get(days).status() == 404
     expect it.coach.get("/squads/oak/roster/cy/days").status() == 404

@@ -63,7 +63,7 @@ test "however late a write comes again, it lowers no count and reopens no finish
 ) with scenarios {
   set_time_limit(120s)
   with_server(() => {
-    it = scenes.league_in_april()
+    it = scenes.league_on_6_and_9_april_2026()
     var sent = List<Sent>()
     for event in events {
       version = scenes.version_of(it.coach, leadoff)

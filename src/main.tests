@@ -5,8 +5,9 @@ import server/access_test { Customer }
 import server/request_search
 import server/scenarios { Reply, TestClient }
 import ./scenes {
-  League, add_player, add_squad, appoint_new, april_6, cut_power, league, league_with_violation,
-  rule_on, send_adoption, send_decision, threw, version_of, with_server, with_version,
+  League, add_player, add_squad, appoint_new, april_6, cut_power, league_on_1_march_2027,
+  league_with_violation, rule_on, send_adoption, send_decision, threw, version_of, with_server,
+  with_version,
 }
 
 // Both scorers report two batters at once. Elm's has one more pitch for each.
@@ -26,7 +27,7 @@ const all_reported = `[{"pitcher":"al","date":"2027-03-01","home":8,"away":10,"c
 
 test "scorers who report at the same time don't overwrite each other" with scenarios {
   with_server(() => {
-    it = league()
+    it = league_on_1_march_2027()
     replies = simulate(only: [], () => report_at_once(it))
     expect replies.all(reply => reply.status() == 200)
     expect it.coach.get("/games/opener/batters").json_at("pitchers") == all_reported
@@ -36,7 +37,7 @@ test "scorers who report at the same time don't overwrite each other" with scena
 test "whatever fails, an acknowledged report is kept, and a retry counts once" with scenarios {
   set_time_limit(120s)
   with_server(() => {
-    it = league()
+    it = league_on_1_march_2027()
     replies = simulate(() => report_at_once(it))
 
     // A report that got no answer may have been saved, but only in full.
@@ -67,7 +68,7 @@ data Versions { first: Text, second: Text }
 // Al is charged 16. The first batter is disputed at 4 and 7, the second is in only one book at 3,
 // and the third has been settled at 6. Returns the first two's versions too.
 fn league_in_play() -> (League, Versions) {
-  it = league()
+  it = league_on_1_march_2027()
   second = it.home("top-1-1-2", threw("al", 3)).text_at("version")
   third = it.home("top-1-1-3", threw("al", 5)).text_at("version")
   expect rule_on(it.chief, "top-1-1-3", third, threw("al", 6)).status() == 200
@@ -168,7 +169,7 @@ test "whatever fails, writes of different kinds at once are each kept if acknowl
 
 test "a late repeat with its idempotency key doesn't undo a correction" with scenarios {
   with_server(() => {
-    it = league()
+    it = league_on_1_march_2027()
     leadoff = "/games/opener/batters/top-1-1-1/reports/home"
     keyed = it.oak_scorer.with_header("idempotency-key", "leadoff-first-pitch")
     expect keyed.put(leadoff, threw("al", 1, finished: false)).status() == 200
@@ -196,7 +197,7 @@ test "a correction never takes back pitches that arrive at the same time" with s
 // Elm's adoption lowers the first batter, adds the next two, and withdraws the fourth. That takes
 // Al from 21 to 13, and no part of it does.
 fn league_to_adopt_in() -> League {
-  it = league()
+  it = league_on_1_march_2027()
   for (slot, pitches) in [(1, 4), (2, 3), (3, 6)] {
     _ = it.home("top-1-1-{slot}", threw("al", pitches))
   }

@@ -94,9 +94,9 @@ pub data League {
   elm_scorer: TestClient,
 }
 
-// Oak hosts Elm today, in a varsity game whose id is "opener". Al and Bo pitch for Oak, and Cy for
-// Elm. Al is also on Oak's junior varsity. The coach is Oak's.
-pub fn league() -> League {
+// Oak hosts Elm at 08:00 on the scene's first day, in a varsity game whose id is "opener". Al and
+// Bo pitch for Oak, and Cy for Elm. Al is also on Oak's junior varsity. The coach is Oak's.
+pub fn league_on_1_march_2027() -> League {
   chief = chief_with_levels()
   add_squad(chief, "oak", "varsity")
   add_squad(chief, "oak-jv", "jv")
@@ -113,27 +113,62 @@ pub fn league() -> League {
   }
 }
 
+pub const march_1 = "2027-03-01"
+pub const march_2 = "2027-03-02"
 pub const april_6 = "2026-04-06"
 pub const april_7 = "2026-04-07"
 pub const april_9 = "2026-04-09"
 
-// The same league, but the opener was begun on 6 April 2026 and resumed on the 9th.
-pub fn league_in_april() -> League {
-  it = league()
+// The same league, but the opener was begun at 16:00 on 6 April 2026, and resumed on the 9th.
+pub fn league_on_6_and_9_april_2026() -> League {
+  it = league_on_1_march_2027()
   expect it.chief.put("/levels/varsity/limits/2026-01-01", varsity_limits).status() == 200
   expect schedule(it.chief, "opener", "oak", "elm", ["{april_6} 16:00", "{april_9} 16:00"]).status()
     == 200
   it
 }
 
-// Returns Al's status and count on that date, as in "cleared 30".
-pub fn League.al_on(self, date: Str) -> Text {
-  reply = @coach.get("/squads/oak/availability?date={date}")
+// Gives a level that daily limit from the start of 2026, with the varsity table of rest.
+pub fn League.set_limit(self, level: Str, limit: Int) {
+  body = varsity_limits.replace("110", "{limit}")
+  expect @chief.put("/levels/{level}/limits/2026-01-01", body).status() == 200
+}
+
+// The same league, but the opener has one session, at 10:00 on 6 April 2026. That year the junior
+// varsity's limit was 80, and Elm had one too. Each school's scorer keeps both of its books.
+pub fn league_on_6_april_2026() -> League {
+  it = league_on_1_march_2027()
+  it.set_limit("varsity", 110)
+  it.set_limit("jv", 80)
+  add_squad(it.chief, "elm-jv", "jv")
+  for school in ["oak", "elm"] {
+    staff = json.parse(it.chief.get("/squads/{school}/staff").body)
+    for member in staff.at("staff").items() {
+      if member.at("name").text() != "{school}-scorer" { continue }
+      path = "/squads/{school}-jv/staff/{member.at("member").text()}"
+      expect it.chief.put(path, `{"roles":["scorer"]}`).status() == 200
+    }
+  }
+
+  it.host("opener", "oak", ["{april_6} 10:00"])
+  it
+}
+
+// Schedules a game in which one of Oak's squads hosts Elm's of the same level.
+pub fn League.host(self, game: Str, squad: Str, starts: [Str]) {
+  expect schedule(@chief, game, squad, squad.replace("oak", "elm"), starts).status() == 200
+}
+
+// Returns Al's status and count on that date, as in "cleared 30". He's first on each of his
+// rosters.
+pub fn League.al_on(self, date: Str, squad: Str = "oak") -> Text {
+  asker = if squad == "oak" { @coach } else { @chief }
+  reply = asker.get("/squads/{squad}/availability?date={date}")
   "{reply.text_at("players.0.status")} {reply.int_at("players.0.pitches")}"
 }
 
 // One entry in an account.
-pub fn throws(pitcher: Str, pitches: Int, date: Str = "2027-03-01") -> Text {
+pub fn throws(pitcher: Str, pitches: Int, date: Str = march_1) -> Text {
   json.object().put("pitcher", pitcher).put("date", date).put("pitches", pitches).finish()
 }
 
@@ -143,7 +178,7 @@ pub fn account(entries: [Text], finished: Bool) -> Text {
 }
 
 // The same, for a batter who saw one pitcher on one date.
-pub fn threw(pitcher: Str, pitches: Int, date: Str = "2027-03-01", finished: Bool = true) -> Text {
+pub fn threw(pitcher: Str, pitches: Int, date: Str = march_1, finished: Bool = true) -> Text {
   account([throws(pitcher, pitches, date)], finished)
 }
 
@@ -263,37 +298,6 @@ pub fn League.adopt(self, side: Side, half: Text? = none) -> Reply {
 
 // ## Violations
 
-// Gives a level that daily limit from the start of 2026, with the varsity table of rest.
-pub fn League.set_limit(self, level: Str, limit: Int) {
-  body = varsity_limits.replace("110", "{limit}")
-  expect @chief.put("/levels/{level}/limits/2026-01-01", body).status() == 200
-}
-
-// The league in 2026, when the junior varsity's limit was 80, and Elm had one too. Each school's
-// scorer keeps both of its books. The opener is at 10:00 on 6 April.
-pub fn league_of_four() -> League {
-  it = league()
-  it.set_limit("varsity", 110)
-  it.set_limit("jv", 80)
-  add_squad(it.chief, "elm-jv", "jv")
-  for school in ["oak", "elm"] {
-    staff = json.parse(it.chief.get("/squads/{school}/staff").body)
-    for member in staff.at("staff").items() {
-      if member.at("name").text() != "{school}-scorer" { continue }
-      path = "/squads/{school}-jv/staff/{member.at("member").text()}"
-      expect it.chief.put(path, `{"roles":["scorer"]}`).status() == 200
-    }
-  }
-
-  it.host("opener", "oak", ["{april_6} 10:00"])
-  it
-}
-
-// Schedules a game in which one of Oak's squads hosts Elm's of the same level.
-pub fn League.host(self, game: Str, squad: Str, starts: [Str]) {
-  expect schedule(@chief, game, squad, squad.replace("oak", "elm"), starts).status() == 200
-}
-
 // Returns a line for each violation on a page, as in "al 04-06 over_limit confirmed 118 open".
 pub fn violations_in(page: Reply) -> List<Text> {
   body = json.parse(page.body)
@@ -325,7 +329,7 @@ pub fn send_decision(
 
 // A league in which both books have Al begin a batter at 115, and end on 118.
 pub fn league_with_violation() -> League {
-  it = league_of_four()
+  it = league_on_6_april_2026()
   it.pitch("al", [55, 54, 6, 0, 3])
   it
 }

@@ -1,9 +1,9 @@
 import server/scenarios
-import ./scenes { appoint_new, league, schedule, with_server }
+import ./scenes { appoint_new, league_on_1_march_2027, schedule, with_server }
 
 test "both squads see a game and each other's rosters, and nobody else does" with scenarios {
   with_server(() => {
-    it = league()
+    it = league_on_1_march_2027()
     for client in [it.chief, it.coach, it.oak_scorer, it.elm_scorer] {
       reply = client.get("/games/opener")
       expect reply.text_at("game.sessions.0.date") == "2027-03-01"
@@ -19,7 +19,7 @@ test "both squads see a game and each other's rosters, and nobody else does" wit
 
 test "a squad's games are listed by when they begin" with scenarios {
   with_server(() => {
-    it = league()
+    it = league_on_1_march_2027()
     expect schedule(it.chief, "a", "elm", "oak", ["2027-03-01 18:00", "2027-03-02 16:00"]).status()
       == 200
     expect schedule(it.chief, "z", "oak", "elm", ["2027-02-27 16:00"]).status() == 200
@@ -33,7 +33,7 @@ test "a squad's games are listed by when they begin" with scenarios {
 
 test "a game needs two squads, limits for both, and sessions in order" with scenarios {
   with_server(() => {
-    chief = league().chief
+    chief = league_on_1_march_2027().chief
     expect schedule(chief, "g", "oak", "oak", ["2027-03-02 16:00"]).status() == 400
     expect schedule(chief, "g", "oak", "elm", []).status() == 400
     for (resumed, status) in [
@@ -53,7 +53,7 @@ test "a game needs two squads, limits for both, and sessions in order" with scen
 
 test "a squad's level is fixed once it has a game" with scenarios {
   with_server(() => {
-    chief = league().chief
+    chief = league_on_1_march_2027().chief
     expect chief.put("/squads/oak", `{"name":"Oak","level":"jv"}`).text_at("error") == "has_games"
     expect chief.put("/squads/oak", `{"name":"Oak Hill","level":"varsity"}`).status() == 200
     expect chief.put("/squads/oak-jv", `{"name":"Oak B","level":"varsity"}`).status() == 200

@@ -1,9 +1,9 @@
 import server/scenarios
-import ./scenes { league, threw, with_server }
+import ./scenes { league_on_1_march_2027, threw, with_server }
 
 test "a batter whom one scorer missed doesn't shift the others" with scenarios {
   with_server(() => {
-    it = league()
+    it = league_on_1_march_2027()
     for (cell, pitches) in [
       ("top-1-1-1", 4),
       ("top-1-1-2", 6),
@@ -35,7 +35,7 @@ test "a batter whom one scorer missed doesn't shift the others" with scenarios {
 
 test "batters are listed as they were played" with scenarios {
   with_server(() => {
-    it = league()
+    it = league_on_1_march_2027()
     cells = ["top-2-1-9", "top-2-2-1", "bottom-2-1-4", "top-10-5-2"]
     for cell in cells.reversed() {
       _ = it.home(cell, threw(if cell.starts_with("top") { "al" } else { "cy" }, 3))
@@ -48,7 +48,7 @@ test "batters are listed as they were played" with scenarios {
 
 test "scorers end a dispute by correcting their books" with scenarios {
   with_server(() => {
-    it = league()
+    it = league_on_1_march_2027()
     _ = it.home("top-1-1-1", threw("al", 4))
     mistake = it.away("top-1-1-1", threw("bo", 4))
     expect mistake.text_at("status") == "disputed"
@@ -61,7 +61,7 @@ test "scorers end a dispute by correcting their books" with scenarios {
 
 test "the scoresheet shows what each scorer sent, and which counts are overruled" with scenarios {
   with_server(() => {
-    it = league()
+    it = league_on_1_march_2027()
     (al, bo) = (scenes.throws("al", 7), scenes.throws("bo", 2))
     first = it.away("top-1-1-1", scenes.account([al], false))
     expect first.json_at("away.overruled") == "false"
@@ -83,7 +83,7 @@ test "the scoresheet shows what each scorer sent, and which counts are overruled
 
 test "the scoresheet's version is new after each change to it, and only then" with scenarios {
   with_server(() => {
-    it = league()
+    it = league_on_1_march_2027()
     expect scenes.schedule(it.chief, "rematch", "oak", "elm", ["2027-03-01 13:00"]).status() == 200
     var versions: List<Text> = [it.sheet_version("rematch"), it.sheet_version()]
     first = it.home("top-1-1-1", threw("al", 4)).text_at("version")

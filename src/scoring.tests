@@ -1,12 +1,12 @@
 import server/scenarios { move_clock, stored_rows }
-import ./scenes { april_6, league, schedule, threw, with_server, with_version }
+import ./scenes { april_6, league_on_1_march_2027, schedule, threw, with_server, with_version }
 
 const home_book = "/games/opener/batters/top-1-1-1/reports/home"
 const away_book = "/games/opener/batters/top-1-1-1/reports/away"
 
 test "only a team's own scorer writes in its book" with scenarios {
   with_server(() => {
-    it = league()
+    it = league_on_1_march_2027()
     expect it.oak_scorer.put(home_book, threw("al", 4)).status() == 200
     for other in [it.elm_scorer, it.coach, it.chief] {
       expect other.put(home_book, threw("al", 1)).status() == 403
@@ -22,7 +22,7 @@ test "only a team's own scorer writes in its book" with scenarios {
 
 test "the pitcher has to be on the team in the field, or to have been" with scenarios {
   with_server(() => {
-    it = league()
+    it = league_on_1_march_2027()
     expect it.oak_scorer.put(home_book, threw("cy", 4)).text_at("error") == "not_on_roster"
     expect it.oak_scorer.put("/games/opener/batters/bottom-1-1-1/reports/home", threw("cy", 4))
         .status()
@@ -37,7 +37,7 @@ test "the pitcher has to be on the team in the field, or to have been" with scen
 test "pitches are dated in one of the game's sessions, and not ahead of the local date"
     with scenarios {
   with_server(() => {
-    it = league()
+    it = league_on_1_march_2027()
     tomorrow = threw("al", 4, "2027-03-02")
     expect it.oak_scorer.put(home_book, tomorrow).text_at("error") == "no_session"
     expect schedule(it.chief, "opener", "oak", "elm", ["2027-03-01 08:00", "2027-03-02 16:00"])
@@ -56,7 +56,7 @@ test "pitches are dated in one of the game's sessions, and not ahead of the loca
 
 test "a game can't be moved out from under its pitches" with scenarios {
   with_server(() => {
-    it = league()
+    it = league_on_1_march_2027()
     expect it.oak_scorer.put(home_book, threw("al", 4)).status() == 200
     expect schedule(it.chief, "opener", "oak", "elm", ["2027-03-02 08:00"]).text_at("error")
       == "has_pitches"
@@ -68,7 +68,7 @@ test "a game can't be moved out from under its pitches" with scenarios {
 
 test "a late report or withdrawal doesn't clear a pitcher who is at the limit" with scenarios {
   with_server(() => {
-    it = scenes.league_in_april()
+    it = scenes.league_on_6_and_9_april_2026()
     third = "/games/opener/batters/top-1-1-3/reports/home"
     _ = it.home("top-1-1-1", threw("al", 52, april_6))
     _ = it.home("top-1-1-2", threw("al", 51, april_6))

@@ -1,6 +1,6 @@
 import server/scenarios
 import ./scenes {
-  account, add_player, appoint_new, april_6, april_7, april_9, league_of_four,
+  account, add_player, appoint_new, april_6, april_7, april_9, league_on_6_april_2026,
   league_with_violation, rule_on, send_decision, threw, throws, violations_in, with_server,
 }
 
@@ -15,7 +15,7 @@ fn is_refused(it: scenes.League, version: Str, outcome: Str, code: Str, note: St
 
 test "a batter begun at the limit is a violation, which the second book confirms" with scenarios {
   with_server(() => {
-    it = league_of_four()
+    it = league_on_6_april_2026()
     it.pitch("al", [55, 54, 6, 0])
     expect it.chief.get("/violations").body == `{"violations":[]}`
 
@@ -32,7 +32,7 @@ test "a batter begun at the limit is a violation, which the second book confirms
 test "batters who bat out of turn show a violation, if they're numbered as they came up"
     with scenarios {
   with_server(() => {
-    it = league_of_four()
+    it = league_on_6_april_2026()
     it.pitch("al", [55, 50, 5, 4])  // The fourth in the lineup saw the 5.
     expect it.violations() == ["al 04-06 over_limit confirmed 114 open"]
   })
@@ -40,7 +40,7 @@ test "batters who bat out of turn show a violation, if they're numbered as they 
 
 test "a ruling ends or confirms a violation" with scenarios {
   with_server(() => {
-    it = league_of_four()
+    it = league_on_6_april_2026()
     it.pitch("bo", [55, 54, 4])
     disputed = it.away("top-1-1-2", threw("bo", 55, april_6)).text_at("version")
     expect it.violations() == ["bo 04-06 over_limit provisional 114 open"]
@@ -58,7 +58,7 @@ test "a ruling ends or confirms a violation" with scenarios {
 test "a violation is shown to the coaches of the squad that he pitched for, until he leaves"
     with scenarios {
   with_server(() => {
-    it = league_of_four()
+    it = league_on_6_april_2026()
     add_player(it.chief, "cy", ["oak", "oak-jv"])
     it.host("juniors", "oak-jv", ["{april_7} 10:00"])
     it.pitch("cy", [24, 6])
@@ -86,7 +86,7 @@ test "a violation is shown to the coaches of the squad that he pitched for, unti
 test "finishing a suspended batter on a rest day is a violation, and earns more rest"
     with scenarios {
   with_server(() => {
-    it = league_of_four()
+    it = league_on_6_april_2026()
     add_player(it.chief, "di", ["oak", "oak-jv"])
     it.host("opener", "oak", ["{april_6} 10:00", "2026-04-08 10:00"])
     suspended = threw("di", 76, april_6, finished: false)
@@ -114,7 +114,7 @@ test "finishing a suspended batter on a rest day is a violation, and earns more 
 
 test "the schedule says which of his games may have been last" with scenarios {
   with_server(() => {
-    it = league_of_four()
+    it = league_on_6_april_2026()
     add_player(it.chief, "ed", ["oak", "oak-jv"])
     it.host("juniors", "oak-jv", ["{april_6} 14:00"])
     it.pitch("ed", [50, 35])
@@ -136,7 +136,7 @@ test "the schedule says which of his games may have been last" with scenarios {
 
 test "a game with no pitches is shown as in a history, and plays no other part" with scenarios {
   with_server(() => {
-    it = league_of_four()
+    it = league_on_6_april_2026()
     it.host("juniors", "oak-jv", ["{april_6} 14:00", "{april_7} 14:00"])
     it.pitch("al", [0], april_6, "juniors")
     it.pitch("al", [0], april_7, "juniors", inning: 2)
@@ -153,7 +153,7 @@ test "a game with no pitches is shown as in a history, and plays no other part" 
 
 test "the longest rest covers its last day, and no more" with scenarios {
   with_server(() => {
-    it = league_of_four()
+    it = league_on_6_april_2026()
     longest = `{"daily_limit":110,"rest":[{"from_pitches":2,"days":30}]}`
     expect it.chief.put("/levels/varsity/limits/2026-01-01", longest).status() == 200
     it.host("opener", "oak", ["{april_6} 10:00", "2026-05-06 10:00", "2026-05-07 10:00"])
@@ -166,7 +166,7 @@ test "the longest rest covers its last day, and no more" with scenarios {
 
 test "the pages have each violation once, by date, player and kind" with scenarios {
   with_server(() => {
-    it = league_of_four()
+    it = league_on_6_april_2026()
     add_player(it.chief, "al-2", ["oak"])
     var expected = List<Text>()
     for date in [april_7, april_6] {
@@ -257,7 +257,7 @@ test "an upheld violation that no longer holds is listed until it's dismissed" w
 
 test "scorers can't remove an upheld violation by withdrawing every pitch" with scenarios {
   with_server(() => {
-    it = league_of_four()
+    it = league_on_6_april_2026()
     it.host("juniors", "oak-jv", ["{april_7} 10:00"])
     it.pitch("al", [31])
     it.pitch("al", [5], april_7, "juniors")
@@ -302,7 +302,7 @@ test "a version is stale once the facts or the decision differ, and only then" w
 
 test "a decision is about one violation, and changes nobody's rest" with scenarios {
   with_server(() => {
-    it = league_of_four()
+    it = league_on_6_april_2026()
     add_player(it.chief, "flo", ["oak", "oak-jv"])
     it.host("rematch", "oak", ["{april_7} 10:00"])
     it.pitch("flo", [31])
