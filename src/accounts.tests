@@ -31,6 +31,19 @@ test "the chief can't be dismissed" with scenarios {
   })
 }
 
+test "logging out ends just that token, even after a kill" with scenarios {
+  with_server(() => {
+    first = scenes.league_on_6_april_2026().oak_scorer
+    second = scenes.log_in("oak-scorer")
+    expect first.post("/logout", "").status() == 204
+    expect first.get("/squads").status() == 401 and second.get("/squads").status() == 200
+
+    scenarios.kill()
+    scenarios.start([])
+    expect first.get("/squads").status() == 401 and second.get("/squads").status() == 200
+  })
+}
+
 fn try_login(name: Str, password: Str) -> Reply {
   scenarios.anonymous()
     .post("/login", json.object().put("name", name).put("password", password).finish())

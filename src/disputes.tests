@@ -149,6 +149,22 @@ test "a scorer can finish a batter whom the ruling left open" with scenarios {
   })
 }
 
+test "an overruled report ends a batter whom the ruling left open only once it has been withdrawn"
+    with scenarios {
+  with_server(() => {
+    it = scenes.league_on_6_april_2026()
+    it.keep_book(:home, "al", [55, 54, 3])
+    it.keep_book(:away, "al", [55, 54, 4])
+    it.rule("top-1-1-3", threw("al", 3, april_6, finished: false))
+    _ = it.away("top-1-1-3", threw("al", 4, april_6))
+    expect it.al_on(april_6) == "finish_batter 112"
+
+    expect scenes.withdraw(it.elm_scorer, "top-1-1-3", "away").status() == 204
+    expect it.away("top-1-1-3", threw("al", 4, april_6)).text_at("status") == "disputed"
+    expect it.al_on(april_6) == "at_limit 113"
+  })
+}
+
 test "a voided batter stays void until a count changes, or the report is withdrawn" with scenarios {
   with_server(() => {
     it = league_with_ruling([52, 53], finished: false)

@@ -1,5 +1,5 @@
 import server/scenarios
-import ./scenes { league_on_1_march_2027, schedule, threw, with_server }
+import ./scenes { april_6, april_7, league_on_1_march_2027, schedule, threw, with_server }
 
 const days = "/squads/oak/roster/al/days"
 
@@ -33,5 +33,20 @@ test "only officials and a player's current coaches see his history" with scenar
     expect it.chief.delete("/squads/oak/roster/al").status() == 204
     expect it.coach.get(days).status() == 404
     expect it.chief.get(days).status() == 200
+  })
+}
+
+test "a player who pitches for both squads of one game has it twice, and rests for both"
+    with scenarios {
+  with_server(() => {
+    it = scenes.league_on_6_april_2026()
+    expect it.chief.put("/squads/elm/roster/al", "").status() == 204
+    it.keep_book(:home, "al", [20])
+    _ = it.home("bottom-1-1-1", threw("al", 11, april_6))
+
+    expect it.coach.get("{days}?through={april_7}").json_at("days")
+      == `[{"date":"2026-04-06","pitches":31,"rest_days":1,"games":[`
+        + `{"game":"opener","squad":"oak","pitches":20},{"game":"opener","squad":"elm","pitches":11}]}]`
+    for squad in ["oak", "elm"] { expect it.al_on(april_7, squad) == "resting 0" }
   })
 }

@@ -339,6 +339,24 @@ test "a late dismissal with its idempotency key doesn't undo a later decision" w
   })
 }
 
+test "a stale version's refusal says what has changed" with scenarios {
+  with_server(() => {
+    it = scenes.league_on_6_april_2026()
+    it.keep_book(:home, "al", [55, 55, 3])
+    it.keep_book(:away, "al", [55, 55, 4])
+    lower = with_version(threw("al", 2, april_6), "x")
+    for (reply, changed) in [
+      (it.oak_scorer.put("/games/opener/batters/top-1-1-3/reports/home", lower), "batter"),
+      (rule_on(it.chief, "top-1-1-3", "x", threw("al", 3, april_6)), "batter"),
+      (send_adoption(it.elm_scorer, "away", "x"), "scoresheet"),
+      (send_decision(it.chief, "x", "dismissed"), "violation"),
+    ] {
+      expect reply.status() == 409 and reply.text_at("error") == "stale_version"
+      expect reply.text_at("message") == "the {changed} has changed since that version"
+    }
+  })
+}
+
 // A customer here is a school whose two squads have played each other. It has a dispute and a
 // violation.
 fn set_up_school(name: Str) -> Customer {

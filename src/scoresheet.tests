@@ -103,3 +103,23 @@ test "the scoresheet's version is new after each change to it, and only then" wi
     expect it.coach.get("/games/opener/batters?unsettled=false").text_at("version") == last
   })
 }
+
+test "the list of unsettled batters has the whole game's totals, and no settled batter"
+    with scenarios {
+  with_server(() => {
+    it = scenes.league_on_6_april_2026()
+    it.keep_book(:home, "al", [20, 7])
+    it.keep_book(:away, "al", [20, 5])
+    unsettled = "/games/opener/batters?unsettled=true"
+    totals = `[{"pitcher":"al","date":"2026-04-06","home":27,"away":25,"charged":`
+
+    disputed = it.coach.get(unsettled)
+    expect disputed.int_at("batters.size") == 1
+    expect disputed.text_at("batters.0.batter") == "top-1-1-2"
+    expect disputed.json_at("pitchers") == totals + "27}]"
+
+    it.rule("top-1-1-2", threw("al", 6, scenes.april_6))
+    settled = it.coach.get(unsettled)
+    expect settled.json_at("batters") == "[]" and settled.json_at("pitchers") == totals + "26}]"
+  })
+}

@@ -103,3 +103,37 @@ test "a late report or withdrawal doesn't clear a pitcher who is at the limit" w
     expect it.al_on(april_6) == "at_limit 110"
   })
 }
+
+test "a report is refused for its roster, then its session, its date and its version"
+    with scenarios {
+  with_server(() => {
+    it = scenes.league_on_6_april_2026()
+    it.host("opener", "oak", ["{april_6} 10:00", "2099-04-06 10:00"])
+    it.keep_book(:home, "al", [5])
+    for (pitcher, date, code) in [
+      ("cy", "2099-04-07", "not_on_roster"),
+      ("al", "2099-04-07", "no_session"),
+      ("al", "2099-04-06", "future_date"),
+      ("al", april_6, "needs_version"),
+    ] {
+      reply = it.oak_scorer.put(home_book, threw(pitcher, 4, date))
+      expect reply.status() == 409 and reply.text_at("error") == code
+    }
+
+    expect it.al_on(april_6) == "cleared 5"
+  })
+}
+
+test "a voided batter fixes a game's squads but not its dates, even once he's withdrawn"
+    with scenarios {
+  with_server(() => {
+    it = scenes.league_on_6_april_2026()
+    it.keep_book(:home, "al", [3])
+    it.rule("top-1-1-1", scenes.void)
+    expect scenes.withdraw(it.oak_scorer, "top-1-1-1", "home").status() == 204
+
+    swapped = schedule(it.chief, "opener", "elm", "oak", ["{april_6} 10:00"])
+    expect swapped.status() == 409 and swapped.text_at("error") == "has_pitches"
+    expect schedule(it.chief, "opener", "oak", "elm", ["{scenes.april_7} 10:00"]).status() == 200
+  })
+}
