@@ -1,0 +1,137 @@
+// Whether a pitcher is still in the middle of a batter.
+part of batter
+
+// Whether this pitcher is in the middle of the batter on that date, and nothing that stands says
+// otherwise.
+pub fn Batter.is_facing(self, pitcher: Str, date: Date) -> Bool {
+  claim result == @is_left_open_by(pitcher, date)
+
+  if @is_ended_in(:home, pitcher, date) or @is_ended_in(:away, pitcher, date) { return false }
+  if @ruling?.account is some(ruled) and not @is_behind(ruled, pitcher, date) {
+    return not ruled.finished and ruled.throws.last() is some(last) and last.is_by(pitcher, date)
+  }
+
+  @standing().any(account => account.throws.any(throws => throws.is_by(pitcher, date)))
+}
+
+fn Batter.is_ended_in(self, side: Side, pitcher: Str, date: Date) -> Bool {
+  report = @report_of(side) else return false
+  report.ends(pitcher, date) and not @is_behind(report.account, pitcher, date)
+}
+
+// Whether it says that the batter is finished, or has gone on to a count that stands for another
+// pitcher or date.
+fn Report.ends(self, pitcher: Str, date: Date) -> Bool {
+  claim result == is_ended_by(self, pitcher, date)
+
+  if @overruled { return false }
+  last = @account.throws.last_where(
+    it => it.is_by(pitcher, date) or not @is_overruled(it.pitcher, it.date)
+  )
+  @account.finished or (last is some(throws) and not throws.is_by(pitcher, date))
+}
+
+// Whether the account just hasn't got as far as that pitcher and date. An empty one is a void.
+fn Batter.is_behind(self, account: Account, pitcher: Str, date: Date) -> Bool {
+  claim result == @is_merely_behind(account, pitcher, date)
+
+  if account.finished or account.throws.is_empty() { return false }
+  if account.throws.any(it => it.is_by(pitcher, date)) { return false }
+
+  // Only his own count has to stand, since an overruled one still shows who came before him.
+  @ruling?.account.leads(account, pitcher, date) == true or Side.all.any(side => {
+    @report_of(side) is some(report)
+      and not report.is_overruled(pitcher, date)
+      and report.account.leads(account, pitcher, date)
+  })
+}
+
+// Whether each of the other account's entries, by pitcher and date, comes before that pitcher's
+// last in this one.
+fn Account.leads(self, other: Account, pitcher: Str, date: Date) -> Bool {
+  claim result == has_him_after(self, other, pitcher, date)
+
+  his = @throws.find_last_where(it => it.is_by(pitcher, date)) else return false
+  other.throws.all(earlier => @throws[..his].any(it => it.is_by(earlier.pitcher, earlier.date)))
+}
+
+// ## The rules as the claims state them
+
+pub spec fn Batter.is_finished(self) -> Bool {
+  @any_report(report => not report.overruled and report.account.finished)
+    or @ruling?.account.finished == true
+}
+
+// Whether he pitched to this batter on that date, and no account that stands says that it's over,
+// unless that's merely behind.
+pub spec fn Batter.is_left_open_by(self, pitcher: Str, date: Date) -> Bool {
+  @names(pitcher, date)
+    and not @any_report(report => {
+      is_ended_by(report, pitcher, date) and not @is_merely_behind(report.account, pitcher, date)
+    })
+    and not (@ruling is some(ruling)
+      and is_over_for(ruling.account, pitcher, date)
+      and not @is_merely_behind(ruling.account, pitcher, date))
+}
+
+spec fn Batter.is_merely_behind(self, account: Account, pitcher: Str, date: Date) -> Bool {
+  not account.finished
+    and account.throws.size > 0
+    and not account.names(pitcher, date)
+    and (@any_report(report => {
+      not is_set_aside(report, pitcher, date)
+        and has_him_after(report.account, account, pitcher, date)
+    }) or (@ruling is some(ruling) and has_him_after(ruling.account, account, pitcher, date)))
+}
+
+// Whether `ahead` has an entry of his that comes after one for each pitcher and date in `behind`.
+spec fn has_him_after(ahead: Account, behind: Account, pitcher: Str, date: Date) -> Bool {
+  throws = ahead.throws
+  any his in 0..throws.size {
+    throws[his].pitcher == pitcher and throws[his].date == date and every it in behind.throws {
+      any at in 0..his {
+        throws[at].pitcher == it.pitcher and throws[at].date == it.date
+      }
+    }
+  }
+}
+
+// Whether a report that has changed since any ruling calls the batter finished, or has a count that
+// stands after the last of this pitcher's on that date.
+spec fn is_ended_by(report: Report, pitcher: Str, date: Date) -> Bool {
+  throws = report.account.throws
+  not report.overruled
+    and (report.account.finished or any at in 0..throws.size {
+      not is_set_aside(report, throws[at].pitcher, throws[at].date)
+        and every later in at..throws.size {
+          throws[later].pitcher != pitcher or throws[later].date != date
+        }
+    })
+}
+
+// Whether the batter was finished or voided, or went on to another pitcher or date.
+spec fn is_over_for(account: Account, pitcher: Str, date: Date) -> Bool {
+  if account.finished or account.throws.size == 0 { return true }
+  last = account.throws[account.throws.size - 1]
+  last.pitcher != pitcher or last.date != date
+}
+
+// ## The harm that must never happen
+
+// A scorer who marks the batter finished ends him, whatever the ruling says.
+pub proof fn a_scorer_can_end_a_batter(
+  batter: Batter,
+  side: Side,
+  account: Account,
+  pitcher: Str,
+  date: Date,
+) {
+  require account.finished and batter.report_of(side)?.account != account
+  claim not after_report(batter, side, account).is_facing(pitcher, date)
+}
+
+// Whatever the other accounts have, nobody goes on pitching to a batter who's finished or voided.
+pub proof fn no_ended_batter_is_faced(batter: Batter, pitcher: Str, date: Date) {
+  require batter.is_finished() or batter.ruling?.account.throws.size == 0
+  claim not batter.is_facing(pitcher, date)
+}
