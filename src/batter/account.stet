@@ -26,6 +26,11 @@ pub fn Account.pitches(self, pitcher: Str, date: Date) -> Int {
   })
 }
 
+// An entry may be of 0 pitches.
+fn Account.has_entry(self, pitcher: Str, date: Date) -> Bool {
+  @throws.any(it => it.is_by(pitcher, date))
+}
+
 fn Account.has_same_counts(self, other: Account) -> Bool {
   claim result == not differ(self, other)
 

@@ -6,21 +6,25 @@ part of batter
 pub fn Batter.is_facing(self, pitcher: Str, date: Date) -> Bool {
   claim result == @is_left_open_by(pitcher, date)
 
-  if @is_ended_in(:home, pitcher, date) or @is_ended_in(:away, pitcher, date) { return false }
-  if @ruling?.account is some(ruled) and not @is_behind(ruled, pitcher, date) {
-    return not ruled.finished and ruled.throws.last() is some(last) and last.is_by(pitcher, date)
-  }
+  // A void ends the batter, whatever has been reported since.
+  if @ruling?.account.throws.size == 0 { return false }
 
-  @standing().any(account => account.throws.any(throws => throws.is_by(pitcher, date)))
+  @any_said(it => not it.is_overruled(pitcher, date) and it.account.has_entry(pitcher, date))
+    and not @any_said(it => {
+      it.ends(pitcher, date) and not @any_said(ahead => it.is_behind(ahead, pitcher, date))
+    })
 }
 
-fn Batter.is_ended_in(self, side: Side, pitcher: Str, date: Date) -> Bool {
-  report = @report_of(side) else return false
-  report.ends(pitcher, date) and not @is_behind(report.account, pitcher, date)
+// Whether that's true of either report, or of the ruling, which is like a report of which nothing
+// is overruled.
+fn Batter.any_said(self, test: fn(Report) -> Bool) -> Bool {
+  (@home is some(home) and test(home))
+    or (@away is some(away) and test(away))
+    or (@ruling is some(ruling) and test(Report { account: ruling.account }))
 }
 
-// Whether it says that the batter is finished, or has gone on to a count that stands for another
-// pitcher or date.
+// Whether it says that the batter is finished, or its last count that stands is for another pitcher
+// or date, with no entry of his after it.
 fn Report.ends(self, pitcher: Str, date: Date) -> Bool {
   claim result == is_ended_by(self, pitcher, date)
 
@@ -31,28 +35,20 @@ fn Report.ends(self, pitcher: Str, date: Date) -> Bool {
   @account.finished or (last is some(throws) and not throws.is_by(pitcher, date))
 }
 
-// Whether the account just hasn't got as far as that pitcher and date. An empty one is a void.
-fn Batter.is_behind(self, account: Account, pitcher: Str, date: Date) -> Bool {
-  claim result == @is_merely_behind(account, pitcher, date)
+// Whether it just hasn't got as far as that pitcher and date, going by `ahead`. Only his own count
+// there has to stand, since an overruled one still shows who came before him.
+fn Report.is_behind(self, ahead: Report, pitcher: Str, date: Date) -> Bool {
+  claim result
+    == (not @account.finished
+      and not @account.names(pitcher, date)
+      and not is_set_aside(ahead, pitcher, date)
+      and has_him_after(ahead.account, @account, pitcher, date))
 
-  if account.finished or account.throws.is_empty() { return false }
-  if account.throws.any(it => it.is_by(pitcher, date)) { return false }
-
-  // Only his own count has to stand, since an overruled one still shows who came before him.
-  @ruling?.account.leads(account, pitcher, date) == true or Side.all.any(side => {
-    @report_of(side) is some(report)
-      and not report.is_overruled(pitcher, date)
-      and report.account.leads(account, pitcher, date)
-  })
-}
-
-// Whether each of the other account's entries, by pitcher and date, comes before that pitcher's
-// last in this one.
-fn Account.leads(self, other: Account, pitcher: Str, date: Date) -> Bool {
-  claim result == has_him_after(self, other, pitcher, date)
-
-  his = @throws.find_last_where(it => it.is_by(pitcher, date)) else return false
-  other.throws.all(earlier => @throws[..his].any(it => it.is_by(earlier.pitcher, earlier.date)))
+  if @account.finished or @account.has_entry(pitcher, date) { return false }
+  if ahead.is_overruled(pitcher, date) { return false }
+  throws = ahead.account.throws
+  his = throws.find_last_where(it => it.is_by(pitcher, date)) else return false
+  @account.throws.all(earlier => throws[..his].any(it => it.is_by(earlier.pitcher, earlier.date)))
 }
 
 // ## The rules as the claims state them

@@ -36,7 +36,7 @@ fn Account.takes_back(self, earlier: Account) -> Bool {
 
   (earlier.finished and not @finished) or earlier.throws.any(was => {
     @pitches(was.pitcher, was.date) < earlier.pitches(was.pitcher, was.date)
-      or not @throws.any(now => now.is_by(was.pitcher, was.date))
+      or not @has_entry(was.pitcher, was.date)
   })
 }
 
