@@ -2,17 +2,11 @@
 part of batter
 
 // Returns the batter once that side has copied the other book, just as if its scorer had sent that
-// account.
+// account. Only a batter with no ruling is ever adopted.
 pub fn Batter.adopted_by(take self, side: Side) -> Batter {
   claim result == after_report(old self, side, (old self).report_against(side)?.account)
   claim result.ruling == old @ruling
     and result.report_against(side) == (old self).report_against(side)
-  claim if result.report_of(side) is some(report) and (old self).report_of(side) != report {
-    not report.overruled and match (old self).report_of(side) {
-      some(last) => last.account != report.account and keeps_overruling(last, report, old @ruling)
-      none => report.still_overruled.is_empty()
-    }
-  }
 
   @set_report(side, @account_of(side.other()))
   self
@@ -36,7 +30,10 @@ pub proof fn an_adoption_ends_a_dispute(batter: Batter, side: Side, pitcher: Str
   spec after = batter.adopted_by(side)
   claim after.report_against(side) == other and after.home?.account == after.away?.account
   claim after.ruling is none
-  claim if not batter.any_report(it => it.overruled or it.still_overruled.size > 0) {
+
+  // With no ruling, nothing is overruled in any stored batter. It's `State.rules` that sees to that
+  // and not the type, so this has to say it.
+  claim if not batter.has_overruled_counts() {
     after.charged(pitcher, date) == reported(other, pitcher, date)
       and if other is none { after == Batter {} } else { after.agreement() is :agreed }
   }

@@ -105,6 +105,10 @@ spec fn reported(report: Report?, pitcher: Str, date: Date) -> Int {
   }
 }
 
+spec fn Batter.has_overruled_counts(self) -> Bool {
+  @any_report(it => it.overruled or it.still_overruled.size > 0)
+}
+
 // ## The harm that must never happen
 
 // A new or changed count is charged at once, and is disputed if a ruling has another.

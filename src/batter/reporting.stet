@@ -6,8 +6,14 @@ pub fn Batter.set_report(edit self, side: Side, account: Account?) {
   claim @report_of(side)?.account == account
   claim @ruling == old @ruling
   claim if side is :home { @away == old @away } else { @home == old @home }
-  claim if (old self).report_of(side) is some(last) and @report_of(side) is some(report) {
-    report == last or keeps_overruling(last, report, @ruling)
+
+  // `State.rules` asks this of every write: a scorer overrules nothing, and brings back only the
+  // counts that she changes.
+  claim if @report_of(side) is some(report) and (old self).report_of(side) != report {
+    not report.overruled and match (old self).report_of(side) {
+      some(last) => last.account != report.account and keeps_overruling(last, report, @ruling)
+      none => report.still_overruled.is_empty()
+    }
   }
 
   // Sending the same report again doesn't reopen a dispute.
