@@ -11,9 +11,9 @@ import ./cell { Cell }
 import ./game { Game }
 import ./names { Id }
 import ./scoresheet
-import ./scoring { stored }
+import ./scoring
 import ./sheet_version { SheetVersion }
-import ./state { database, Entry, State }
+import ./state { database, StoredBatter, State }
 import ./violation { keeps_confirmed }
 
 part proofs/adoption
@@ -61,7 +61,7 @@ fn copy_book(edit state: State, edit tx: Tx, id: Str, game: Game, side: Side, ad
   // An official's work is never undone, even in part.
   claim if succeeds {
     every cell: Cell {
-      if stored(old state, id, cell).ruling is not none {
+      if (old state).batter_at(id, cell).ruling is not none {
         state.batters.row((id, cell)) == (old state).batters.row((id, cell))
       }
     }
@@ -81,8 +81,8 @@ fn copy_book(edit state: State, edit tx: Tx, id: Str, game: Game, side: Side, ad
   claim if succeeds {
     every cell: Cell, pitcher: Text, date: Date {
       if has_changed_since(old state, id, cell, adoption) {
-        highest_count(stored(state, id, cell), pitcher, date)
-          >= highest_count(stored(old state, id, cell), pitcher, date)
+        highest_count(state.batter_at(id, cell), pitcher, date)
+          >= highest_count((old state).batter_at(id, cell), pitcher, date)
       }
     }
   }
@@ -90,18 +90,18 @@ fn copy_book(edit state: State, edit tx: Tx, id: Str, game: Game, side: Side, ad
   claim if succeeds {
     every cell: Cell {
       if has_changed_since(old state, id, cell, adoption)
-          and stored(old state, id, cell).is_finished() {
-        stored(state, id, cell).is_finished()
+          and (old state).batter_at(id, cell).is_finished() {
+        state.batter_at(id, cell).is_finished()
       }
     }
   }
 
   spec before = state
   changes = batters_to_change(state, id, side, adoption)
-  for done, (cell, entry) in changes {
+  for done, (cell, stored) in changes {
     invariant every other: Text, place: Cell {
       if other == id and any at in 0..done { changes[at].0 == place } {
-        stored(state, other, place) == stored(before, other, place).adopted_by(side)
+        state.batter_at(other, place) == before.batter_at(other, place).adopted_by(side)
       } else {
         state.batters.row((other, place)) == before.batters.row((other, place))
       }
@@ -111,14 +111,14 @@ fn copy_book(edit state: State, edit tx: Tx, id: Str, game: Game, side: Side, ad
     invariant keeps_confirmed(before, state)
 
     // Its date may not have come yet, if the time zone has changed.
-    if entry.batter.account_of(side.other()) is some(account) {
+    if stored.batter.account_of(side.other()) is some(account) {
       scoring.check_account(state, game, cell, account, tx.now)
     }
 
-    proof batter.an_adoption_keeps_certain_counts(entry.batter, side)
-    prove stored(state, id, cell) == entry.batter
-      or stored(state, id, cell) == entry.batter.adopted_by(side)
-    state.put_batter(edit tx, id, cell, entry.batter.adopted_by(side))
+    proof batter.an_adoption_keeps_certain_counts(stored.batter, side)
+    prove state.batter_at(id, cell) == stored.batter
+      or state.batter_at(id, cell) == stored.batter.adopted_by(side)
+    state.put_batter(edit tx, id, cell, stored.batter.adopted_by(side))
   }
 
   proof each_half_is_kept(before, state, id, side, adoption)
@@ -131,7 +131,7 @@ fn batters_to_change(
   game: Str,
   side: Side,
   adoption: Adoption,
-) -> List<(Cell, Entry)> {
+) -> List<(Cell, StoredBatter)> {
   claim fails == (is_empty(state, game, side, adoption) or is_stale(state, game, side, adoption))
   claim if succeeds { are_to_change(state, game, side, adoption, result) }
 
@@ -145,9 +145,9 @@ fn batters_to_change(
 
   // A late repeat looks just like a new adoption, so as with a report, it takes nothing back from a
   // batter who has changed since.
-  takes_back_unseen = changes.any(((_, entry)) => {
-    seen.is_before(entry)
-      and entry.batter.would_take_back(side, entry.batter.account_of(side.other()))
+  takes_back_unseen = changes.any(((_, stored)) => {
+    seen.is_before(stored)
+      and stored.batter.would_take_back(side, stored.batter.account_of(side.other()))
   })
 
   if takes_back_unseen { fail stale_version() }
@@ -160,7 +160,7 @@ fn differing_batters(
   game: Str,
   side: Side,
   adoption: Adoption,
-) -> List<(Cell, Entry)> {
+) -> List<(Cell, StoredBatter)> {
   claim fails == is_empty(state, game, side, adoption)
   claim if succeeds { are_to_change(state, game, side, adoption, result) }
 
@@ -170,24 +170,24 @@ fn differing_batters(
     fail error.conflict("the other book has no batters to copy", code: "empty_book")
   }
 
-  batters_of(state, game).filter(((cell, entry)) => {
+  batters_of(state, game).filter(((cell, stored)) => {
     (if cell.is_bottom { copies_bottom } else { copies_top })
-      and entry.batter.ruling is none
-      and entry.batter.account_of(:home) != entry.batter.account_of(:away)
+      and stored.batter.ruling is none
+      and stored.batter.account_of(:home) != stored.batter.account_of(:away)
   })
 }
 
 fn can_copy(state: State, game: Str, side: Side, is_bottom: Bool) -> Bool {
   claim result == has_batter_to_copy(state, game, side, is_bottom)
 
-  batters_of(state, game).any(((cell, entry)) => {
+  batters_of(state, game).any(((cell, stored)) => {
     cell.is_bottom == is_bottom
-      and entry.batter.ruling is none
-      and entry.batter.account_of(side.other()) is not none
+      and stored.batter.ruling is none
+      and stored.batter.account_of(side.other()) is not none
   })
 }
 
-fn batters_of(state: State, game: Str) -> List<(Cell, Entry)> {
+fn batters_of(state: State, game: Str) -> List<(Cell, StoredBatter)> {
   claim every it in result { state.batters.row((game, it.0)) == it.1 }
   claim every cell: Cell {
     if state.batters.row((game, cell)) is not none {
@@ -195,7 +195,7 @@ fn batters_of(state: State, game: Str) -> List<(Cell, Entry)> {
     }
   }
 
-  state.batters.all().under(game).to_list().map((((_, cell), entry)) => (cell, entry))
+  state.batters.all().under(game).to_list().map((((_, cell), stored)) => (cell, stored))
 }
 
 fn stale_version() -> error.Error {
@@ -218,12 +218,12 @@ spec fn is_to_copy(batter: Batter, side: Side) -> Bool {
 
 spec fn has_batter_to_copy(state: State, game: Str, side: Side, is_bottom: Bool) -> Bool {
   any cell: Cell {
-    cell.is_bottom == is_bottom and is_to_copy(stored(state, game, cell), side)
+    cell.is_bottom == is_bottom and is_to_copy(state.batter_at(game, cell), side)
   }
 }
 
 spec fn is_to_change(state: State, game: Str, cell: Cell, side: Side, adoption: Adoption) -> Bool {
-  batter = stored(state, game, cell)
+  batter = state.batter_at(game, cell)
   is_asked_for(cell, adoption)
     and has_batter_to_copy(state, game, side, cell.is_bottom)
     and batter.ruling is none
@@ -235,7 +235,7 @@ spec fn are_to_change(
   game: Str,
   side: Side,
   adoption: Adoption,
-  listed: [(Cell, Entry)],
+  listed: [(Cell, StoredBatter)],
 ) -> Bool {
   (every it in listed {
     state.batters.row((game, it.0)) == it.1 and is_to_change(state, game, it.0, side, adoption)
@@ -251,7 +251,7 @@ spec fn are_to_change(
 spec fn is_adopted(before: State, after: State, game: Str, side: Side, adoption: Adoption) -> Bool {
   every other: Text, cell: Cell {
     if other == game and is_to_change(before, game, cell, side, adoption) {
-      stored(after, other, cell) == stored(before, other, cell).adopted_by(side)
+      after.batter_at(other, cell) == before.batter_at(other, cell).adopted_by(side)
     } else {
       after.batters.row((other, cell)) == before.batters.row((other, cell))
     }
@@ -260,7 +260,7 @@ spec fn is_adopted(before: State, after: State, game: Str, side: Side, adoption:
 
 spec fn is_empty(state: State, game: Str, side: Side, adoption: Adoption) -> Bool {
   every cell: Cell {
-    if is_asked_for(cell, adoption) { not is_to_copy(stored(state, game, cell), side) }
+    if is_asked_for(cell, adoption) { not is_to_copy(state.batter_at(game, cell), side) }
   }
 }
 
@@ -275,7 +275,7 @@ spec fn is_stale(state: State, game: Str, side: Side, adoption: Adoption) -> Boo
 // loses.
 spec fn allows(state: State, game: Str, cell: Cell, side: Side, adoption: Adoption) -> Bool {
   seen = SheetVersion.read(adoption.version) else return false
-  entry = state.batters.row((game, cell)) else return false
+  stored = state.batters.row((game, cell)) else return false
   is_same_book = match side {
     :home => seen.away == (state.book_versions.row((game, "away")) else "")
     :away => seen.home == (state.book_versions.row((game, "home")) else "")
@@ -283,17 +283,17 @@ spec fn allows(state: State, game: Str, cell: Cell, side: Side, adoption: Adopti
 
   seen.game == game
     and is_same_book
-    and (entry.version <= seen.latest
-      or not entry.batter.loses_by(side, entry.batter.report_against(side)?.account))
+    and (stored.version <= seen.latest
+      or not stored.batter.loses_by(side, stored.batter.report_against(side)?.account))
 }
 
 spec fn has_kept(state: State, game: Str, side: Side, is_bottom: Bool) -> Bool {
   any cell: Cell {
-    cell.is_bottom == is_bottom and stored(state, game, cell).report_of(side) is not none
+    cell.is_bottom == is_bottom and state.batter_at(game, cell).report_of(side) is not none
   }
 }
 
 spec fn has_changed_since(state: State, game: Str, cell: Cell, adoption: Adoption) -> Bool {
   seen = SheetVersion.read(adoption.version) else return true
-  state.batters.row((game, cell)) is some(entry) and entry.version > seen.latest
+  state.batters.row((game, cell)) is some(stored) and stored.version > seen.latest
 }

@@ -418,11 +418,11 @@ fn try_adoption(edit state: State, edit tx: Tx, side: Side, adoption: Adoption) 
 fn compare(state: State, season: Season) {
   for place in places {
     cell = Cell.read(place.cell) else panic("not a cell")
-    entry = state.batters.get(("opener", cell)) else continue
-    expect entry.batter.agreement().name == season.agreement(:opener, place)
+    stored = state.batters.get(("opener", cell)) else continue
+    expect stored.batter.agreement().name == season.agreement(:opener, place)
   }
 
-  batters = state.batters.all().values().map(entry => entry.batter)
+  batters = state.batters.all().values().map(stored => stored.batter)
   for pitcher in Pitcher.all {
     for day in 1..=model.last_day_of_play {
       expect batters.sum(it => it.charged(pitcher.name, march(day)))

@@ -3,7 +3,7 @@ import time { Date }
 import ./batter { Batter, highest_count }
 import ./cell { Cell }
 import ./game { Game, Session, Starts }
-import ./state { Entry, State }
+import ./state { StoredBatter, State }
 import ./workload { appearances_on, appears_in, is_in_field, stored_game }
 
 // Returns none unless he's in the middle of a batter for that squad. A batter whom a scorer forgot
@@ -52,14 +52,14 @@ fn last_batter(state: State, game: Str) -> (Cell, Batter)? {
   }
 
   claim every other: Cell {
-    if state.batters.row((game, other)) is some(entry) and entry.batter.came_to_bat() {
+    if state.batters.row((game, other)) is some(stored) and stored.batter.came_to_bat() {
       result is some((cell, _)) and not other.is_after(cell)
     }
   }
 
   for row in state.batters.all().under(game).reversed() {
     invariant every other: Cell {
-      if state.batters.row((game, other)) is some(entry) and entry.batter.came_to_bat() {
+      if state.batters.row((game, other)) is some(stored) and stored.batter.came_to_bat() {
         _rest.rows_left().has((game, other))
       }
     }
@@ -112,7 +112,7 @@ pub fn stored_starts(state: State, game: Str, date: Date) -> Starts {
 // Whether the player is in the middle of this batter, for that squad, and play hasn't moved on.
 pub spec fn is_current(
   state: State,
-  row: ((Text, Cell), Entry),
+  row: ((Text, Cell), StoredBatter),
   player: Str,
   squad: Str,
   date: Date,
@@ -129,7 +129,7 @@ pub spec fn is_current(
 
 spec fn is_last_batter(state: State, game: Str, cell: Cell) -> Bool {
   every other: Cell {
-    if state.batters.row((game, other)) is some(entry) and entry.batter.came_to_bat() {
+    if state.batters.row((game, other)) is some(stored) and stored.batter.came_to_bat() {
       not other.is_after(cell)
     }
   }
@@ -162,7 +162,7 @@ spec fn comes_after(state: State, other: Str, game: Str, date: Date) -> Bool {
 
 spec fn was_played_on(state: State, game: Str, date: Date) -> Bool {
   any cell: Cell {
-    state.batters.row((game, cell)) is some(entry) and entry.batter.batted_on(date)
+    state.batters.row((game, cell)) is some(stored) and stored.batter.batted_on(date)
   }
 }
 

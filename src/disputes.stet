@@ -23,8 +23,8 @@ data DisputesView is Json { batters: List<BatterView>, next: Text? }
 fn list_disputes(_: Official, request: Request, paging: Paging) -> DisputesView {
   database.read(request, state => {
     unsettled = state.batters.all_by(it => it.unsettled)
-    page = unsettled.page<BatterView>(paging.cursor, paging.limit, ((game, cell), entry) => {
-      scoresheet.view(game, cell, entry)
+    page = unsettled.page<BatterView>(paging.cursor, paging.limit, ((game, cell), stored) => {
+      scoresheet.view(game, cell, stored)
     })
 
     DisputesView { batters: page.items, next: page.next }
@@ -37,13 +37,13 @@ data NewRuling is Json { version: Text, account: Account, note: Note = "" }
 fn settle(caller: Official, request: Request, game: Id, batter: Cell, new: NewRuling) -> Response {
   database.write(request, caller, (state, tx) => {
     found = error.found(state.games.get(game))
-    entry = error.found(state.batters.get((game, batter)))
+    stored = error.found(state.batters.get((game, batter)))
     scoring.check_account(state, found, batter, new.account, tx.now)
-    var settled = copy entry.batter
+    var settled = copy stored.batter
     settled.settle(Ruling { account: new.account, note: new.note })
 
     // Otherwise it would overrule pitches that the official hasn't seen. A repeat changes nothing.
-    if entry.version != new.version and settled != entry.batter { fail scoring.stale_version() }
+    if stored.version != new.version and settled != stored.batter { fail scoring.stale_version() }
 
     state.put_batter(edit tx, game, batter, settled)
     scoring.respond_with_batter(state, game, batter)

@@ -8,7 +8,7 @@ import ./batter { Account, Agreement, Batter, Report, Ruling, Side, Throws }
 import ./cell { Cell }
 import ./names { Id }
 import ./sheet_version { SheetVersion }
-import ./state { database, Entry, State }
+import ./state { database, StoredBatter, State }
 
 pub fn add_routes(edit router: http.Router<Text>) {
   router.read("GET /games/:game/batters", show_scoresheet)
@@ -37,15 +37,15 @@ pub data BatterView is Json {
   ruling: Ruling?,
 }
 
-pub fn view(game: Str, cell: Cell, entry: Entry) -> BatterView {
+pub fn view(game: Str, cell: Cell, stored: StoredBatter) -> BatterView {
   BatterView {
     game,
     batter: cell,
-    status: entry.batter.agreement(),
-    version: entry.version,
-    home: entry.batter.home.map(report_view),
-    away: entry.batter.away.map(report_view),
-    ruling: entry.batter.ruling,
+    status: stored.batter.agreement(),
+    version: stored.version,
+    home: stored.batter.home.map(report_view),
+    away: stored.batter.away.map(report_view),
+    ruling: stored.batter.ruling,
   }
 }
 
@@ -86,11 +86,11 @@ pub data Scoresheet is Json {
 pub fn sheet_of(state: State, game: Str, only_unsettled: Bool = false) -> Scoresheet {
   // A version lets a scorer adopt any of the game's accounts, so it comes only with all of them.
   claim result.version is none or every cell: Cell {
-    if state.batters.row((game, cell)) is some(entry) {
+    if state.batters.row((game, cell)) is some(stored) {
       any line in result.batters {
         line.batter == cell
-          and line.home?.account == entry.batter.home?.account
-          and line.away?.account == entry.batter.away?.account
+          and line.home?.account == stored.batter.home?.account
+          and line.away?.account == stored.batter.away?.account
       }
     }
   }
@@ -98,10 +98,10 @@ pub fn sheet_of(state: State, game: Str, only_unsettled: Bool = false) -> Scores
   rows = state.batters.all().under(game).to_list()
   Scoresheet {
     version: if only_unsettled { none } else { SheetVersion.of(state, game) },
-    pitchers: totals(rows.map(((_, entry)) => entry.batter)),
-    batters: rows.filter_map((((_, cell), entry)) => {
-      if only_unsettled and not entry.batter.needs_ruling() { return none }
-      view(game, cell, entry)
+    pitchers: totals(rows.map(((_, stored)) => stored.batter)),
+    batters: rows.filter_map((((_, cell), stored)) => {
+      if only_unsettled and not stored.batter.needs_ruling() { return none }
+      view(game, cell, stored)
     }),
   }
 }

@@ -12,7 +12,7 @@ import ./cell { Cell }
 import ./game { Game }
 import ./names { Id }
 import ./scoresheet
-import ./state { database, Entry, State }
+import ./state { database, StoredBatter, State }
 import ./violation { keeps_confirmed }
 
 pub fn add_routes(edit router: http.Router<Text>) {
@@ -71,26 +71,26 @@ fn write_in_book(
   account: Account?,
   version: Text?,
 ) {
-  spec was = stored(old state, game, cell)
+  spec was = (old state).batter_at(game, cell)
   spec is_current = version == (old state).batters.row((game, cell))?.version
   claim fails == (was.loses_by(side, account) and not is_current)
-  claim if fails { stored(state, game, cell) == was }
+  claim if fails { state.batter_at(game, cell) == was }
   claim if succeeds {
-    stored(state, game, cell).report_of(side)?.account == account
+    state.batter_at(game, cell).report_of(side)?.account == account
   }
 
   // The harm that a late write must never do.
   claim is_current or every pitcher: Text, date: Date {
-    highest_count(stored(state, game, cell), pitcher, date) >= highest_count(was, pitcher, date)
+    highest_count(state.batter_at(game, cell), pitcher, date) >= highest_count(was, pitcher, date)
   }
 
-  claim is_current or stored(state, game, cell).is_finished() or not was.is_finished()
+  claim is_current or state.batter_at(game, cell).is_finished() or not was.is_finished()
 
   claim was.is_certain() or keeps_confirmed(old state, state)
 
-  entry = state.batters.get((game, cell))
-  var reported = copy entry?.batter else Batter {}
-  if reported.would_take_back(side, account) and version != entry?.version {
+  stored = state.batters.get((game, cell))
+  var reported = copy stored?.batter else Batter {}
+  if reported.would_take_back(side, account) and version != stored?.version {
     if version is none {
       fail error.conflict("taking anything back needs the batter's version", code: "needs_version")
     }
@@ -102,17 +102,13 @@ fn write_in_book(
   state.put_batter(edit tx, game, cell, reported)
 }
 
-pub spec fn stored(state: State, game: Str, cell: Cell) -> Batter {
-  state.batters.row((game, cell))?.batter else Batter {}
-}
-
 pub fn stale_version() -> error.Error {
   error.conflict("the batter has changed since that version", code: "stale_version")
 }
 
 pub fn respond_with_batter(state: State, game: Str, cell: Cell) -> Response {
-  entry = state.batters.get((game, cell)) else panic("it has just been given an account")
-  http.json_of(200, scoresheet.view(game, cell, entry))
+  stored = state.batters.get((game, cell)) else panic("it has just been given an account")
+  http.json_of(200, scoresheet.view(game, cell, stored))
 }
 
 pub fn check_account(state: State, game: Game, cell: Cell, account: Account, now: Moment) {

@@ -1,6 +1,6 @@
 // The version of a whole scoresheet. It's in parts, so that it shows what has changed since.
 import ./batter { Side }
-import ./state { Entry, State }
+import ./state { StoredBatter, State }
 
 // `home` and `away` are the books' versions, and `latest` is the last of the batters'. The game is
 // named too, since books that are older than their versions all have the same one.
@@ -32,4 +32,4 @@ pub fn SheetVersion.has_current_book(self, state: State, game: Str, side: Side) 
 }
 
 // Whether the batter has changed since this version. A later id from the store always sorts later.
-pub fn SheetVersion.is_before(self, entry: Entry) -> Bool { @latest < entry.version }
+pub fn SheetVersion.is_before(self, stored: StoredBatter) -> Bool { @latest < stored.version }

@@ -46,27 +46,27 @@ pub GameIndexes is store.Indexes<Text, Game> {
 }
 
 // `version` changes whenever the batter does.
-pub data Entry { batter: Batter, version: Text }
+pub data StoredBatter { batter: Batter, version: Text }
 
-pub data EntryIndexes {
+pub data BatterIndexes {
   book: store.Index<(Text, Text)>,     // by game, and each side that has a report
   unsettled: store.Index<Text>,        // by the name of its Agreement, if it needs a ruling
   pitcher: store.Index<(Text, Date)>,  // by each pitcher and date in an account that stands
 }
 
-pub EntryIndexes is store.Indexes<(Text, Cell), Entry> {
-  fn add_keys(edit self, key: (Text, Cell), entry: Entry) {
+pub BatterIndexes is store.Indexes<(Text, Cell), StoredBatter> {
+  fn add_keys(edit self, key: (Text, Cell), stored: StoredBatter) {
     claim every pitcher: Text, date: Date {
       @pitcher.has((pitcher, date))
-        == ((old @pitcher).has((pitcher, date)) or entry.batter.names(pitcher, date))
+        == ((old @pitcher).has((pitcher, date)) or stored.batter.names(pitcher, date))
     }
 
     for side in Side.all {
-      if entry.batter.report_of(side) is not none { @book.add((key.0, side.name)) }
+      if stored.batter.report_of(side) is not none { @book.add((key.0, side.name)) }
     }
 
-    if entry.batter.needs_ruling() { @unsettled.add(entry.batter.agreement().name) }
-    accounts = entry.batter.standing()
+    if stored.batter.needs_ruling() { @unsettled.add(stored.batter.agreement().name) }
+    accounts = stored.batter.standing()
     for done, account in accounts {
       invariant every pitcher: Text, date: Date {
         @pitcher.has((pitcher, date))
@@ -109,7 +109,8 @@ pub type State {
   pub rosters: store.Table<(Text, Text), Membership> = store.Table(),
   pub games: store.Table<Text, Game, store.InMemory, GameIndexes> = store.Table(),
   // By game and cell.
-  pub batters: store.Table<(Text, Cell), Entry, store.InMemory, EntryIndexes> = store.Table(),
+  pub batters: store.Table<(Text, Cell), StoredBatter, store.InMemory, BatterIndexes> =
+    store.Table(),
   // By game, and the name of a side. It's new whenever one of that book's accounts changes.
   pub book_versions: store.Table<(Text, Text), Text> = store.Table(),
   // By a violation's player and date, and the name of its kind.
@@ -172,8 +173,8 @@ pub fn State.has_pitchers(self, game: Game, cell: Cell, account: Account) -> Boo
 // changed.
 pub fn State.keeps_pitches(self, id: Str, was: Game, changed: Game) -> Bool {
   has_same_squads = was.home == changed.home and was.away == changed.away
-  @batters.all().under(id).values().all(entry => {
-    has_same_squads and entry.batter.standing().all(account => changed.has_dates(account))
+  @batters.all().under(id).values().all(stored => {
+    has_same_squads and stored.batter.standing().all(account => changed.has_dates(account))
   })
 }
 
@@ -182,8 +183,13 @@ pub fn State.book_version(self, game: Str, side: Side) -> Text {
   @book_versions.get((game, side.name)) else ""
 }
 
+// A place with no row has a batter of whom nobody has said anything.
+pub spec fn State.batter_at(self, game: Str, cell: Cell) -> Batter {
+  @batters.row((game, cell))?.batter else Batter {}
+}
+
 pub fn State.put_batter(edit self, edit tx: Tx, game: Str, cell: Cell, batter: Batter) {
-  claim (@batters.row((game, cell))?.batter else Batter {}) == batter
+  claim @batter_at(game, cell) == batter
   claim @batters.differs_only_at(old @batters, (game, cell))
 
   // A repeat keeps the version, so it doesn't make an official's ruling stale.
@@ -192,7 +198,7 @@ pub fn State.put_batter(edit self, edit tx: Tx, game: Str, cell: Cell, batter: B
   }
 
   // Every report, withdrawal, ruling and adoption is saved here.
-  claim if batter.keeps_certain_counts((old @batters).row((game, cell))?.batter else Batter {}) {
+  claim if batter.keeps_certain_counts((old self).batter_at(game, cell)) {
     keeps_confirmed(old self, self)
   } by {
     violation.confirmed_stays_confirmed(old self, self, (game, cell))
@@ -208,7 +214,7 @@ pub fn State.put_batter(edit self, edit tx: Tx, game: Str, cell: Cell, batter: B
   if batter == Batter {} {
     @batters.remove((game, cell))
   } else if was?.batter != batter {
-    @batters.put((game, cell), Entry { batter, version: tx.new_id() })
+    @batters.put((game, cell), StoredBatter { batter, version: tx.new_id() })
   }
 }
 
@@ -282,8 +288,8 @@ pub State is saved_state.Stored {
     tx.guard_rule(
       "pitches are thrown on a game's dates, by the squad in the field",
       batters.all_changes(before.batters, ((id, cell), _, now) => {
-        entry = now else return true
-        games.get(id) is some(game) and entry.batter.standing().all(account => {
+        stored = now else return true
+        games.get(id) is some(game) and stored.batter.standing().all(account => {
           game.has_dates(account) and after.has_pitchers(game, cell, account)
         })
       }),
@@ -363,4 +369,4 @@ pub State is saved_state.Stored {
   }
 }
 
-fn report_in(entry: Entry?, side: Side) -> Report? { (try entry).batter.report_of(side) }
+fn report_in(stored: StoredBatter?, side: Side) -> Report? { (try stored).batter.report_of(side) }

@@ -26,13 +26,13 @@ fn account_of(pitcher: Id, pitches: batter.Pitches, date: Date = opening_day) ->
 fn put_report(edit state: State, side: Side, account: Account, cell: Cell = leadoff) {
   var reported = state.batters.get(("opener", cell))?.batter else Batter {}
   reported.set_report(side, account)
-  state.batters.put(("opener", cell), Entry { batter: reported, version: "" })
+  state.batters.put(("opener", cell), StoredBatter { batter: reported, version: "" })
 }
 
 fn put_ruling(edit state: State, cell: Cell) {
   var settled = state.batters.get(("opener", cell))?.batter else Batter {}
   settled.settle(Ruling { account: account_of("oak-ace", 4), note: "" })
-  state.batters.put(("opener", cell), Entry { batter: settled, version: "" })
+  state.batters.put(("opener", cell), StoredBatter { batter: settled, version: "" })
 }
 
 fn put_decision(edit state: State, outcome: Outcome, evidence: Evidence, note: names.Note = "") {
@@ -187,7 +187,7 @@ test "only an official settles a batter, and a ruling is never removed" {
   )
 
   overruled = Batter { home: Report { account: account_of("oak-ace", 5), overruled: true } }
-  expect not is_allowed("elm-scorer", state => state.batters.put(("opener", leadoff), Entry {
+  expect not is_allowed("elm-scorer", state => state.batters.put(("opener", leadoff), StoredBatter {
     batter: overruled,
     version: "",
   }))
@@ -195,7 +195,7 @@ test "only an official settles a batter, and a ruling is never removed" {
 
 test "only a ruling overrules a count, and only a change to it makes it count again" {
   said = account_of("oak-ace", 5)
-  expect not is_allowed("official", state => state.batters.put(("opener", leadoff), Entry {
+  expect not is_allowed("official", state => state.batters.put(("opener", leadoff), StoredBatter {
     batter: Batter { home: Report { account: said, overruled: true } },
     version: "",
   }))
@@ -205,8 +205,8 @@ test "only a ruling overrules a count, and only a change to it makes it count ag
     state => put_report(edit state, :home, account_of("oak-ace", 6), overruled_cell),
   )
   expect not is_allowed(each("ann", "elm-scorer", "oak-scorer", "official"), state => {
-    _ = state.batters.update(("opener", overruled_cell), entry => {
-      entry.batter.home = Report { account: said }
+    _ = state.batters.update(("opener", overruled_cell), stored => {
+      stored.batter.home = Report { account: said }
     })
   })
 
@@ -220,7 +220,7 @@ test "only a ruling overrules a count, and only a change to it makes it count ag
   }
 
   is_accepted = is_allowed("oak-scorer", state => {
-    _ = state.batters.update(("opener", cell), entry => { entry.batter.home = changed })
+    _ = state.batters.update(("opener", cell), stored => { stored.batter.home = changed })
   })
 
   expect is_accepted == (is_kept == (cell == overruled_cell and pitches == 5))

@@ -5,7 +5,7 @@ import ./dates { march }
 import ./game { Game, Session }
 import ./model { Contest, Finding, Pitcher, Place, Said, Season, Step, Voice }
 import ./model_state { new_league, play }
-import ./state { Entry }
+import ./state { StoredBatter }
 
 // Voices that are drawn freely seldom agree, so some batters are the same in both books.
 type Move = agreed(Contest, Place, Said) | other(Step)
@@ -142,7 +142,7 @@ test "however games take turns, a batter begun at the limit is listed, and no fa
       report = batter.Report { account: Account { throws: [throws], finished: true } }
       state.batters.put(
         (contest.name, Cell { inning: 1, is_bottom: false, trip: 1, slot: at + 1 }),
-        Entry { batter: batter.Batter { home: report, away: report }, version: "" },
+        StoredBatter { batter: batter.Batter { home: report, away: report }, version: "" },
       )
     }
   }

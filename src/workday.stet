@@ -5,7 +5,7 @@ import ./cell { Cell }
 import ./current_batter { is_wholly_before, stored_starts }
 import ./game { Starts }
 import ./limits { Limits }
-import ./state { Entry, State }
+import ./state { StoredBatter, State }
 import ./workload { Appearance, batters_faced, has_limits, is_in_field, squad_limits, stored_game }
 
 part proofs/workday
@@ -92,12 +92,12 @@ fn faced_on(state: State, player: Str, date: Date) -> List<Faced> {
 
   rows = batters_faced(state, player, date)
   var batters = List<Faced>()
-  for done, ((game, cell), entry) in rows {
+  for done, ((game, cell), stored) in rows {
     invariant batters.size == done
     invariant every at in 0..done { describes(state, player, date, batters[at], rows[at]) }
 
-    pitches = entry.batter.charged(player, date)
-    is_certain = not entry.batter.needs_ruling()
+    pitches = stored.batter.charged(player, date)
+    is_certain = not stored.batter.needs_ruling()
 
     // The officials' list reads every batter of the season, so this saves most of its lookups.
     if batters.last() is some(last)
@@ -169,7 +169,7 @@ fn Faced.follows(self, other: Faced) -> Bool {
 // ## The rules as the claims state them
 // These go through every stored batter, and use no index.
 
-type Row = ((Text, Cell), Entry)
+type Row = ((Text, Cell), StoredBatter)
 
 // Whose pitches are counted, and whether those to disputed and one-sided batters are left out.
 pub spec data Counting { player: Text, date: Date, only_certain: Bool }
@@ -284,7 +284,5 @@ spec fn has_same_league(before: State, after: State) -> Bool {
 pub spec fn keeps_certain_batters(before: State, after: State, key: (Text, Cell)) -> Bool {
   has_same_league(before, after)
     and after.batters.differs_only_at(before.batters, key)
-    and (after.batters.row(key)?.batter else Batter {}).keeps_certain_counts(
-      before.batters.row(key)?.batter else Batter {}
-    )
+    and after.batter_at(key.0, key.1).keeps_certain_counts(before.batter_at(key.0, key.1))
 }

@@ -7,7 +7,7 @@ import ./clearance { Clearance, Outing, OutingPitches, total_on }
 import ./current_batter
 import ./game { Game }
 import ./limits { Limits, max_rest_days }
-import ./state { Entry, State }
+import ./state { StoredBatter, State }
 
 part proofs/workload
 
@@ -15,7 +15,7 @@ part proofs/workload
 pub data Appearance { game: Text, squad: Text, pitches: Int }
 
 // Returns the batters for whom an account that stands names the player on that date.
-pub fn batters_faced(state: State, player: Str, date: Date) -> List<((Text, Cell), Entry)> {
+pub fn batters_faced(state: State, player: Str, date: Date) -> List<((Text, Cell), StoredBatter)> {
   spec named = state.batters.entries().filter(row => row.1.batter.names(player, date))
   claim identical(result, named)
 
@@ -40,10 +40,10 @@ fn charges_on(state: State, player: Str, date: Date) -> List<Appearance> {
   }
 
   rows = batters_faced(state, player, date)
-  charges = rows.map((((game, cell), entry)) => Appearance {
+  charges = rows.map((((game, cell), stored)) => Appearance {
     game,
     squad: stored_game(state, game).squad(cell.pitching_side()),
-    pitches: entry.batter.charged(player, date),
+    pitches: stored.batter.charged(player, date),
   })
 
   prove every at in 0..rows.size {
@@ -374,7 +374,7 @@ pub proof fn he_stays_out_of_the_next_game(
   cell: Cell,
 ) {
   require state.games.row(next) is some(game) and (game.home == squad or game.away == squad)
-  require state.batters.row((next, cell)) is some(entry) and entry.batter.batted_on(date)
+  require state.batters.row((next, cell)) is some(stored) and stored.batter.batted_on(date)
   require every row in state.batters.entries() {
     if row.1.batter.names(player, date) { current_batter.ends_before(state, row.0.0, next, date) }
   }

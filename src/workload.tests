@@ -54,8 +54,8 @@ test "one batter's reports and rulings agree with a plain model" (
 
     record(edit state, edit tx, :opener, :second_slot, Voice { author: remark.author, said })
     season.hear(:opener, :second_slot, Voice { author: remark.author, said })
-    for entry in state.batters.all().values() {
-      expect entry.batter.agreement().name == season.agreement(:opener, :second_slot)
+    for stored in state.batters.all().values() {
+      expect stored.batter.agreement().name == season.agreement(:opener, :second_slot)
     }
 
     for part in parts { compare(state, season, part.pitcher, :oak, part.day) }

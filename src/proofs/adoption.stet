@@ -8,8 +8,8 @@ proof fn each_half_is_kept(before: State, after: State, game: Str, side: Side, a
   }
 
   prove every cell: Cell {
-    if is_asked_for(cell, adoption) and is_to_copy(stored(before, game, cell), side) {
-      stored(after, game, cell).report_of(side) is not none
+    if is_asked_for(cell, adoption) and is_to_copy(before.batter_at(game, cell), side) {
+      after.batter_at(game, cell).report_of(side) is not none
     }
   }
 }
@@ -25,8 +25,8 @@ proof fn no_change_is_lowered(
     not is_stale(before, game, side, adoption)
   claim every cell: Cell, pitcher: Text, date: Date {
     if has_changed_since(before, game, cell, adoption) {
-      highest_count(stored(after, game, cell), pitcher, date)
-        >= highest_count(stored(before, game, cell), pitcher, date)
+      highest_count(after.batter_at(game, cell), pitcher, date)
+        >= highest_count(before.batter_at(game, cell), pitcher, date)
     }
   }
 }

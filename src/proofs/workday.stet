@@ -159,7 +159,7 @@ spec fn counts_no_less(before: State, few: Counting, after: State, more: Countin
 }
 
 spec fn count_at(state: State, key: (Text, Cell), which: Counting) -> Int {
-  if state.batters.row(key) is some(entry) { count_in(entry.batter, which) } else { 0 }
+  if state.batters.row(key) is some(stored) { count_in(stored.batter, which) } else { 0 }
 }
 
 // Whether all that the first count shows against him is shown by the second.
@@ -238,9 +238,9 @@ proof fn more_is_no_better(before: State, few: Counting, after: State, more: Cou
     prove reaches_limit(before, few, total_of(before, few))
     prove every row in after.batters.entries() {
       if may_have_been_last(after, more, row)
-          and before.batters.row(row.0) is some(entry)
-          and count_in(entry.batter, few) > 0 {
-        may_have_been_last(before, few, (row.0, entry))
+          and before.batters.row(row.0) is some(stored)
+          and count_in(stored.batter, few) > 0 {
+        may_have_been_last(before, few, (row.0, stored))
       }
     }
 
