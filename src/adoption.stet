@@ -115,7 +115,7 @@ fn copy_book(edit state: State, edit tx: Tx, id: Str, game: Game, side: Side, ad
       scoring.check_account(state, game, cell, account, tx.now)
     }
 
-    proof batter.an_adoption_keeps_certain_counts(stored.batter, side)
+    proof batter.an_adoption_keeps_agreed_counts(stored.batter, side)
     prove state.batter_at(id, cell) == stored.batter
       or state.batter_at(id, cell) == stored.batter.adopted_by(side)
     state.put_batter(edit tx, id, cell, stored.batter.adopted_by(side))

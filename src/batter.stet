@@ -2,6 +2,7 @@
 // him, and whether the books agree.
 import json { Json }
 import time { Date }
+import server/store
 import ./names { Id, Note }
 
 part batter/account, batter/adopting, batter/facing, batter/overruling, batter/reporting
@@ -32,8 +33,8 @@ pub fn Batter.account_of(self, side: Side) -> Account? { @report_of(side)?.accou
 // The accounts that decide the charge, without their overruled counts.
 pub fn Batter.standing(self) -> List<Account> {
   var accounts = List<Account>()
-  if @home is some(report) and not report.overruled { accounts.push(report.standing()) }
-  if @away is some(report) and not report.overruled { accounts.push(report.standing()) }
+  if @home is some(report) and not report.predates_ruling { accounts.push(report.standing()) }
+  if @away is some(report) and not report.predates_ruling { accounts.push(report.standing()) }
   if @ruling is some(ruling) { accounts.push(ruling.account) }
   accounts
 }
@@ -71,7 +72,9 @@ pub fn Batter.agreement(self) -> Agreement {
   if home.account.has_same_counts(away.account) { :agreed } else { :disputed }
 }
 
-pub fn Batter.needs_ruling(self) -> Bool { @agreement() is :one_sided | :disputed }
+// Whether he's waiting for a scorer or an official. An agreed batter isn't, and nor is a settled
+// one.
+pub fn Batter.is_unsettled(self) -> Bool { @agreement() is :one_sided | :disputed }
 
 // Whether an official has ruled that there was no such batter.
 pub fn Batter.is_void(self) -> Bool {
@@ -139,15 +142,14 @@ spec fn Batter.is_in_dispute(self) -> Bool {
 
 spec fn Batter.is_in_both_books(self) -> Bool { @home is not none and @away is not none }
 
-// Whether he's agreed or settled.
-pub spec fn Batter.is_certain(self) -> Bool {
-  not @is_in_dispute() and (@ruling is not none or @is_in_both_books())
+pub spec fn Batter.counts_as_unsettled(self) -> Bool {
+  @is_in_dispute() or (@ruling is none and not @is_in_both_books())
 }
 
 // Whether he's still agreed or settled, with the same counts, if he was before.
-pub spec fn Batter.keeps_certain_counts(self, was: Batter) -> Bool {
-  not was.is_certain()
-    or (@is_certain() and every pitcher: Text, date: Date {
+pub spec fn Batter.keeps_counts_unless_unsettled(self, was: Batter) -> Bool {
+  was.counts_as_unsettled()
+    or (not @counts_as_unsettled() and every pitcher: Text, date: Date {
       highest_count(self, pitcher, date) == highest_count(was, pitcher, date)
     })
 }

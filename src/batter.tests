@@ -45,7 +45,7 @@ test "if the books name different pitchers or dates, each is charged" {
 test "books agree if their counts do, however they're split" {
   batter =
     reported_as(done([entry("al", 6)]), under_way([entry("al", 2), entry("al", 4), entry("bo", 0)]))
-  expect batter.agreement() == :agreed and not batter.needs_ruling()
+  expect batter.agreement() == :agreed and not batter.is_unsettled()
 }
 
 test "a ruling decides the count, and repeating an overruled report changes nothing" {

@@ -375,7 +375,7 @@ pub data Finding {
 }
 
 // The season without its disputed and one-sided batters.
-fn Season.certain(self) -> Season {
+fn Season.without_unsettled(self) -> Season {
   var lines = copy @lines
   lines.retain(((contest, place), _) => @agreement(contest, place) is "agreed" | "settled")
   Season { ..self, lines }
@@ -414,11 +414,13 @@ pub fn Season.finding(self, pitcher: Pitcher, day: Int, kind: Str) -> Finding? {
   if kind == "rest_day" {
     if @broken_rest(pitcher, day).is_empty() { return none }
     found.rest_from = @broken_rest(pitcher, day)
-    if not @certain().broken_rest(pitcher, day).is_empty() { found.evidence = "confirmed" }
+    if not @without_unsettled().broken_rest(pitcher, day).is_empty() {
+      found.evidence = "confirmed"
+    }
   } else {
     if not @endings(pitcher, day).has(true) { return none }
     found.daily_limit = today.editions.map(it => it.limit).min()
-    endings = @certain().endings(pitcher, day)
+    endings = @without_unsettled().endings(pitcher, day)
     if endings.has(true) and not endings.has(false) { found.evidence = "confirmed" }
   }
 

@@ -100,13 +100,14 @@ pub fn sheet_of(state: State, game: Str, only_unsettled: Bool = false) -> Scores
     version: if only_unsettled { none } else { SheetVersion.of(state, game) },
     pitchers: totals(rows.map(((_, stored)) => stored.batter)),
     batters: rows.filter_map((((_, cell), stored)) => {
-      if only_unsettled and not stored.batter.needs_ruling() { return none }
+      if only_unsettled and not stored.batter.is_unsettled() { return none }
       view(game, cell, stored)
     }),
   }
 }
 
-// `?unsettled=true` lists only the batters that the books don't agree on.
+// `?unsettled=true` lists only the disputed and one-sided batters. The totals are still the whole
+// game's.
 data Filter is http.Query { unsettled: Bool = false }
 
 fn show_scoresheet(

@@ -86,7 +86,7 @@ fn write_in_book(
 
   claim is_current or state.batter_at(game, cell).is_finished() or not was.is_finished()
 
-  claim was.is_certain() or keeps_confirmed(old state, state)
+  claim not was.counts_as_unsettled() or keeps_confirmed(old state, state)
 
   stored = state.batters.get((game, cell))
   var reported = copy stored?.batter else Batter {}

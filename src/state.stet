@@ -65,7 +65,7 @@ pub BatterIndexes is store.Indexes<(Text, Cell), StoredBatter> {
       if stored.batter.report_of(side) is not none { @book.add((key.0, side.name)) }
     }
 
-    if stored.batter.needs_ruling() { @unsettled.add(stored.batter.agreement().name) }
+    if stored.batter.is_unsettled() { @unsettled.add(stored.batter.agreement().name) }
     accounts = stored.batter.standing()
     for done, account in accounts {
       invariant every pitcher: Text, date: Date {
@@ -198,7 +198,7 @@ pub fn State.put_batter(edit self, edit tx: Tx, game: Str, cell: Cell, batter: B
   }
 
   // Every report, withdrawal, ruling and adoption is saved here.
-  claim if batter.keeps_certain_counts((old self).batter_at(game, cell)) {
+  claim if batter.keeps_counts_unless_unsettled((old self).batter_at(game, cell)) {
     keeps_confirmed(old self, self)
   } by {
     violation.confirmed_stays_confirmed(old self, self, (game, cell))
@@ -337,7 +337,7 @@ pub State is saved_state.Stored {
         earlier = report_in(was, side)
         report = report_in(now, side) else return true
         if earlier == report { return true }
-        if report.overruled { return is_official and now?.batter.ruling is not none }
+        if report.predates_ruling { return is_official and now?.batter.ruling is not none }
         last = earlier else return report.still_overruled.is_empty()
         last.account != report.account and keeps_overruling(last, report, was?.batter.ruling)
       })),

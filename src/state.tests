@@ -186,7 +186,7 @@ test "only an official settles a batter, and a ruling is never removed" {
     state => state.batters.remove(("opener", settled_cell)),
   )
 
-  overruled = Batter { home: Report { account: account_of("oak-ace", 5), overruled: true } }
+  overruled = Batter { home: Report { account: account_of("oak-ace", 5), predates_ruling: true } }
   expect not is_allowed("elm-scorer", state => state.batters.put(("opener", leadoff), StoredBatter {
     batter: overruled,
     version: "",
@@ -196,7 +196,7 @@ test "only an official settles a batter, and a ruling is never removed" {
 test "only a ruling overrules a count, and only a change to it makes it count again" {
   said = account_of("oak-ace", 5)
   expect not is_allowed("official", state => state.batters.put(("opener", leadoff), StoredBatter {
-    batter: Batter { home: Report { account: said, overruled: true } },
+    batter: Batter { home: Report { account: said, predates_ruling: true } },
     version: "",
   }))
 

@@ -7,7 +7,7 @@ import time { Date }
 import ./cell { Cell }
 import ./names { Note }
 import ./state { State }
-import ./workday { Tally, Workday, all_pitches, certain_pitches, earns_rest, has_pitched }
+import ./workday { Tally, Workday, all_pitches, without_unsettled, earns_rest, has_pitched }
 import ./workload { Appearance }
 
 part proofs/violation
@@ -109,17 +109,19 @@ fn facts_of(days: [Workday], day: Workday, kind: Kind) -> Facts? {
 }
 
 fn evidence_of(days: [Workday], day: Workday, kind: Kind) -> Evidence? {
-  (is_charged, is_certain) = match kind {
-    :over_limit => (day.charged.may_be_over, day.certain?.must_be_over == true)
+  (is_charged, holds_without_unsettled) = match kind {
+    :over_limit => (day.charged.may_be_over, day.without_unsettled?.must_be_over == true)
     :rest_day => (
       days.any(it => rest_covers(it.charged, it.date, day.date)),
-      day.certain is not none
-        and days.any(it => it.certain is some(tally) and rest_covers(tally, it.date, day.date)),
+      day.without_unsettled is not none
+        and days.any(
+          it => it.without_unsettled is some(tally) and rest_covers(tally, it.date, day.date)
+        ),
     )
   }
 
   if not is_charged { return none }
-  if is_certain { :confirmed } else { :provisional }
+  if holds_without_unsettled { :confirmed } else { :provisional }
 }
 
 fn rest_from(days: [Workday], date: Date) -> List<Date> {
@@ -152,9 +154,9 @@ spec fn holds(state: State, player: Str, date: Date, kind: Kind) -> Bool {
 
 spec fn is_confirmed(state: State, player: Str, date: Date, kind: Kind) -> Bool {
   match kind {
-    :over_limit => workday.is_surely_over(state, certain_pitches(player, date))
-    :rest_day => has_pitched(state, certain_pitches(player, date)) and any pitched: Date {
-      requires_rest_on(state, certain_pitches(player, pitched), date)
+    :over_limit => workday.is_surely_over(state, without_unsettled(player, date))
+    :rest_day => has_pitched(state, without_unsettled(player, date)) and any pitched: Date {
+      requires_rest_on(state, without_unsettled(player, pitched), date)
     }
   }
 }
@@ -224,7 +226,7 @@ pub proof fn the_facts_are_right(
 // Nothing that's done to a disputed or one-sided batter, and no new one, undoes a confirmed
 // violation. Nor does a change that leaves a batter agreed or settled, with the same counts.
 pub proof fn confirmed_stays_confirmed(before: State, after: State, key: (Text, Cell)) {
-  require workday.keeps_certain_batters(before, after, key)
+  require workday.recounts_only_unsettled(before, after, key)
   claim keeps_confirmed(before, after)
 
   prove every player: Text, date: Date, kind: Kind {

@@ -73,7 +73,7 @@ test "however batters are settled, a confirmed violation stays confirmed" (
   for contest in Contest.all {
     for place in Place.all {
       cell = Cell.read(place.cell) else panic("not a cell")
-      if state.batters.get((contest.name, cell))?.batter.needs_ruling() != true { continue }
+      if state.batters.get((contest.name, cell))?.batter.is_unsettled() != true { continue }
       confirmed = confirmed_in(state)
       ruling = Voice { author: :official, said: rulings[settled % rulings.size] }
       play(edit state, edit season, :batter(contest, place, [ruling]))

@@ -1,4 +1,4 @@
-// Adds up a player's pitches of one date, both as they're charged and as far as they're certain.
+// Adds up a player's pitches of one date, both as they're charged and without unsettled batters.
 import time { Date }
 import ./batter { Batter, highest_count }
 import ./cell { Cell }
@@ -16,9 +16,9 @@ data Faced {
   cell: Cell,
   squad: Text,
   pitches: Size,
-  is_certain: Bool,  // whether he's agreed or settled
-  starts: Starts,    // the game's, on that date
-  limits: Limits,    // those of the squad in the field
+  is_unsettled: Bool,
+  starts: Starts,  // the game's, on that date
+  limits: Limits,  // those of the squad in the field
 }
 
 pub data Tally {
@@ -29,11 +29,12 @@ pub data Tally {
   must_be_over: Bool,  // whether all of them were
 }
 
-// `certain` counts only agreed and settled batters, and is none if he pitched to none of those.
+// `without_unsettled` counts only agreed and settled batters, and is none if he pitched to none of
+// those.
 pub type Workday {
   pub readonly date: Date,
   pub readonly charged: Tally,
-  pub readonly certain: Tally?,
+  pub readonly without_unsettled: Tally?,
   batters: List<Faced>,
 }
 
@@ -74,17 +75,17 @@ fn workday_on(state: State, player: Str, date: Date) -> Workday? {
 
   batters = faced_on(state, player, date)
   proof tally_is_of_the_rows(state, all_pitches(player, date), batters)
-  proof tally_is_of_the_rows(state, certain_pitches(player, date), batters)
+  proof tally_is_of_the_rows(state, without_unsettled(player, date), batters)
   Workday {
     date,
     charged: try tally(counted_of(batters, false)),
-    certain: tally(counted_of(batters, true)),
+    without_unsettled: tally(counted_of(batters, true)),
     batters,
   }
 }
 
-fn counted_of(batters: [Faced], only_certain: Bool) -> List<Faced> {
-  batters.filter(it => it.pitches > 0 and (it.is_certain or not only_certain))
+fn counted_of(batters: [Faced], skips_unsettled: Bool) -> List<Faced> {
+  batters.filter(it => it.pitches > 0 and not (skips_unsettled and it.is_unsettled))
 }
 
 fn faced_on(state: State, player: Str, date: Date) -> List<Faced> {
@@ -97,20 +98,20 @@ fn faced_on(state: State, player: Str, date: Date) -> List<Faced> {
     invariant every at in 0..done { describes(state, player, date, batters[at], rows[at]) }
 
     pitches = stored.batter.charged(player, date)
-    is_certain = not stored.batter.needs_ruling()
+    is_unsettled = stored.batter.is_unsettled()
 
     // The officials' list reads every batter of the season, so this saves most of its lookups.
     if batters.last() is some(last)
         and last.game == game
         and last.cell.is_bottom == cell.is_bottom {
-      batters.push(Faced { ..last, cell, pitches, is_certain })
+      batters.push(Faced { ..last, cell, pitches, is_unsettled })
       continue
     }
 
     squad: Text = stored_game(state, game).squad(cell.pitching_side())
     starts = stored_starts(state, game, date)
     limits = squad_limits(state, squad, date)
-    batters.push(Faced { game, cell, squad, pitches, is_certain, starts, limits })
+    batters.push(Faced { game, cell, squad, pitches, is_unsettled, starts, limits })
   }
 
   batters
@@ -172,18 +173,18 @@ fn Faced.follows(self, other: Faced) -> Bool {
 type Row = ((Text, Cell), StoredBatter)
 
 // Whose pitches are counted, and whether those to disputed and one-sided batters are left out.
-pub spec data Counting { player: Text, date: Date, only_certain: Bool }
+pub spec data Counting { player: Text, date: Date, skips_unsettled: Bool }
 
 pub spec fn all_pitches(player: Str, date: Date) -> Counting {
-  Counting { player, date, only_certain: false }
+  Counting { player, date, skips_unsettled: false }
 }
 
-pub spec fn certain_pitches(player: Str, date: Date) -> Counting {
-  Counting { player, date, only_certain: true }
+pub spec fn without_unsettled(player: Str, date: Date) -> Counting {
+  Counting { player, date, skips_unsettled: true }
 }
 
 spec fn count_in(batter: Batter, which: Counting) -> Int {
-  if which.only_certain and not batter.is_certain() { return 0 }
+  if which.skips_unsettled and batter.counts_as_unsettled() { return 0 }
   highest_count(batter, which.player, which.date)
 }
 
@@ -255,7 +256,7 @@ pub spec fn is_surely_over(state: State, which: Counting) -> Bool {
 
 pub spec fn is_workday(state: State, player: Str, day: Workday) -> Bool {
   is_tally_of(state, all_pitches(player, day.date), day.charged)
-    and is_tally_of(state, certain_pitches(player, day.date), day.certain)
+    and is_tally_of(state, without_unsettled(player, day.date), day.without_unsettled)
 }
 
 spec fn is_tally_of(state: State, which: Counting, tallied: Tally?) -> Bool {
@@ -281,8 +282,8 @@ spec fn has_same_league(before: State, after: State) -> Bool {
 
 // Whether they differ only in one batter. If he was agreed or settled, he still is, with the same
 // counts.
-pub spec fn keeps_certain_batters(before: State, after: State, key: (Text, Cell)) -> Bool {
+pub spec fn recounts_only_unsettled(before: State, after: State, key: (Text, Cell)) -> Bool {
   has_same_league(before, after)
     and after.batters.differs_only_at(before.batters, key)
-    and after.batter_at(key.0, key.1).keeps_certain_counts(before.batter_at(key.0, key.1))
+    and after.batter_at(key.0, key.1).keeps_counts_unless_unsettled(before.batter_at(key.0, key.1))
 }

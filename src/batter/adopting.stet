@@ -40,9 +40,9 @@ pub proof fn an_adoption_ends_a_dispute(batter: Batter, side: Side, pitcher: Str
 }
 
 // Adopting an agreed batter can change only his entries' order or split, and whether he's finished.
-pub proof fn an_adoption_keeps_certain_counts(batter: Batter, side: Side) {
+pub proof fn an_adoption_keeps_agreed_counts(batter: Batter, side: Side) {
   require batter.ruling is none
-  claim batter.adopted_by(side).keeps_certain_counts(batter)
+  claim batter.adopted_by(side).keeps_counts_unless_unsettled(batter)
 
   if batter.report_of(side) is some(last) and batter.report_against(side) is some(other) {
     a_ruling_holds(batter, side, last.account, other.account)

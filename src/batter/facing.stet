@@ -28,7 +28,7 @@ fn Batter.any_said(self, test: fn(Report) -> Bool) -> Bool {
 fn Report.ends(self, pitcher: Str, date: Date) -> Bool {
   claim result == is_ended_by(self, pitcher, date)
 
-  if @overruled { return false }
+  if @predates_ruling { return false }
   last = @account.throws.last_where(
     it => it.is_by(pitcher, date) or not @is_overruled(it.pitcher, it.date)
   )
@@ -54,7 +54,7 @@ fn Report.is_behind(self, ahead: Report, pitcher: Str, date: Date) -> Bool {
 // ## The rules as the claims state them
 
 pub spec fn Batter.is_finished(self) -> Bool {
-  @any_report(report => not report.overruled and report.account.finished)
+  @any_report(report => not report.predates_ruling and report.account.finished)
     or @ruling?.account.finished == true
 }
 
@@ -96,7 +96,7 @@ spec fn has_him_after(ahead: Account, behind: Account, pitcher: Str, date: Date)
 // stands after the last of this pitcher's on that date.
 spec fn is_ended_by(report: Report, pitcher: Str, date: Date) -> Bool {
   throws = report.account.throws
-  not report.overruled
+  not report.predates_ruling
     and (report.account.finished or any at in 0..throws.size {
       not is_set_aside(report, throws[at].pitcher, throws[at].date)
         and every later in at..throws.size {

@@ -11,15 +11,18 @@ pub data CountId { pitcher: Id, date: Date }
 pub data Report {
   account: Account,
   // Whether it's just as it was at the ruling. None of it stands then, not even `finished`.
-  overruled: Bool = false,
+  predates_ruling: Bool = false,
   // If it has changed since the ruling, the counts that haven't. One that it left out was 0.
   still_overruled: List<CountId> = [],
 }
 
+// Saved data has that field's old name.
+pub Report is store.Row { predates_ruling as "overruled" }
+
 pub fn Report.is_overruled(self, pitcher: Str, date: Date) -> Bool {
   claim result == is_set_aside(self, pitcher, date)
 
-  @overruled or @still_overruled.any(it => it.pitcher == pitcher and it.date == date)
+  @predates_ruling or @still_overruled.any(it => it.pitcher == pitcher and it.date == date)
 }
 
 // Its account, without the counts that are overruled.
@@ -28,7 +31,7 @@ fn Report.standing(self) -> Account {
     pitches_in(result, pitcher, date) == reported(self, pitcher, date)
   }
 
-  if not @overruled and @still_overruled.is_empty() { return @account }
+  if not @predates_ruling and @still_overruled.is_empty() { return @account }
   throws = @account.throws.filter(it => not @is_overruled(it.pitcher, it.date))
   Account { ..@account, throws }
 }
@@ -50,10 +53,18 @@ pub fn Batter.settle(edit self, take ruling: Ruling) {
     highest_count(self, pitcher, date) == pitches_in((old ruling).account, pitcher, date)
   }
 
-  @home =
-    @home.map(report => Report { account: report.account, overruled: true, still_overruled: [] })
-  @away =
-    @away.map(report => Report { account: report.account, overruled: true, still_overruled: [] })
+  @home = @home.map(report => Report {
+    account: report.account,
+    predates_ruling: true,
+    still_overruled: [],
+  })
+
+  @away = @away.map(report => Report {
+    account: report.account,
+    predates_ruling: true,
+    still_overruled: [],
+  })
+
   @ruling = ruling
 }
 
@@ -94,7 +105,8 @@ fn stays_overruled(last: Report, report: Report, pitcher: Str, date: Date) -> Bo
 // ## The rules as the claims state them
 
 spec fn is_set_aside(report: Report, pitcher: Str, date: Date) -> Bool {
-  report.overruled or any it in report.still_overruled { it.pitcher == pitcher and it.date == date }
+  report.predates_ruling
+    or any it in report.still_overruled { it.pitcher == pitcher and it.date == date }
 }
 
 spec fn reported(report: Report?, pitcher: Str, date: Date) -> Int {
@@ -106,7 +118,7 @@ spec fn reported(report: Report?, pitcher: Str, date: Date) -> Int {
 }
 
 spec fn Batter.has_overruled_counts(self) -> Bool {
-  @any_report(it => it.overruled or it.still_overruled.size > 0)
+  @any_report(it => it.predates_ruling or it.still_overruled.size > 0)
 }
 
 // ## The harm that must never happen

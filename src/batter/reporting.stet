@@ -10,7 +10,7 @@ pub fn Batter.set_report(edit self, side: Side, account: Account?) {
   // `State.rules` asks this of every write: a scorer overrules nothing, and brings back only the
   // counts that she changes.
   claim if @report_of(side) is some(report) and (old self).report_of(side) != report {
-    not report.overruled and match (old self).report_of(side) {
+    not report.predates_ruling and match (old self).report_of(side) {
       some(last) => last.account != report.account and keeps_overruling(last, report, @ruling)
       none => report.still_overruled.is_empty()
     }

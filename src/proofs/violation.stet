@@ -9,13 +9,13 @@ proof fn same_rest(state: State, player: Str, days: [Workday], date: Date) {
   }
 
   claim every it in days {
-    (it.certain is some(tally) and rest_covers(tally, it.date, date))
-      == requires_rest_on(state, certain_pitches(player, it.date), date)
+    (it.without_unsettled is some(tally) and rest_covers(tally, it.date, date))
+      == requires_rest_on(state, without_unsettled(player, it.date), date)
   }
 
   claim every pitched: Date {
     if requires_rest_on(state, all_pitches(player, pitched), date)
-        or requires_rest_on(state, certain_pitches(player, pitched), date) {
+        or requires_rest_on(state, without_unsettled(player, pitched), date) {
       has_pitched(state, all_pitches(player, pitched))
     }
   }
@@ -29,21 +29,26 @@ proof fn one_stays_confirmed(
   date: Date,
   kind: Kind,
 ) {
-  require workday.keeps_certain_batters(before, after, key)
+  require workday.recounts_only_unsettled(before, after, key)
   require is_confirmed(before, player, date, kind)
   claim is_confirmed(after, player, date, kind)
   claim holds(after, player, date, kind)
 
   prove every day: Date {
-    workday.is_no_better(before, certain_pitches(player, day), after, certain_pitches(player, day))
+    workday.is_no_better(
+      before,
+      without_unsettled(player, day),
+      after,
+      without_unsettled(player, day),
+    )
       and workday.is_no_better(
         before,
-        certain_pitches(player, day),
+        without_unsettled(player, day),
         after,
         all_pitches(player, day),
       )
   } by {
-    workday.certain_pitches_stay(before, after, key, certain_pitches(player, day))
-    workday.certain_pitches_stay(before, after, key, all_pitches(player, day))
+    workday.the_evidence_stays(before, after, key, without_unsettled(player, day))
+    workday.the_evidence_stays(before, after, key, all_pitches(player, day))
   }
 }

@@ -9,7 +9,7 @@ spec fn describes(state: State, player: Str, date: Date, it: Faced, row: Row) ->
   opaque
   (it.game, it.cell) == row.0
     and it.pitches == highest_count(row.1.batter, player, date)
-    and it.is_certain == row.1.batter.is_certain()
+    and it.is_unsettled == row.1.batter.counts_as_unsettled()
     and is_in_field(state, it.squad, row.0)
     and has_starts(state, it.game, date, it.starts)
     and every limits: Limits {
@@ -50,7 +50,7 @@ spec fn are_counted(state: State, which: Counting, batters: [Faced]) -> Bool {
 }
 
 spec fn count_of(it: Faced, which: Counting) -> Int {
-  if it.is_certain or not which.only_certain { it.pitches } else { 0 }
+  if which.skips_unsettled and it.is_unsettled { 0 } else { it.pitches }
 }
 
 spec fn stands_for(state: State, which: Counting, it: Faced, row: Row) -> Bool {
@@ -59,18 +59,18 @@ spec fn stands_for(state: State, which: Counting, it: Faced, row: Row) -> Bool {
 
 proof fn tally_is_of_the_rows(state: State, which: Counting, batters: [Faced]) {
   require are_faced(state, which.player, which.date, batters), batters.size <= Size.max_items()
-  claim is_tally_of(state, which, tally(counted_of(batters, which.only_certain)))
+  claim is_tally_of(state, which, tally(counted_of(batters, which.skips_unsettled)))
 
   the_same_are_counted(state, which, batters)
-  same_tally(state, which, counted_of(batters, which.only_certain))
+  same_tally(state, which, counted_of(batters, which.skips_unsettled))
 }
 
 proof fn the_same_are_counted(state: State, which: Counting, batters: [Faced]) {
   require are_faced(state, which.player, which.date, batters), batters.size <= Size.max_items()
-  claim are_counted(state, which, counted_of(batters, which.only_certain))
+  claim are_counted(state, which, counted_of(batters, which.skips_unsettled))
 
   rows = rows_naming(state, which.player, which.date)
-  counted = counted_of(batters, which.only_certain)
+  counted = counted_of(batters, which.skips_unsettled)
   prove every at in 0..rows.size {
     count_of(batters[at], which) == count_in(rows[at].1.batter, which)
   }
@@ -173,20 +173,20 @@ pub spec fn is_no_better(before: State, few: Counting, after: State, more: Count
     }
 }
 
-pub proof fn certain_pitches_stay(before: State, after: State, key: (Text, Cell), more: Counting) {
-  require keeps_certain_batters(before, after, key)
+pub proof fn the_evidence_stays(before: State, after: State, key: (Text, Cell), more: Counting) {
+  require recounts_only_unsettled(before, after, key)
 
-  spec few = certain_pitches(more.player, more.date)
+  spec few = without_unsettled(more.player, more.date)
   claim is_no_better(before, few, after, more)
 
-  certain_counts_stay(before, after, key, more)
+  the_counts_stay(before, after, key, more)
   more_is_no_better(before, few, after, more)
 }
 
-proof fn certain_counts_stay(before: State, after: State, key: (Text, Cell), more: Counting) {
-  require keeps_certain_batters(before, after, key)
+proof fn the_counts_stay(before: State, after: State, key: (Text, Cell), more: Counting) {
+  require recounts_only_unsettled(before, after, key)
 
-  spec few = certain_pitches(more.player, more.date)
+  spec few = without_unsettled(more.player, more.date)
   claim counts_no_less(before, few, after, more)
 
   kept = before.batters.entries().filter(row => row.0 != key)
@@ -213,7 +213,7 @@ proof fn the_rest_are_sorted(state: State, key: (Text, Cell)) {
 }
 
 proof fn the_rest_add_up(rows: [Row], more: Counting) {
-  spec few = certain_pitches(more.player, more.date)
+  spec few = without_unsettled(more.player, more.date)
   spec added =
     rows.sum(row => count_in(row.1.batter, more)) - rows.sum(row => count_in(row.1.batter, few))
   claim added >= 0
