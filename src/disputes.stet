@@ -19,7 +19,8 @@ pub fn add_routes(edit router: http.Router<Text>) {
 
 data DisputesView is Json { batters: List<BatterView>, next: Text? }
 
-// Batters that the books differ on come first, and then those that are in only one.
+// Batters that the books differ on come first, and then those that are in only one. That's the
+// order of the index, whose keys are "disputed" and "one_sided". Each kind goes by game and cell.
 fn list_disputes(_: Official, request: Request, paging: Paging) -> DisputesView {
   database.read(request, state => {
     unsettled = state.batters.all_by(it => it.unsettled)
