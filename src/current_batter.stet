@@ -2,9 +2,9 @@
 import time { Date }
 import ./batter { Batter, highest_count }
 import ./cell { Cell }
-import ./game { Game, Session, Starts }
+import ./game_order { ends_before, is_wholly_before }
 import ./state { StoredBatter, State }
-import ./workload { appearances_on, appears_in, is_in_field, stored_game }
+import ./workload { appearances_on, appears_in }
 
 // Returns none unless he's in the middle of a batter for that squad. A batter whom a scorer forgot
 // to finish mustn't pass for that, so it has to be the last one in his last game of the date, and
@@ -20,7 +20,7 @@ pub fn pitches_to_current_batter(state: State, player: Str, squad: Str, date: Da
     or any row in state.batters.entries() { is_current(state, row, player, squad, date) }
 
   id = try last_game(state, player, date)
-  game = stored_game(state, id)
+  game = state.stored_game(id)
   (cell, batter) = try last_batter(state, id)
   if game.squad(cell.pitching_side()) != squad or not batter.is_facing(player, date) { return none }
   if has_moved_on(state, game.home, id, date) or has_moved_on(state, game.away, id, date) {
@@ -40,7 +40,7 @@ fn last_game(state: State, player: Str, date: Date) -> Text? {
 
   appearances = appearances_on(state, player, date)
   last = try appearances.first_where(it => {
-    not appearances.any(other => may_follow(state, other.game, it.game, date))
+    not appearances.any(other => may_have_later_pitch(state, other.game, it.game, date))
   })
 
   last.game
@@ -71,12 +71,12 @@ fn last_batter(state: State, game: Str) -> (Cell, Batter)? {
   none
 }
 
-// Whether the squad has played, on that date, in a game that follows this one.
+// Whether the squad has played, on that date, in a game that may end later than this one.
 fn has_moved_on(state: State, squad: Str, game: Str, date: Date) -> Bool {
   claim result == has_played_since(state, squad, game, date)
 
   state.games.all_with_key(it => it.squad, squad).keys().any(other => {
-    follows(state, other, game, date) and has_play_on(state, other, date)
+    may_end_later(state, other, game, date) and has_play_on(state, other, date)
   })
 }
 
@@ -88,23 +88,22 @@ fn has_play_on(state: State, game: Str, date: Date) -> Bool {
 
 // Whether `other` is a different game, whose last session on that date is no earlier than this
 // one's.
-fn follows(state: State, other: Str, game: Str, date: Date) -> Bool {
+fn may_end_later(state: State, other: Str, game: Str, date: Date) -> Bool {
   claim result == comes_after(state, other, game, date)
 
-  starts = stored_game(state, other).starts_on(date) else return false
-  other != game and starts.last >= stored_starts(state, game, date).last
+  starts = state.stored_game(other).starts_on(date) else return false
+  other != game and not starts.ends_before(state.stored_game(game).starts_with_pitches(date))
 }
 
 // Whether `other` is a different game, in which a pitch on that date may have come after one in
 // this.
-fn may_follow(state: State, other: Str, game: Str, date: Date) -> Bool {
+fn may_have_later_pitch(state: State, other: Str, game: Str, date: Date) -> Bool {
   claim result == (other != game and not is_wholly_before(state, other, game, date))
 
-  other != game and stored_starts(state, other, date).last >= stored_starts(state, game, date).first
-}
-
-pub fn stored_starts(state: State, game: Str, date: Date) -> Starts {
-  stored_game(state, game).starts_on(date) else panic("pitches are thrown on a game's dates")
+  other != game
+    and not state.stored_game(other)
+      .starts_with_pitches(date)
+      .is_wholly_before(state.stored_game(game).starts_with_pitches(date))
 }
 
 // ## The rules as the claims state them
@@ -119,7 +118,7 @@ pub spec fn is_current(
 ) -> Bool {
   (id, cell) = row.0
   row.1.batter.is_left_open_by(player, date)
-    and is_in_field(state, squad, row.0)
+    and state.is_in_field(squad, row.0)
     and is_last_batter(state, id, cell)
     and is_last_game(state, id, player, date)
     and state.games.row(id) is some(game)
@@ -164,33 +163,4 @@ spec fn was_played_on(state: State, game: Str, date: Date) -> Bool {
   any cell: Cell {
     state.batters.row((game, cell)) is some(stored) and stored.batter.batted_on(date)
   }
-}
-
-// Whether all of the first game's sessions on that date are before all of the second's.
-pub spec fn is_wholly_before(state: State, first: Str, second: Str, date: Date) -> Bool {
-  ends_before(state, first, second, date)
-    and state.games.row(first) is some(a)
-    and state.games.row(second) is some(b)
-    and every late in b.sessions {
-      if late.date == date { is_over_by(a, late) }
-    }
-}
-
-// Whether both games have sessions on that date, and the latest is the second's alone.
-pub spec fn ends_before(state: State, first: Str, second: Str, date: Date) -> Bool {
-  state.games.row(first) is some(a)
-    and state.games.row(second) is some(b)
-    and (any early in a.sessions { early.date == date })
-    and any late in b.sessions { late.date == date and is_over_by(a, late) }
-}
-
-spec fn is_over_by(game: Game, late: Session) -> Bool {
-  every early in game.sessions {
-    if early.date == late.date { early.time < late.time }
-  }
-}
-
-pub proof fn games_have_one_order(state: State, first: Str, second: Str, date: Date) {
-  require ends_before(state, first, second, date)
-  claim not ends_before(state, second, first, date)
 }

@@ -31,6 +31,14 @@ pub fn Game.squad(self, side: Side) -> Str {
 // When a game first begins on one date, and when it last does. They differ if it resumes that day.
 pub data Starts { first: TimeOfDay, last: TimeOfDay }
 
+// Whether all of this game's pitches of the date came before all of the other's. Neither is before
+// the other if they begin together or take turns.
+pub fn Starts.is_wholly_before(self, other: Starts) -> Bool { @last < other.first }
+
+// Whether the other game began or resumed after this one last did. Unlike `is_wholly_before`, this
+// is true of one of two games that take turns.
+pub fn Starts.ends_before(self, other: Starts) -> Bool { @last < other.last }
+
 // Returns none if the game has no session on that date.
 pub fn Game.starts_on(self, date: Date) -> Starts? {
   claim every session in @sessions {
@@ -44,6 +52,11 @@ pub fn Game.starts_on(self, date: Date) -> Starts? {
 
   times = @sessions.filter(session => session.date == date).map(session => session.time)
   Starts { first: try times.min(), last: try times.max() }
+}
+
+// The same, for a date on which the game has pitches.
+pub fn Game.starts_with_pitches(self, date: Date) -> Starts {
+  @starts_on(date) else panic("pitches are thrown on a game's dates")
 }
 
 pub fn Game.has_dates(self, account: Account) -> Bool {

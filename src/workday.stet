@@ -2,11 +2,11 @@
 import time { Date }
 import ./batter { Batter, highest_count }
 import ./cell { Cell }
-import ./current_batter { is_wholly_before, stored_starts }
 import ./game { Starts }
+import ./game_order { is_wholly_before }
 import ./limits { Limits }
 import ./state { StoredBatter, State }
-import ./workload { Appearance, batters_faced, has_limits, is_in_field, squad_limits, stored_game }
+import ./workload { Appearance, batters_faced }
 
 part proofs/workday
 
@@ -108,9 +108,9 @@ fn faced_on(state: State, player: Str, date: Date) -> List<Faced> {
       continue
     }
 
-    squad: Text = stored_game(state, game).squad(cell.pitching_side())
-    starts = stored_starts(state, game, date)
-    limits = squad_limits(state, squad, date)
+    squad: Text = state.stored_game(game).squad(cell.pitching_side())
+    starts = state.stored_game(game).starts_with_pitches(date)
+    limits = state.squad_limits(squad, date)
     batters.push(Faced { game, cell, squad, pitches, is_unsettled, starts, limits })
   }
 
@@ -164,7 +164,7 @@ fn may_be_last(batters: [Faced], batter: Faced) -> Bool {
 }
 
 fn Faced.follows(self, other: Faced) -> Bool {
-  if @game == other.game { @cell > other.cell } else { @starts.first > other.starts.last }
+  if @game == other.game { @cell > other.cell } else { other.starts.is_wholly_before(@starts) }
 }
 
 // ## The rules as the claims state them
@@ -204,7 +204,7 @@ spec fn is_judged_by(state: State, which: Counting, limits: Limits) -> Bool {
 
 spec fn is_thrown_under(state: State, key: (Text, Cell), date: Date, limits: Limits) -> Bool {
   any squad: Text {
-    is_in_field(state, squad, key) and has_limits(state, squad, date, limits)
+    state.is_in_field(squad, key) and state.has_limits(squad, date, limits)
   }
 }
 

@@ -5,7 +5,7 @@ import ./batter { Batter, highest_count }
 import ./cell { Cell }
 import ./clearance { Clearance, Outing, OutingPitches, total_on }
 import ./current_batter
-import ./game { Game }
+import ./game_order
 import ./limits { Limits, max_rest_days }
 import ./state { StoredBatter, State }
 
@@ -42,13 +42,13 @@ fn charges_on(state: State, player: Str, date: Date) -> List<Appearance> {
   rows = batters_faced(state, player, date)
   charges = rows.map((((game, cell), stored)) => Appearance {
     game,
-    squad: stored_game(state, game).squad(cell.pitching_side()),
+    squad: state.stored_game(game).squad(cell.pitching_side()),
     pitches: stored.batter.charged(player, date),
   })
 
   prove every at in 0..rows.size {
     charges[at].pitches == highest_count(rows[at].1.batter, player, date)
-      and is_in_field(state, charges[at].squad, rows[at].0)
+      and state.is_in_field(charges[at].squad, rows[at].0)
   }
 
   prove every row in rows { has_game(charges, row.0.0) }
@@ -104,7 +104,7 @@ pub fn outings_on(state: State, player: Str, date: Date) -> List<Outing> {
     invariant total_on(outings, date) == appearances[..done].sum(it => it.pitches)
     invariant every at in 0..done {
       every limits: Limits {
-        if appearances[at].pitches > 0 and has_limits(state, appearances[at].squad, date, limits) {
+        if appearances[at].pitches > 0 and state.has_limits(appearances[at].squad, date, limits) {
           has_outing(outings, date, limits)
         }
       }
@@ -112,7 +112,7 @@ pub fn outings_on(state: State, player: Str, date: Date) -> List<Outing> {
 
     // An intentional walk with no pitches doesn't bring that level's limits into play.
     pitches = OutingPitches.of(appearance.pitches) else continue
-    limits = squad_limits(state, appearance.squad, date)
+    limits = state.squad_limits(appearance.squad, date)
     prove has_pitches_for(appearances, appearance.squad)
     prove has_pitched_for(state, player, date, appearance.squad)
     prove has_pitched_under(state, player, date, limits)
@@ -121,14 +121,6 @@ pub fn outings_on(state: State, player: Str, date: Date) -> List<Outing> {
   }
 
   outings
-}
-
-pub fn squad_limits(state: State, id: Str, date: Date) -> Limits {
-  claim every limits: Limits { (result == limits) == has_limits(state, id, date, limits) }
-  claim has_limits(state, id, date, result)
-
-  squad = state.squads.get(id) else panic("squads are never removed")
-  state.limits_on(squad.level, date) else panic("a game is only scheduled once it has limits")
 }
 
 // Returns his outings on that date, and on each earlier one whose rest could reach it.
@@ -204,10 +196,6 @@ pub fn clear(state: State, player: Str, squad: Str, limits: Limits, date: Date) 
   )
 }
 
-pub fn stored_game(state: State, id: Str) -> Game {
-  state.games.get(id) else panic("games are never removed")
-}
-
 // ## The rules as the claims state them
 // These go through every stored batter, and use no index.
 
@@ -215,27 +203,17 @@ spec fn charged_on(state: State, player: Str, date: Date) -> Int {
   state.batters.entries().sum(row => highest_count(row.1.batter, player, date))
 }
 
-// The visitors are in the field in the bottom of an inning.
-pub spec fn is_in_field(state: State, squad: Str, key: (Text, Cell)) -> Bool {
-  state.games.row(key.0) is some(game)
-    and squad == if key.1.is_bottom { game.away } else { game.home }
-}
-
 spec fn has_pitched_for(state: State, player: Str, date: Date, squad: Str) -> Bool {
   any row in state.batters.entries() {
-    highest_count(row.1.batter, player, date) > 0 and is_in_field(state, squad, row.0)
+    highest_count(row.1.batter, player, date) > 0 and state.is_in_field(squad, row.0)
   }
 }
 
 // Whether he threw a pitch on that date for a squad whose level had those limits then.
 spec fn has_pitched_under(state: State, player: Str, date: Date, limits: Limits) -> Bool {
   any squad: Text {
-    has_pitched_for(state, player, date, squad) and has_limits(state, squad, date, limits)
+    has_pitched_for(state, player, date, squad) and state.has_limits(squad, date, limits)
   }
-}
-
-pub spec fn has_limits(state: State, squad: Str, date: Date, limits: Limits) -> Bool {
-  state.squads.row(squad) is some(it) and state.are_in_force(it.level, date, limits)
 }
 
 // Whether `count` is under the asking squad's limit, and each that he pitched under on that date.
@@ -376,7 +354,7 @@ pub proof fn he_stays_out_of_the_next_game(
   require state.games.row(next) is some(game) and (game.home == squad or game.away == squad)
   require state.batters.row((next, cell)) is some(stored) and stored.batter.batted_on(date)
   require every row in state.batters.entries() {
-    if row.1.batter.names(player, date) { current_batter.ends_before(state, row.0.0, next, date) }
+    if row.1.batter.names(player, date) { game_order.ends_before(state, row.0.0, next, date) }
   }
 
   claim if clear(state, player, squad, limits, date) returns decided
@@ -390,6 +368,6 @@ pub proof fn he_stays_out_of_the_next_game(
       current_batter.has_played_since(state, squad, row.0.0, date)
     }
   } by {
-    current_batter.games_have_one_order(state, row.0.0, next, date)
+    game_order.games_have_one_order(state, row.0.0, next, date)
   }
 }

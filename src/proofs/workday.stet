@@ -10,10 +10,10 @@ spec fn describes(state: State, player: Str, date: Date, it: Faced, row: Row) ->
   (it.game, it.cell) == row.0
     and it.pitches == highest_count(row.1.batter, player, date)
     and it.is_unsettled == row.1.batter.counts_as_unsettled()
-    and is_in_field(state, it.squad, row.0)
+    and state.is_in_field(it.squad, row.0)
     and has_starts(state, it.game, date, it.starts)
     and every limits: Limits {
-      (it.limits == limits) == has_limits(state, it.squad, date, limits)
+      (it.limits == limits) == state.has_limits(it.squad, date, limits)
     }
 }
 

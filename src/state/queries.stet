@@ -23,6 +23,20 @@ pub fn State.limits_on(self, level: Str, date: Date) -> Limits? {
   none
 }
 
+// `id` is that of a squad with a game on that date.
+pub fn State.squad_limits(self, id: Str, date: Date) -> Limits {
+  claim every limits: Limits { (result == limits) == @has_limits(id, date, limits) }
+  claim @has_limits(id, date, result)
+
+  squad = @squads.get(id) else panic("squads are never removed")
+  @limits_on(squad.level, date) else panic("a game is only scheduled once it has limits")
+}
+
+// `id` has to come from a stored row.
+pub fn State.stored_game(self, id: Str) -> Game {
+  @games.get(id) else panic("games are never removed")
+}
+
 pub fn State.has_role(self, member: Str, squad: Str, role: Role) -> Bool {
   // The rules and the routes both call this, so only this claim would notice a mistake in it.
   claim result
@@ -57,6 +71,15 @@ fn report_in(stored: StoredBatter?, side: Side) -> Report? { (try stored).batter
 // A place with no row has a batter of whom nobody has said anything.
 pub spec fn State.batter_at(self, game: Str, cell: Cell) -> Batter {
   @batters.row((game, cell))?.batter else Batter {}
+}
+
+// The visitors are in the field in the bottom of an inning.
+pub spec fn State.is_in_field(self, squad: Str, key: (Text, Cell)) -> Bool {
+  @games.row(key.0) is some(game) and squad == if key.1.is_bottom { game.away } else { game.home }
+}
+
+pub spec fn State.has_limits(self, squad: Str, date: Date, limits: Limits) -> Bool {
+  @squads.row(squad) is some(it) and @are_in_force(it.level, date, limits)
 }
 
 pub spec fn State.are_in_force(self, level: Str, date: Date, limits: Limits) -> Bool {
