@@ -5,9 +5,11 @@ import json { Json }
 import sha256
 import time { Date }
 import ./cell { Cell }
+import ./counting { Counting, all_pitches, earns_rest, has_pitched, without_unsettled }
 import ./names { Note }
+import ./over_limit
 import ./state { State }
-import ./workday { Tally, Workday, all_pitches, without_unsettled, earns_rest, has_pitched }
+import ./workday { Workday }
 import ./workload { Appearance }
 
 part proofs/violation
@@ -89,11 +91,11 @@ fn upheld_as_lapsed(state: State, player: Str) -> List<Violation> {
 }
 
 fn holding_for(state: State, player: Str) -> List<Violation> {
-  days = workday.workdays(state, player)
+  days = workday.all_of(state, player)
   days.flat_map(day => Kind.all.filter_map(kind => {
     facts = try facts_of(days, day, kind)
-    decision = state.decisions.get((player, day.date, kind.name))
-    Violation { player, date: day.date, kind, facts, decision }
+    decision = state.decisions.get((player, day.charged.date, kind.name))
+    Violation { player, date: day.charged.date, kind, facts, decision }
   }))
 }
 
@@ -103,39 +105,38 @@ fn facts_of(days: [Workday], day: Workday, kind: Kind) -> Facts? {
     evidence: try evidence_of(days, day, kind),
     pitches: day.charged.pitches,
     games: day.games(),
-    rest_from: if kind is :rest_day { rest_from(days, day.date) } else { none },
-    daily_limit: if kind is :over_limit { day.charged.daily_limit } else { none },
+    rest_from: if kind is :rest_day { rest_from(days, day.charged.date) } else { none },
+    daily_limit: if kind is :over_limit { day.charged.daily_limit() } else { none },
   }
 }
 
 fn evidence_of(days: [Workday], day: Workday, kind: Kind) -> Evidence? {
-  (is_charged, holds_without_unsettled) = match kind {
-    :over_limit => (day.charged.may_be_over, day.without_unsettled?.must_be_over == true)
-    :rest_day => (
-      days.any(it => rest_covers(it.charged, it.date, day.date)),
-      day.without_unsettled is not none
-        and days.any(
-          it => it.without_unsettled is some(tally) and rest_covers(tally, it.date, day.date)
-        ),
-    )
-  }
+  match kind {
+    :over_limit => {
+      if not over_limit.is_possible(day) { return none }
+      if over_limit.is_sure(day) { :confirmed } else { :provisional }
+    }
+    :rest_day => {
+      date = day.charged.date
+      if day.charged.pitches <= 0 or not days.any(it => it.charged.rest_covers(date)) {
+        return none
+      }
 
-  if not is_charged { return none }
-  if holds_without_unsettled { :confirmed } else { :provisional }
+      is_sure =
+        day.without_unsettled.pitches > 0 and days.any(it => it.without_unsettled.rest_covers(date))
+      if is_sure { :confirmed } else { :provisional }
+    }
+  }
 }
 
 fn rest_from(days: [Workday], date: Date) -> List<Date> {
   claim every pitched: Date {
     result.has(pitched) == any it in days {
-      it.date == pitched and rest_covers(it.charged, it.date, date)
+      it.charged.date == pitched and it.charged.makes_rest_day(date)
     }
   }
 
-  days.filter(it => rest_covers(it.charged, it.date, date)).map(it => it.date)
-}
-
-fn rest_covers(tally: Tally, pitched: Date, date: Date) -> Bool {
-  1 <= time.days_between(pitched, date) <= tally.rest_days
+  days.filter(it => it.charged.rest_covers(date)).map(it => it.charged.date)
 }
 
 // ## The rules as the claims state them
@@ -146,7 +147,7 @@ spec fn is_upheld(state: State, player: Str, date: Date, kind: Kind) -> Bool {
 
 spec fn holds(state: State, player: Str, date: Date, kind: Kind) -> Bool {
   match kind {
-    :over_limit => workday.is_possibly_over(state, all_pitches(player, date))
+    :over_limit => counting.is_possibly_over(state, all_pitches(player, date))
     :rest_day => has_pitched(state, all_pitches(player, date))
       and any pitched: Date { requires_rest_on(state, all_pitches(player, pitched), date) }
   }
@@ -154,7 +155,7 @@ spec fn holds(state: State, player: Str, date: Date, kind: Kind) -> Bool {
 
 spec fn is_confirmed(state: State, player: Str, date: Date, kind: Kind) -> Bool {
   match kind {
-    :over_limit => workday.is_surely_over(state, without_unsettled(player, date))
+    :over_limit => counting.is_surely_over(state, without_unsettled(player, date))
     :rest_day => has_pitched(state, without_unsettled(player, date)) and any pitched: Date {
       requires_rest_on(state, without_unsettled(player, pitched), date)
     }
@@ -172,7 +173,7 @@ pub spec fn keeps_confirmed(before: State, after: State) -> Bool {
   }
 }
 
-spec fn requires_rest_on(state: State, pitches: workday.Counting, date: Date) -> Bool {
+spec fn requires_rest_on(state: State, pitches: Counting, date: Date) -> Bool {
   opaque
   days = time.days_between(pitches.date, date)
   days >= 1 and earns_rest(state, pitches, days)
@@ -190,35 +191,37 @@ pub proof fn the_facts_are_right(
   require every it in days { workday.is_workday(state, player, it) }
   require every date: Date {
     if has_pitched(state, all_pitches(player, date)) {
-      any it in days { it.date == date }
+      any it in days { it.charged.date == date }
     }
   }
 
-  spec today = all_pitches(player, day.date)
-  claim (facts_of(days, day, kind) is not none) == holds(state, player, day.date, kind)
+  spec today = all_pitches(player, day.charged.date)
+  claim (facts_of(days, day, kind) is not none) == holds(state, player, day.charged.date, kind)
   claim if facts_of(days, day, kind) is some(facts) {
     facts.evidence
-        == (if is_confirmed(state, player, day.date, kind) {
+        == (if is_confirmed(state, player, day.charged.date, kind) {
           Evidence.confirmed
         } else {
           :provisional
         })
-      and facts.pitches == workday.total_of(state, today)
+      and facts.pitches == counting.total_of(state, today)
   }
 
   claim if facts_of(days, day, :over_limit) is some(facts) {
     facts.daily_limit is some(limit) and every count: Int {
-      (count >= limit) == workday.reaches_limit(state, today, count)
+      (count >= limit) == counting.reaches_limit(state, today, count)
     }
   }
 
   claim if facts_of(days, day, :rest_day) is some(facts) {
     facts.rest_from is some(dates) and every date: Date {
-      dates.has(date) == requires_rest_on(state, all_pitches(player, date), day.date)
+      dates.has(date) == requires_rest_on(state, all_pitches(player, date), day.charged.date)
     }
   }
 
-  same_rest(state, player, days, day.date)
+  same_rest(state, player, days, day.charged.date)
+  over_limit.same_verdicts(state, player, day)
+  workday.same_limit_and_rest(state, today, day.charged)
 }
 
 // ## The harm that must never happen
@@ -226,7 +229,7 @@ pub proof fn the_facts_are_right(
 // Nothing that's done to a disputed or one-sided batter, and no new one, undoes a confirmed
 // violation. Nor does a change that leaves a batter agreed or settled, with the same counts.
 pub proof fn confirmed_stays_confirmed(before: State, after: State, key: (Text, Cell)) {
-  require workday.recounts_only_unsettled(before, after, key)
+  require counting.recounts_only_unsettled(before, after, key)
   claim keeps_confirmed(before, after)
 
   prove every player: Text, date: Date, kind: Kind {

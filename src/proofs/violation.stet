@@ -4,13 +4,21 @@ part of violation
 proof fn same_rest(state: State, player: Str, days: [Workday], date: Date) {
   require every it in days { workday.is_workday(state, player, it) }
   claim every it in days {
-    rest_covers(it.charged, it.date, date)
-      == requires_rest_on(state, all_pitches(player, it.date), date)
+    it.charged.makes_rest_day(date)
+      == requires_rest_on(state, all_pitches(player, it.charged.date), date)
+  } by {
+    workday.same_limit_and_rest(state, all_pitches(player, it.charged.date), it.charged)
   }
 
   claim every it in days {
-    (it.without_unsettled is some(tally) and rest_covers(tally, it.date, date))
-      == requires_rest_on(state, without_unsettled(player, it.date), date)
+    it.without_unsettled.makes_rest_day(date)
+      == requires_rest_on(state, without_unsettled(player, it.charged.date), date)
+  } by {
+    workday.same_limit_and_rest(
+      state,
+      without_unsettled(player, it.charged.date),
+      it.without_unsettled,
+    )
   }
 
   claim every pitched: Date {
@@ -29,26 +37,26 @@ proof fn one_stays_confirmed(
   date: Date,
   kind: Kind,
 ) {
-  require workday.recounts_only_unsettled(before, after, key)
+  require counting.recounts_only_unsettled(before, after, key)
   require is_confirmed(before, player, date, kind)
   claim is_confirmed(after, player, date, kind)
   claim holds(after, player, date, kind)
 
   prove every day: Date {
-    workday.is_no_better(
+    counting.is_no_better(
       before,
       without_unsettled(player, day),
       after,
       without_unsettled(player, day),
     )
-      and workday.is_no_better(
+      and counting.is_no_better(
         before,
         without_unsettled(player, day),
         after,
         all_pitches(player, day),
       )
   } by {
-    workday.the_evidence_stays(before, after, key, without_unsettled(player, day))
-    workday.the_evidence_stays(before, after, key, all_pitches(player, day))
+    counting.the_evidence_stays(before, after, key, without_unsettled(player, day))
+    counting.the_evidence_stays(before, after, key, all_pitches(player, day))
   }
 }
