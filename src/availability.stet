@@ -8,9 +8,9 @@ import ./access
 import ./calendar
 import ./clearance { Clearance, Status }
 import ./names { Id }
+import ./player_clearance
 import ./players { PlayerView }
 import ./state { database }
-import ./workload
 
 pub fn add_routes(edit router: http.Router<Text>) {
   router.read("GET /squads/:squad/availability", show_availability)
@@ -55,7 +55,7 @@ fn show_availability(
     limits = state.limits_on(level, date)
       else fail error.conflict("the squad's level has no limits on that date", code: "no_limits")
     views = players.roster(state, squad).map(player => {
-      view(player, workload.clear(state, player.id, squad, limits, date))
+      view(player, player_clearance.clear(state, player.id, squad, limits, date))
     })
 
     Availability { date, players: views }

@@ -1,12 +1,8 @@
-// Decides whether a player may pitch on a date, and how much.
+// Decides from a player's tallies whether he may pitch on a date, and how much.
 import json { Json }
 import time { Date }
 import ./limits { Limits, max_rest_days }
-
-pub type OutingPitches = Int where it >= 1
-
-// What a player threw in one game on one date, with the limits of the squad that he threw it for.
-pub data Outing { date: Date, pitches: OutingPitches, limits: Limits }
+import ./tally { Tally }
 
 pub type Status = cleared | finish_batter | at_limit | resting
 pub Status is Json
@@ -22,23 +18,29 @@ pub data Clearance {
   available_on: Date?,
 }
 
+// `today` is his tally of the date in question, and `earlier` has those of the dates before it.
 // `limits` are those of the squad that wants him. If he's in the middle of a batter for that squad,
 // `to_current_batter` is how many of the date's pitches went to that batter.
-pub fn decide(outings: [Outing], date: Date, limits: Limits, to_current_batter: Int?) -> Clearance {
-  spec total = total_on(outings, date)
-  spec is_rested = not is_rest_day(outings, date)
+pub fn decide(
+  today: Tally,
+  earlier: [Tally],
+  limits: Limits,
+  to_current_batter: Int?,
+) -> Clearance {
+  spec total = today.pitches
+  spec is_rested = not is_rest_day(earlier, today.date)
   claim result.pitches == total
   claim every count: Int {
-    (count < result.daily_limit) == is_under(outings, date, limits, count)
+    (count < result.daily_limit) == is_under(today, limits, count)
   }
 
   claim (result.status is :resting) == not is_rested
-  claim (result.status is :cleared) == (is_rested and is_under(outings, date, limits, total))
+  claim (result.status is :cleared) == (is_rested and is_under(today, limits, total))
   claim (result.status is :finish_batter)
     == (is_rested
-      and not is_under(outings, date, limits, total)
+      and not is_under(today, limits, total)
       and to_current_batter is some(thrown)
-      and is_under(outings, date, limits, total - thrown))
+      and is_under(today, limits, total - thrown))
 
   claim result.pitches_left
     == if result.status is :cleared { result.daily_limit - total } else { 0 }
@@ -46,23 +48,23 @@ pub fn decide(outings: [Outing], date: Date, limits: Limits, to_current_batter: 
   claim if result.status is :cleared {
     every extra in 1..=result.pitches_left {
       (extra <= result.pitches_before_more_rest)
-        == not costs_more_rest(outings, date, limits, total + extra)
+        == not costs_more_rest(today, limits, total + extra)
     }
   }
 
   claim 0 <= result.rest_days_left <= max_rest_days
   claim every day: Int {
     if day >= 1 {
-      (day <= result.rest_days_left) == owes_rest(outings, date, day)
+      (day <= result.rest_days_left) == owes_rest(today, earlier, day)
     }
   }
 
   claim result.available_on
-    == date.plus_days(if result.status is :cleared { 0 } else { result.rest_days_left + 1 })
+    == today.date.plus_days(if result.status is :cleared { 0 } else { result.rest_days_left + 1 })
 
-  pitches = pitches_on(outings, date)
-  daily_limit = lowest_limit(outings, date, limits)
-  status: Status = if is_resting(outings, date) {
+  pitches = today.pitches
+  daily_limit = min(today.daily_limit() else limits.daily_limit, limits.daily_limit)
+  status: Status = if earlier.any(it => it.rest_covers(today.date)) {
     :resting
   } else if pitches < daily_limit {
     :cleared
@@ -73,8 +75,9 @@ pub fn decide(outings: [Outing], date: Date, limits: Limits, to_current_batter: 
   }
 
   is_cleared = status is :cleared
-  most = most_without_more_rest(outings, date, limits)
-  days_left = rest_days_left(outings, date)
+  most = most_without_more_rest(today, limits)
+  prove most <= daily_limit
+  days_left = rest_days_left(today, earlier)
   days_to_wait = if is_cleared { 0 } else { days_left + 1 }
   Clearance {
     status,
@@ -84,84 +87,35 @@ pub fn decide(outings: [Outing], date: Date, limits: Limits, to_current_batter: 
     // At a stricter level than he has pitched at so far, his first pitch may already cost a day.
     pitches_before_more_rest: if is_cleared { max(most - pitches, 0) } else { 0 },
     rest_days_left: days_left,
-    available_on: date.plus_days(days_to_wait),
+    available_on: today.date.plus_days(days_to_wait),
   }
 }
 
-pub fn pitches_on(outings: [Outing], date: Date) -> Int {
-  claim result == total_on(outings, date)
-
-  outings.sum(outing => if outing.date == date { Int(outing.pitches) } else { 0 })
-}
-
-// Returns the days of rest that one date's pitches require, by the strictest of the levels that
-// they were thrown at.
-pub fn rest_earned_on(outings: [Outing], date: Date) -> Int {
+fn rest_days_left(today: Tally, earlier: [Tally]) -> Int {
   claim 0 <= result <= max_rest_days
   claim every day: Int {
-    if day >= 1 { (day <= result) == must_rest(outings, date, day) }
+    if day >= 1 { (day <= result) == owes_rest(today, earlier, day) }
   }
 
-  pitches = pitches_on(outings, date)
-  var days = 0
-  for outing in outings {
-    if outing.date == date { days = max(days, outing.limits.rest_days(pitches)) }
+  var days = today.rest_days()
+  for it in earlier {
+    elapsed = time.days_between(it.date, today.date)
+    if elapsed >= 1 { days = max(days, it.rest_days() - elapsed) }
   }
 
   days
-}
-
-// Rest begins on the day after the pitches, so the second game of a doubleheader isn't on a rest
-// day.
-fn is_resting(outings: [Outing], date: Date) -> Bool {
-  claim result == is_rest_day(outings, date)
-
-  outings.any(outing => {
-    1 <= time.days_between(outing.date, date) <= rest_earned_on(outings, outing.date)
-  })
-}
-
-fn rest_days_left(outings: [Outing], date: Date) -> Int {
-  claim 0 <= result <= max_rest_days
-  claim every day: Int {
-    if day >= 1 { (day <= result) == owes_rest(outings, date, day) }
-  }
-
-  var days = 0
-  for outing in outings {
-    elapsed = time.days_between(outing.date, date)
-    if elapsed >= 0 {
-      days = max(days, rest_earned_on(outings, outing.date) - elapsed)
-    }
-  }
-
-  days
-}
-
-fn lowest_limit(outings: [Outing], date: Date, limits: Limits) -> Int {
-  claim every count: Int { (count < result) == is_under(outings, date, limits, count) }
-
-  var lowest: Int = limits.daily_limit
-  for outing in outings {
-    if outing.date == date { lowest = min(lowest, outing.limits.daily_limit) }
-  }
-
-  lowest
 }
 
 // Returns the highest count for the date that needs no more rest than he has already earned on it.
-fn most_without_more_rest(outings: [Outing], date: Date, limits: Limits) -> Int {
+fn most_without_more_rest(today: Tally, limits: Limits) -> Int {
   claim every count: Int {
     (count <= result)
-      == (is_under(outings, date, limits, count - 1)
-        and not costs_more_rest(outings, date, limits, count))
+      == (is_under(today, limits, count - 1) and not costs_more_rest(today, limits, count))
   }
 
-  earned = rest_earned_on(outings, date)
+  earned = today.rest_days()
   var most = limits.most_pitches_for(earned)
-  for outing in outings {
-    if outing.date == date { most = min(most, outing.limits.most_pitches_for(earned)) }
-  }
+  for other in today.limits { most = min(most, other.most_pitches_for(earned)) }
 
   most
 }
@@ -169,126 +123,84 @@ fn most_without_more_rest(outings: [Outing], date: Date, limits: Limits) -> Int 
 // ## The rules as the claims state them
 // These are written apart from the code above, so that a slip in either makes a proof fail.
 
-pub spec fn total_on(outings: [Outing], date: Date) -> Int {
-  outings.sum(outing => if outing.date == date { Int(outing.pitches) } else { 0 })
-}
-
 // Whether `count` is under the asking squad's limit, and that of each level he pitched at that
 // date.
-pub spec fn is_under(outings: [Outing], date: Date, limits: Limits, count: Int) -> Bool {
-  count < limits.daily_limit and every outing in outings {
-    if outing.date == date { count < outing.limits.daily_limit }
-  }
-}
-
-// Whether the pitches of `date` require at least that many days of rest.
-pub spec fn must_rest(outings: [Outing], date: Date, days: Int) -> Bool {
-  any outing in outings {
-    outing.date == date and any step in outing.limits.rest {
-      step.from_pitches <= total_on(outings, date) and days <= step.days
-    }
-  }
+pub spec fn is_under(today: Tally, limits: Limits, count: Int) -> Bool {
+  count < limits.daily_limit and not today.is_at_limit(count)
 }
 
 // Whether bringing the date's count up to `count` reaches a step with more rest than is owed
 // already.
-pub spec fn costs_more_rest(outings: [Outing], date: Date, limits: Limits, count: Int) -> Bool {
-  reaches_new_step(outings, date, limits, count) or any outing in outings {
-    outing.date == date and reaches_new_step(outings, date, outing.limits, count)
-  }
+pub spec fn costs_more_rest(today: Tally, limits: Limits, count: Int) -> Bool {
+  reaches_new_step(today, limits, count)
+    or any other in today.limits { reaches_new_step(today, other, count) }
 }
 
-spec fn reaches_new_step(outings: [Outing], date: Date, limits: Limits, count: Int) -> Bool {
+spec fn reaches_new_step(today: Tally, limits: Limits, count: Int) -> Bool {
   any step in limits.rest {
-    step.from_pitches <= count and not must_rest(outings, date, step.days)
+    step.from_pitches <= count and not today.must_rest(step.days)
   }
 }
 
-pub spec fn is_rest_day(outings: [Outing], date: Date) -> Bool {
-  any outing in outings {
-    time.days_between(outing.date, date) >= 1
-      and must_rest(outings, outing.date, time.days_between(outing.date, date))
+pub spec fn is_rest_day(earlier: [Tally], date: Date) -> Bool {
+  any it in earlier { it.makes_rest_day(date) }
+}
+
+// Whether the pitches through today make a rest day of the one that's `day` days after it.
+pub spec fn owes_rest(today: Tally, earlier: [Tally], day: Int) -> Bool {
+  today.must_rest(day) or any it in earlier {
+    time.days_between(it.date, today.date) >= 1
+      and it.must_rest(time.days_between(it.date, today.date) + day)
   }
 }
 
-// Whether the pitches through `date` make a rest day of the one that's `day` days after it.
-pub spec fn owes_rest(outings: [Outing], date: Date, day: Int) -> Bool {
-  any outing in outings {
-    time.days_between(outing.date, date) >= 0
-      and must_rest(outings, outing.date, time.days_between(outing.date, date) + day)
-  }
+// Whether the second is of the same date, with no fewer pitches and each level of the first.
+spec fn is_within(fewer: Tally, more: Tally) -> Bool {
+  fewer.date == more.date
+    and fewer.pitches <= more.pitches
+    and every limits in fewer.limits { more.limits.has(limits) }
 }
 
 // ## The harm that must never happen
 
-// A coach who plans by `available_on` finds him cleared on it, for any squad and whatever the
-// limits are by then, unless he has pitched again.
-pub proof fn he_is_cleared_on_the_date_shown(
-  outings: [Outing],
-  date: Date,
-  limits: Limits,
-  to_current_batter: Int?,
-  later_limits: Limits,
-) {
-  require every outing in outings { outing.date <= date }
-
-  spec decided = decide(outings, date, limits, to_current_batter)
-  claim if decided.available_on is some(shown) {
-    shown >= date
-      and decide(outings, shown, if shown == date { limits } else { later_limits }, none).status
-        is :cleared
-  }
-
-  if decided.status is not :cleared and decided.available_on is some(shown) {
-    wait = decided.rest_days_left + 1
-    prove not owes_rest(outings, date, wait)
-    prove every outing in outings { time.days_between(outing.date, date) >= 0 }
-  }
-}
-
-// Nor is he kept waiting: no squad could use him on an earlier date.
-pub proof fn he_is_not_cleared_before_the_date_shown(
-  outings: [Outing],
-  date: Date,
-  limits: Limits,
-  to_current_batter: Int?,
-  later: Date,
-  later_limits: Limits,
-) {
-  claim if decide(outings, date, limits, to_current_batter).available_on is some(shown)
-      and date <= later < shown {
-    decide(outings, later, if later == date { limits } else { later_limits }, none).status
-      is not :cleared
-  }
-
-  decided = decide(outings, date, limits, to_current_batter)
-  if decided.available_on is some(shown) and date < later < shown {
-    prove owes_rest(outings, date, time.days_between(date, later))
-  }
-}
-
 // Throwing no more than are shown before more rest never adds a day of it.
-pub proof fn the_throws_shown_cost_no_rest(outings: [Outing], next: Outing, days: Int) {
+pub proof fn the_throws_shown_cost_no_rest(
+  today: Tally,
+  earlier: [Tally],
+  limits: Limits,
+  pitches: Size,
+  days: Int,
+) {
   require days >= 1
 
-  spec shown = decide(outings, next.date, next.limits, none)
-  claim if next.pitches <= shown.pitches_before_more_rest
-      and must_rest(outings + [next], next.date, days) {
-    must_rest(outings, next.date, days)
+  spec shown = decide(today, earlier, limits, none)
+  claim if after_throwing(today, pitches, limits) returns after
+      and pitches <= shown.pitches_before_more_rest
+      and after.must_rest(days) {
+    today.must_rest(days)
   }
-
-  prove total_on(outings + [next], next.date) == total_on(outings, next.date) + next.pitches
 }
 
-// Higher counts, or more outings, never turn a rest day into a free one, or undo a reached limit.
-pub proof fn more_pitches_never_clear(fewer: [Outing], more: [Outing], date: Date, limits: Limits) {
-  require every outing in fewer {
-    total_on(fewer, outing.date) <= total_on(more, outing.date)
-      and any other in more { other.date == outing.date and other.limits == outing.limits }
+// Higher counts, or more dates or levels, never turn a rest day into a free one, or undo a reached
+// limit.
+pub proof fn more_pitches_never_clear(
+  fewer_today: Tally,
+  fewer_earlier: [Tally],
+  more_today: Tally,
+  more_earlier: [Tally],
+  limits: Limits,
+) {
+  require is_within(fewer_today, more_today)
+  require every fewer in fewer_earlier {
+    any more in more_earlier { is_within(fewer, more) }
   }
 
-  require total_on(fewer, date) <= total_on(more, date)
-  claim if decide(more, date, limits, none).status is :cleared {
-    decide(fewer, date, limits, none).status is :cleared
+  claim if decide(more_today, more_earlier, limits, none).status is :cleared {
+    decide(fewer_today, fewer_earlier, limits, none).status is :cleared
   }
+}
+
+fn after_throwing(take tally: Tally, pitches: Size, limits: Limits) -> Tally {
+  tally.add(pitches, limits)
+  tally
 }

@@ -15,12 +15,29 @@ const junior: Limits = Limits {
   rest: [RestStep { from_pitches: 21, days: 1 }, RestStep { from_pitches: 66, days: 4 }],
 }
 
-fn outing(day: Int, pitches: OutingPitches, limits: Limits = varsity) -> Outing {
+// What he threw in one game.
+data Outing { date: Date, pitches: Size, limits: Limits }
+
+fn outing(day: Int, pitches: Size, limits: Limits = varsity) -> Outing {
   Outing { date: march(day), pitches, limits }
 }
 
+fn tally_on(date: Date, outings: [Outing]) -> Tally {
+  var tally = Tally { date }
+  for it in outings {
+    if it.date == date { tally.add(it.pitches, it.limits) }
+  }
+
+  tally
+}
+
+fn decide_on(outings: [Outing], date: Date, limits: Limits, to_current_batter: Int?) -> Clearance {
+  others = outings.filter(it => it.date != date).map(it => tally_on(it.date, outings))
+  decide(tally_on(date, outings), others, limits, to_current_batter)
+}
+
 fn on(day: Int, outings: [Outing], limits: Limits = varsity) -> Clearance {
-  decide(outings, march(day), limits, none)
+  decide_on(outings, march(day), limits, none)
 }
 
 test "a fresh pitcher has the whole limit" {
@@ -66,11 +83,11 @@ test "a pitcher at the limit may only finish a batter whom he began under it" {
     (110, none, :at_limit),
   )
 
-  expect decide([outing(1, pitches)], march(1), varsity, thrown).status == status
+  expect decide_on([outing(1, pitches)], march(1), varsity, thrown).status == status
 }
 
 test "a resting pitcher may not finish a batter" {
-  expect decide([outing(1, 40), outing(2, 110)], march(2), varsity, 5).status == :resting
+  expect decide_on([outing(1, 40), outing(2, 110)], march(2), varsity, 5).status == :resting
 }
 
 test "the strictest level of the date applies to all of its pitches" {
@@ -95,8 +112,9 @@ test "a short outing during rest doesn't end it, in whatever order they're liste
 
 test "rest runs over the end of a year, and doesn't reach the far future" {
   outings = [Outing { date: Date { year: 2026, month: 12, day: 30 }, pitches: 80, limits: varsity }]
-  expect decide(outings, Date { year: 2027, month: 1, day: 2 }, varsity, none).status == :resting
-  expect decide(outings, Date { year: 9999, month: 12, day: 31 }, varsity, none).status == :cleared
+  expect decide_on(outings, Date { year: 2027, month: 1, day: 2 }, varsity, none).status == :resting
+  expect decide_on(outings, Date { year: 9999, month: 12, day: 31 }, varsity, none).status
+    == :cleared
 }
 
 test "he's available once the longest rest ends, or tomorrow if his limit needs none" {

@@ -4,12 +4,19 @@ import ./batter { Batter, highest_count }
 import ./cell { Cell }
 import ./game_order { ends_before, is_wholly_before }
 import ./state { StoredBatter, State }
-import ./workload { appearances_on, appears_in }
+import ./workday { Faced, are_faced }
 
 // Returns none unless he's in the middle of a batter for that squad. A batter whom a scorer forgot
 // to finish mustn't pass for that, so it has to be the last one in his last game of the date, and
-// neither squad may have gone on to another game.
-pub fn pitches_to_current_batter(state: State, player: Str, squad: Str, date: Date) -> Int? {
+// neither squad may have gone on to another game. `faced` is his batters of that date.
+pub fn pitches_to_current_batter(
+  state: State,
+  player: Str,
+  squad: Str,
+  date: Date,
+  faced: [Faced],
+) -> Int? {
+  proved require are_faced(state, player, date, faced)
   claim every row in state.batters.entries() {
     if is_current(state, row, player, squad, date) {
       result == highest_count(row.1.batter, player, date)
@@ -19,7 +26,8 @@ pub fn pitches_to_current_batter(state: State, player: Str, squad: Str, date: Da
   claim result is none
     or any row in state.batters.entries() { is_current(state, row, player, squad, date) }
 
-  id = try last_game(state, player, date)
+  proof same_last_game(state, player, date, faced)
+  id = try last_game(faced)
   game = state.stored_game(id)
   (cell, batter) = try last_batter(state, id)
   if game.squad(cell.pitching_side()) != squad or not batter.is_facing(player, date) { return none }
@@ -32,18 +40,10 @@ pub fn pitches_to_current_batter(state: State, player: Str, squad: Str, date: Da
 
 // Returns none if two of his games begin together or take turns, since his last pitch may be in
 // either.
-fn last_game(state: State, player: Str, date: Date) -> Text? {
-  claim if result is some(game) { is_last_game(state, game, player, date) }
-  claim every game: Text {
-    if is_last_game(state, game, player, date) { result == game }
-  }
-
-  appearances = appearances_on(state, player, date)
-  last = try appearances.first_where(it => {
-    not appearances.any(other => may_have_later_pitch(state, other.game, it.game, date))
-  })
-
-  last.game
+fn last_game(faced: [Faced]) -> Text? {
+  last = try faced.max_by(it => it.starts.first)
+  is_last = faced.all(it => it.game == last.game or it.starts.is_wholly_before(last.starts))
+  if is_last { last.game } else { none }
 }
 
 fn last_batter(state: State, game: Str) -> (Cell, Batter)? {
@@ -75,9 +75,14 @@ fn last_batter(state: State, game: Str) -> (Cell, Batter)? {
 fn has_moved_on(state: State, squad: Str, game: Str, date: Date) -> Bool {
   claim result == has_played_since(state, squad, game, date)
 
-  state.games.all_with_key(it => it.squad, squad).keys().any(other => {
-    may_end_later(state, other, game, date) and has_play_on(state, other, date)
-  })
+  others = state.games.all_with_key(it => it.squad, squad).keys()
+  prove every id in others {
+    any (other, it) in state.games.entries() {
+      other == id and (it.home == squad or it.away == squad)
+    }
+  }
+
+  others.any(other => may_end_later(state, other, game, date) and has_play_on(state, other, date))
 }
 
 fn has_play_on(state: State, game: Str, date: Date) -> Bool {
@@ -93,17 +98,6 @@ fn may_end_later(state: State, other: Str, game: Str, date: Date) -> Bool {
 
   starts = state.stored_game(other).starts_on(date) else return false
   other != game and not starts.ends_before(state.stored_game(game).starts_with_pitches(date))
-}
-
-// Whether `other` is a different game, in which a pitch on that date may have come after one in
-// this.
-fn may_have_later_pitch(state: State, other: Str, game: Str, date: Date) -> Bool {
-  claim result == (other != game and not is_wholly_before(state, other, game, date))
-
-  other != game
-    and not state.stored_game(other)
-      .starts_with_pitches(date)
-      .is_wholly_before(state.stored_game(game).starts_with_pitches(date))
 }
 
 // ## The rules as the claims state them
@@ -142,6 +136,10 @@ spec fn is_last_game(state: State, game: Str, player: Str, date: Date) -> Bool {
   }
 }
 
+spec fn appears_in(state: State, game: Str, player: Str, date: Date) -> Bool {
+  any row in state.batters.entries() { row.0.0 == game and row.1.batter.names(player, date) }
+}
+
 pub spec fn has_played_since(state: State, squad: Str, game: Str, date: Date) -> Bool {
   any (other, it) in state.games.entries() {
     (it.home == squad or it.away == squad)
@@ -162,5 +160,24 @@ spec fn comes_after(state: State, other: Str, game: Str, date: Date) -> Bool {
 spec fn was_played_on(state: State, game: Str, date: Date) -> Bool {
   any cell: Cell {
     state.batters.row((game, cell)) is some(stored) and stored.batter.batted_on(date)
+  }
+}
+
+proof fn same_last_game(state: State, player: Str, date: Date, faced: [Faced]) {
+  require are_faced(state, player, date, faced)
+  claim if last_game(faced) is some(game) { is_last_game(state, game, player, date) }
+  claim every game: Text {
+    if is_last_game(state, game, player, date) { last_game(faced) == game }
+  }
+
+  prove every game: Text {
+    workday.has_game(faced, game) == appears_in(state, game, player, date)
+  }
+
+  prove every it in faced { workday.has_starts(state, it.game, date, it.starts) }
+  prove every it in faced {
+    every other in faced {
+      it.starts.is_wholly_before(other.starts) == is_wholly_before(state, it.game, other.game, date)
+    }
   }
 }

@@ -6,11 +6,10 @@ import server/http { Request, SignedIn }
 import server/verbs { Verbs }
 import ./access
 import ./calendar
-import ./clearance
 import ./limits { max_rest_days }
 import ./names { Id }
 import ./state { database, State }
-import ./workload
+import ./workday { Appearance }
 
 pub fn add_routes(edit router: http.Router<Text>) {
   router.read("GET /squads/:squad/roster/:player/days", show_days)
@@ -18,8 +17,7 @@ pub fn add_routes(edit router: http.Router<Text>) {
 
 const max_days = 366
 
-data GameCount is Json { game: Text, squad: Text, pitches: Int }
-data DayView is Json { date: Date, pitches: Int, rest_days: Int, games: List<GameCount> }
+data DayView is Json { date: Date, pitches: Int, rest_days: Int, games: List<Appearance> }
 data History is Json { player: Text, days: List<DayView> }
 
 // By default, it's every date whose pitches could keep him resting today.
@@ -50,14 +48,12 @@ fn show_days(
 }
 
 fn day_view(state: State, player: Str, date: Date) -> DayView? {
-  outings = workload.outings_on(state, player, date)
-  if outings.is_empty() { return none }
+  day = workday.on(state, player, date)
+  if day.charged.pitches == 0 { return none }
   DayView {
     date,
-    pitches: clearance.pitches_on(outings, date),
-    rest_days: clearance.rest_earned_on(outings, date),
-    games: workload.appearances_on(state, player, date).map(it => {
-      GameCount { game: it.game, squad: it.squad, pitches: it.pitches }
-    }),
+    pitches: day.charged.pitches,
+    rest_days: day.charged.rest_days(),
+    games: day.games(),
   }
 }

@@ -14,39 +14,37 @@ part proofs/over_limit
 
 // Whether he did, for any batter who may have been his last.
 pub fn is_possible(day: Workday) -> Bool {
-  endings(counted_of(day.batters, skips_unsettled: false), day.charged).has(true)
+  endings(day.batters, day.charged, skips_unsettled: false).has(true)
 }
 
 // Whether he did for all of them, even without the unsettled batters.
 pub fn is_sure(day: Workday) -> Bool {
   day.without_unsettled.pitches > 0
-    and not endings(counted_of(day.batters, skips_unsettled: true), day.without_unsettled)
-      .has(false)
-}
-
-fn counted_of(batters: [Faced], skips_unsettled: Bool) -> List<Faced> {
-  batters.filter(it => it.counts(skips_unsettled))
+    and not endings(day.batters, day.without_unsettled, skips_unsettled: true).has(false)
 }
 
 // Returns, for each batter who may have been his last, whether he began that one at the limit.
-fn endings(batters: [Faced], tally: Tally) -> List<Bool> {
+fn endings(batters: [Faced], tally: Tally, skips_unsettled: Bool) -> List<Bool> {
   claim every is_over: Bool {
     result.has(is_over) == any it in batters {
-      is_last_of(batters, it) and tally.is_at_limit(tally.pitches - it.pitches) == is_over
+      is_last_of(batters, it, skips_unsettled)
+        and tally.is_at_limit(tally.pitches - it.pitches) == is_over
     }
   }
 
   limit = tally.daily_limit()
-  batters
-    .filter(it => may_be_last(batters, it))
-    .map(it => limit is some(lowest) and tally.pitches - it.pitches >= lowest)
+  batters.filter_map(it => {
+    if not may_be_last(batters, it, skips_unsettled) { return none }
+    limit is some(lowest) and tally.pitches - it.pitches >= lowest
+  })
 }
 
 // A game's batters are listed in playing order, so a search from the end soon finds a later one.
-fn may_be_last(batters: [Faced], batter: Faced) -> Bool {
-  claim result == is_last_of(batters, batter)
+fn may_be_last(batters: [Faced], batter: Faced, skips_unsettled: Bool) -> Bool {
+  claim result == is_last_of(batters, batter, skips_unsettled)
 
-  batters.find_last_where(other => is_after(other, batter)) is none
+  batter.counts(skips_unsettled)
+    and batters.find_last_where(it => it.counts(skips_unsettled) and is_after(it, batter)) is none
 }
 
 fn is_after(batter: Faced, other: Faced) -> Bool {

@@ -4,7 +4,7 @@ import ./limits { Limits, max_rest_days }
 
 pub data Tally {
   date: Date,
-  pitches: Int = 0,           // for every squad and game
+  pitches: Size = 0,          // for every squad and game
   limits: List<Limits> = [],  // those of each level that he threw a pitch at
 }
 
@@ -27,7 +27,7 @@ pub fn Tally.daily_limit(self) -> Int? {
     every count: Int { (count >= lowest) == @is_at_limit(count) }
   }
 
-  @limits.map(it => Int(it.daily_limit)).min()
+  @limits.min_by(it => it.daily_limit)?.daily_limit
 }
 
 // Returns the days of rest that his whole count requires, by the strictest of those levels.

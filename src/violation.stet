@@ -9,8 +9,7 @@ import ./counting { Counting, all_pitches, earns_rest, has_pitched, without_unse
 import ./names { Note }
 import ./over_limit
 import ./state { State }
-import ./workday { Workday }
-import ./workload { Appearance }
+import ./workday { Appearance, Workday }
 
 part proofs/violation
 
@@ -118,7 +117,7 @@ fn evidence_of(days: [Workday], day: Workday, kind: Kind) -> Evidence? {
     }
     :rest_day => {
       date = day.charged.date
-      if day.charged.pitches <= 0 or not days.any(it => it.charged.rest_covers(date)) {
+      if day.charged.pitches == 0 or not days.any(it => it.charged.rest_covers(date)) {
         return none
       }
 

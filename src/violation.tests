@@ -39,7 +39,8 @@ fn compare(state: State, season: Season, pitcher: Pitcher) {
   listed = listed_for(state, pitcher.name)
   expect listed.size == expected.size
   expect Map.of(listed, it => ((it.date, it.kind), finding_of(it.facts))) == expected
-  expect listed.all(it => it.facts.games == workload.appearances_on(state, it.player, it.date))
+  expect listed.all(it => it.facts.games == workday.on(state, it.player, it.date).games())
+  expect listed.all(it => it.facts.games.map(appearance => appearance.game).is_sorted())
 }
 
 test "violations agree with a plain model" (moves: List<Move>) {

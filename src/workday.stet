@@ -1,5 +1,6 @@
 // Reads a player's pitches of one date, for every squad and game. Nothing here is stored, so a late
 // report, a correction or a ruling takes effect at once.
+import json { Json }
 import time { Date }
 import ./batter { highest_count }
 import ./cell { Cell }
@@ -8,9 +9,8 @@ import ./counting {
 }
 import ./game { Starts }
 import ./limits { Limits }
-import ./state { State }
+import ./state { State, StoredBatter }
 import ./tally { Tally }
-import ./workload { Appearance, batters_faced }
 
 part proofs/workday
 
@@ -59,13 +59,42 @@ pub fn all_of(state: State, player: Str) -> List<Workday> {
   dates_named(state, player).map(date => on(state, player, date))
 }
 
-// Returns his count for each game, as a history shows it.
+// What a player is charged for one game on one date.
+pub data Appearance is Json { game: Text, squad: Text, pitches: Int }
+
+// Returns his count for each game. The squad is in the key because he can be on both rosters.
 pub fn Workday.games(self) -> List<Appearance> {
-  workload.added_by_game(@batters.map(it => Appearance {
-    game: it.game,
-    squad: it.squad,
-    pitches: it.pitches,
-  }))
+  claim result.sum(it => it.pitches) == @batters.sum(it => it.pitches)
+  claim every it in result { it.pitches >= 0 }
+  claim every squad: Text {
+    (any it in result { it.squad == squad and it.pitches > 0 }) == has_pitches_for(@batters, squad)
+  }
+
+  claim every game: Text {
+    (any it in result { it.game == game }) == has_game(@batters, game)
+  }
+
+  var found = Map<(Text, Text), Appearance>()
+  for done, faced in @batters {
+    invariant found.values().sum(it => it.pitches) == @batters[..done].sum(it => it.pitches)
+    invariant every key, it in found { it.game == key.0 and it.squad == key.1 and it.pitches >= 0 }
+    invariant every _, it in found { it.pitches == 0 or has_pitches_for(@batters, it.squad) }
+    invariant every _, it in found { has_game(@batters, it.game) }
+    invariant every at in 0..done {
+      found.get((@batters[at].game, @batters[at].squad)) is some(it)
+        and it.pitches >= @batters[at].pitches
+    }
+
+    edit appearance = found.get_or_insert((faced.game, faced.squad), Appearance {
+      game: faced.game,
+      squad: faced.squad,
+      pitches: 0,
+    })
+
+    appearance.pitches += faced.pitches
+  }
+
+  found.values()
 }
 
 // Returns the dates on which an account that stands names him, reading just one batter of each.
@@ -78,10 +107,23 @@ fn dates_named(state: State, player: Str) -> List<Date> {
   }
 }
 
+// Returns the batters for whom an account that stands names the player on that date.
+fn stored_naming(state: State, player: Str, date: Date) -> List<((Text, Cell), StoredBatter)> {
+  spec named = state.batters.entries().filter(row => row.1.batter.names(player, date))
+  claim identical(result, named)
+
+  rows = state.batters.all_with_key(it => it.pitcher, (player, date)).to_list()
+  prove every row in rows { state.batters.entries().has(row) }
+  prove every row in rows { named.has(row) }
+  prove every row in named { rows.has(row) }
+  proof same_members_sorted(rows, named, (a, b) => a.0 < b.0)
+  rows
+}
+
 fn faced_on(state: State, player: Str, date: Date) -> List<Faced> {
   claim are_faced(state, player, date, result)
 
-  rows = batters_faced(state, player, date)
+  rows = stored_naming(state, player, date)
   var batters = List<Faced>()
   for done, ((game, cell), stored) in rows {
     invariant batters.size == done
@@ -148,4 +190,12 @@ pub spec fn is_tally_of(state: State, which: Counting, tally: Tally) -> Bool {
     and every limits: Limits {
       tally.limits.has(limits) == is_judged_by(state, which, limits)
     }
+}
+
+spec fn has_pitches_for(batters: [Faced], squad: Str) -> Bool {
+  any it in batters { it.squad == squad and it.pitches > 0 }
+}
+
+pub spec fn has_game(batters: [Faced], game: Str) -> Bool {
+  any it in batters { it.game == game }
 }

@@ -37,7 +37,7 @@ pub spec fn count_of(it: Faced, skips_unsettled: Bool) -> Int {
 }
 
 proof fn tally_is_of_the_rows(state: State, which: Counting, batters: [Faced]) {
-  require are_faced(state, which.player, which.date, batters)
+  require are_faced(state, which.player, which.date, batters), batters.size <= Size.max_items()
   claim is_tally_of(state, which, add_up(which.date, batters, which.skips_unsettled))
 
   same_total(state, which, batters)

@@ -10,7 +10,8 @@ fn compare(state: State, season: Season, pitcher: Pitcher, team: Team, day: Int)
   expect state.limits_on(team.level.name, march(day)) == limits
 
   // A clearance only shows this if he's at the limit.
-  expect current_batter.pitches_to_current_batter(state, pitcher.name, team.name, march(day))
+  faced = workday.on(state, pitcher.name, march(day)).batters
+  expect current_batter.pitches_to_current_batter(state, pitcher.name, team.name, march(day), faced)
     == season.to_open_batter(pitcher, team, day)
 
   decided = clear(state, pitcher.name, team.name, limits, march(day))
