@@ -10,8 +10,8 @@ import ./batter { Batter, Side, highest_count }
 import ./cell { Cell }
 import ./game { Game }
 import ./names { Id }
+import ./refusals { check_account, stale_version }
 import ./scoresheet
-import ./scoring
 import ./sheet_version { SheetVersion }
 import ./state { database, StoredBatter, State }
 import ./violation { keeps_confirmed }
@@ -112,7 +112,7 @@ fn copy_book(edit state: State, edit tx: Tx, id: Str, game: Game, side: Side, ad
 
     // Its date may not have come yet, if the time zone has changed.
     if stored.batter.account_of(side.other()) is some(account) {
-      scoring.check_account(state, game, cell, account, tx.now)
+      check_account(state, game, cell, account, tx.now)
     }
 
     proof batter.an_adoption_keeps_agreed_counts(stored.batter, side)
@@ -140,8 +140,8 @@ fn batters_to_change(
   // A repeat has the version from before it, and changes nothing.
   if changes.is_empty() { return changes }
 
-  seen = SheetVersion.read(adoption.version) else fail stale_version()
-  if not seen.has_current_book(state, game, side.other()) { fail stale_version() }
+  seen = SheetVersion.read(adoption.version) else fail stale_version(:scoresheet)
+  if not seen.has_current_book(state, game, side.other()) { fail stale_version(:scoresheet) }
 
   // A late repeat looks just like a new adoption, so as with a report, it takes nothing back from a
   // batter who has changed since.
@@ -150,7 +150,7 @@ fn batters_to_change(
       and stored.batter.would_take_back(side, stored.batter.account_of(side.other()))
   })
 
-  if takes_back_unseen { fail stale_version() }
+  if takes_back_unseen { fail stale_version(:scoresheet) }
   changes
 }
 
@@ -196,10 +196,6 @@ fn batters_of(state: State, game: Str) -> List<(Cell, StoredBatter)> {
   }
 
   state.batters.all().under(game).to_list().map((((_, cell), stored)) => (cell, stored))
-}
-
-fn stale_version() -> error.Error {
-  error.conflict("the scoresheet has changed since that version", code: "stale_version")
 }
 
 // ## The rules as the claims state them

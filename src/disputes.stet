@@ -8,8 +8,8 @@ import ./batter { Account, Ruling }
 import ./cell { Cell }
 import ./names { Id, Note }
 import ./paging { Paging }
+import ./refusals { check_account, stale_version }
 import ./scoresheet { BatterView }
-import ./scoring
 import ./state { database }
 
 pub fn add_routes(edit router: http.Router<Text>) {
@@ -39,14 +39,14 @@ fn settle(caller: Official, request: Request, game: Id, batter: Cell, new: NewRu
   database.write(request, caller, (state, tx) => {
     found = error.found(state.games.get(game))
     stored = error.found(state.batters.get((game, batter)))
-    scoring.check_account(state, found, batter, new.account, tx.now)
+    check_account(state, found, batter, new.account, tx.now)
     var settled = copy stored.batter
     settled.settle(Ruling { account: new.account, note: new.note })
 
     // Otherwise it would overrule pitches that the official hasn't seen. A repeat changes nothing.
-    if stored.version != new.version and settled != stored.batter { fail scoring.stale_version() }
+    if stored.version != new.version and settled != stored.batter { fail stale_version(:batter) }
 
     state.put_batter(edit tx, game, batter, settled)
-    scoring.respond_with_batter(state, game, batter)
+    scoresheet.respond_with_batter(state, game, batter)
   })
 }

@@ -1,7 +1,7 @@
 // Shows a game's two books side by side.
 import json { Json }
 import time { Date }
-import server/http { Request, SignedIn }
+import server/http { Request, Response, SignedIn }
 import server/verbs { Verbs }
 import ./access
 import ./batter { Account, Agreement, Batter, Report, Ruling, Side, Throws }
@@ -47,6 +47,12 @@ pub fn view(game: Str, cell: Cell, stored: StoredBatter) -> BatterView {
     away: stored.batter.away.map(report_view),
     ruling: stored.batter.ruling,
   }
+}
+
+// The reply to a report or a ruling.
+pub fn respond_with_batter(state: State, game: Str, cell: Cell) -> Response {
+  stored = state.batters.get((game, cell)) else panic("it has just been given an account")
+  http.json_of(200, view(game, cell, stored))
 }
 
 // One pitcher's total on one date, as each book has it and as it counts toward his rest.

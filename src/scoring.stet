@@ -7,10 +7,9 @@ import server/saved_state { Tx }
 import server/verbs { Verbs }
 import ./access
 import ./batter { Account, Batter, Side, ThrowsInOrder, highest_count }
-import ./calendar
 import ./cell { Cell }
-import ./game { Game }
 import ./names { Id }
+import ./refusals { check_account, stale_version }
 import ./scoresheet
 import ./state { database, StoredBatter, State }
 import ./violation { keeps_confirmed }
@@ -40,7 +39,7 @@ fn report(
     found = access.writer_for(tx).game_to_score(state, game, side)
     check_account(state, found, batter, account, tx.now)
     write_in_book(edit state, edit tx, game, batter, side, account, new.version)
-    respond_with_batter(state, game, batter)
+    scoresheet.respond_with_batter(state, game, batter)
   })
 }
 
@@ -95,36 +94,9 @@ fn write_in_book(
       fail error.conflict("taking anything back needs the batter's version", code: "needs_version")
     }
 
-    fail stale_version()
+    fail stale_version(:batter)
   }
 
   reported.set_report(side, account)
   state.put_batter(edit tx, game, cell, reported)
-}
-
-pub fn stale_version() -> error.Error {
-  error.conflict("the batter has changed since that version", code: "stale_version")
-}
-
-pub fn respond_with_batter(state: State, game: Str, cell: Cell) -> Response {
-  stored = state.batters.get((game, cell)) else panic("it has just been given an account")
-  http.json_of(200, scoresheet.view(game, cell, stored))
-}
-
-pub fn check_account(state: State, game: Game, cell: Cell, account: Account, now: Moment) {
-  if not state.has_pitchers(game, cell, account) {
-    fail error.conflict(
-      "a pitcher isn't on the roster of the team in the field",
-      code: "not_on_roster",
-    )
-  }
-
-  if not game.has_dates(account) {
-    fail error.conflict("the game has no session on that date", code: "no_session")
-  }
-
-  today = calendar.date_at(now)
-  if account.throws.any(throws => throws.date > today) {
-    fail error.conflict("that date hasn't come yet", code: "future_date")
-  }
 }

@@ -8,6 +8,7 @@ import server/verbs { Verbs }
 import ./access { Official }
 import ./names { Id, Note }
 import ./paging { Paging }
+import ./refusals { stale_version }
 import ./state { database, State }
 import ./violation { Decision, Facts, Kind, Outcome, Violation, ViolationState }
 
@@ -156,9 +157,7 @@ fn decision_on(it: Violation, new: NewDecision) -> Decision {
   decision = Decision { outcome: new.outcome, note: new.note, facts: it.facts }
 
   // A repeat of the decision in force has the version from before it, and changes nothing.
-  if new.version != it.version() and it.decision != decision {
-    fail error.conflict("the violation has changed since that version", code: "stale_version")
-  }
+  if new.version != it.version() and it.decision != decision { fail stale_version(:violation) }
 
   if new.outcome is :upheld and it.facts.evidence is not :confirmed {
     fail error.conflict("only a confirmed violation can be upheld", code: "not_confirmed")
