@@ -154,7 +154,7 @@ fn batters_to_change(
   changes
 }
 
-// Returns those with no ruling on whom the books differ, in each half that has a batter to copy.
+// Returns those on whom the books differ, in each half that has a batter to copy.
 fn differing_batters(
   state: State,
   game: Str,
@@ -164,38 +164,44 @@ fn differing_batters(
   claim fails == is_empty(state, game, side, adoption)
   claim if succeeds { are_to_change(state, game, side, adoption, result) }
 
-  copies_top = adoption.half != :bottom and can_copy(state, game, side, is_bottom: false)
-  copies_bottom = adoption.half != :top and can_copy(state, game, side, is_bottom: true)
+  unruled = unruled_batters(state, game)
+  copies_top = adoption.half != :bottom and can_copy(unruled, side, is_bottom: false)
+  copies_bottom = adoption.half != :top and can_copy(unruled, side, is_bottom: true)
+  prove every is_bottom: Bool {
+    can_copy(unruled, side, is_bottom) == has_batter_to_copy(state, game, side, is_bottom)
+  }
+
   if not copies_top and not copies_bottom {
     fail error.conflict("the other book has no batters to copy", code: "empty_book")
   }
 
-  batters_of(state, game).filter(((cell, stored)) => {
+  unruled.filter(((cell, stored)) => {
     (if cell.is_bottom { copies_bottom } else { copies_top })
-      and stored.batter.ruling is none
       and stored.batter.account_of(:home) != stored.batter.account_of(:away)
   })
 }
 
-fn can_copy(state: State, game: Str, side: Side, is_bottom: Bool) -> Bool {
-  claim result == has_batter_to_copy(state, game, side, is_bottom)
-
-  batters_of(state, game).any(((cell, stored)) => {
-    cell.is_bottom == is_bottom
-      and stored.batter.ruling is none
-      and stored.batter.account_of(side.other()) is not none
+fn can_copy(batters: [(Cell, StoredBatter)], side: Side, is_bottom: Bool) -> Bool {
+  batters.any(((cell, stored)) => {
+    cell.is_bottom == is_bottom and stored.batter.account_of(side.other()) is not none
   })
 }
 
-fn batters_of(state: State, game: Str) -> List<(Cell, StoredBatter)> {
-  claim every it in result { state.batters.row((game, it.0)) == it.1 }
+// An adoption looks only at these. A batter with a ruling is left alone, and isn't one to copy.
+fn unruled_batters(state: State, game: Str) -> List<(Cell, StoredBatter)> {
+  claim every it in result {
+    state.batters.row((game, it.0)) == it.1 and it.1.batter.ruling is none
+  }
+
   claim every cell: Cell {
-    if state.batters.row((game, cell)) is not none {
+    if state.batters.row((game, cell)) is some(stored) and stored.batter.ruling is none {
       any it in result { it.0 == cell }
     }
   }
 
-  state.batters.all().under(game).to_list().map((((_, cell), stored)) => (cell, stored))
+  state.batters.all().under(game).to_list().filter_map((((_, cell), stored)) => {
+    if stored.batter.ruling is none { (cell, stored) } else { none }
+  })
 }
 
 // ## The rules as the claims state them
