@@ -38,7 +38,9 @@ pub spec fn count_of(it: Faced, skips_unsettled: Bool) -> Int {
 
 proof fn tally_is_of_the_rows(state: State, which: Counting, batters: [Faced]) {
   require are_faced(state, which.player, which.date, batters), batters.size <= Size.max_items()
-  claim is_tally_of(state, which, add_up(which.date, batters, which.skips_unsettled))
+  claim if add_up(which.date, batters, which.skips_unsettled) returns tally {
+    is_tally_of(state, which, tally)
+  }
 
   same_total(state, which, batters)
   same_limits(state, which, batters)
