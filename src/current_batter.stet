@@ -6,6 +6,8 @@ import ./game_order { ends_before, is_wholly_before }
 import ./state { StoredBatter, State }
 import ./workday { Faced, are_faced }
 
+part proofs/current_batter
+
 // Returns none unless he's in the middle of a batter for that squad. A batter whom a scorer forgot
 // to finish mustn't pass for that, so it has to be the last one in his last game of the date, and
 // neither squad may have gone on to another game. `faced` is his batters of that date.
@@ -160,24 +162,5 @@ spec fn comes_after(state: State, other: Str, game: Str, date: Date) -> Bool {
 spec fn was_played_on(state: State, game: Str, date: Date) -> Bool {
   any cell: Cell {
     state.batters.row((game, cell)) is some(stored) and stored.batter.batted_on(date)
-  }
-}
-
-proof fn same_last_game(state: State, player: Str, date: Date, faced: [Faced]) {
-  require are_faced(state, player, date, faced)
-  claim if last_game(faced) is some(game) { is_last_game(state, game, player, date) }
-  claim every game: Text {
-    if is_last_game(state, game, player, date) { last_game(faced) == game }
-  }
-
-  prove every game: Text {
-    workday.has_game(faced, game) == appears_in(state, game, player, date)
-  }
-
-  prove every it in faced { workday.has_starts(state, it.game, date, it.starts) }
-  prove every it in faced {
-    every other in faced {
-      it.starts.is_wholly_before(other.starts) == is_wholly_before(state, it.game, other.game, date)
-    }
   }
 }

@@ -3,7 +3,7 @@ import json
 import tasks
 import server/access_test { Customer }
 import server/request_search
-import server/scenarios { Reply, TestClient }
+import server/scenarios { Reply }
 import ./scenes {
   League, add_player, add_squad, appoint_new, april_6, cut_power, league_on_1_march_2027,
   league_with_violation, rule_on, send_adoption, send_decision, threw, version_of, with_server,

@@ -2,7 +2,7 @@
 // which game was his last, so several batters may have been.
 import ./counting {
   Counting, Row, all_pitches, count_in, is_later, is_possibly_over, is_surely_over,
-  may_have_been_last, reaches_limit, total_of, without_unsettled,
+  may_have_been_last, without_unsettled,
 }
 import ./state { State }
 import ./tally { Tally }

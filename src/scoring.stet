@@ -11,7 +11,7 @@ import ./cell { Cell }
 import ./names { Id }
 import ./refusals { check_account, stale_version }
 import ./scoresheet
-import ./state { database, StoredBatter, State }
+import ./state { database, State }
 import ./violation { keeps_confirmed }
 
 pub fn add_routes(edit router: http.Router<Text>) {

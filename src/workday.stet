@@ -25,11 +25,12 @@ pub data Faced {
   limits: Limits,  // those of the squad in the field
 }
 
-// Whether he threw it a pitch, and it isn't one of those that are left out.
+// A batter who saw none of the player's pitches never counts.
 pub fn Faced.counts(self, skips_unsettled: Bool) -> Bool {
   @pitches > 0 and not (skips_unsettled and @is_unsettled)
 }
 
+// A player's batters of one date, and what they add up to.
 pub data Workday {
   batters: List<Faced>,  // by game, and in playing order
   charged: Tally,
