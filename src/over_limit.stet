@@ -6,9 +6,7 @@ import ./counting {
 }
 import ./state { State }
 import ./tally { Tally }
-import ./workday {
-  Faced, Workday, are_faced, count_of, describes, has_starts, is_tally_of, rows_naming,
-}
+import ./workday { Faced, Workday, are_faced, count_of, describes, has_starts, is_tally_of }
 
 part proofs/over_limit
 

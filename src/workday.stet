@@ -159,15 +159,7 @@ fn add_up(date: Date, batters: [Faced], skips_unsettled: Bool) -> Tally {
   }
 
   var total = Tally { date }
-  for done, it in batters {
-    invariant total.date == date
-    invariant total.pitches == batters[..done].sum(earlier => count_of(earlier, skips_unsettled))
-    invariant every limits: Limits {
-      total.limits.has(limits) == any at in 0..done {
-        count_of(batters[at], skips_unsettled) > 0 and batters[at].limits == limits
-      }
-    }
-
+  for it in batters {
     if it.counts(skips_unsettled) { total.add(it.pitches, it.limits) }
   }
 

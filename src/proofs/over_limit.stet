@@ -40,23 +40,6 @@ proof fn the_same_are_counted(state: State, which: Counting, batters: [Faced]) {
   require are_faced(state, which.player, which.date, batters)
   claim are_counted(state, which, batters)
   claim every it in batters { has_starts(state, it.game, which.date, it.starts) }
-
-  rows = rows_naming(state, which.player, which.date)
-  prove every at in 0..rows.size {
-    count_of(batters[at], which.skips_unsettled) == count_in(rows[at].1.batter, which)
-  }
-
-  prove every it in batters {
-    if count_of(it, which.skips_unsettled) > 0 {
-      any row in rows { stands_for(state, which, it, row) }
-    }
-  }
-
-  prove every row in rows {
-    if count_in(row.1.batter, which) > 0 {
-      any it in batters { stands_for(state, which, it, row) }
-    }
-  }
 }
 
 proof fn same_order(state: State, which: Counting, batters: [Faced]) {

@@ -22,7 +22,7 @@ pub spec fn has_starts(state: State, id: Str, date: Date, starts: Starts) -> Boo
     and any it in game.sessions { it.date == date and it.time == starts.last }
 }
 
-pub spec fn rows_naming(state: State, player: Str, date: Date) -> [Row] {
+spec fn rows_naming(state: State, player: Str, date: Date) -> [Row] {
   state.batters.entries().filter(row => row.1.batter.names(player, date))
 }
 
@@ -84,6 +84,4 @@ pub proof fn same_limit_and_rest(state: State, which: Counting, tally: Tally) {
   claim every days: Int {
     tally.must_rest(days) == counting.earns_rest(state, which, days)
   }
-
-  prove every limits in tally.limits { tally.limits.has(limits) }
 }
