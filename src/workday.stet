@@ -141,8 +141,9 @@ fn faced_on(state: State, player: Str, date: Date) -> List<Faced> {
       continue
     }
 
-    squad: Text = state.stored_game(game).squad(cell.pitching_side())
-    starts = state.stored_game(game).starts_with_pitches(date)
+    scheduled = state.stored_game(game)
+    squad: Text = scheduled.squad(cell.pitching_side())
+    starts = scheduled.starts_with_pitches(date)
     limits = state.squad_limits(squad, date)
     batters.push(Faced { game, cell, squad, pitches, is_unsettled, starts, limits })
   }

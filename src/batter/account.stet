@@ -34,7 +34,8 @@ fn Account.has_entry(self, pitcher: Str, date: Date) -> Bool {
 fn Account.has_same_counts(self, other: Account) -> Bool {
   claim result == not differ(self, other)
 
-  (@throws + other.throws).all(throws => {
+  // Most books agree entry for entry, and this is asked of every batter that a pitcher has faced.
+  @throws == other.throws or (@throws + other.throws).all(throws => {
     @pitches(throws.pitcher, throws.date) == other.pitches(throws.pitcher, throws.date)
   })
 }
